@@ -1,0 +1,36 @@
+# Notes
+
+## Open questions
+
+1. **Who gets an hour that two projects both depend on?** Read as written, the brief lets neither take it. We keep to that, with no override, and show the scheduler the standoff. They can end it by adding dark hours, releasing a reservation or putting one project on hold.
+2. **Does a project that's already short block every reservation?** We say no. It only blocks the hours that it could use, since taking any other leaves it no worse off.
+3. **Should raising an approved project's total, or narrowing its window, need a new approval?** "However recently that changed" suggests not, so it counts at once. An astronomer could use that to fence off hours. The scheduler sees it in the project's history, and can put the project on hold.
+4. **Should the rule look at projects together?** Three projects can each have an hour to spare and still not all fit. The brief's rule is about one project at a time, so that's all that we refuse. The Projects screen warns when they can't all finish.
+
+## Rules that must always hold
+
+### Reserving
+
+- An hour is only ever reserved while it's dark and inside its project's viewing window.
+- Nobody takes an hour that leaves another approved project with fewer usable hours than it still needs. That goes by how things stand when the reservation is saved, whatever the screen showed. It binds schedulers too, and two projects of one astronomer.
+  - A project's *usable* hours are dark, inside its window, not reserved and not yet begun.
+  - It *still needs* its total, less the hours that it has reserved or observed.
+- An hour belongs to one project at most.
+- Only an approved project gets new hours, and only its own astronomer reserves them.
+- No project holds more hours than it asked for.
+- An hour that has begun can't be reserved or given back. Only a scheduler can release it.
+- Only a project's astronomer or a scheduler can free its hours.
+
+### Who may see and do what
+
+- **A visitor** can sign in or create an account, and sees nothing else.
+- **An astronomer** is anyone with an account. They see the calendar, and each project that has ever been approved, with its window and progress. They propose projects, and nobody else can edit those.
+- **A scheduler** is an astronomer who also sees every project. Only a scheduler enters dark hours, and approves, declines or holds a project. They can invite and disable astronomers.
+- **An admin** is a scheduler who also gives out roles.
+- Until a project is first approved, only its astronomer and the schedulers see it.
+- Only they ever see its science case and its history.
+- Only schedulers see email addresses.
+
+## Other rules
+
+- A night has twelve whole hours, from 19:00 to 07:00, and is named for the date of its evening. Times are Namibia's (CAT, UTC+2), wherever the reader is.
