@@ -1,0 +1,23 @@
+// How nights and hours are written, on the page and in the server's refusals.
+import time
+import time { Date }
+import ./hours
+import ./hours { Hour }
+
+const weekdays: [Str; 7] = ["Mon", "Tue", "Wed", "Thu", "Fri", "Sat", "Sun"]
+
+pub fn weekday(date: Date) -> Text { weekdays[date.weekday() - 1] }
+
+pub fn day(date: Date) -> Text {
+  "{date.day} {time.month_names[date.month - 1].first_bytes(3)}"
+}
+
+pub fn night(date: Date) -> Text { "{weekday(date)} {day(date)}" }
+
+// The time once this many of a night's hours have passed.
+pub fn clock(hours_passed: Int) -> Text { "{hours.oclock(hours_passed).zero_pad(2)}:00" }
+
+// An hour after midnight is still named for the evening before it.
+pub fn hour(start: Hour) -> Text {
+  "{night(hours.night_of(start))}, {clock(hours.slot_of(start))}"
+}

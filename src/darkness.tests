@@ -1,0 +1,15 @@
+import test_tabs { open_tab }
+import server/scenarios
+import ./account { join_by_form }
+import ./main { play }
+
+test "a newcomer finds an empty calendar, and a sign-out clears every tab"
+    with scenarios, test_tabs {
+  play(() => {
+    tab = open_tab("/")
+    join_by_form(tab, "ann")
+    expect tab.is_visible("No dark hours have been entered yet.")
+    open_tab("/").click("Sign out")
+    expect tab.is_visible("Sign in") and not tab.is_visible("Calendar")
+  })
+}
