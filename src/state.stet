@@ -34,7 +34,7 @@ pub const store_options: saved_state.Options = saved_state.Options {
 pub State is saved_state.Stored {
   keeps_members = true
   keeps_jobs = true
-  staff_role = Role.staff.rank()  // The lowest rank for an export that takes `Staff`.
+  staff_role = Role.scheduler.rank()  // The lowest rank for an export that takes `Staff`.
 
   // This runs after every change, whichever mutation, job or sign-up made it. If a rule is broken,
   // nothing is saved. To add a rule, copy one of these, and test it in state.tests.
@@ -44,14 +44,14 @@ pub State is saved_state.Stored {
 
     only_own_name = names.all_changes(before.names, (member_id, _, _) => member_id == tx.user_id)
     tx.guard_rule(
-      "only staff can set someone else's name",
-      only_own_name or tx.role >= Role.staff.rank(),
+      "only a scheduler can set someone else's name",
+      only_own_name or roles.is_scheduler(tx.role),
     )
 
     same_darkness = dark_hours.all_changes(before.dark_hours, (_, _, _) => false)
     tx.guard_rule(
       "only a scheduler enters dark hours",
-      same_darkness or tx.role >= Role.staff.rank(),
+      same_darkness or roles.is_scheduler(tx.role),
     )
   }
 }
