@@ -1,19 +1,38 @@
 // What the server saves, and the rules that it follows. Rows are held in memory, and each change is
 // synced to a log on disk before the reply is sent.
+part rules
+part supply
+
 import server/members
-import server/saved_state
+import server/saved_state { Tx }
 import server/store
 import ../share/hours { Hour }
+import ./project { Project }
 import ./roles { Role }
 
 // A form shows the message that follows each `where`.
 pub type UserName = Text
   where not it.is_blank() and it.char_count() <= 100, "Enter a name of up to 100 characters."
 
+pub data Reservation { project_id: Text }
+
+pub data ReservationIndexes { project: store.Index<Text> }
+
+pub ReservationIndexes is store.Indexes<Hour, Reservation> {
+  fn add_keys(edit self, _hour: Hour, reservation: Reservation) {
+    @project.add(reservation.project_id)
+  }
+}
+
 pub type State {
   // By user id. Show these to others, and not email addresses.
   pub names: store.Table<Text, UserName> = store.Table(),
   pub dark_hours: store.Table<Hour, ()> = store.Table(),
+  pub projects: store.Table<Text, Project> = store.Table(),  // by id
+
+  // The key is the hour, so no hour can belong to two projects.
+  pub reservations: store.Table<Hour, Reservation, store.InMemory, ReservationIndexes> =
+    store.Table(),
 }
 
 pub State is store.Tables
@@ -25,8 +44,7 @@ pub const store_options: saved_state.Options = saved_state.Options {
   members: members.Options {
     token_transport: :cookie,
     names: :confirmed_emails,
-    // So that an admin who leaves can be removed by another. Any admin can then demote or disable
-    // the rest, so say that in your README.
+    // So that an admin who leaves can be removed by another.
     top_role: Role.admin.rank(),
   },
 }
@@ -36,22 +54,67 @@ pub State is saved_state.Stored {
   keeps_jobs = true
   staff_role = Role.scheduler.rank()  // The lowest rank for an export that takes `Staff`.
 
-  // This runs after every change, whichever mutation, job or sign-up made it. If a rule is broken,
-  // nothing is saved. To add a rule, copy one of these, and test it in state.tests.
-  fn rules(before: State, after: State, edit tx: saved_state.Tx) {
-    // A new table won't compile until it's listed here. Give it a rule, or write `name: _`.
-    State { names, dark_hours } = after
+  fn rules(before: State, after: State, edit tx: Tx) {
+    // A new table won't compile until it's listed here. Give it a rule in rules.stet.
+    State { names: _, dark_hours: _, projects: _, reservations: _ } = after
 
-    only_own_name = names.all_changes(before.names, (member_id, _, _) => member_id == tx.user_id)
+    only_own_name = after.names.all_changes(before.names, (id, _, _) => id == tx.user_id)
     tx.guard_rule(
       "only a scheduler can set someone else's name",
       only_own_name or roles.is_scheduler(tx.role),
     )
 
-    same_darkness = dark_hours.all_changes(before.dark_hours, (_, _, _) => false)
-    tx.guard_rule(
+    kept_darkness = tx.keeps_rule(
       "only a scheduler enters dark hours",
-      same_darkness or roles.is_scheduler(tx.role),
+      darkness_is_by_scheduler(before, after, tx),
     )
+    proved require kept_darkness
+
+    kept_owners = tx.keeps_rule(
+      "only its astronomer proposes or edits a project",
+      edits_are_by_owner(before, after, tx),
+    )
+    proved require kept_owners
+
+    kept_verdicts = tx.keeps_rule(
+      "only a scheduler approves, declines or holds a project",
+      verdicts_are_by_scheduler(before, after, tx),
+    )
+    proved require kept_verdicts
+
+    kept_taking = tx.keeps_rule(
+      "an hour is reserved before it begins, by an approved project's astronomer",
+      may_take_hours(before, after, tx),
+    )
+    proved require kept_taking
+
+    kept_freeing = tx.keeps_rule(
+      "an hour is freed by a scheduler, or by its astronomer before it begins",
+      may_free_hours(before, after, tx),
+    )
+    proved require kept_freeing
+
+    kept_fair = tx.keeps_rule(
+      "nobody takes an hour that leaves another approved project short",
+      leaves_nobody_short(before, after, tx.now),
+    )
+    proved require kept_fair
+  }
+
+  fn invariants(before: State, after: State, edit checks: saved_state.Checks) {
+    kept_dark = checks.keeps_rule("a reserved hour is dark", reserved_hours_are_dark(before, after))
+    proved require kept_dark
+
+    kept_in_window = checks.keeps_rule(
+      "a reserved hour is inside its project's window",
+      reserved_hours_are_in_window(before, after),
+    )
+    proved require kept_in_window
+
+    kept_totals = checks.keeps_rule(
+      "no project holds more hours than it asked for",
+      holdings_are_within_totals(before, after),
+    )
+    proved require kept_totals
   }
 }

@@ -1,22 +1,123 @@
-// These tests break each rule in `State.rules` on purpose. The mutations never do, so nothing else
-// would notice if a rule were weakened or removed. The same works for a rule that you add.
+// These tests break each rule on purpose. The mutations never do, so nothing else would notice if
+// one were weakened or removed.
+import ../share/hours { march, moment, span }
 
-// Returns whether the rules let `user_id` make this edit.
-fn is_allowed(user_id: Str, role: Int = 0, make_edit: fn(edit State)) -> Bool {
-  before = State {}
-  var after = copy before, tx = saved_state.fake_tx(user_id, Moment.epoch(), role)
+pub fn sample_now() -> Moment { moment("2027-03-01T20:30:00+02:00") }
+
+// The first night is dark from 19:00 to 04:00, and it's 20:30. Ann's Crab has observed 19:00, holds
+// 03:00 and needs two more hours. Bo's Vela needs two of the three hours from 22:00 to 01:00.
+pub fn sample_state() -> State {
+  var sample = State {}
+  for hour in span(1, 19, 4) { sample.dark_hours.put(hour, ()) }
+  sample.projects.put("crab", approved("ann", "Crab", 4, span(1, 19, 6)))
+  sample.projects.put("vela", approved("bo", "Vela", 2, span(1, 22, 1)))
+  force(edit sample, "crab", [march(1, 19), march(1, 3)])
+  sample
+}
+
+pub fn approved(owner_id: Str, target: Str, total: Int, window: [Hour]) -> Project {
+  Project { owner_id, title: target, target, total, window: Set.of(window), status: :approved }
+}
+
+// Reserves hours without any checks.
+pub fn force(edit db: State, project_id: Str, wanted: [Hour]) {
+  for hour in wanted { db.reservations.put(hour, Reservation { project_id }) }
+}
+
+pub fn change(edit db: State, id: Str, make_edit: fn(edit Project)) {
+  expect db.projects.update(id, project => make_edit(edit project))
+}
+
+// Returns the rule that the edit breaks, or "". Sam is the scheduler.
+fn broken_by(user_id: Str, make_edit: fn(edit State)) -> Text {
+  before = sample_state()
+  role = if user_id == "sam" { Role.scheduler } else { Role.astronomer }
+  var after = copy before, tx = saved_state.fake_tx(user_id, sample_now(), role.rank())
   make_edit(edit after)
   saved_state.run_rules(before, after, edit tx)
-  tx.broken_rule is none  // It's an Error, whose text() is the rule's message, or else its name.
+  if tx.broken_rule is some(rule) { "{rule.text()}" } else { "" }
 }
 
 test "only a scheduler can set someone else's name" {
-  expect is_allowed("ann", current => current.names.put("ann", "Ann"))
-  expect not is_allowed("bo", current => current.names.put("ann", "Ann"))
-  expect is_allowed("bo", Role.scheduler.rank(), current => current.names.put("ann", "Ann"))
+  expect broken_by(each("ann", "sam"), db => db.names.put("ann", "Ann")) == ""
+  expect broken_by("bo", db => db.names.put("ann", "Ann")).contains("someone else's name")
 }
 
 test "only a scheduler enters dark hours" {
-  expect is_allowed("sam", Role.scheduler.rank(), current => current.dark_hours.put(1, ()))
-  expect not is_allowed("ann", current => current.dark_hours.put(1, ()))
+  expect broken_by("sam", db => db.dark_hours.put(march(2, 22), ())) == ""
+  expect broken_by("ann", db => db.dark_hours.put(march(2, 22), ())).contains("enters dark hours")
+  expect broken_by("ann", db => db.dark_hours.remove(march(1, 22))).contains("enters dark hours")
+}
+
+test "only its astronomer proposes or edits a project" {
+  rule = "only its astronomer proposes or edits a project"
+  other = each("bo", "sam")
+  expect broken_by("ann", db => change(edit db, "crab", crab => crab.total = 9)) == ""
+  expect broken_by(other, db => change(edit db, "crab", crab => crab.total = 9)) == rule
+  expect broken_by("ann", db => change(edit db, "crab", crab => crab.owner_id = "bo")) == rule
+  expect broken_by("bo", db => change(edit db, "crab", crab => crab.status = :withdrawn)) == rule
+
+  proposal = Project { owner_id: "ann", title: "LMC", target: "LMC", total: 1 }
+  expect broken_by("ann", db => db.projects.put("lmc", proposal)) == ""
+  expect broken_by(other, db => db.projects.put("lmc", proposal)) == rule
+}
+
+test "only a scheduler approves, declines or holds a project" {
+  expect broken_by("sam", db => change(edit db, "crab", crab => crab.status = :on_hold)) == ""
+  expect broken_by("ann", db => change(edit db, "crab", crab => crab.status = :on_hold))
+    .contains("holds a project")
+  expect broken_by("ann", db => db.projects.put("lmc", approved("ann", "LMC", 1, [])))
+    .contains("approves")
+}
+
+test "an hour is reserved before it begins, by an approved project's astronomer" {
+  rule = "an hour is reserved before it begins, by an approved project's astronomer"
+  expect broken_by("ann", db => force(edit db, "crab", [march(1, 21)])) == ""
+  expect broken_by("ann", db => force(edit db, "crab", [march(1, 20)])) == rule
+  expect broken_by(each("bo", "sam"), db => force(edit db, "crab", [march(1, 21)])) == rule
+  expect rule == broken_by("ann", db => {
+    change(edit db, "crab", crab => crab.status = :withdrawn)
+    force(edit db, "crab", [march(1, 21)])
+  })
+}
+
+test "an hour is freed by a scheduler, or by its astronomer before it begins" {
+  expect broken_by(each("ann", "sam"), db => db.reservations.remove(march(1, 3))) == ""
+  expect broken_by("bo", db => db.reservations.remove(march(1, 3))).contains("is freed by")
+  expect broken_by("sam", db => db.reservations.remove(march(1, 19))) == ""
+  expect broken_by("ann", db => db.reservations.remove(march(1, 19))).contains("is freed by")
+}
+
+test "nobody takes an hour that leaves another approved project short" {
+  expect broken_by("ann", db => force(edit db, "crab", span(1, 22, 23))) == ""
+  expect broken_by("ann", db => force(edit db, "crab", span(1, 22, 0))).contains("project short")
+  expect broken_by("bo", db => force(edit db, "vela", span(1, 22, 0))) == ""
+}
+
+test "a reserved hour is dark" {
+  rule = "a reserved hour is dark"
+  expect broken_by("ann", db => force(edit db, "crab", [march(1, 4)])) == rule
+  expect broken_by("sam", db => db.dark_hours.remove(march(1, 3))) == rule
+}
+
+test "a reserved hour is inside its project's window" {
+  rule = "a reserved hour is inside its project's window"
+  expect broken_by("bo", db => force(edit db, "vela", [march(1, 21)])) == rule
+  expect broken_by("ann", db => change(edit db, "crab", crab => crab.window.clear())) == rule
+}
+
+test "no project holds more hours than it asked for" {
+  rule = "no project holds more hours than it asked for"
+  expect broken_by("bo", db => force(edit db, "vela", span(1, 22, 1))) == rule
+  expect broken_by("ann", db => change(edit db, "crab", crab => crab.total = 2)) == ""
+  expect broken_by("ann", db => change(edit db, "crab", crab => crab.total = 1)) == rule
+}
+
+test "an hour is only usable if it's dark, in the window, unreserved and still to come" {
+  db = sample_state()
+  crab = db.projects.get("crab") else panic("it's in the sample")
+
+  // Of its eleven hours, two have begun, two aren't dark and one is reserved.
+  expect db.usable(crab, sample_now()) == 6
+  expect db.spare("crab", crab, sample_now()) == 4
 }

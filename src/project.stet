@@ -1,0 +1,37 @@
+// A project, as it's saved. A form shows the message that follows each `where`.
+import ../share/hours { Hour }
+
+pub type Title = Text
+  where not it.is_blank() and it.char_count() <= 100, "Enter a title of up to 100 characters."
+
+// The calendar calls a project by its target, so that has to be short.
+pub type Target = Text
+  where not it.is_blank() and it.char_count() <= 30, "Name the target in up to 30 characters."
+
+// A whole year has 4,380 hours of night.
+pub type Total = Int where 1 <= it <= 4_380, "Enter a whole number of hours, from 1 to 4,380."
+
+pub type RightAscension = F64 where 0.0 <= it <= 360.0, "Enter degrees, from 0 to 360."
+pub type Declination = F64 where -90.0 <= it <= 90.0, "Enter degrees, from -90 to 90."
+
+pub table Status | label: Str {
+  proposed       | "Proposed"
+  approved       | "Approved"
+  on_hold        | "On hold"
+  declined       | "Declined"
+  withdrawn      | "Withdrawn"
+}
+
+pub data Project {
+  owner_id: Text,
+  title: Title,
+  target: Target,
+  right_ascension: RightAscension? = none,
+  declination: Declination? = none,
+  total: Total,               // the hours that it needs in all
+  window: Set<Hour> = Set(),  // the hours when its target is high enough
+  status: Status = :proposed,
+  was_ever_approved: Bool = false,
+  number: Int = 0,    // how many projects came before it, which gives it its color
+  revision: Int = 1,  // This goes up with each edit, so that nobody approves one unread.
+}

@@ -1,0 +1,100 @@
+// The tests behind `State.rules` and `State.invariants`. Each compares the State before a change
+// with the State after it.
+part of state
+
+fn darkness_is_by_scheduler(before: State, after: State, tx: Tx) -> Bool {
+  after.dark_hours.all_changes(before.dark_hours, (_, _, _) => roles.is_scheduler(tx.role))
+}
+
+// A project is never removed or handed over. All that a scheduler can change is its status.
+fn edits_are_by_owner(before: State, after: State, tx: Tx) -> Bool {
+  after.projects.all_changes(before.projects, (_, old_project, new_project) => {
+    project = new_project else return false
+    previous = old_project else return project.owner_id == tx.user_id
+    if previous.owner_id == tx.user_id { return project.owner_id == tx.user_id }
+    Project { status, was_ever_approved, .. } = project
+    roles.is_scheduler(tx.role) and project == Project { ..previous, status, was_ever_approved }
+  })
+}
+
+fn verdicts_are_by_scheduler(before: State, after: State, tx: Tx) -> Bool {
+  after.projects.all_new_values(
+    before.projects,
+    project => project.status,
+    status => status is :proposed | :withdrawn or roles.is_scheduler(tx.role),
+  )
+}
+
+fn may_take_hours(before: State, after: State, tx: Tx) -> Bool {
+  after.reservations.all_changes(before.reservations, (hour, _, taken) => {
+    reservation = taken else return true
+    project = after.projects.get(reservation.project_id) else return false
+    project.status is :approved
+      and project.owner_id == tx.user_id
+      and not hours.has_begun(hour, tx.now)
+  })
+}
+
+fn may_free_hours(before: State, after: State, tx: Tx) -> Bool {
+  after.reservations.all_changes(before.reservations, (hour, freed, _) => {
+    reservation = freed else return true
+    is_owner = before.projects.get(reservation.project_id)?.owner_id == tx.user_id
+    roles.is_scheduler(tx.role) or (is_owner and not hours.has_begun(hour, tx.now))
+  })
+}
+
+fn leaves_nobody_short(before: State, after: State, now: Moment) -> Bool {
+  after.projects.all().to_list().all(((id, project)) => {
+    project.status is not :approved
+      or loses_no_hour(before, after, id, project)
+      or after.usable(project, now) >= after.still_needed(id, project)
+  })
+}
+
+// Whether this change lets no other project take an hour in this one's window.
+fn loses_no_hour(before: State, after: State, id: Str, project: Project) -> Bool {
+  after.reservations.all_changes(before.reservations, (hour, _, taken) => {
+    reservation = taken else return true
+    reservation.project_id == id or not project.window.has(hour)
+  })
+}
+
+// ## Invariants
+// Each of these could be broken from either side, so each looks at two tables' changes.
+
+fn reserved_hours_are_dark(before: State, after: State) -> Bool {
+  State { dark_hours, reservations, .. } = after
+  reservations.all_changes(
+    before.reservations,
+    (hour, _, taken) => taken is none or dark_hours.has(hour),
+  )
+    and dark_hours.all_changes(
+      before.dark_hours,
+      (hour, _, _) => dark_hours.has(hour) or not reservations.has(hour),
+    )
+}
+
+fn reserved_hours_are_in_window(before: State, after: State) -> Bool {
+  start_inside = after.reservations.all_changes(before.reservations, (hour, _, taken) => {
+    reservation = taken else return true
+    after.projects.get(reservation.project_id) is some(project) and project.window.has(hour)
+  })
+
+  stay_inside = after.projects.all_changes(before.projects, (id, _, edited) => {
+    edited is some(project) and after.hours_held(id).all(hour => project.window.has(hour))
+  })
+
+  start_inside and stay_inside
+}
+
+fn holdings_are_within_totals(before: State, after: State) -> Bool {
+  after.reservations.all_new_values(
+    before.reservations,
+    reservation => reservation.project_id,
+    id => after.is_within_total(id),
+  ) and after.projects.all_changes(before.projects, (id, _, _) => after.is_within_total(id))
+}
+
+fn State.is_within_total(self, id: Str) -> Bool {
+  @projects.get(id) is some(project) and @held(id) <= project.total
+}

@@ -1,0 +1,26 @@
+// How many hours a project has, still needs and could still get.
+part of state
+
+// The hours that a project has reserved or observed, in order.
+pub fn State.hours_held(self, project_id: Str) -> List<Hour> {
+  @reservations.all_with_key(it => it.project, project_id).keys()
+}
+
+pub fn State.held(self, project_id: Str) -> Int {
+  @reservations.count_by(it => it.project, project_id)
+}
+
+pub fn State.still_needed(self, id: Str, project: Project) -> Int { project.total - @held(id) }
+
+pub fn State.is_free(self, hour: Hour, now: Moment) -> Bool {
+  not hours.has_begun(hour, now) and @dark_hours.has(hour) and not @reservations.has(hour)
+}
+
+pub fn State.usable(self, project: Project, now: Moment) -> Int {
+  project.window.count(hour => @is_free(hour, now))
+}
+
+// This is negative if the project is short of hours.
+pub fn State.spare(self, id: Str, project: Project, now: Moment) -> Int {
+  @usable(project, now) - @still_needed(id, project)
+}
