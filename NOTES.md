@@ -34,3 +34,5 @@
 ## Other rules
 
 - A night has twelve whole hours, from 19:00 to 07:00, and is named for the date of its evening. Times are Namibia's (CAT, UTC+2), wherever the reader is.
+- Dark hours and windows can be changed from the next hour until 730 nights ahead. An hour can't leave either while it's reserved.
+- An astronomer can have up to 20 proposals waiting.

@@ -37,3 +37,9 @@ pub fn has_begun(hour: Hour, now: Moment) -> Bool { start_of(hour) <= now }
 
 // The night that's under way, or else the next one. It moves on at 07:00.
 pub fn tonight(now: Moment) -> Date { time.date(now - 1h * (oclock(per_night) - ahead_of_utc)) }
+
+pub const max_nights_ahead = 730
+
+pub fn is_too_far_ahead(hour: Hour, now: Moment) -> Bool {
+  time.days_between(tonight(now), night_of(hour)) > max_nights_ahead
+}

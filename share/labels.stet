@@ -21,3 +21,5 @@ pub fn clock(hours_passed: Int) -> Text { "{hours.oclock(hours_passed).zero_pad(
 pub fn hour(start: Hour) -> Text {
   "{night(hours.night_of(start))}, {clock(hours.slot_of(start))}"
 }
+
+pub fn count(number: Int) -> Text { number.with_noun("hour", "hours") }

@@ -11,6 +11,8 @@ pub type Target = Text
 // A whole year has 4,380 hours of night.
 pub type Total = Int where 1 <= it <= 4_380, "Enter a whole number of hours, from 1 to 4,380."
 
+pub type ScienceCase = Text where it.char_count() <= 4_000, "Keep this to 4,000 characters."
+
 pub type RightAscension = F64 where 0.0 <= it <= 360.0, "Enter degrees, from 0 to 360."
 pub type Declination = F64 where -90.0 <= it <= 90.0, "Enter degrees, from -90 to 90."
 

@@ -4,10 +4,11 @@ part rules
 part supply
 
 import server/members
+import server/private_rows { Private }
 import server/saved_state { Tx }
 import server/store
 import ../share/hours { Hour }
-import ./project { Project }
+import ./project { Project, ScienceCase }
 import ./roles { Role }
 
 // A form shows the message that follows each `where`.
@@ -28,7 +29,8 @@ pub type State {
   // By user id. Show these to others, and not email addresses.
   pub names: store.Table<Text, UserName> = store.Table(),
   pub dark_hours: store.Table<Hour, ()> = store.Table(),
-  pub projects: store.Table<Text, Project> = store.Table(),  // by id
+  pub projects: store.Table<Text, Project> = store.Table(),                    // by id
+  pub science_cases: store.Table<Text, Private<ScienceCase>> = store.Table(),  // by project id
 
   // The key is the hour, so no hour can belong to two projects.
   pub reservations: store.Table<Hour, Reservation, store.InMemory, ReservationIndexes> =
@@ -56,13 +58,16 @@ pub State is saved_state.Stored {
 
   fn rules(before: State, after: State, edit tx: Tx) {
     // A new table won't compile until it's listed here. Give it a rule in rules.stet.
-    State { names: _, dark_hours: _, projects: _, reservations: _ } = after
+    State { names, dark_hours: _, projects: _, science_cases, reservations: _ } = after
 
-    only_own_name = after.names.all_changes(before.names, (id, _, _) => id == tx.user_id)
+    only_own_name = names.all_changes(before.names, (id, _, _) => id == tx.user_id)
     tx.guard_rule(
       "only a scheduler can set someone else's name",
       only_own_name or roles.is_scheduler(tx.role),
     )
+
+    only_own_case = science_cases.all_old_rows(before.science_cases, row => row.owner == tx.user_id)
+    tx.guard_rule("only its author edits a science case", only_own_case)
 
     kept_darkness = tx.keeps_rule(
       "only a scheduler enters dark hours",

@@ -11,6 +11,7 @@ pub fn sample_state() -> State {
   for hour in span(1, 19, 4) { sample.dark_hours.put(hour, ()) }
   sample.projects.put("crab", approved("ann", "Crab", 4, span(1, 19, 6)))
   sample.projects.put("vela", approved("bo", "Vela", 2, span(1, 22, 1)))
+  sample.science_cases.put("crab", Private("ann", "It flares."))
   force(edit sample, "crab", [march(1, 19), march(1, 3)])
   sample
 }
@@ -41,6 +42,11 @@ fn broken_by(user_id: Str, make_edit: fn(edit State)) -> Text {
 test "only a scheduler can set someone else's name" {
   expect broken_by(each("ann", "sam"), db => db.names.put("ann", "Ann")) == ""
   expect broken_by("bo", db => db.names.put("ann", "Ann")).contains("someone else's name")
+}
+
+test "only its author edits a science case" {
+  expect broken_by("ann", db => db.science_cases.remove("crab")) == ""
+  expect broken_by(each("bo", "sam"), db => db.science_cases.remove("crab")).contains("its author")
 }
 
 test "only a scheduler enters dark hours" {

@@ -1,0 +1,53 @@
+// Who may see and do what. Queries and mutations get their projects from these functions, and don't
+// test the user themselves. An export that's only for schedulers takes `Staff`.
+import calls
+import server/backend { User }
+import server/private_rows { Private }
+import ./project { Project, ScienceCase }
+import ./roles
+import ./state { State }
+
+pub fn is_owner(user: User, project: Project) -> Bool { project.owner_id == user.id }
+
+pub fn is_scheduler(user: User) -> Bool { roles.is_scheduler(user.role) }
+
+// An idea could be scooped, so it stays private until it's given time.
+fn may_see(user: User, project: Project) -> Bool {
+  project.was_ever_approved or is_owner(user, project) or is_scheduler(user)
+}
+
+// The projects that the user may see, with their ids, oldest first.
+pub fn projects(db: State, user: User) -> List<(Text, Project)> {
+  db.projects.all().to_list().filter(((_, saved)) => may_see(user, saved))
+}
+
+pub fn visible_project(db: State, user: User, id: Str) -> Project {
+  if db.projects.get(id) is some(saved) and may_see(user, saved) { return saved }
+  fail calls.not_found("There's no such project.")
+}
+
+pub fn own_project(db: State, user: User, id: Str) -> Project {
+  saved = visible_project(db, user, id)
+  if not is_owner(user, saved) {
+    fail calls.forbidden("Only this project's astronomer can do that.")
+  }
+
+  saved
+}
+
+pub fn science_case(db: State, user: User, project_id: Str) -> ScienceCase? {
+  stored = try db.science_cases.get(project_id)
+  confidential(user, stored)
+}
+
+// Returns none unless the row is the user's own, or they're a scheduler.
+pub fn confidential<T>(user: User, stored: Private<T>) -> read T? {
+  from stored
+
+  claim if result is not none {
+    stored.owner == user.id or user.role >= roles.Role.scheduler.rank()
+  }
+
+  reader_id = if is_scheduler(user) { stored.owner } else { user.id }
+  stored.read(private_rows.read_as(reader_id))
+}

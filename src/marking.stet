@@ -1,0 +1,24 @@
+// A change to a set of hours, which is either the dark hours or a project's window.
+import calls
+import ../share/hours
+import ../share/hours { Hour }
+import ../share/labels
+
+// This names only the hours that the person changed, so it can't undo someone else's change to any
+// other hour, however old their screen is. An hour that's in both sets is added.
+pub data Marks { added: Set<Hour> = Set(), removed: Set<Hour> = Set() }
+
+pub fn Marks.check_dates(self, now: Moment) {
+  for hour in @added { check_date(hour, now) }
+  for hour in @removed { check_date(hour, now) }
+}
+
+fn check_date(hour: Hour, now: Moment) {
+  if hours.has_begun(hour, now) {
+    fail calls.invalid("{labels.hour(hour)} has already begun, so it can't be changed.")
+  }
+
+  if hours.is_too_far_ahead(hour, now) {
+    fail calls.invalid("The calendar only goes two years ahead.")
+  }
+}

@@ -1,0 +1,101 @@
+// What an astronomer says about their own project: what it is, and when its target is high enough.
+import calls
+import calls { Edit }
+import server/backend { Tx, User }
+import server/private_rows { Private }
+import ../share/hours { Hour }
+import ../share/labels
+import ./access
+import ./marking { Marks }
+import ./project { Declination, Project, RightAscension, ScienceCase, Target, Title, Total }
+import ./state { State }
+
+pub data Details {
+  title: Title,
+  target: Target,
+  total: Total,
+  right_ascension: RightAscension? = none,
+  declination: Declination? = none,
+  science_case: ScienceCase = "",
+}
+
+// Anyone can join, so this keeps one account from burying the scheduler.
+const max_waiting = 20
+
+export query details(user: User, db: State, id: Text) -> Details {
+  details_of(db, user, id, access.own_project(db, user, id))
+}
+
+fn details_of(db: State, user: User, id: Str, saved: Project) -> Details {
+  Project { title, target, total, right_ascension, declination, .. } = saved
+  science_case = access.science_case(db, user, id) else ""
+  Details { title, target, total, right_ascension, declination, science_case }
+}
+
+// Returns the new project's id.
+export mutation propose(user: User, edit db: State, edit tx: Tx, proposal: Details) -> Text {
+  waiting =
+    db.projects.all().values().count(it => access.is_owner(user, it) and it.status is :proposed)
+  if waiting >= max_waiting {
+    fail calls.invalid("You already have {max_waiting} proposals waiting for the scheduler.")
+  }
+
+  id = tx.new_id()
+  Details { title, target, total, right_ascension, declination, science_case } = proposal
+  number = db.projects.size()
+  db.projects.insert(id, Project {
+    owner_id: user.id,
+    title,
+    target,
+    total,
+    right_ascension,
+    declination,
+    number,
+  })
+
+  db.science_cases.insert(id, Private(user.id, science_case))
+  id
+}
+
+export mutation revise(user: User, edit db: State, id: Text, change: Edit<Details>) -> Details {
+  saved = access.own_project(db, user, id)
+  previous = details_of(db, user, id, saved)
+  revised = change.over(previous)
+  if revised == previous { return revised }
+
+  Details { title, target, total, right_ascension, declination, science_case } = revised
+  if total < db.held(id) {
+    fail calls.invalid(
+      "This project already holds {labels.count(db.held(id))}. Give some back first.",
+      field: "total",
+    )
+  }
+
+  revision = saved.revision + 1
+  db.projects.put(id, Project {
+    ..saved,
+    title,
+    target,
+    total,
+    right_ascension,
+    declination,
+    revision,
+  })
+
+  db.science_cases.put(id, Private(user.id, science_case))
+  revised
+}
+
+export mutation mark_window(user: User, edit db: State, edit tx: Tx, id: Text, marks: Marks) {
+  saved = access.own_project(db, user, id)
+  marks.check_dates(tx.now)
+  window = saved.window.difference(marks.removed).union(marks.added)
+  if window.same_as(saved.window) { return }
+  if db.hours_held(id).first_where(hour => not window.has(hour)) is some(reserved) {
+    fail calls.invalid(
+      "You've reserved {labels.hour(reserved)}. Give it back before you take it out of the window."
+    )
+  }
+
+  db.projects.put(id, Project { ..saved, window, revision: saved.revision + 1 })
+}
