@@ -36,3 +36,7 @@
 - A night has twelve whole hours, from 19:00 to 07:00, and is named for the date of its evening. Times are Namibia's (CAT, UTC+2), wherever the reader is.
 - Dark hours and windows can be changed from the next hour until 730 nights ahead. An hour can't leave either while it's reserved.
 - An astronomer can have up to 20 proposals waiting.
+- A project on hold keeps its reservations, but can't make more, and no hours are protected for it.
+- Withdrawing a project frees its hours that haven't begun. A withdrawn or declined project can be proposed again.
+- A scheduler may approve their own project, since a small observatory may have only one. Its history shows who did.
+- An astronomer is told of whatever someone else does to their project, until they dismiss the notice.

@@ -3,7 +3,7 @@
 import calls
 import server/backend { User }
 import server/private_rows { Private }
-import ./project { Project, ScienceCase }
+import ./project { Project, ScienceCase, Status }
 import ./roles
 import ./state { State }
 
@@ -11,9 +11,13 @@ pub fn is_owner(user: User, project: Project) -> Bool { project.owner_id == user
 
 pub fn is_scheduler(user: User) -> Bool { roles.is_scheduler(user.role) }
 
+pub fn is_insider(user: User, project: Project) -> Bool {
+  is_owner(user, project) or is_scheduler(user)
+}
+
 // An idea could be scooped, so it stays private until it's given time.
 fn may_see(user: User, project: Project) -> Bool {
-  project.was_ever_approved or is_owner(user, project) or is_scheduler(user)
+  project.was_ever_approved or is_insider(user, project)
 }
 
 // The projects that the user may see, with their ids, oldest first.
@@ -33,6 +37,35 @@ pub fn own_project(db: State, user: User, id: Str) -> Project {
   }
 
   saved
+}
+
+// A project whose science case and history the user may read.
+pub fn confided_project(db: State, user: User, id: Str) -> Project {
+  saved = visible_project(db, user, id)
+  if not is_insider(user, saved) {
+    fail calls.forbidden("That's only for this project's astronomer and the schedulers.")
+  }
+
+  saved
+}
+
+pub fn may_set_status(user: User, project: Project, status: Status) -> Bool {
+  match decider(project.status, status) {
+    :scheduler => is_scheduler(user)
+    :owner => is_owner(user, project)
+    :nobody => false
+  }
+}
+
+type Decider = scheduler | owner | nobody
+
+table decider(current: Status, next: Status) -> Decider {
+  :proposed or :on_hold or :declined | :approved  => :scheduler
+  :proposed                          | :declined  => :scheduler
+  :approved                          | :on_hold   => :scheduler
+  :proposed or :approved or :on_hold | :withdrawn => :owner
+  :declined or :withdrawn            | :proposed  => :owner
+  _                                  | _          => :nobody
 }
 
 pub fn science_case(db: State, user: User, project_id: Str) -> ScienceCase? {

@@ -13,6 +13,8 @@ pub type Total = Int where 1 <= it <= 4_380, "Enter a whole number of hours, fro
 
 pub type ScienceCase = Text where it.char_count() <= 4_000, "Keep this to 4,000 characters."
 
+pub type Note = Text where it.char_count() <= 500, "Keep this to 500 characters."
+
 pub type RightAscension = F64 where 0.0 <= it <= 360.0, "Enter degrees, from 0 to 360."
 pub type Declination = F64 where -90.0 <= it <= 90.0, "Enter degrees, from -90 to 90."
 
@@ -37,3 +39,6 @@ pub data Project {
   number: Int = 0,    // how many projects came before it, which gives it its color
   revision: Int = 1,  // This goes up with each edit, so that nobody approves one unread.
 }
+
+// A line of a project's history. `deed` follows its author's name, as in "approved the project".
+pub data Event { at: Moment, author_id: Text, deed: Text, note: Text }

@@ -6,6 +6,7 @@ import server/private_rows { Private }
 import ../share/hours { Hour }
 import ../share/labels
 import ./access
+import ./history
 import ./marking { Marks }
 import ./project { Declination, Project, RightAscension, ScienceCase, Target, Title, Total }
 import ./state { State }
@@ -34,30 +35,32 @@ fn details_of(db: State, user: User, id: Str, saved: Project) -> Details {
 
 // Returns the new project's id.
 export mutation propose(user: User, edit db: State, edit tx: Tx, proposal: Details) -> Text {
+  check_may_propose(db, user)
+  id = tx.new_id()
+  Details { title, target, total, right_ascension, declination, science_case } = proposal
+  number = db.projects.size()
+  saved = Project { owner_id: user.id, title, target, total, right_ascension, declination, number }
+  db.projects.insert(id, saved)
+  db.science_cases.insert(id, Private(user.id, science_case))
+  history.record(edit db, edit tx, id, saved, "proposed the project")
+  id
+}
+
+pub fn check_may_propose(db: State, user: User) {
   waiting =
     db.projects.all().values().count(it => access.is_owner(user, it) and it.status is :proposed)
   if waiting >= max_waiting {
     fail calls.invalid("You already have {max_waiting} proposals waiting for the scheduler.")
   }
-
-  id = tx.new_id()
-  Details { title, target, total, right_ascension, declination, science_case } = proposal
-  number = db.projects.size()
-  db.projects.insert(id, Project {
-    owner_id: user.id,
-    title,
-    target,
-    total,
-    right_ascension,
-    declination,
-    number,
-  })
-
-  db.science_cases.insert(id, Private(user.id, science_case))
-  id
 }
 
-export mutation revise(user: User, edit db: State, id: Text, change: Edit<Details>) -> Details {
+export mutation revise(
+  user: User,
+  edit db: State,
+  edit tx: Tx,
+  id: Text,
+  change: Edit<Details>,
+) -> Details {
   saved = access.own_project(db, user, id)
   previous = details_of(db, user, id, saved)
   revised = change.over(previous)
@@ -83,6 +86,13 @@ export mutation revise(user: User, edit db: State, id: Text, change: Edit<Detail
   })
 
   db.science_cases.put(id, Private(user.id, science_case))
+  deed = if total == saved.total {
+    "edited the details"
+  } else {
+    "changed the total from {saved.total} to {labels.count(total)}"
+  }
+
+  history.record(edit db, edit tx, id, saved, deed)
   revised
 }
 
@@ -98,4 +108,7 @@ export mutation mark_window(user: User, edit db: State, edit tx: Tx, id: Text, m
   }
 
   db.projects.put(id, Project { ..saved, window, revision: saved.revision + 1 })
+  (added, removed) = (window.difference(saved.window).size, saved.window.difference(window).size)
+  deed = "changed the window, adding {labels.count(added)} and removing {removed}"
+  history.record(edit db, edit tx, id, saved, deed)
 }

@@ -8,7 +8,7 @@ import server/private_rows { Private }
 import server/saved_state { Tx }
 import server/store
 import ../share/hours { Hour }
-import ./project { Project, ScienceCase }
+import ./project { Event, Project, ScienceCase }
 import ./roles { Role }
 
 // A form shows the message that follows each `where`.
@@ -35,6 +35,12 @@ pub type State {
   // The key is the hour, so no hour can belong to two projects.
   pub reservations: store.Table<Hour, Reservation, store.InMemory, ReservationIndexes> =
     store.Table(),
+
+  // By project id, and then event id.
+  pub events: store.Table<(Text, Text), Private<Event>> = store.Table(),
+
+  // The project's id for each event that its astronomer hasn't dismissed, by user id and event id.
+  pub news: store.Table<(Text, Text), Text> = store.Table(),
 }
 
 pub State is store.Tables
@@ -58,7 +64,8 @@ pub State is saved_state.Stored {
 
   fn rules(before: State, after: State, edit tx: Tx) {
     // A new table won't compile until it's listed here. Give it a rule in rules.stet.
-    State { names, dark_hours: _, projects: _, science_cases, reservations: _ } = after
+    State { names, dark_hours: _, projects: _, science_cases, reservations: _, events, news: _ } =
+      after
 
     only_own_name = names.all_changes(before.names, (id, _, _) => id == tx.user_id)
     tx.guard_rule(
@@ -68,6 +75,8 @@ pub State is saved_state.Stored {
 
     only_own_case = science_cases.all_old_rows(before.science_cases, row => row.owner == tx.user_id)
     tx.guard_rule("only its author edits a science case", only_own_case)
+
+    tx.guard_rule("history is never rewritten", events.all_old_rows(before.events, _ => false))
 
     kept_darkness = tx.keeps_rule(
       "only a scheduler enters dark hours",

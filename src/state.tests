@@ -12,6 +12,8 @@ pub fn sample_state() -> State {
   sample.projects.put("crab", approved("ann", "Crab", 4, span(1, 19, 6)))
   sample.projects.put("vela", approved("bo", "Vela", 2, span(1, 22, 1)))
   sample.science_cases.put("crab", Private("ann", "It flares."))
+  event = Event { at: sample_now(), author_id: "sam", deed: "approved the project", note: "" }
+  sample.events.put(("crab", "1"), Private("ann", event))
   force(edit sample, "crab", [march(1, 19), march(1, 3)])
   sample
 }
@@ -47,6 +49,10 @@ test "only a scheduler can set someone else's name" {
 test "only its author edits a science case" {
   expect broken_by("ann", db => db.science_cases.remove("crab")) == ""
   expect broken_by(each("bo", "sam"), db => db.science_cases.remove("crab")).contains("its author")
+}
+
+test "history is never rewritten" {
+  expect broken_by(each("ann", "sam"), db => db.events.remove(("crab", "1"))).contains("history")
 }
 
 test "only a scheduler enters dark hours" {

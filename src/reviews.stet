@@ -1,0 +1,64 @@
+// How a project's status changes. A scheduler gives verdicts, and its astronomer can withdraw it or
+// propose it again.
+import calls
+import calls { Seen }
+import server/backend { Tx, User }
+import ../share/hours
+import ./access
+import ./history
+import ./project { Note, Project, Status }
+import ./proposals
+import ./state { State }
+
+// A project as someone saw it when they decided.
+pub data Version { id: Text, status: Status, revision: Int }
+
+pub fn Version.new(id: Str, saved: Project) -> Version {
+  Version { id, status: saved.status, revision: saved.revision }
+}
+
+// The statuses that the user may give a project now.
+pub data Choices { version: Version, statuses: List<Status> }
+
+export query choices(user: User, db: State, id: Text) -> Choices {
+  saved = access.confided_project(db, user, id)
+  statuses = Status.all.filter(status => access.may_set_status(user, saved, status))
+  Choices { version: Version(id, saved), statuses }
+}
+
+export mutation set_status(
+  user: User,
+  edit db: State,
+  edit tx: Tx,
+  seen: Seen<Version>,
+  status: Status,
+  note: Note = "",
+) {
+  id = seen.value.id
+  saved = access.confided_project(db, user, id)
+  seen.check_unchanged(Version(id, saved))
+  if not access.may_set_status(user, saved, status) {
+    fail calls.forbidden("You can't mark this project as {status.label.lower_ascii()}.")
+  }
+
+  if status is :proposed { proposals.check_may_propose(db, user) }
+  if status is :withdrawn { free_future_hours(edit db, id, tx.now) }
+
+  was_ever_approved = saved.was_ever_approved or status is :approved
+  db.projects.put(id, Project { ..saved, status, was_ever_approved })
+  history.record(edit db, edit tx, id, saved, deed_for(status), note: note)
+}
+
+fn free_future_hours(edit db: State, id: Str, now: Moment) {
+  for hour in db.hours_held(id) {
+    if not hours.has_begun(hour, now) { db.reservations.remove(hour) }
+  }
+}
+
+table deed_for(status: Status) -> Str {
+  :proposed  => "proposed the project again"
+  :approved  => "approved the project"
+  :on_hold   => "put the project on hold"
+  :declined  => "declined the project"
+  :withdrawn => "withdrew the project"
+}

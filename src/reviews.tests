@@ -1,0 +1,73 @@
+import server/scenarios { TestClient }
+import ../share/hours { span }
+import ./account { joined, signed_in }
+import ./main { play }
+import ./proposals { adding, proposed, set_total }
+
+with scenarios
+
+pub fn decide(person: TestClient, id: Str, status: Status, note: Str = "") {
+  version = person.send(Server.reviews.choices(id)).version
+  person.send(Server.reviews.set_status(Seen.of(version), status, note: note))
+}
+
+test "a scheduler gives verdicts, and an astronomer withdraws or proposes again" {
+  play(() => {
+    (ann, scheduler) = (joined("ann"), signed_in("admin"))
+    crab = proposed(ann, "Crab", 4, [])
+    expect_choices(ann, crab, [:withdrawn])
+    expect_choices(scheduler, crab, [:approved, :declined])
+
+    decide(scheduler, crab, :declined)
+    expect_choices(ann, crab, [:proposed])
+    expect_choices(scheduler, crab, [:approved])
+
+    decide(scheduler, crab, :approved)
+    expect_choices(ann, crab, [:withdrawn])
+    expect_choices(scheduler, crab, [:on_hold])
+
+    decide(scheduler, crab, :on_hold)
+    expect_choices(ann, crab, [:withdrawn])
+    expect_choices(scheduler, crab, [:approved])
+
+    decide(ann, crab, :withdrawn)
+    expect_choices(ann, crab, [:proposed])
+    expect_choices(scheduler, crab, [])
+  })
+}
+
+// Expects that the person is offered just these, and that the server refuses them any other.
+fn expect_choices(person: TestClient, id: Str, offered: [Status]) {
+  expect person.send(Server.reviews.choices(id)).statuses == offered
+  for status in Status.all.filter(it => not offered.has(it)) {
+    expect decide(person, id, status) fails e and e.kind is :forbidden
+  }
+}
+
+test "another astronomer can't change a project's status" {
+  play(() => {
+    (ann, bo) = (joined("ann"), joined("bo"))
+    crab = proposed(ann, "Crab", 4, [])
+    decide(signed_in("admin"), crab, :approved)
+    seen = Seen.of(ann.send(Server.reviews.choices(crab)).version)
+    for status in Status.all {
+      expect bo.send(Server.reviews.set_status(seen, status)) fails e and e.kind is :forbidden
+    }
+  })
+}
+
+test "a proposal isn't approved if its total or window has changed since the scheduler saw it" {
+  play(() => {
+    (ann, scheduler) = (joined("ann"), signed_in("admin"))
+    crab = proposed(ann, "Crab", 4, [])
+    seen = Seen.of(scheduler.send(Server.reviews.choices(crab)).version)
+    if each(true, false) {
+      set_total(ann, crab, 400)
+    } else {
+      ann.send(Server.proposals.mark_window(crab, adding(span(2, 20, 23))))
+    }
+
+    expect scheduler.send(Server.reviews.set_status(seen, :approved)) fails e
+      and e.code == "changed_elsewhere"
+  })
+}
