@@ -40,3 +40,4 @@
 - Withdrawing a project frees its hours that haven't begun. A withdrawn or declined project can be proposed again.
 - A scheduler may approve their own project, since a small observatory may have only one. Its history shows who did.
 - An astronomer is told of whatever someone else does to their project, until they dismiss the notice.
+- A reserved hour counts as observed once it begins. If it was lost, as to cloud, a scheduler releases it, and the project needs it again.

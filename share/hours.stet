@@ -43,3 +43,17 @@ pub const max_nights_ahead = 730
 pub fn is_too_far_ahead(hour: Hour, now: Moment) -> Bool {
   time.days_between(tonight(now), night_of(hour)) > max_nights_ahead
 }
+
+// Groups hours into runs, in order. A run's hours follow one another in a single night.
+pub fn runs(chosen: [Hour]) -> List<List<Hour>> {
+  var found = List<List<Hour>>()
+  for hour in chosen.sorted() {
+    if slot_of(hour) > 0 and found.last()?.last() == hour - 1 {
+      found[found.size - 1].push(hour)
+    } else {
+      found.push([hour])
+    }
+  }
+
+  found
+}

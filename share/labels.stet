@@ -23,3 +23,10 @@ pub fn hour(start: Hour) -> Text {
 }
 
 pub fn count(number: Int) -> Text { number.with_noun("hour", "hours") }
+
+// One of `hours.runs`, from its start to its end.
+pub fn run(adjoining: [Hour]) -> Text {
+  "{hour(adjoining[0])}–{clock(hours.slot_of(adjoining[0]) + adjoining.size)}"
+}
+
+pub fn several(chosen: [Hour]) -> Text { hours.runs(chosen).map(it => run(it)).join("; ") }

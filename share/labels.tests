@@ -2,3 +2,9 @@ import ./hours { march }
 
 expect hour(march(1, 19)) == "Mon 1 Mar, 19:00"
 expect hour(march(7, 2)) == "Sun 7 Mar, 02:00"
+
+expect several([march(1, 0), march(1, 23), march(1, 2)])
+  == "Mon 1 Mar, 23:00–01:00; Mon 1 Mar, 02:00–03:00"
+
+// A day lies between one night's last hour and the next night's first.
+expect several([march(1, 6), march(2, 19)]) == "Mon 1 Mar, 06:00–07:00; Tue 2 Mar, 19:00–20:00"

@@ -1,9 +1,25 @@
 // Each night's dark hours.
-import server/backend { Now, User }
+import calls
+import server/backend { Now, Staff, User }
 import ../share/hours
 import ../share/hours { Hour }
+import ../share/labels
+import ./marking { Marks }
 import ./state { State }
 
 export query upcoming(_user: User, db: State, now: Now) -> List<Hour> {
   db.dark_hours.all().keys().filter(hour => not hours.has_begun(hour, now))
+}
+
+export mutation mark(_: Staff, edit db: State, now: Now, marks: Marks) {
+  marks.check_dates(now)
+  for hour in marks.removed {
+    if db.reservations.has(hour) {
+      fail calls.invalid("{labels.hour(hour)} is reserved. Release it on the calendar first.")
+    }
+
+    db.dark_hours.remove(hour)
+  }
+
+  for hour in marks.added { db.dark_hours.put(hour, ()) }
 }

@@ -17,6 +17,9 @@ pub data Entries { items: List<Entry>, next: Text? }
 const page_size = 10
 
 pub fn record(edit db: State, edit tx: Tx, id: Str, subject: Project, deed: Str, note: Str = "") {
+  claim identical(db, State { ..old db, events: db.events, news: db.news })
+  claim tx.now == old tx.now and tx.user_id == old tx.user_id and tx.role == old tx.role
+
   event_id = tx.new_id()
   event = Event { at: tx.now, author_id: tx.user_id, deed, note }
   db.events.insert((id, event_id), Private(subject.owner_id, event))

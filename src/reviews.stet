@@ -5,6 +5,7 @@ import calls { Seen }
 import server/backend { Tx, User }
 import ../share/hours
 import ./access
+import ./booking
 import ./history
 import ./project { Note, Project, Status }
 import ./proposals
@@ -42,17 +43,14 @@ export mutation set_status(
   }
 
   if status is :proposed { proposals.check_may_propose(db, user) }
-  if status is :withdrawn { free_future_hours(edit db, id, tx.now) }
+  if status is :withdrawn {
+    upcoming = db.hours_held(id).filter(hour => not hours.has_begun(hour, tx.now))
+    booking.free(edit db, Set.of(upcoming))
+  }
 
   was_ever_approved = saved.was_ever_approved or status is :approved
   db.projects.put(id, Project { ..saved, status, was_ever_approved })
   history.record(edit db, edit tx, id, saved, deed_for(status), note: note)
-}
-
-fn free_future_hours(edit db: State, id: Str, now: Moment) {
-  for hour in db.hours_held(id) {
-    if not hours.has_begun(hour, now) { db.reservations.remove(hour) }
-  }
 }
 
 table deed_for(status: Status) -> Str {

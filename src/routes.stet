@@ -7,6 +7,7 @@ import ./darkness
 import ./history
 import ./people
 import ./proposals
+import ./reservations
 import ./reset
 import ./reviews
 import ./state { database }
@@ -25,6 +26,7 @@ pub fn add(edit router: backend.Router) {
   history.add_routes(edit router)
   people.add_routes(edit router)
   proposals.add_routes(edit router)
+  reservations.add_routes(edit router)
   reset.add_routes(edit router)
   reviews.add_routes(edit router)
   backend.add_sign_out(edit router, database)

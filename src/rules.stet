@@ -80,19 +80,27 @@ fn reserved_hours_are_in_window(before: State, after: State) -> Bool {
     after.projects.get(reservation.project_id) is some(project) and project.window.has(hour)
   })
 
-  stay_inside = after.projects.all_changes(before.projects, (id, _, edited) => {
-    edited is some(project) and after.hours_held(id).all(hour => project.window.has(hour))
+  stay_inside = after.projects.all_changes(before.projects, (id, old_project, new_project) => {
+    previous = old_project else return true
+    project = new_project else return false
+    after.hours_held(id).all(hour => project.window.has(hour) or not previous.window.has(hour))
   })
 
   start_inside and stay_inside
 }
 
 fn holdings_are_within_totals(before: State, after: State) -> Bool {
-  after.reservations.all_new_values(
-    before.reservations,
-    reservation => reservation.project_id,
-    id => after.is_within_total(id),
-  ) and after.projects.all_changes(before.projects, (id, _, _) => after.is_within_total(id))
+  start_within = after.reservations.all_changes(before.reservations, (_, _, taken) => {
+    reservation = taken else return true
+    after.is_within_total(reservation.project_id)
+  })
+
+  stay_within = after.projects.all_changes(before.projects, (id, old_project, new_project) => {
+    previous = old_project else return true
+    new_project?.total == previous.total or after.is_within_total(id)
+  })
+
+  start_within and stay_within
 }
 
 fn State.is_within_total(self, id: Str) -> Bool {

@@ -7,7 +7,14 @@ pub fn State.hours_held(self, project_id: Str) -> List<Hour> {
 }
 
 pub fn State.held(self, project_id: Str) -> Int {
+  claim result == min(@reservation_count(project_id), 1 << 50)
+
   @reservations.count_by(it => it.project, project_id)
+}
+
+// What `held` counts, for proofs. They only trust an index's count up to 1 << 50.
+pub spec fn State.reservation_count(self, project_id: Str) -> Int {
+  @reservations.rows_with(it => it.project, project_id).size()
 }
 
 pub fn State.still_needed(self, id: Str, project: Project) -> Int { project.total - @held(id) }

@@ -1,0 +1,127 @@
+// Whether a project may take some hours. Nothing here is cached, so a change to any project counts
+// from the moment that it's saved.
+import ../share/hours
+import ../share/hours { Hour }
+import ./project { Project }
+import ./state { Reservation, State }
+
+pub type Obstacle =
+  | not_approved
+  | begun(Hour)
+  | not_dark(Hour)
+  | outside_window(Hour)
+  | taken(Hour)
+  | too_many(still_needed: Int)
+  | needed_by(Squeeze)
+
+// How another project would be left.
+pub data Squeeze { target: Text, usable: Int, still_needed: Int }
+
+// Reserves all of the hours, or else fails with an Obstacle and reserves none.
+pub fn book(edit db: State, id: Str, taker: Project, wanted: Set<Hour>, now: Moment) {
+  // The rules would all hold if everything were refused, so this says exactly what's accepted.
+  claim succeeds
+    == (taker.status is :approved
+      and are_available(old db, taker, wanted, now)
+      and (old db).held(id) + wanted.size <= taker.total
+      and is_fair(old db, id, wanted, now))
+
+  // Whoever could have used one of these hours can still finish.
+  claim every other_id, other in db.projects.contents() {
+    if succeeds and other_id != id and other.status is :approved and other.window.has_any(wanted) {
+      db.spare(other_id, other, now) >= 0
+    }
+  }
+
+  if taker.status is not :approved { fail Obstacle.not_approved }
+  check_available(db, taker, wanted, now)
+  if wanted.size > db.still_needed(id, taker) { fail Obstacle.too_many(db.still_needed(id, taker)) }
+  check_fair(db, id, wanted, now)
+  assign(edit db, id, wanted)
+  prove every other: Project {
+    db.usable(other, now) == usable_without(old db, other, wanted, now)
+  }
+}
+
+fn assign(edit db: State, id: Str, wanted: Set<Hour>) {
+  proved require every hour in wanted { not db.reservations.has(hour) }
+  claim identical(db, State { ..old db, reservations: db.reservations })
+  claim every hour: Hour {
+    if wanted.has(hour) {
+      db.reservations.row(hour)?.project_id == id
+    } else {
+      db.reservations.row(hour) == (old db).reservations.row(hour)
+    }
+  }
+
+  claim db.held(id) <= (old db).held(id) + wanted.size
+  claim every other_id: Text {
+    other_id == id or db.reservation_count(other_id) == (old db).reservation_count(other_id)
+  }
+
+  for hour in wanted {
+    invariant every other_id: Text {
+      other_id == id or db.reservation_count(other_id) == (old db).reservation_count(other_id)
+    }
+
+    db.reservations.insert(hour, Reservation { project_id: id })
+  }
+}
+
+pub fn free(edit db: State, freed: Set<Hour>) {
+  claim identical(db, State { ..old db, reservations: db.reservations })
+  claim every hour: Hour {
+    db.reservations.row(hour)
+      == if freed.has(hour) { none } else { (old db).reservations.row(hour) }
+  }
+
+  for hour in freed { db.reservations.remove(hour) }
+}
+
+spec fn are_available(db: State, taker: Project, wanted: Set<Hour>, now: Moment) -> Bool {
+  every hour in wanted {
+    now < hours.start_of(hour)
+      and db.dark_hours.has(hour)
+      and taker.window.has(hour)
+      and not db.reservations.has(hour)
+  }
+}
+
+spec fn is_fair(db: State, id: Str, wanted: Set<Hour>, now: Moment) -> Bool {
+  every other_id, other in db.projects.contents() {
+    if other_id != id and other.status is :approved and other.window.has_any(wanted) {
+      usable_without(db, other, wanted, now) >= other.total - db.held(other_id)
+    }
+  }
+}
+
+fn check_available(db: State, taker: Project, wanted: Set<Hour>, now: Moment) {
+  claim succeeds == are_available(db, taker, wanted, now)
+
+  for hour in wanted {
+    if hours.has_begun(hour, now) { fail Obstacle.begun(hour) }
+    if not db.dark_hours.has(hour) { fail Obstacle.not_dark(hour) }
+    if not taker.window.has(hour) { fail Obstacle.outside_window(hour) }
+    if db.reservations.has(hour) { fail Obstacle.taken(hour) }
+  }
+}
+
+fn check_fair(db: State, id: Str, wanted: Set<Hour>, now: Moment) {
+  claim succeeds == is_fair(db, id, wanted, now)
+
+  for other_id, other in db.projects.all().to_map() {
+    if other_id == id or other.status is not :approved or not other.window.has_any(wanted) {
+      continue
+    }
+
+    usable = usable_without(db, other, wanted, now)
+    still_needed = db.still_needed(other_id, other)
+    if usable < still_needed {
+      fail Obstacle.needed_by(Squeeze { target: other.target, usable, still_needed })
+    }
+  }
+}
+
+fn usable_without(db: State, other: Project, lost: Set<Hour>, now: Moment) -> Int {
+  other.window.count(hour => db.is_free(hour, now) and not lost.has(hour))
+}

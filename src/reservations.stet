@@ -1,0 +1,85 @@
+// Reserving hours, and freeing them again.
+import calls
+import server/backend { Staff, Tx, User }
+import ../share/hours
+import ../share/hours { Hour }
+import ../share/labels
+import ./access
+import ./booking
+import ./booking { Obstacle }
+import ./history
+import ./project { Note }
+import ./state { State }
+
+pub type Hours = Set<Hour> where it.size > 0, "Choose at least one hour."
+
+export mutation reserve(user: User, edit db: State, edit tx: Tx, id: Text, wanted: Hours) {
+  taker = access.own_project(db, user, id)
+  booking.book(edit db, id, taker, wanted, tx.now) catch obstacle {
+    fail calls.invalid(explain(obstacle))
+  }
+
+  history.record(edit db, edit tx, id, taker, "reserved {labels.several(wanted.keys())}")
+}
+
+fn explain(obstacle: Obstacle) -> Text {
+  match obstacle {
+    :not_approved => "Only an approved project can reserve hours."
+    :begun(hour) => "{labels.hour(hour)} has already begun."
+    :not_dark(hour) => "{labels.hour(hour)} isn't a dark hour."
+    :outside_window(hour) => "{labels.hour(hour)} is outside this project's viewing window."
+    :taken(hour) => "{labels.hour(hour)} has already been reserved."
+    :too_many(0) => "This project already has all the hours that it asked for."
+    :too_many(still_needed) => "This project only needs {labels.count(still_needed)} more."
+    :needed_by(other) => "That would leave {other.target} with {other.usable.with_noun("usable hour", "usable hours")}, and it still needs {other.still_needed}."
+  }
+}
+
+export mutation give_back(user: User, edit db: State, edit tx: Tx, id: Text, freed: Hours) {
+  holder = access.own_project(db, user, id)
+  check_held(db, id, freed)
+  if freed.any(hour => hours.has_begun(hour, tx.now)) {
+    fail calls.invalid("Once an hour has begun, only the scheduler can release it.")
+  }
+
+  booking.free(edit db, freed)
+  history.record(edit db, edit tx, id, holder, "gave back {labels.several(freed.keys())}")
+}
+
+// A scheduler can also release an hour that has passed, as when it was lost to cloud. With
+// `is_lost`, the hours stop being dark in the same change, so nobody can take them in between.
+export mutation release(
+  staff: Staff,
+  edit db: State,
+  edit tx: Tx,
+  id: Text,
+  freed: Hours,
+  reason: Note,
+  is_lost: Bool,
+) {
+  holder = access.visible_project(db, User.of_staff(staff), id)
+  check_held(db, id, freed)
+  booking.free(edit db, freed)
+  if is_lost {
+    for hour in freed { db.dark_hours.remove(hour) }
+  }
+
+  history.record(
+    edit db,
+    edit tx,
+    id,
+    holder,
+    "released {labels.several(freed.keys())}",
+    note: reason,
+  )
+}
+
+// The caller names the project that they saw, so an old screen can't free a newer reservation by
+// some other project.
+fn check_held(db: State, id: Str, freed: Set<Hour>) {
+  for hour in freed {
+    if db.reservations.get(hour)?.project_id != id {
+      fail calls.invalid("That project no longer holds {labels.hour(hour)}.")
+    }
+  }
+}

@@ -1,0 +1,180 @@
+import tasks
+import server/scenarios { anonymous, kill, start, wait }
+import ../share/hours { span }
+import ./account { joined }
+import ./main { play }
+import ./observatory { Observatory, giving_back, refusal, releasing, reserving, set_up }
+import ./proposals { adding, proposed, removing, set_total }
+import ./reviews { decide }
+import ./darkness
+
+with scenarios
+
+test "an hour has to be dark, inside the window, free and needed" {
+  play(() => {
+    Observatory { ann, bo, crab, vela, .. } = set_up()
+    expect refusal(ann, reserving(crab, 19, 21)) == "Tue 2 Mar, 19:00 isn't a dark hour."
+    expect refusal(bo, reserving(vela, 0, 2))
+      == "Tue 2 Mar, 01:00 is outside this project's viewing window."
+    expect refusal(bo, reserving(vela, 22, 1)) == "This project only needs 2 hours more."
+
+    bo.send(reserving(vela, 23, 1))
+    expect refusal(ann, reserving(crab, 22, 0)) == "Tue 2 Mar, 23:00 has already been reserved."
+    expect refusal(bo, reserving(vela, 22, 23))
+      == "This project already has all the hours that it asked for."
+    ann.send(reserving(crab, 20, 23))
+  })
+}
+
+test "another project's spare hour can be taken, but no more" {
+  play(() => {
+    Observatory { ann, crab, .. } = set_up()
+    why = "That would leave Vela with 1 usable hour, and it still needs 2."
+    expect refusal(ann, reserving(crab, 22, 0)) == why
+    ann.send(reserving(crab, 22, 23))
+    expect refusal(ann, reserving(crab, 23, 0)) == why
+
+    ann.send(giving_back(crab, 22, 23))
+    ann.send(reserving(crab, 23, 0))
+  })
+}
+
+type Squeezing = higher_total | narrower_window | less_darkness | new_approval | time_passing
+
+test "whatever leaves a project with nothing to spare protects its hours at once" {
+  play(() => {
+    Observatory { sam, ann, bo, crab, vela } = set_up()
+    match each(Squeezing.all) {
+      :higher_total => set_total(bo, vela, 3)
+      :narrower_window => bo.send(Server.proposals.mark_window(vela, removing(span(2, 22, 23))))
+      :less_darkness => sam.send(Server.darkness.mark(removing(span(2, 22, 23))))
+      :new_approval => decide(sam, proposed(ann, "LMC", 1, span(2, 0, 1)), :approved)
+      :time_passing => wait(35h)  // until just after 22:00 on Tuesday
+    }
+
+    expect refusal(ann, reserving(crab, 0, 1)).starts_with("That would leave")
+  })
+}
+
+test "a project that's short only blocks the hours that it could use" {
+  play(() => {
+    Observatory { ann, bo, crab, vela, .. } = set_up()
+    set_total(bo, vela, 10)
+    ann.send(reserving(crab, 21, 22))
+    expect refusal(ann, reserving(crab, 22, 23)).starts_with("That would leave Vela")
+    bo.send(reserving(vela, 22, 1))
+  })
+}
+
+test "a project that isn't approved can't reserve, and isn't protected" {
+  play(() => {
+    Observatory { sam, ann, bo, crab, vela } = set_up()
+    decide(sam, vela, :on_hold)
+    for id in [vela, proposed(bo, "LMC", 3, span(2, 22, 1))] {
+      expect refusal(bo, reserving(id, 22, 23)) == "Only an approved project can reserve hours."
+    }
+
+    ann.send(reserving(crab, 22, 1))
+  })
+}
+
+test "only its astronomer reserves or gives back a project's hours, and only a scheduler releases" {
+  play(() => {
+    Observatory { sam, ann, bo, crab, .. } = set_up()
+    ann.send(reserving(crab, 20, 21))
+    for call in [reserving(crab, 21, 22), giving_back(crab, 20, 21)] {
+      expect bo.send(call) fails e and e.kind is :forbidden
+      expect sam.send(call) fails e and e.kind is :forbidden
+      expect anonymous().send(call) fails e and e.kind is :signed_out
+    }
+
+    expect ann.send(releasing(crab, 20, 21)) fails e and e.kind is :forbidden
+    sam.send(releasing(crab, 20, 21))
+  })
+}
+
+test "an hour that has begun can only be released" {
+  play(() => {
+    Observatory { sam, ann, crab, .. } = set_up()
+    ann.send(reserving(crab, 20, 21))
+    wait(34h)
+    expect refusal(ann, reserving(crab, 21, 22)) == "Tue 2 Mar, 21:00 has already begun."
+    expect refusal(ann, giving_back(crab, 20, 21))
+      == "Once an hour has begun, only the scheduler can release it."
+    sam.send(releasing(crab, 20, 21))
+  })
+}
+
+test "a release from an old screen doesn't free another project's newer reservation" {
+  play(() => {
+    Observatory { sam, ann, bo, crab, vela } = set_up()
+    ann.send(reserving(crab, 22, 23))
+    ann.send(giving_back(crab, 22, 23))
+    bo.send(reserving(vela, 22, 23))
+    expect refusal(sam, releasing(crab, 22, 23)) == "That project no longer holds Tue 2 Mar, 22:00."
+    expect refusal(ann, giving_back(crab, 22, 23)).contains("no longer holds")
+  })
+}
+
+test "a released hour is free again, unless it was lost" {
+  play(() => {
+    Observatory { sam, ann, crab, .. } = set_up()
+    ann.send(reserving(crab, 20, 22))
+    sam.send(releasing(crab, 20, 21))
+    sam.send(releasing(crab, 21, 22, is_lost: true))
+    ann.send(reserving(crab, 20, 21))
+    expect refusal(ann, reserving(crab, 21, 22)).contains("isn't a dark hour")
+  })
+}
+
+test "the dark hours, a window and a total can't be cut from under a reservation" {
+  play(() => {
+    Observatory { sam, ann, crab, .. } = set_up()
+    ann.send(reserving(crab, 20, 22))
+    cut = removing(span(2, 21, 23))
+    expect refusal(sam, Server.darkness.mark(cut))
+      == "Tue 2 Mar, 21:00 is reserved. Release it on the calendar first."
+    expect refusal(ann, Server.proposals.mark_window(crab, cut)).contains("Give it back")
+    expect set_total(ann, crab, 1) fails e and e.message.contains("already holds 2 hours")
+    set_total(ann, crab, 2)
+  })
+}
+
+test "withdrawing frees the hours to come, and keeps those that were observed" {
+  play(() => {
+    Observatory { sam, ann, crab, .. } = set_up()
+    ann.send(reserving(crab, 20, 22))
+    wait(33h)
+    decide(ann, crab, :withdrawn)
+    expect refusal(sam, releasing(crab, 21, 22)).contains("no longer holds")
+    sam.send(releasing(crab, 20, 21))
+  })
+}
+
+test "three astronomers race for different hours of a project with one to spare, and one wins" {
+  play(() => {
+    Observatory { sam, .. } = set_up()
+    racers = ["cy", "di", "ed"].map(name => joined(name))
+    ids = racers.map(racer => proposed(racer, "Survey", 1, span(2, 20, 4)))
+    for id in ids { decide(sam, id, :approved) }
+    simulate(only: [], () => {
+      replies = tasks.map_index(3, i => racers[i].post_call(reserving(ids[i], 22 + i, 23 + i)))
+      expect replies.map(reply => reply.status()).sorted() == [200, 400, 400]
+    })
+  })
+}
+
+test "a reservation is saved once, even if the server crashes or its disk fails" {
+  play(() => {
+    Observatory { ann, crab, .. } = set_up()
+    same_call = ann.with_header("idempotency-key", "first-reservation")
+    _ = simulate(() => same_call.post_call(reserving(crab, 21, 23)))
+    same_call.send(reserving(crab, 21, 23))
+
+    kill()
+    start([])
+    deeds = ann.send(Server.history.of_project(crab, none)).items.map(entry => entry.deed)
+    expect deeds[..2] == ["reserved Tue 2 Mar, 21:00–23:00", "approved the project"]
+    expect refusal(ann, reserving(crab, 23, 0)).starts_with("That would leave Vela")
+  })
+}
