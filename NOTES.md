@@ -41,3 +41,5 @@
 - A scheduler may approve their own project, since a small observatory may have only one. Its history shows who did.
 - An astronomer is told of whatever someone else does to their project, until they dismiss the notice.
 - A reserved hour counts as observed once it begins. If it was lost, as to cloud, a scheduler releases it, and the project needs it again.
+- A project "could use" a free hour if it's approved, still needs hours and has that one in its window.
+- Suggested hours are those that other projects depend on least, and among equals the earliest.

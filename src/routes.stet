@@ -3,6 +3,7 @@ import server/backend
 import server/http
 import ./account
 import ./account_mail
+import ./calendar
 import ./darkness
 import ./history
 import ./people
@@ -11,6 +12,7 @@ import ./reservations
 import ./reset
 import ./reviews
 import ./state { database }
+import ./suggestions
 
 // To keep one user from filling the server, add `calls_per_tenant` (`stet doc OVERLOAD`).
 pub fn config() -> http.Config {
@@ -22,6 +24,7 @@ pub fn config() -> http.Config {
 // A file's add_routes serves its queries and mutations.
 pub fn add(edit router: backend.Router) {
   account.add_routes(edit router)
+  calendar.add_routes(edit router)
   darkness.add_routes(edit router)
   history.add_routes(edit router)
   people.add_routes(edit router)
@@ -29,6 +32,7 @@ pub fn add(edit router: backend.Router) {
   reservations.add_routes(edit router)
   reset.add_routes(edit router)
   reviews.add_routes(edit router)
+  suggestions.add_routes(edit router)
   backend.add_sign_out(edit router, database)
   router.background(() => account_mail.send_codes(database))
   router.background(() => account_mail.send_links(database))

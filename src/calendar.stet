@@ -1,0 +1,108 @@
+// The calendar, as it looks to one project or to the whole observatory.
+import time { Date }
+import server/backend { Now, User }
+import ../share/hours
+import ../share/hours { Hour }
+import ../share/weeks
+import ./access
+import ./demand
+import ./demand { Contender }
+import ./standing
+import ./standing { Standing }
+import ./state { State }
+
+// What a dark hour means to the chosen project.
+pub type Prospect =
+  | reserved
+  | missed     // It began with nobody on it.
+  | outside    // the project's window
+  | clear      // No other project could use it.
+  | shared     // Others could, and they all have hours to spare.
+  | protected  // Another project depends on it.
+  | standoff   // Several projects depend on it, so none of them may take it.
+
+// Another project that could use a free hour.
+pub data Rival { key id: Text, target: Text, number: Int, spare: Int }
+
+pub data DarkHour {
+  key hour: Hour,
+  prospect: Prospect,
+  holder_id: Text? = none,
+  rivals: List<Rival> = [],
+}
+
+// `dark_hours` covers the eight weeks of `weeks.page_with(week)`.
+pub data Calendar {
+  now: Moment,
+  week: Date,
+  chosen: Standing?,
+  projects: List<Standing>,
+  dark_hours: List<DarkHour>,
+}
+
+// With no `night`, this shows tonight's week. With no `project_id`, it chooses the user's first
+// approved project, and with one that names no project, such as "all", it chooses none.
+export query show(user: User, db: State, now: Now, night: Date?, project_id: Text?) -> Calendar {
+  projects = standing.all(db, user, now)
+  chosen = projects.first_where(it => match project_id {
+    some(id) => it.id == id
+    none => it.is_mine and it.status is :approved
+  })
+
+  viewpoint = chosen.map(it => Viewpoint {
+    id: it.id,
+    window: access.visible_project(db, user, it.id).window,
+  })
+
+  contenders = demand.contenders(db, now)
+  tonight = hours.tonight(now)
+  week = (night else tonight).monday()
+  (first, last) = weeks.page_with(week, tonight)
+  shown =
+    db.dark_hours.all().from(hours.at(first, 0)).through(hours.at(last, hours.per_night - 1)).keys()
+  dark_hours = shown.map(hour => describe(db, now, contenders, viewpoint, hour))
+  Calendar { now, week, chosen, projects, dark_hours }
+}
+
+data Viewpoint { id: Text, window: Set<Hour> }
+
+fn describe(
+  db: State,
+  now: Moment,
+  contenders: [Contender],
+  viewpoint: Viewpoint?,
+  hour: Hour,
+) -> DarkHour {
+  if db.reservations.get(hour) is some(reservation) {
+    return DarkHour { hour, prospect: :reserved, holder_id: reservation.project_id }
+  }
+
+  if hours.has_begun(hour, now) { return DarkHour { hour, prospect: :missed } }
+
+  var rivals = List<Rival>()
+  for other in contenders {
+    if other.id != viewpoint?.id and other.usable.has(hour) {
+      rivals.push(Rival {
+        id: other.id,
+        target: other.target,
+        number: other.number,
+        spare: other.spare(),
+      })
+    }
+  }
+
+  is_outside = viewpoint is some(own) and not own.window.has(hour)
+  dependents = contenders.count(it => it.is_protected() and it.usable.has(hour))
+  DarkHour {
+    hour,
+    prospect: if is_outside { :outside } else { prospect_among(rivals, dependents) },
+    rivals,
+  }
+}
+
+// `dependents` counts the chosen project too, if it depends on the hour.
+fn prospect_among(rivals: [Rival], dependents: Int) -> Prospect {
+  if dependents > 1 { return :standoff }
+  if rivals.any(rival => rival.spare <= 0) { return :protected }
+  if rivals.is_empty() { :clear } else { :shared }
+}

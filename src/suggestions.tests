@@ -1,0 +1,13 @@
+fn contender(id: Str, still_needed: Int, usable: [Hour]) -> Contender {
+  Contender { id, target: id, number: 0, still_needed, usable: Set.of(usable) }
+}
+
+test "hours that nobody else wants come first, and then those of the most flexible rival" {
+  rivals = [contender("tight", 2, [1, 2, 3]), contender("loose", 1, [4, 5, 20, 21])]
+  expect pick([contender("crab", 1, [1, 4, 7, 6])] + rivals, "crab") == [6]
+  expect pick([contender("crab", 3, [1, 4, 7, 6])] + rivals, "crab") == [4, 6, 7]
+}
+
+test "no more of a rival's hours are suggested than it can spare" {
+  expect pick([contender("crab", 3, [1, 2, 3]), contender("vela", 2, [1, 2, 3])], "crab") == [1]
+}
