@@ -5,6 +5,9 @@
 /* The sky has the same colors in light and dark mode, apart from the hours that aren't dark. */
 :root {
   --night: #141938;
+  --moonlit: light-dark(#eeedf3, #3b3c47);
+  --window: #6f68ee;
+  --amber: #f5b942;
   --starlight: #e9ebff;
   --moonlight: #f6e7b4;
 }
@@ -12,6 +15,10 @@
 .shell > main.flow { max-width: 90rem }
 .account { display: flex; align-items: center; gap: .5rem; color: inherit; text-decoration: none }
 .short-form { max-width: 32rem }
+
+.legend { display: flex; flex-wrap: wrap; gap: .4rem 1.1rem; font-size: .8rem; color: var(--muted-foreground) }
+.legend > span { display: flex; align-items: center; gap: .4rem }
+.legend i { width: 1rem; height: 1rem; border-radius: 3px }
 
 .porch {
   min-height: 100dvh;

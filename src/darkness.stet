@@ -4,11 +4,19 @@ import server/backend { Now, Staff, User }
 import ../share/hours
 import ../share/hours { Hour }
 import ../share/labels
-import ./marking { Marks }
+import ./marking { Marks, Sheet }
 import ./state { State }
 
 export query upcoming(_user: User, db: State, now: Now) -> List<Hour> {
   db.dark_hours.all().keys().filter(hour => not hours.has_begun(hour, now))
+}
+
+export query sheet(_: Staff, db: State, now: Now) -> Sheet {
+  Sheet {
+    now,
+    marked: Set.of(db.dark_hours.all().keys()),
+    reserved: Set.of(db.reservations.all().keys()),
+  }
 }
 
 export mutation mark(_: Staff, edit db: State, now: Now, marks: Marks) {

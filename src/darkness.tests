@@ -1,7 +1,10 @@
-import test_tabs { open_tab }
-import server/scenarios
-import ./account { join_by_form }
+import test_tabs { css, open_tab }
+import server/scenarios { wait }
+import ../share/hours { span }
+import ./account { join_by_form, joined, signed_in }
 import ./main { play }
+import ./observatory { Observatory, reserving, set_up }
+import ./proposals { adding }
 
 test "a newcomer finds an empty calendar, and a sign-out clears every tab"
     with scenarios, test_tabs {
@@ -11,5 +14,79 @@ test "a newcomer finds an empty calendar, and a sign-out clears every tab"
     expect tab.is_visible("No dark hours have been entered yet.")
     open_tab("/").click("Sign out")
     expect tab.is_visible("Sign in") and not tab.is_visible("Calendar")
+  })
+}
+
+test "an astronomer can't enter dark hours" with scenarios, test_tabs {
+  play(() => {
+    ann = joined("ann")
+    expect not ann.open_tab("/").is_visible("Dark hours")
+    expect ann.send(Server.darkness.mark(adding(span(2, 20, 22)))) fails e and e.kind is :forbidden
+  })
+}
+
+test "a scheduler marks a block by dragging, and one hour by a click or a key"
+    with scenarios, test_tabs {
+  play(() => {
+    sam = signed_in("admin")
+    tab = sam.open_tab("/dark-hours")
+    tab.hover("Thu 4 Mar, 23:00")
+    tab.pointer_down()
+    tab.hover("Wed 3 Mar, 01:00")
+    tab.pointer_up()
+    tab.click("Thu 4 Mar, 01:00")
+    tab.press("right")
+    tab.press("space")
+    expect tab.is_visible("6 hours to add, and 0 to remove")
+    expect sam.send(Server.darkness.upcoming()).is_empty()
+
+    tab.click("Save")
+    expect sam.send(Server.darkness.upcoming()) == span(3, 23, 2) + span(4, 23, 1) + span(5, 1, 2)
+    expect tab.count(css(".hour[aria-pressed=true]")) == 6 and not tab.is_visible("Save")
+  })
+}
+
+test "the almanac replaces a night's hours, but leaves one that's reserved"
+    with scenarios, test_tabs {
+  play(() => {
+    Observatory { sam, ann, crab, .. } = set_up()
+    ann.send(reserving(crab, 3, 4))
+    tab = sam.open_tab("/dark-hours")
+    tab.type("First night", "2027-03-02")
+    tab.type("Last night", "2027-03-01")
+    tab.click("Fill in")
+    expect tab.is_visible("This is before the first night.")
+
+    tab.type("Last night", "2027-03-02")
+    tab.click("Fill in")
+    tab.click("Save")
+
+    // Twilight ends after 20:30, and the waning Moon rises soon after 02:00.
+    expect sam.send(Server.darkness.upcoming()) == span(2, 21, 2) + span(2, 3, 4)
+  })
+}
+
+test "two schedulers' changes to one night are both kept" with scenarios, test_tabs {
+  play(() => {
+    sam = set_up().sam
+    (first, second) = (sam.open_tab("/dark-hours"), signed_in("admin").open_tab("/dark-hours"))
+    first.click("Tue 2 Mar, 20:00")
+    second.click("Tue 2 Mar, 04:00")
+    first.click("Save")
+    second.click("Save")
+    expect sam.send(Server.darkness.upcoming()) == span(2, 21, 5)
+  })
+}
+
+test "a scheduler is told if an hour that they're removing has been reserved meanwhile"
+    with scenarios, test_tabs {
+  play(() => {
+    Observatory { sam, ann, crab, .. } = set_up()
+    tab = sam.open_tab("/dark-hours")
+    tab.click("Tue 2 Mar, 20:00")
+    ann.send(reserving(crab, 20, 21))
+    wait(5s)
+    tab.click("Save")
+    expect tab.has_text(css("body"), "Tue 2 Mar, 20:00 is reserved.")
   })
 }

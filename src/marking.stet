@@ -4,6 +4,9 @@ import ../share/hours
 import ../share/hours { Hour }
 import ../share/labels
 
+// What an editor starts from. The `reserved` hours can't be unmarked.
+pub data Sheet { now: Moment, marked: Set<Hour>, reserved: Set<Hour> }
+
 // This names only the hours that the person changed, so it can't undo someone else's change to any
 // other hour, however old their screen is. An hour that's in both sets is added.
 pub data Marks { added: Set<Hour> = Set(), removed: Set<Hour> = Set() }

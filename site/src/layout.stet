@@ -61,6 +61,9 @@ pub view Shell(children: view()) in Layout {
       <nav>
         <NavLink section="" href="/"><Icon name={icons.calendar_days}/>"Calendar"</NavLink>
         if @is_scheduler {
+          <NavLink section="dark-hours" href="/dark-hours">
+            <Icon name={icons.moon}/>"Dark hours"
+          </NavLink>
           <NavLink section="people" href="/people"><Icon name={icons.users}/>"People"</NavLink>
         }
       </nav>

@@ -1,0 +1,106 @@
+// The editor for the dark hours and for a project's window. Changes wait for Save, since every
+// saved one at once decides what other people may reserve.
+import calls
+import icons
+import icons { Icon }
+import router
+import time
+import time { Date }
+import widgets/toasts
+import ../../share/hours
+import ../../share/hours { Hour }
+import ../../share/labels
+import ../../src/marking { Marks, Sheet }
+import ./layout { Field }
+import ./sketch { Sketch }
+import ./sketch_grid { SketchGrid }
+
+// "Fill in" marks the hours that `suits`, and clears the rest. It first offers `fill_range`, and
+// `children` explains it.
+pub view SketchEditor(
+  sheet: Sheet,
+  backdrop: Set<Hour>? = none,
+  suits: fn(Hour) -> Bool,
+  can_fill: Bool = true,
+  fill_range: (Date, Date),
+  children: view(),
+  on.save: Marks,
+) {
+  var month = hours.tonight(sheet.now).year_month()
+  var draft = Sketch {}
+  live marks = @draft.marks(sheet)
+  live has_changes = @marks.added.size + @marks.removed.size > 0
+
+  task guard_changes {
+    run while @has_changes
+
+    await router.ask_before_leaving("Leave without saving these hours?")
+  }
+
+  fn fill(first: Date, last: Date) {
+    check_range(first, last, hours.tonight(sheet.now))
+    for hour in first.through(last).flat_map(hours.of_night) {
+      @draft.set(sheet, hour, suits(hour))
+    }
+
+    @month = first.year_month()
+    if not @has_changes { toasts.show("That leaves those nights as they are.") }
+  }
+
+  fn save() {
+    sent = copy @marks
+    await on.save(sent)
+    @draft.forget(sent)
+    toasts.show("Saved", kind: :success)
+  }
+
+  <form class="card fill" on.submit={fill(form)}>
+    children()
+    <Field label="First night" name="first" type="date" value={fill_range.0} required/>
+    <Field label="Last night" name="last" type="date" value={fill_range.1} required/>
+    <button disabled={not can_fill}><Icon name={icons.sparkles}/>"Fill in"</button>
+  </form>
+  <div class="stack">
+    <div class="row">
+      <button
+        class="icon"
+        aria-label="Previous month"
+        on.click={@month = @month.plus_months(-1) else @month}
+      >
+        <Icon name={icons.chevron_left}/>
+      </button>
+      <button
+        class="icon"
+        aria-label="Next month"
+        on.click={@month = @month.plus_months(1) else @month}
+      >
+        <Icon name={icons.chevron_right}/>
+      </button>
+      <h2>"{time.month_names[@month.month - 1]} {@month.year}"</h2>
+      <small class="muted end wide-only">
+        "Click an hour, or drag over a block. Times are CAT (UTC+2)."
+      </small>
+    </div>
+    <SketchGrid key={@month} sheet={sheet} month={@month} backdrop={backdrop} draft={edit @draft}/>
+  </div>
+  if @has_changes {
+    <div class="card row save-bar">
+      <p role="status">
+        "{labels.count(@marks.added.size)} to add, and {@marks.removed.size} to remove"
+      </p>
+      <button class="ghost end" on.click={@draft = Sketch {}}>"Discard"</button>
+      <button class="primary" on.click={await save()}>"Save"</button>
+    </div>
+  }
+}
+
+fn check_range(first: Date, last: Date, tonight: Date) {
+  if first < tonight { fail calls.invalid("That night has passed.", field: "first") }
+  if last < first {
+    fail calls.invalid("This is before the first night.", field: "last")
+  }
+
+  if time.days_between(tonight, last) > hours.max_nights_ahead {
+    fail calls.invalid("The calendar only goes two years ahead.", field: "last")
+  }
+}
