@@ -30,3 +30,9 @@ pub fn run(adjoining: [Hour]) -> Text {
 }
 
 pub fn several(chosen: [Hour]) -> Text { hours.runs(chosen).map(it => run(it)).join("; ") }
+
+// The date that a calendar shows during an hour after midnight.
+pub fn morning_of(start: Hour) -> Text? {
+  if hours.oclock(hours.slot_of(start)) >= 12 { return none }
+  night(try hours.night_of(start).plus_days(1))
+}

@@ -12,3 +12,5 @@ pub fn page_with(week: Date, tonight: Date) -> (Date, Date) {
   first = shifted(week, -time.days_between(tonight.monday(), week).floor_mod(nights_per_page))
   (first, shifted(first, nights_per_page - 1))
 }
+
+pub fn nights_from(monday: Date) -> List<Date> { monday.through(shifted(monday, 6)) }

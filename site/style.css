@@ -16,6 +16,48 @@
 .account { display: flex; align-items: center; gap: .5rem; color: inherit; text-decoration: none }
 .short-form { max-width: 32rem }
 
+.with-aside { display: grid; grid-template-columns: minmax(0, 1fr) 19rem; gap: 1.5rem; align-items: start }
+.with-aside > aside { position: sticky; top: 4.5rem }
+.with-aside > aside .card { padding: 1rem; --gap: .7rem }
+main > header select { width: auto; max-width: 12rem }
+
+.brief-list { display: grid; gap: .45rem; margin: 0; padding: 0; list-style: none }
+.brief-list > li { display: flex; flex-wrap: wrap; align-items: center; gap: .3rem .5rem; margin: 0 }
+.brief-list > li > :is(.badge, button) { margin-inline-start: auto }
+.brief-list a { color: inherit; text-decoration: none }
+.brief-list a:hover { text-decoration: underline }
+
+@media (width < 64rem) {
+  .with-aside { grid-template-columns: minmax(0, 1fr) }
+  .with-aside > aside { position: static }
+  .hour-panel { position: fixed; inset: auto .5rem 4.5rem; z-index: 2; max-height: 60dvh; overflow: auto; box-shadow: 0 4px 32px #0008 }
+}
+
+/* Each project has a color, which is pale enough to carry dark text. */
+.project-0 { --project: #7dd3fc }
+.project-1 { --project: #f9a8d4 }
+.project-2 { --project: #bef264 }
+.project-3 { --project: #fdba74 }
+.project-4 { --project: #c4b5fd }
+.project-5 { --project: #5eead4 }
+.project-6 { --project: #fde047 }
+.project-7 { --project: #fc9a9a }
+.dot { display: inline-block; flex: none; width: .7em; height: .7em; border-radius: 50%; background: var(--project); box-shadow: 0 0 0 1px #0003 }
+
+.progress { position: relative; display: block; width: 100%; height: .5rem; border-radius: 1rem; overflow: hidden; background: var(--moonlit) }
+.progress > span { position: absolute; inset-block: 0 }
+.booked { background: var(--project) }
+.observed { z-index: 1; background: oklch(from var(--project) .55 c h) }
+
+/* A dark hour's color says what it means to the chosen project. */
+.sky-reserved { background: var(--project); color: var(--night) }
+.sky-clear { background: #0f7764; color: white }
+.sky-shared { background: #3a41a0; color: white }
+.sky-protected { background: repeating-linear-gradient(135deg, #5c4512 0 6px, #43330f 6px 12px); color: var(--starlight) }
+.sky-standoff { background: repeating-linear-gradient(135deg, #8a2038 0 6px, #69182b 6px 12px); color: var(--starlight) }
+.sky-outside { background: var(--night); color: #959bc2 }
+.sky-missed { background: light-dark(#c5c6d3, #25262f); color: light-dark(#4b4d60, #9a9cb0) }
+
 .legend { display: flex; flex-wrap: wrap; gap: .4rem 1.1rem; font-size: .8rem; color: var(--muted-foreground) }
 .legend > span { display: flex; align-items: center; gap: .4rem }
 .legend i { width: 1rem; height: 1rem; border-radius: 3px }

@@ -7,10 +7,6 @@ import ../share/labels
 import ./marking { Marks, Sheet }
 import ./state { State }
 
-export query upcoming(_user: User, db: State, now: Now) -> List<Hour> {
-  db.dark_hours.all().keys().filter(hour => not hours.has_begun(hour, now))
-}
-
 export query sheet(_: Staff, db: State, now: Now) -> Sheet {
   Sheet {
     now,

@@ -1,17 +1,21 @@
 import test_tabs { css, open_tab }
-import server/scenarios { wait }
-import ../share/hours { span }
+import server/scenarios { TestClient, wait }
+import ../share/hours { Hour, span }
 import ./account { join_by_form, joined, signed_in }
 import ./main { play }
 import ./observatory { Observatory, reserving, set_up }
 import ./proposals { adding }
+
+fn saved_hours(scheduler: TestClient) -> List<Hour> {
+  scheduler.send(Server.darkness.sheet()).marked.keys()
+}
 
 test "a newcomer finds an empty calendar, and a sign-out clears every tab"
     with scenarios, test_tabs {
   play(() => {
     tab = open_tab("/")
     join_by_form(tab, "ann")
-    expect tab.is_visible("No dark hours have been entered yet.")
+    expect tab.is_visible("No dark hours have been entered for this week.")
     open_tab("/").click("Sign out")
     expect tab.is_visible("Sign in") and not tab.is_visible("Calendar")
   })
@@ -38,10 +42,10 @@ test "a scheduler marks a block by dragging, and one hour by a click or a key"
     tab.press("right")
     tab.press("space")
     expect tab.is_visible("6 hours to add, and 0 to remove")
-    expect sam.send(Server.darkness.upcoming()).is_empty()
+    expect saved_hours(sam).is_empty()
 
     tab.click("Save")
-    expect sam.send(Server.darkness.upcoming()) == span(3, 23, 2) + span(4, 23, 1) + span(5, 1, 2)
+    expect saved_hours(sam) == span(3, 23, 2) + span(4, 23, 1) + span(5, 1, 2)
     expect tab.count(css(".hour[aria-pressed=true]")) == 6 and not tab.is_visible("Save")
   })
 }
@@ -62,7 +66,7 @@ test "the almanac replaces a night's hours, but leaves one that's reserved"
     tab.click("Save")
 
     // Twilight ends after 20:30, and the waning Moon rises soon after 02:00.
-    expect sam.send(Server.darkness.upcoming()) == span(2, 21, 2) + span(2, 3, 4)
+    expect saved_hours(sam) == span(2, 21, 2) + span(2, 3, 4)
   })
 }
 
@@ -74,7 +78,7 @@ test "two schedulers' changes to one night are both kept" with scenarios, test_t
     second.click("Tue 2 Mar, 04:00")
     first.click("Save")
     second.click("Save")
-    expect sam.send(Server.darkness.upcoming()) == span(2, 21, 5)
+    expect saved_hours(sam) == span(2, 21, 5)
   })
 }
 

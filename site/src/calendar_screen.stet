@@ -1,14 +1,86 @@
-// The dark hours that are still to come.
+// The observing calendar, a week at a time, as it looks to one project or to all of them.
+import icons
+import icons { Icon }
+import time { Date }
+import ../../share/hours
+import ../../share/hours { Hour }
 import ../../share/labels
-import ../../src/darkness
+import ../../share/weeks
+import ../../src/account
+import ../../src/calendar { Calendar }
+import ./hour_panel { HourPanel }
 import ./layout { Shell }
+import ./week_grid { Legend, WeekGrid }
 
-view CalendarScreen() at "/" in Shell {
-  live dark_hours = await Server.darkness.upcoming()
+view CalendarScreen(edit night: Date? = none, edit project: Text? = none) at "/" in Shell {
+  live shown = await Server.calendar.show(@night, @project)
+  live is_scheduler = await Server.account.is_scheduler()
+  live this_week =
+    @shown.dark_hours.filter(dark => hours.night_of(dark.hour).monday() == @shown.week)
+  var selected: Hour? = none
 
-  <h1>"Calendar"</h1>
-  if @dark_hours.is_empty() { <p class="empty">"No dark hours have been entered yet."</p> }
-  <ul class="list">
-    for hour in @dark_hours { <li>{labels.hour(hour)}</li> }
-  </ul>
+  fn move_by(days: Int) { @night = weeks.shifted(@night else @shown.week, days) }
+
+  <title>"Calendar"</title>
+  <header>
+    <h1>
+      "{labels.day(@shown.week)} – {labels.day(weeks.shifted(@shown.week, 6))} {weeks.shifted(@shown.week, 6).year}"
+    </h1>
+    <div class="row">
+      <button class="icon" aria-label="Previous week" on.click={move_by(-7)}>
+        <Icon name={icons.chevron_left}/>
+      </button>
+      <button on.click={@night = none}>"Tonight"</button>
+      <button class="icon" aria-label="Next week" on.click={move_by(7)}>
+        <Icon name={icons.chevron_right}/>
+      </button>
+      <ProjectChooser shown={@shown} on.choose={@project = value}/>
+    </div>
+  </header>
+  <div class="with-aside">
+    <div class="stack">
+      if @this_week.is_empty() {
+        <p class="alert">
+          <span>
+            "No dark hours have been entered for this week. "
+            if @is_scheduler { <a href="/dark-hours">"Enter dark hours"</a> }
+          </span>
+        </p>
+      }
+      <WeekGrid calendar={@shown} selected={edit @selected}/>
+      <Legend chosen={@shown.chosen}/>
+    </div>
+    <aside class="stack">
+      if @this_week.first_where(dark => dark.hour == @selected) is some(dark) {
+        <HourPanel
+          key={dark.hour}
+          calendar={@shown}
+          dark={dark}
+          is_scheduler={@is_scheduler}
+          on.close={@selected = none}
+        />
+      }
+      <small class="muted">
+        "Times are Namibia's (CAT, UTC+2). A night is named for its evening."
+      </small>
+    </aside>
+  </div>
+}
+
+view ProjectChooser(shown: Calendar, on.choose: Text) {
+  live chosen_id: Text = shown.chosen?.id else "all"
+  live offered = shown.projects.filter(it => {
+    it.id == @chosen_id
+      or it.status is :approved
+      or (it.is_mine and it.status is :proposed | :on_hold)
+  })
+
+  <select aria-label="Show the calendar for" value={@chosen_id} on.change={on.choose(value)}>
+    <option value="all">"All projects"</option>
+    for project in @offered.sorted_by(it => not it.is_mine) {
+      <option value={project.id}>
+        if project.is_mine { "{project.target} (yours)" } else { {project.target} }
+      </option>
+    }
+  </select>
 }

@@ -1,0 +1,84 @@
+// All about one dark hour, with the buttons to reserve it or free it.
+import icons
+import icons { Icon }
+import ../../share/labels
+import ../../src/calendar { Calendar, DarkHour, Prospect }
+import ../../src/reservations
+import ../../src/standing { Standing }
+import ./freeing { FreeingButtons }
+import ./project_parts { Dot, SpareBadge }
+import ./week_grid { holder_of }
+
+pub view HourPanel(calendar: Calendar, dark: DarkHour, is_scheduler: Bool, on.close) {
+  <section class="card stack hour-panel" aria-label="Selected hour" tabindex="-1" autofocus>
+    <div class="row">
+      <h3>{labels.run([dark.hour])}</h3>
+      <button class="ghost icon small end" aria-label="Close" on.click={on.close()}>
+        <Icon name={icons.x}/>
+      </button>
+    </div>
+    if labels.morning_of(dark.hour) is some(morning) {
+      <small class="muted">"That's early on {morning}."</small>
+    }
+    if holder_of(calendar, dark) is some(holder) {
+      <p>
+        "Reserved for "
+        <a href="/projects/{holder.id}">{holder.target}</a>
+        " by {holder.astronomer}."
+      </p>
+      <div class="row">
+        <FreeingButtons
+          holder={holder}
+          held={[dark.hour]}
+          now={calendar.now}
+          is_scheduler={is_scheduler}
+        />
+      </div>
+    } else {
+      <FreeHour dark={dark} chosen={calendar.chosen}/>
+    }
+  </section>
+}
+
+view FreeHour(dark: DarkHour, chosen: Standing?) {
+  <p>{explanation(dark.prospect, has_project: chosen is not none)}</p>
+  if not dark.rivals.is_empty() {
+    <ul class="brief-list" aria-label="Projects that could use it">
+      for rival in dark.rivals {
+        <li>
+          <Dot number={rival.number}/>
+          <a href="/projects/{rival.id}">"{rival.target} "</a>
+          <SpareBadge spare={rival.spare}/>
+        </li>
+      }
+    </ul>
+  }
+  if chosen is some(project) and project.is_mine and dark.prospect is :clear | :shared {
+    if project.status is not :approved {
+      <small class="muted">"{project.target} can't reserve hours until it's approved."</small>
+    } else if project.still_needed == 0 {
+      <small class="muted">
+        "{project.target} has all its hours. To move one here, give it back first."
+      </small>
+    } else {
+      <button
+        class="primary"
+        on.click={await Server.reservations.reserve(project.id, Set.of([dark.hour]))}
+      >
+        "Reserve for {project.target}"
+      </button>
+    }
+  }
+}
+
+table explanation(prospect: Prospect, has_project: Bool) -> Str {
+  :reserved  | _     => "This hour is reserved."
+  :missed    | _     => "Nobody reserved this hour before it began."
+  :outside   | _     => "This hour is outside the project's viewing window."
+  :clear     | true  => "No other project could use this hour, so it's a good one to take."
+  :clear     | false => "No approved project could use this hour."
+  :shared    | true  => "Others could use this hour, but they can all spare it."
+  :shared    | false => "These projects could use this hour, and can all spare it."
+  :protected | _     => "A project depends on this hour, so nobody else may take it."
+  :standoff  | _     => "Several projects depend on this hour, so nobody may take it until the scheduler makes room."
+}

@@ -1,0 +1,141 @@
+// The calendar screen, in the observatory of observatory.tests.
+import test_tabs { BrowserTab, css }
+import server/scenarios { becomes_true, wait }
+import ../share/hours { march, span }
+import ./main { play }
+import ./observatory { Observatory, reserving, set_up }
+import ./proposals { proposed, set_total }
+import ./reviews { decide }
+
+with scenarios, test_tabs
+
+// What each of Tuesday's eight cells says.
+fn cells(tab: BrowserTab) -> List<Text> { tab.texts(css(".cell")) }
+
+// The color of each of Tuesday's cells.
+fn colors(tab: BrowserTab) -> Text {
+  ["20", "21", "22", "23", "00", "01", "02", "03"]
+    .map(oclock => {
+      classes = tab.attribute("Tue 2 Mar, {oclock}:00", "class") else ""
+      Text((classes.cut_text("sky-").1 else "").cut(' ').0)
+    })
+    .join(" ")
+}
+
+test "each free hour shows the other projects that could use it, and what they have to spare" {
+  play(() => {
+    Observatory { sam, ann, bo, .. } = set_up()
+    (anns, bos, sams) = (ann.open_tab("/"), bo.open_tab("/"), sam.open_tab("/"))
+    expect cells(anns) == ["Free", "Free", "Vela +1", "Vela +1", "Vela +1", "Free", "Free", "Free"]
+    expect colors(anns) == "clear clear shared shared shared clear clear clear"
+    expect cells(bos) == List.filled(8, Text("Crab +4"))
+    expect colors(bos) == "outside outside shared shared shared outside outside outside"
+    expect cells(sams)[1..3] == ["Crab +4", "Vela +1 Crab +4"]
+
+    sams.type("Show the calendar for", "Crab")
+    expect cells(sams) == cells(anns)
+    sams.click("Tue 2 Mar, 20:00")
+    expect not sams.is_visible("Reserve for Crab")
+  })
+}
+
+test "taking a project's last spare hour protects its others, on everyone's screen" {
+  play(() => {
+    Observatory { ann, bo, .. } = set_up()
+    (anns, bos) = (ann.open_tab("/"), bo.open_tab("/"))
+    anns.click("Tue 2 Mar, 22:00")
+    anns.click("Reserve for Crab")
+    expect colors(anns) == "clear clear reserved protected protected clear clear clear"
+
+    anns.click("Tue 2 Mar, 00:00")
+    expect anns.texts(css(".hour-panel li")) == ["Vela none to spare"]
+    expect anns.is_visible("That's early on Wed 3 Mar.") and not anns.is_visible("Reserve for Crab")
+    expect becomes_true(5s, () => cells(bos)[2..4] == ["Crab", "Crab +4"])
+
+    anns.click("Tue 2 Mar, 22:00")
+    anns.click("Give back Tue 2 Mar, 22:00–23:00")
+    anns.click(css("dialog button", text: "Give back"))
+    expect cells(anns)[2..4] == ["Vela +1", "Vela +1"]
+  })
+}
+
+test "a reservation that's overtaken by a change to another project is refused, with the reason" {
+  play(() => {
+    Observatory { ann, bo, vela, .. } = set_up()
+    tab = ann.open_tab("/")
+    tab.click("Tue 2 Mar, 22:00")
+    tab.set_network(:late_request(2s))
+    tab.click("Reserve for Crab")
+    set_total(bo, vela, 3)
+    expect becomes_true(
+      10s,
+      () => tab.is_visible("That would leave Vela with 2 usable hours, and it still needs 3."),
+    )
+    expect becomes_true(10s, () => cells(tab)[2] == "Vela 0")
+  })
+}
+
+test "an hour is reserved once, with no false refusal, whatever the network does" {
+  play(() => {
+    tab = set_up().ann.open_tab("/")
+    tab.click("Tue 2 Mar, 20:00")
+    tab.set_network(each(:lost_request(1), :lost_reply(1), :repeat(5s)))
+    tab.click("Reserve for Crab")
+    wait(45s)
+    expect tab.is_visible("Reserved for Crab by ann.") and not tab.has_text(css("body"), "already")
+  })
+}
+
+test "a crowded hour names the tightest projects, and its panel lists them all" {
+  play(() => {
+    Observatory { sam, bo, .. } = set_up()
+    decide(sam, proposed(bo, "LMC", 2, span(2, 22, 23)), :approved)
+    decide(sam, proposed(bo, "M87", 2, span(2, 22, 0)), :approved)
+    tab = sam.open_tab("/")
+    expect cells(tab)[2..4] == ["LMC -1 M87 0 2 more", "M87 0 Vela +1 Crab +4"]
+    expect colors(tab) == "shared shared standoff protected shared shared shared shared"
+    tab.click("Tue 2 Mar, 22:00")
+    expect tab.texts(css(".hour-panel li"))
+      == ["LMC 1 short", "M87 none to spare", "Vela 1 to spare", "Crab 4 to spare"]
+  })
+}
+
+test "only a scheduler is offered Release" {
+  play(() => {
+    Observatory { sam, ann, bo, crab, .. } = set_up()
+    ann.send(reserving(crab, 20, 22))
+    (sams, bos) = (sam.open_tab("/"), bo.open_tab("/"))
+    bos.click("Tue 2 Mar, 20:00")
+    expect not bos.has_text(css("aside"), "Release") and not bos.has_text(css("aside"), "Give back")
+
+    sams.click("Tue 2 Mar, 20:00")
+    sams.click("Release Tue 2 Mar, 20:00–21:00")
+    sams.click(css("dialog button", text: "Release"))
+    expect cells(sams)[..2] == ["Crab +4", "Crab"]
+  })
+}
+
+test "an open screen notices when an hour begins" {
+  play(() => {
+    bo = set_up().bo
+    wait(32h + 58m)
+    tab = bo.open_tab("/")
+    expect cells(tab)[..2] == ["Crab +4", "Crab +4"]
+    wait(4m)
+    expect cells(tab)[..2] == ["Unused", "Crab +3"]
+  })
+}
+
+test "the calendar moves by weeks, as far as dates go" {
+  play(() => {
+    tab = set_up().ann.open_tab("/")
+    tab.click("Next week")
+    expect tab.is_visible("8 Mar – 14 Mar 2027") and cells(tab).is_empty()
+    tab.click("Previous week")
+    expect cells(tab).size == 8
+    for night in ["0000-01-01", "9999-12-31"] {
+      tab.visit("/?night={night}")
+      expect tab.is_visible("No dark hours have been entered for this week.")
+    }
+  })
+}
