@@ -17,19 +17,18 @@
 .short-form { max-width: 32rem }
 
 .with-aside { display: grid; grid-template-columns: minmax(0, 1fr) 19rem; gap: 1.5rem; align-items: start }
-.with-aside > aside { position: sticky; top: 4.5rem }
 .with-aside > aside .card { padding: 1rem; --gap: .7rem }
 main > header select { width: auto; max-width: 12rem }
 
 .brief-list { display: grid; gap: .45rem; margin: 0; padding: 0; list-style: none }
 .brief-list > li { display: flex; flex-wrap: wrap; align-items: center; gap: .3rem .5rem; margin: 0 }
 .brief-list > li > :is(.badge, button) { margin-inline-start: auto }
-.brief-list a { color: inherit; text-decoration: none }
+.suggestions { max-height: 11.6rem; overflow-y: auto; font-size: .8rem; font-variant-numeric: tabular-nums }
+h3 > a, .brief-list a { color: inherit; text-decoration: none }
 .brief-list a:hover { text-decoration: underline }
 
 @media (width < 64rem) {
   .with-aside { grid-template-columns: minmax(0, 1fr) }
-  .with-aside > aside { position: static }
   .hour-panel { position: fixed; inset: auto .5rem 4.5rem; z-index: 2; max-height: 60dvh; overflow: auto; box-shadow: 0 4px 32px #0008 }
 }
 

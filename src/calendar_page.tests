@@ -1,7 +1,7 @@
 // The calendar screen, in the observatory of observatory.tests.
 import test_tabs { BrowserTab, css }
 import server/scenarios { becomes_true, wait }
-import ../share/hours { march, span }
+import ../share/hours { span }
 import ./main { play }
 import ./observatory { Observatory, reserving, set_up }
 import ./proposals { proposed, set_total }
@@ -133,9 +133,36 @@ test "the calendar moves by weeks, as far as dates go" {
     expect tab.is_visible("8 Mar – 14 Mar 2027") and cells(tab).is_empty()
     tab.click("Previous week")
     expect cells(tab).size == 8
+    tab.click("Week of 19 Apr")
+    expect tab.is_visible("19 Apr – 25 Apr 2027")
+    expect tab.count(css(".thumbnail .sky-clear")) == 5
+      and tab.count(css(".thumbnail .sky-shared")) == 3
+    tab.click("Tonight")
+    expect cells(tab).size == 8
     for night in ["0000-01-01", "9999-12-31"] {
       tab.visit("/?night={night}")
       expect tab.is_visible("No dark hours have been entered for this week.")
     }
+  })
+}
+
+test "the suggestions steer a flexible project around another's few hours" {
+  play(() => {
+    tab = set_up().ann.open_tab("/")
+    expect tab.texts(css(".suggestions span"))
+      == ["Tue 2 Mar, 20:00–22:00", "Tue 2 Mar, 01:00–03:00"]
+    expect tab.texts(css(".margins-panel li")) == ["Vela 1 to spare", "Crab 4 to spare"]
+
+    tab.click("Tue 2 Mar, 20:00")
+    tab.click("Reserve for Crab")
+    expect tab.is_visible("It has 1 of its 4 hours. It needs 3 more, from 7 usable.")
+    tab.click("Reserve Tue 2 Mar, 21:00–22:00")
+    tab.click("Reserve all (2 hours)")
+    expect cells(tab) == ["Crab", "Crab", "Vela +1", "Vela +1", "Vela +1", "Crab", "Crab", "Free"]
+    expect tab.is_visible("Fully booked")
+      and tab.texts(css(".margins-panel li")) == ["Vela 1 to spare"]
+
+    tab.click("Tue 2 Mar, 03:00")
+    expect not tab.is_visible("Reserve for Crab")
   })
 }

@@ -10,7 +10,9 @@ import ../../src/account
 import ../../src/calendar { Calendar }
 import ./hour_panel { HourPanel }
 import ./layout { Shell }
+import ./plan_panels { ChosenPanel, InvitationPanel, MarginsPanel }
 import ./week_grid { Legend, WeekGrid }
+import ./week_strip { WeekStrip }
 
 view CalendarScreen(edit night: Date? = none, edit project: Text? = none) at "/" in Shell {
   live shown = await Server.calendar.show(@night, @project)
@@ -39,6 +41,7 @@ view CalendarScreen(edit night: Date? = none, edit project: Text? = none) at "/"
   </header>
   <div class="with-aside">
     <div class="stack">
+      <WeekStrip calendar={@shown} on.choose={@night = value}/>
       if @this_week.is_empty() {
         <p class="alert">
           <span>
@@ -49,6 +52,9 @@ view CalendarScreen(edit night: Date? = none, edit project: Text? = none) at "/"
       }
       <WeekGrid calendar={@shown} selected={edit @selected}/>
       <Legend chosen={@shown.chosen}/>
+      <small class="muted">
+        "Times are Namibia's (CAT, UTC+2). A night is named for its evening."
+      </small>
     </div>
     <aside class="stack">
       if @this_week.first_where(dark => dark.hour == @selected) is some(dark) {
@@ -60,9 +66,9 @@ view CalendarScreen(edit night: Date? = none, edit project: Text? = none) at "/"
           on.close={@selected = none}
         />
       }
-      <small class="muted">
-        "Times are Namibia's (CAT, UTC+2). A night is named for its evening."
-      </small>
+      if @shown.chosen is some(chosen) { <ChosenPanel key={chosen.id} project={chosen}/> }
+      <MarginsPanel projects={@shown.projects}/>
+      if not @shown.projects.any(it => it.is_mine) { <InvitationPanel/> }
     </aside>
   </div>
 }

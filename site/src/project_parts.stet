@@ -22,6 +22,19 @@ pub view SpareBadge(spare: Int) {
   </span>
 }
 
+// What a project has to spare only matters while it's approved and needs more.
+pub view Margin(project: Standing) {
+  if project.status is not :approved {
+    <span class="badge">{project.status.label}</span>
+  } else if project.still_needed > 0 {
+    <SpareBadge spare={project.spare}/>
+  } else {
+    <span class="badge success">
+      if project.reserved > 0 { "Fully booked" } else { "Complete" }
+    </span>
+  }
+}
+
 pub view ProgressBar(project: Standing) {
   <span
     class="progress {color_class(project.number)}"
