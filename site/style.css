@@ -12,9 +12,16 @@
   --moonlight: #f6e7b4;
 }
 
-.shell > main.flow { max-width: 90rem }
+.shell > header { background: var(--night) }
+
+/* The calendar needs more width than the look gives a page. */
+@media (width >= 48rem) {
+  .shell > main.flow { max-width: 88rem; padding-inline: 2rem }
+  .shell > header { padding-inline: max(2rem, 50% - 42rem) }
+}
+
+.refusal { padding: 4rem 1rem; text-align: center }
 .account { display: flex; align-items: center; gap: .5rem; color: inherit; text-decoration: none }
-.short-form { max-width: 32rem }
 
 .with-aside { display: grid; grid-template-columns: minmax(0, 1fr) 19rem; gap: 1.5rem; align-items: start }
 .with-aside > aside .card { padding: 1rem; --gap: .7rem }

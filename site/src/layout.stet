@@ -27,7 +27,9 @@ pub view Layout(children: view()) {
 }
 
 // Goes around the screens that need no account.
-pub view Porch(children: view()) in Layout {
+pub view Porch(children: view()) in Layout { <NightSky>children()</NightSky> }
+
+pub view NightSky(children: view()) {
   <div class="porch dark">
     <hgroup>
       <Icon name={icons.moon_star}/>
@@ -56,7 +58,7 @@ pub view Shell(children: view()) in Layout {
   }
 
   <div class="shell">
-    <header>
+    <header class="dark">
       <a class="brand" href="/"><Icon name={icons.moon_star}/>"Dark Hours"</a>
       <nav>
         <NavLink section="" href="/"><Icon name={icons.calendar_days}/>"Calendar"</NavLink>

@@ -7,7 +7,7 @@
 .week .moonlit { min-height: 1.25rem; border-radius: 5px }
 
 .cell { display: block; min-height: 2.4rem; padding: .25rem .45rem; border-radius: 5px; font-size: .72rem; line-height: 1.25 }
-.cell:hover { filter: brightness(1.2) }
+.cell:hover { filter: brightness(1.1) }
 .cell[aria-pressed=true] { outline: 3px solid var(--amber); outline-offset: 0; z-index: 1 }
 .lines { display: grid; grid-template-columns: minmax(0, 1fr); text-align: start }
 .name { overflow: hidden; text-overflow: ellipsis; white-space: nowrap }
