@@ -36,3 +36,8 @@ pub fn morning_of(start: Hour) -> Text? {
   if hours.oclock(hours.slot_of(start)) >= 12 { return none }
   night(try hours.night_of(start).plus_days(1))
 }
+
+pub fn list(names: [Text]) -> Text {
+  if names.size < 2 { return names.join("") }
+  "{names[..names.size - 1].join(", ")} and {names[names.size - 1]}"
+}

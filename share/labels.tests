@@ -8,3 +8,6 @@ expect several([march(1, 0), march(1, 23), march(1, 2)])
 
 // A day lies between one night's last hour and the next night's first.
 expect several([march(1, 6), march(2, 19)]) == "Mon 1 Mar, 06:00–07:00; Tue 2 Mar, 19:00–20:00"
+
+expect list(["Crab"]) == "Crab"
+expect list(["Crab", "Vela", "LMC"]) == "Crab, Vela and LMC"

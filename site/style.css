@@ -50,8 +50,11 @@ h3 > a, .brief-list a { color: inherit; text-decoration: none }
 .project-7 { --project: #fc9a9a }
 .dot { display: inline-block; flex: none; width: .7em; height: .7em; border-radius: 50%; background: var(--project); box-shadow: 0 0 0 1px #0003 }
 
+.project-name { display: grid }
+
 .progress { position: relative; display: block; width: 100%; height: .5rem; border-radius: 1rem; overflow: hidden; background: var(--moonlit) }
 .progress > span { position: absolute; inset-block: 0 }
+.progress-cell { display: grid; grid-template-columns: minmax(5rem, 1fr) 4.2rem; align-items: center; gap: .6rem }
 .booked { background: var(--project) }
 .observed { z-index: 1; background: oklch(from var(--project) .55 c h) }
 

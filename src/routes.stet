@@ -7,6 +7,7 @@ import ./calendar
 import ./darkness
 import ./history
 import ./people
+import ./progress
 import ./proposals
 import ./reservations
 import ./reset
@@ -28,6 +29,7 @@ pub fn add(edit router: backend.Router) {
   darkness.add_routes(edit router)
   history.add_routes(edit router)
   people.add_routes(edit router)
+  progress.add_routes(edit router)
   proposals.add_routes(edit router)
   reservations.add_routes(edit router)
   reset.add_routes(edit router)

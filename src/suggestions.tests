@@ -1,4 +1,4 @@
-fn contender(id: Str, still_needed: Int, usable: [Hour]) -> Contender {
+pub fn contender(id: Str, still_needed: Int, usable: [Hour]) -> Contender {
   Contender { id, target: id, number: 0, still_needed, usable: Set.of(usable) }
 }
 

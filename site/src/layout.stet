@@ -62,6 +62,9 @@ pub view Shell(children: view()) in Layout {
       <a class="brand" href="/"><Icon name={icons.moon_star}/>"Dark Hours"</a>
       <nav>
         <NavLink section="" href="/"><Icon name={icons.calendar_days}/>"Calendar"</NavLink>
+        <NavLink section="projects" href="/projects">
+          <Icon name={icons.telescope}/>"Projects"
+        </NavLink>
         if @is_scheduler {
           <NavLink section="dark-hours" href="/dark-hours">
             <Icon name={icons.moon}/>"Dark hours"

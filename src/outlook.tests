@@ -1,0 +1,37 @@
+import ./suggestions { contender }
+
+test "three projects can each have an hour to spare, and still not all fit" {
+  crowd = ["a", "b", "c"].map(id => contender(id, 1, [1, 2]))
+  expect shortfall(crowd[..2]) is none
+  expect shortfall(crowd + [contender("easy", 1, [2, 3])])
+    == Shortfall { targets: ["a", "b", "c"], missing: 1 }
+}
+
+test "a standoff is just the hours that two projects with nothing to spare have in common" {
+  found = standoffs([
+    contender("a", 3, [1, 2, 3]),
+    contender("b", 4, [2, 3, 4]),
+    contender("c", 1, [1, 2]),
+  ])
+  expect found == [Standoff { targets: ["a", "b"], hours: [2, 3] }]
+}
+
+type Small = Int where 1 <= it <= 6
+
+// By Hall's theorem, it's the most by which any group's needs exceed the hours that it can use.
+test "the shortfall is that of the worst group" (wants: [(Small, List<Small>); 4]) {
+  contenders = wants.map(((need, usable)) => contender("any", need, usable.map(hour => Hour(hour))))
+  var worst = 0
+  for group in 0..16 {
+    var needed = 0, usable = Set<Hour>()
+    for position, member in contenders {
+      if (group >> position) % 2 == 0 { continue }
+      needed += member.still_needed
+      usable.add_all(member.usable)
+    }
+
+    worst = max(worst, needed - usable.size)
+  }
+
+  expect (shortfall(contenders)?.missing else 0) == worst
+}

@@ -1,0 +1,65 @@
+// The screens about projects, in the observatory of observatory.tests.
+import test_tabs { BrowserTab, css }
+import server/scenarios { becomes_true, wait }
+import ../share/hours { span }
+import ./account { joined }
+import ./main { play }
+import ./observatory { Observatory, reserving, set_up }
+import ./proposals { proposed, set_total }
+import ./reviews { decide }
+
+with scenarios, test_tabs
+
+// Each row's cells, after the project's name.
+fn rows(tab: BrowserTab) -> List<Text> {
+  tab.texts(css("tbody tr > *")).chunks(8).map(row => row[1..].join(" | "))
+}
+
+test "the scheduler sees each project's progress, with the tightest first" {
+  play(() => {
+    Observatory { sam, ann, bo, crab, .. } = set_up()
+    ann.send(reserving(crab, 20, 21))
+    ann.send(reserving(crab, 2, 4))
+    _ = proposed(bo, "LMC", 7, span(2, 19, 23))
+    wait(33h)  // Crab's first hour has begun.
+
+    tab = sam.open_tab("/projects")
+    expect tab.texts(css(".stats dd")) == ["1", "2", "3", "5"]
+    expect rows(tab) == [
+      "bo | 0 of 2 | 0 | 0 | 2 | 3 | 1 to spare",
+      "ann | 3 of 4 | 1 | 2 | 1 | 5 | 4 to spare",
+      "bo | 0 of 7 | 0 | 0 | 7 | 2 | Proposed",
+    ]
+    expect (tab.attribute(css("tr:nth-child(2) .observed"), "style") else "").contains("25%")
+    expect (tab.attribute(css("tr:nth-child(2) .booked"), "style") else "").contains("75%")
+    expect tab.is_visible("bo asks for 7 hours, from 2 usable.") and tab.count(css(".alert")) == 0
+
+    expect rows(ann.open_tab("/projects")) == rows(tab)[..2]
+    expect not bo.open_tab("/projects").is_visible("Review LMC")
+  })
+}
+
+test "a standoff is reported until a project is put on hold" {
+  play(() => {
+    Observatory { sam, ann, bo, crab, vela } = set_up()
+    set_total(ann, crab, 9)
+    set_total(bo, vela, 3)
+    tab = sam.open_tab("/projects")
+    expect tab.is_visible(
+      "However the free hours are shared out, Crab and Vela will be 4 hours short."
+    )
+    expect tab.has_text(css(".alert.danger"), "Crab and Vela depend on the same 3 hours")
+
+    decide(sam, crab, :on_hold)
+    expect becomes_true(5s, () => tab.count(css(".alert")) == 0)
+    bo.send(reserving(vela, 22, 1))
+  })
+}
+
+test "a new observatory has nothing to report" {
+  play(() => {
+    tab = joined("ann").open_tab("/projects")
+    expect tab.is_visible("There are no projects yet. Propose the first one.")
+    expect tab.texts(css(".stats dd")) == ["0", "0", "0", "0"]
+  })
+}
