@@ -50,6 +50,7 @@ h3 > a, .brief-list a { color: inherit; text-decoration: none }
 .project-7 { --project: #fc9a9a }
 .dot { display: inline-block; flex: none; width: .7em; height: .7em; border-radius: 50%; background: var(--project); box-shadow: 0 0 0 1px #0003 }
 
+.science-case { max-width: 44rem; white-space: pre-line }
 .project-name { display: grid }
 
 .progress { position: relative; display: block; width: 100%; height: .5rem; border-radius: 1rem; overflow: hidden; background: var(--moonlit) }

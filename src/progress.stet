@@ -1,5 +1,8 @@
 // What the screens about projects show.
 import server/backend { Now, User }
+import ../share/hours { Hour }
+import ../share/sky { Position }
+import ./access
 import ./demand
 import ./outlook
 import ./outlook { Shortfall, Standoff }
@@ -23,5 +26,45 @@ export query overview(user: User, db: State, now: Now) -> Overview {
     still_needed: contenders.sum(contender => contender.still_needed),
     standoffs: outlook.standoffs(contenders),
     shortfall: outlook.shortfall(contenders),
+  }
+}
+
+// Another project that could use some of the same hours.
+pub data Neighbor { key id: Text, target: Text, number: Int, spare: Int, in_common: Int }
+
+// An insider is its astronomer or a scheduler. Nobody else gets the science case.
+pub data Report {
+  now: Moment,
+  project: Standing,
+  position: Position?,
+  held: List<Hour>,
+  has_window: Bool,
+  neighbors: List<Neighbor>,
+  is_insider: Bool,
+  science_case: Text?,
+}
+
+export query report(user: User, db: State, now: Now, id: Text) -> Report {
+  saved = access.visible_project(db, user, id)
+  others = demand.contenders(db, now).filter(other => other.id != id).map(other => {
+    in_common = other.usable.intersection(saved.window).size
+    Neighbor {
+      id: other.id,
+      target: other.target,
+      number: other.number,
+      spare: other.spare(),
+      in_common,
+    }
+  })
+
+  Report {
+    now,
+    project: standing.of(db, user, now, id, saved),
+    position: saved.position(),
+    held: db.hours_held(id),
+    has_window: not saved.window.is_empty(),
+    neighbors: others.filter(other => other.in_common > 0),
+    is_insider: access.is_insider(user, saved),
+    science_case: access.science_case(db, user, id),
   }
 }

@@ -63,3 +63,69 @@ test "a new observatory has nothing to report" {
     expect tab.texts(css(".stats dd")) == ["0", "0", "0", "0"]
   })
 }
+
+test "a project's screen has its figures, its hours and its neighbors" {
+  play(() => {
+    Observatory { ann, bo, crab, .. } = set_up()
+    ann.send(reserving(crab, 21, 23))
+    ann.send(reserving(crab, 3, 4))
+    wait(34h)
+
+    tab = bo.open_tab("/projects")
+    tab.click("Crab")
+    expect tab.texts(css(".stats dd")) == ["4", "1", "2", "1", "4"]
+    expect tab.texts(css(".held li")) == [
+      "Tue 2 Mar, 21:00–22:00 Observed",
+      "Tue 2 Mar, 22:00–23:00 1 hour",
+      "Tue 2 Mar, 03:00–04:00 1 hour",
+    ]
+    expect tab.texts(css(".neighbors li")) == ["Vela 2 hours in common none to spare"]
+    for hidden in [
+      "History", "Edit details", "Viewing window", "Withdraw", "Release", "Give back",
+    ] {
+      expect not tab.has_text(css("main"), hidden)
+    }
+  })
+}
+
+test "Approve is stopped once if the proposal changes while the scheduler is deciding" {
+  play(() => {
+    Observatory { sam, bo, .. } = set_up()
+    lmc = proposed(bo, "LMC", 1, span(2, 20, 23))
+    tab = sam.open_tab("/projects")
+    tab.click("Review LMC")
+    tab.click("Approve")
+    tab.type("Note (optional)", "Clear skies!")
+    set_total(bo, lmc, 3)
+    wait(5s)
+    tab.click(css("dialog button", text: "Approve"))
+    expect tab.has_text(css("dialog"), "has changed since") and tab.is_visible("Proposed")
+
+    tab.click(css("dialog button", text: "Approve"))
+    expect tab.is_visible("none to spare")
+    expect tab.texts(css(".history li"))[0].starts_with("sam approved the project. “Clear skies!”")
+  })
+}
+
+test "releasing an hour that was lost to cloud makes the project need it again" {
+  play(() => {
+    Observatory { sam, ann, crab, .. } = set_up()
+    ann.send(reserving(crab, 20, 22))
+    wait(33h)
+    tab = sam.open_tab("/projects/{crab}")
+    tab.click("Release Tue 2 Mar, 20:00–21:00")
+    tab.click(css("dialog button", text: "Release"))
+    expect tab.texts(css(".stats dd")) == ["4", "0", "1", "3", "6"]
+  })
+}
+
+test "a long history is paged" {
+  play(() => {
+    Observatory { ann, crab, .. } = set_up()
+    for total in 5..=12 { set_total(ann, crab, total) }
+    tab = ann.open_tab("/projects/{crab}")
+    expect tab.count(css(".history li")) == 10
+    tab.click("Older")
+    expect tab.count(css(".history li")) == 1 and tab.has_text(css(".history"), "ann proposed")
+  })
+}

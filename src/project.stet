@@ -1,5 +1,6 @@
 // A project, as it's saved. A form shows the message that follows each `where`.
 import ../share/hours { Hour }
+import ../share/sky { Position }
 
 pub type Title = Text
   where not it.is_blank() and it.char_count() <= 100, "Enter a title of up to 100 characters."
@@ -38,6 +39,10 @@ pub data Project {
   was_ever_approved: Bool = false,
   number: Int = 0,    // how many projects came before it, which gives it its color
   revision: Int = 1,  // This goes up with each edit, so that nobody approves one unread.
+}
+
+pub fn Project.position(self) -> Position? {
+  Position { right_ascension: try @right_ascension, declination: try @declination }
 }
 
 // A line of a project's history. `deed` follows its author's name, as in "approved the project".

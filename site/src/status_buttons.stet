@@ -1,0 +1,63 @@
+// The buttons that approve, decline, hold or withdraw a project.
+import calls
+import widgets/dialog
+import ../../share/labels
+import ../../src/project { Status }
+import ../../src/reviews { Choices }
+import ../../src/standing { Standing }
+import ./layout { Field }
+
+pub view StatusButtons(project: Standing) {
+  live choices = Server.reviews.choices(project.id)
+
+  if @choices is some(choices) { <Decision project={project} choices={choices}/> }
+}
+
+view Decision(project: Standing, choices: Choices) {
+  live decision = calls.deciding_on(choices.version)
+  var chosen: Status? = none
+
+  for status in choices.statuses key status {
+    <button class.primary={status is :approved} on.click={@chosen = status}>{verb(status)}</button>
+  }
+  if @chosen is some(status) {
+    <dialog.Dialog aria-label={verb(status)} on.close={@chosen = none}>
+      <form
+        on.submit={
+          await Server.reviews.set_status(@decision.seen, status, form)
+          @chosen = none
+        }
+      >
+        <hgroup>
+          <h2>"{verb(status)}: {project.target}"</h2>
+          <p>"It needs {labels.count(project.still_needed)} more, from {project.usable} usable."</p>
+        </hgroup>
+        <p>{consequence(status, has_spare: project.spare > 0)}</p>
+        <Field label="Note (optional)" name="note" autofocus/>
+        <footer>
+          <button type="button" on.click={@chosen = none}>"Cancel"</button>
+          <button class={if status is :withdrawn | :declined { "danger" } else { "primary" }}>
+            {verb(status)}
+          </button>
+        </footer>
+      </form>
+    </dialog.Dialog>
+  }
+}
+
+table verb(status: Status) -> Str {
+  :proposed  => "Propose again"
+  :approved  => "Approve"
+  :on_hold   => "Put on hold"
+  :declined  => "Decline"
+  :withdrawn => "Withdraw"
+}
+
+table consequence(status: Status, has_spare: Bool) -> Str {
+  :proposed  | _     => "It goes back to the scheduler for review."
+  :approved  | true  => "It can then reserve hours, and every astronomer will see it."
+  :approved  | false => "It has none to spare, so every hour that it could use will at once be closed to other projects."
+  :on_hold   | _     => "It keeps its reservations, but can't make more, and no hours are protected for it."
+  :declined  | _     => "Its astronomer can revise it and propose it again."
+  :withdrawn | _     => "Its reservations that haven't begun will be freed for other projects."
+}
