@@ -20,6 +20,7 @@
   .shell > header { padding-inline: max(2rem, 50% - 42rem) }
 }
 
+.field-pair { display: grid; grid-template-columns: 1fr 1fr; gap: 1rem }
 .refusal { padding: 4rem 1rem; text-align: center }
 .account { display: flex; align-items: center; gap: .5rem; color: inherit; text-decoration: none }
 

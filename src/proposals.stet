@@ -1,13 +1,13 @@
 // What an astronomer says about their own project: what it is, and when its target is high enough.
 import calls
 import calls { Edit }
-import server/backend { Tx, User }
+import server/backend { Now, Tx, User }
 import server/private_rows { Private }
 import ../share/hours { Hour }
 import ../share/labels
 import ./access
 import ./history
-import ./marking { Marks }
+import ./marking { Marks, Sheet }
 import ./project { Declination, Project, RightAscension, ScienceCase, Target, Title, Total }
 import ./state { State }
 
@@ -94,6 +94,14 @@ export mutation revise(
 
   history.record(edit db, edit tx, id, saved, deed)
   revised
+}
+
+pub data ViewingWindow { sheet: Sheet, dark_hours: Set<Hour> }
+
+export query viewing_window(user: User, db: State, now: Now, id: Text) -> ViewingWindow {
+  saved = access.own_project(db, user, id)
+  sheet = Sheet { now, marked: saved.window, reserved: Set.of(db.hours_held(id)) }
+  ViewingWindow { sheet, dark_hours: Set.of(db.dark_hours.all().keys()) }
 }
 
 export mutation mark_window(user: User, edit db: State, edit tx: Tx, id: Text, marks: Marks) {

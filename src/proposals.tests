@@ -1,7 +1,9 @@
+import test_tabs { css }
 import server/scenarios { TestClient, wait }
 import ../share/hours { march, span }
 import ./account { joined, signed_in }
 import ./main { play }
+import ./observatory { Observatory, reserving, set_up }
 
 with scenarios
 
@@ -73,5 +75,70 @@ test "an astronomer can have twenty proposals waiting" {
     for number in 1..=20 { _ = proposed(ann, "Field {number}", 1, []) }
     expect proposed(ann, "Crab", 1, []) fails e and e.message.contains("20 proposals waiting")
     _ = proposed(joined("bo"), "Crab", 1, [])
+  })
+}
+
+// ## Through the page
+
+test "an astronomer proposes a project, and fills in its window from the target's position"
+    with test_tabs {
+  play(() => {
+    tab = set_up().ann.open_tab("/projects")
+    tab.click("Propose a project")
+    tab.type("Title", "The inner jet")
+    tab.type("Target", "Cen A")
+    tab.type("Hours needed in all", "0")
+    tab.type("Right ascension (°)", "201.365")
+    tab.type("Declination (°)", "-43.019")
+    tab.type("Science case", "It's the nearest one.")
+    tab.click("Next: the viewing window")
+    expect tab.is_visible("Enter a whole number of hours, from 1 to 4,380.")
+    tab.type("Hours needed in all", "2")
+    tab.click("Next: the viewing window")
+
+    // That night it's above 45° from 00:20 to 06:55, and it's dark until 04:00.
+    tab.type("First night", "2027-03-02")
+    tab.type("Last night", "2027-03-02")
+    tab.click("Fill in")
+    expect tab.is_visible("5 hours to add, and 0 to remove")
+    tab.click("Save")
+    expect tab.is_visible("Usable hours in the saved window: 3. Still needed: 2.")
+
+    // It's above 60° from 01:47 to 05:27.
+    tab.type("Altitude", "Above 60°")
+    tab.click("Fill in")
+    expect tab.is_visible("0 hours to add, and 2 to remove")
+    tab.click("Discard")
+    tab.click("Go to the project")
+    expect tab.is_visible("Proposed") and tab.is_visible("It's the nearest one.")
+  })
+}
+
+test "a window is edited by hand, apart from its reserved hours" with test_tabs {
+  play(() => {
+    Observatory { bo, vela, .. } = set_up()
+    bo.send(reserving(vela, 22, 23))
+    tab = bo.open_tab("/projects/{vela}/window")
+    expect tab.is_disabled("Fill in") and tab.count(css("button.is-dark")) == 8
+    tab.press_in("Tue 2 Mar, 22:00", "space")
+    tab.click("Tue 2 Mar, 23:00")
+    expect tab.is_visible("0 hours to add, and 1 to remove")
+    tab.click("Save")
+    expect tab.is_visible("Usable hours in the saved window: 1. Still needed: 1.")
+  })
+}
+
+test "an astronomer changes their total, but not to less than they hold" with test_tabs {
+  play(() => {
+    Observatory { ann, crab, .. } = set_up()
+    ann.send(reserving(crab, 20, 22))
+    tab = ann.open_tab("/projects/{crab}")
+    tab.click("Edit details")
+    tab.type("Hours needed in all", "1")
+    tab.click("Save")
+    expect tab.is_visible("This project already holds 2 hours. Give some back first.")
+    tab.type("Hours needed in all", "9")
+    tab.click("Save")
+    expect tab.is_visible("1 short")
   })
 }

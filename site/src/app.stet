@@ -9,8 +9,10 @@ import ./darkness_screen
 import ./people_screen
 import ./project_screen
 import ./projects_screen
+import ./proposal_screens
 import ./reset_screens
 import ./sign_in { SignInForm }
+import ./window_screen
 
 // The page's settings, which an ordinary app leaves as they are.
 const config = site.Config {}
