@@ -166,3 +166,23 @@ test "the suggestions steer a flexible project around another's few hours" {
     expect not tab.is_visible("Reserve for Crab")
   })
 }
+
+test "an astronomer is told when the scheduler releases their hour, and why" {
+  play(() => {
+    Observatory { sam, ann, crab, .. } = set_up()
+    ann.send(reserving(crab, 20, 21))
+    (anns, sams) = (ann.open_tab("/"), sam.open_tab("/"))
+    expect anns.texts(css(".news p")) == ["Crab: sam approved the project."]
+    anns.click("Got it")
+
+    sams.click("Tue 2 Mar, 20:00")
+    sams.click("Release Tue 2 Mar, 20:00–21:00")
+    sams.type("Reason, for its astronomer", "Mirror washing")
+    sams.click("Take this time off the dark hours too")
+    sams.click(css("dialog button", text: "Release"))
+    wait(5s)
+    expect anns.texts(css(".news p"))
+      == ["Crab: sam released Tue 2 Mar, 20:00–21:00. “Mirror washing”"]
+    expect cells(anns).size == 7
+  })
+}

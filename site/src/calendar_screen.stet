@@ -8,6 +8,8 @@ import ../../share/labels
 import ../../share/weeks
 import ../../src/account
 import ../../src/calendar { Calendar }
+import ../../src/history
+import ./history_views { NewsBanner }
 import ./hour_panel { HourPanel }
 import ./layout { Shell }
 import ./plan_panels { ChosenPanel, InvitationPanel, MarginsPanel }
@@ -17,6 +19,7 @@ import ./week_strip { WeekStrip }
 view CalendarScreen(edit night: Date? = none, edit project: Text? = none) at "/" in Shell {
   live shown = await Server.calendar.show(@night, @project)
   live is_scheduler = await Server.account.is_scheduler()
+  live news = await Server.history.news()
   live this_week =
     @shown.dark_hours.filter(dark => hours.night_of(dark.hour).monday() == @shown.week)
   var selected: Hour? = none
@@ -39,6 +42,7 @@ view CalendarScreen(edit night: Date? = none, edit project: Text? = none) at "/"
       <ProjectChooser shown={@shown} on.choose={@project = value}/>
     </div>
   </header>
+  <NewsBanner news={@news}/>
   <div class="with-aside">
     <div class="stack">
       <WeekStrip calendar={@shown} on.choose={@night = value}/>

@@ -1,6 +1,8 @@
-// A project's history.
+// A project's history, and the news from it that its astronomer hasn't dismissed.
+import icons
+import icons { Icon }
 import widgets/relative_time { RelativeTime }
-import ../../src/history { Entry }
+import ../../src/history { Entry, News }
 
 pub view History(project_id: Text) {
   var before: Text? = none
@@ -22,6 +24,25 @@ pub view History(project_id: Text) {
       if entries.next is not none {
         <button class="small" on.click={@before = entries.next}>"Older"</button>
       }
+    </div>
+  }
+}
+
+pub view NewsBanner(news: List<News>) {
+  if not news.is_empty() {
+    <div class="alert primary news" role="status">
+      <Icon name={icons.bell}/>
+      <div>
+        for item in news key item.entry.id {
+          <p><a href="/projects/{item.project_id}">{item.target}</a> ": {sentence(item.entry)}"</p>
+        }
+      </div>
+      <button
+        class="small"
+        on.click={await Server.history.dismiss(news.map(item => item.entry.id))}
+      >
+        "Got it"
+      </button>
     </div>
   }
 }
