@@ -11,3 +11,6 @@ expect several([march(1, 6), march(2, 19)]) == "Mon 1 Mar, 06:00–07:00; Tue 2 
 
 expect list(["Crab"]) == "Crab"
 expect list(["Crab", "Vela", "LMC"]) == "Crab, Vela and LMC"
+
+expect several([9, 2, 4, 3].map(day_of_month => march(day_of_month, 22)))
+  == "4 hours, from Tue 2 Mar to Tue 9 Mar"

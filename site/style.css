@@ -12,11 +12,16 @@
   --moonlight: #f6e7b4;
 }
 
-.shell > header { background: var(--night) }
+.shell > header, .shell > header nav { background: var(--night) }
+.shell > header nav a:is([aria-current], :hover) { background: #ffffff1c }
+.alert, .legend { max-width: none }
+.news { align-items: center }
 
-/* The calendar needs more width than the look gives a page. */
+/* The calendar needs more width than the look gives a page, and a form needs less. */
 @media (width >= 48rem) {
   .shell > main.flow { max-width: 88rem; padding-inline: 2rem }
+  .shell > main.flow:has(> form:not(.fill)) { max-width: 46rem }
+  .shell > main.flow > form { max-width: none }
   .shell > header { padding-inline: max(2rem, 50% - 42rem) }
 }
 
@@ -32,7 +37,7 @@ main > header select { width: auto; max-width: 12rem }
 .brief-list { display: grid; gap: .45rem; margin: 0; padding: 0; list-style: none }
 .brief-list > li { display: flex; flex-wrap: wrap; align-items: center; gap: .3rem .5rem; margin: 0 }
 .brief-list > li > :is(.badge, button) { margin-inline-start: auto }
-.suggestions { max-height: 11.6rem; overflow-y: auto; font-size: .8rem; font-variant-numeric: tabular-nums }
+.suggestions { font-size: .8rem; font-variant-numeric: tabular-nums }
 h3 > a, .brief-list a { color: inherit; text-decoration: none }
 .brief-list a:hover { text-decoration: underline }
 
@@ -50,10 +55,14 @@ h3 > a, .brief-list a { color: inherit; text-decoration: none }
 .project-5 { --project: #5eead4 }
 .project-6 { --project: #fde047 }
 .project-7 { --project: #fc9a9a }
-.dot { display: inline-block; flex: none; width: .7em; height: .7em; border-radius: 50%; background: var(--project); box-shadow: 0 0 0 1px #0003 }
+.dot { display: inline-block; flex: none; width: .7em; height: .7em; border-radius: 50%; background: var(--project); box-shadow: inset 0 0 0 1px #0003 }
+:is(h3, b, div) > .dot { margin-inline-end: .3em }
 
 .science-case { max-width: 44rem; white-space: pre-line }
-.project-name { display: grid }
+.project-name { display: grid; padding-block: .2rem }
+.project-columns { --column-width: 24rem }
+.project-columns h2:not(:first-child) { margin-top: 1rem }
+.review-queue, .project-columns .stack { --gap: .5rem }
 
 .progress { position: relative; display: block; width: 100%; height: .5rem; border-radius: 1rem; overflow: hidden; background: var(--moonlit) }
 .progress > span { position: absolute; inset-block: 0 }

@@ -129,3 +129,15 @@ test "a long history is paged" {
     expect tab.count(css(".history li")) == 1 and tab.has_text(css(".history"), "ann proposed")
   })
 }
+
+test "a scheduler is warned before an approval that starts a standoff" {
+  play(() => {
+    Observatory { sam, ann, bo, vela, .. } = set_up()
+    tab = sam.open_tab("/projects/{proposed(ann, "LMC", 2, span(2, 21, 23))}")
+    tab.click("Approve")
+    expect tab.has_text(css("dialog"), "none to spare")
+      and not tab.has_text(css("dialog"), "standoff")
+    set_total(bo, vela, 3)
+    expect becomes_true(5s, () => tab.is_visible("This starts a standoff with Vela."))
+  })
+}

@@ -28,7 +28,10 @@ pub view ChosenPanel(project: Standing) {
   </section>
 }
 
+const runs_shown_at_first = 4
+
 view Suggestions(project: Standing) {
+  var shows_all = false
   live suggested = Server.suggestions.for_project(project.id)
 
   fn reserve(wanted: [Hour]) {
@@ -41,12 +44,14 @@ view Suggestions(project: Standing) {
         "No hour is open to this project. Widen its window, or ask the scheduler."
       </p>
     } else {
+      runs = hours.runs(suggested)
+      shown = if @shows_all { runs.size } else { min(runs.size, runs_shown_at_first) }
       <hgroup>
         <h4>"Suggested hours"</h4>
         <small class="muted">"Other projects will miss these least."</small>
       </hgroup>
       <ul class="brief-list suggestions" tabindex="-1">
-        for run in hours.runs(suggested) key run {
+        for run in runs[..shown] key run {
           <li>
             <span>{labels.run(run)}</span>
             <button
@@ -59,6 +64,11 @@ view Suggestions(project: Standing) {
           </li>
         }
       </ul>
+      if shown < runs.size {
+        <button class="link small" on.click={@shows_all = true}>
+          "Show {runs.size - shown} more"
+        </button>
+      }
       <button on.click={await reserve(suggested)}>
         "Reserve all ({labels.count(suggested.size)})"
       </button>

@@ -33,7 +33,7 @@ view ProjectScreen(id: Text) at "/projects/{id}" in Shell {
     <div><dt>"Usable"</dt><dd>{@project.usable}</dd></div>
   </dl>
   <ProgressBar project={@project}/>
-  <div class="columns">
+  <div class="columns project-columns">
     <section class="wide stack">
       if @report.science_case is some(text) and not text.is_blank() {
         <h2>"Science case"</h2>
@@ -60,12 +60,12 @@ view Heading(report: Report) {
       }
     </hgroup>
     <div class="row">
-      <a class="button ghost" href="/?project={@project.id}">"Show on the calendar"</a>
+      <a class="button" href="/?project={@project.id}">"Show on the calendar"</a>
       if @project.is_mine {
         <a class="button" href="/projects/{@project.id}/window">"Viewing window"</a>
         <a class="button" href="/projects/{@project.id}/edit">"Edit details"</a>
       }
-      if report.is_insider { <StatusButtons project={@project}/> }
+      if report.is_insider { <StatusButtons report={report}/> }
     </div>
   </header>
 }
@@ -102,8 +102,8 @@ view Neighbors(neighbors: List<Neighbor>) {
   <ul class="list neighbors">
     for other in neighbors {
       <li>
-        <Dot number={other.number}/>
         <div>
+          <Dot number={other.number}/>
           <a href="/projects/{other.id}">{other.target}</a>
           <small>" {labels.count(other.in_common)} in common "</small>
         </div>

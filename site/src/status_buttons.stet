@@ -2,18 +2,21 @@
 import calls
 import widgets/dialog
 import ../../share/labels
+import ../../src/progress { Report }
 import ../../src/project { Status }
 import ../../src/reviews { Choices }
-import ../../src/standing { Standing }
 import ./layout { Field }
 
-pub view StatusButtons(project: Standing) {
-  live choices = Server.reviews.choices(project.id)
+pub view StatusButtons(report: Report) {
+  live choices = Server.reviews.choices(report.project.id)
 
-  if @choices is some(choices) { <Decision project={project} choices={choices}/> }
+  if @choices is some(choices) { <Decision report={report} choices={choices}/> }
 }
 
-view Decision(project: Standing, choices: Choices) {
+view Decision(report: Report, choices: Choices) {
+  live project = report.project
+  live is_tight = @project.still_needed > 0 and @project.spare <= 0
+  live dependents = report.neighbors.filter(other => other.spare <= 0).map(other => other.target)
   live decision = calls.deciding_on(choices.version)
   var chosen: Status? = none
 
@@ -29,10 +32,15 @@ view Decision(project: Standing, choices: Choices) {
         }
       >
         <hgroup>
-          <h2>"{verb(status)}: {project.target}"</h2>
-          <p>"It needs {labels.count(project.still_needed)} more, from {project.usable} usable."</p>
+          <h2>"{verb(status)}: {@project.target}"</h2>
+          <p>
+            "It needs {labels.count(@project.still_needed)} more, from {@project.usable} usable."
+          </p>
         </hgroup>
-        <p>{consequence(status, has_spare: project.spare > 0)}</p>
+        <p>{consequence(status, has_spare: not @is_tight)}</p>
+        if status is :approved and @is_tight and not @dependents.is_empty() {
+          <p class="alert danger">"This starts a standoff with {labels.list(@dependents)}."</p>
+        }
         <Field label="Note (optional)" name="note" autofocus/>
         <footer>
           <button type="button" on.click={@chosen = none}>"Cancel"</button>
