@@ -1,9 +1,17 @@
+import calls { Edit }
 import server/access_test { Customer }
-import server/scenarios { anonymous }
+import server/scenarios { TestClient, anonymous }
 import server/two_worlds
+import ../share/hours { span }
 import ./account { joined, signed_in }
 import ./main { play }
+import ./observatory { Observatory, giving_back, releasing, reserving, set_up }
 import ./people { invited }
+import ./proposals { Details, adding, proposed, removing }
+import ./reviews { decide }
+import ./darkness
+import ./reservations
+import ./history
 
 // This fails if a user can see or change what's another's, or use what's only for staff. It finds
 // each export by itself, so keep it when you replace the example. If the app is meant to share
@@ -13,24 +21,84 @@ test "each route keeps users apart" with scenarios {
   access_test.run(play, set_up_users, [
     :shared("/_calls/account/join"),
     :shared("/_calls/reset/*"),
+    // These show every approved project. The tests below cover what they have to hide.
     :shared("/_calls/calendar/show"),
+    :shared("/_calls/progress/*"),
+    // This has the dark hours, which are the same for everyone.
+    :shared_reply("POST /_calls/proposals/viewing_window"),
+    // An hour's number looks like an id, but any project may have any hour in its window.
+    :shared_input("POST /_calls/proposals/mark_window", "added"),
+    :shared_input("POST /_calls/proposals/mark_window", "removed"),
+    // The test can't replay these after this set-up. account.tests and history.tests cover them.
+    :untested("/_calls/account/change_password"),
+    :untested("/_calls/history/dismiss"),
   ])
 }
 
 // The test above lets a `:shared` route send anything. This one plays a scene twice, changing only
-// a secret, and fails if any route then sends an outsider something different. Copy it for each
-// thing that your app hides, such as a private title or a bid.
+// a secret, and fails if any route then sends an outsider something different.
 test "only schedulers can tell what a member's email address is" with scenarios {
   set_time_limit(5m)
   two_worlds.run(play, worlds => {
-    (admin, (bo, _)) = (signed_in("admin"), invited("bo"))
+    admin = signed_in("admin")
+    Observatory { bo, vela, .. } = set_up()
     _ = worlds.secretly_either(
       owner: admin,
-      outsiders: [bo, anonymous()],
+      outsiders: [copy bo, anonymous()],
       () => admin.post_call(Server.people.invite("Ann", "ann@example.com", :astronomer)),
       () => admin.post_call(Server.people.invite("Ann", "amy@example.com", :astronomer)),
     )
+
+    try_every_reservation(bo, vela)
   })
+}
+
+test "other astronomers learn nothing about a proposal that hasn't been approved" with scenarios {
+  set_time_limit(5m)
+  two_worlds.run(play, worlds => {
+    Observatory { ann, bo, vela, .. } = set_up()
+    _ = worlds.secretly_either(
+      owner: ann,
+      outsiders: [copy bo, anonymous()],
+      () => ann.post_call(Server.proposals.details(proposed(ann, "LMC", 3, span(2, 22, 1)))),
+      () => ann.post_call(Server.proposals.details(proposed(ann, "M87", 1, span(2, 2, 4)))),
+    )
+
+    try_every_reservation(bo, vela)
+  })
+}
+
+test "other astronomers can't read an approved project's science case or history" with scenarios {
+  set_time_limit(5m)
+  two_worlds.run(play, worlds => {
+    site = set_up()
+    _ = worlds.secretly_either(
+      owner: site.ann,
+      outsiders: [copy site.bo, anonymous()],
+      () => confide(site, "It will flare."),
+      () => confide(site, "It will fade."),
+    )
+
+    try_every_reservation(site.bo, site.vela)
+  })
+}
+
+// Puts the secret in Crab's history and in its science case.
+fn confide(site: Observatory, secret: Str) -> scenarios.Reply {
+  decide(site.sam, site.crab, :on_hold, note: secret)
+  decide(site.sam, site.crab, :approved)
+  seen = site.ann.send(Server.proposals.details(site.crab))
+  site.ann.post_call(Server.proposals.revise(site.crab, Edit.of(seen, Details {
+    ..seen,
+    science_case: secret,
+  })))
+}
+
+// The test can't make up arguments for these by itself.
+fn try_every_reservation(outsider: TestClient, id: Str) {
+  for call in [reserving(id, 22, 23), releasing(id, 22, 23), giving_back(id, 22, 23)] {
+    _ = outsider.post_call(call)
+  }
 }
 
 // List what a lower role may use after `except`, so that a route that's added later is refused too.
@@ -44,13 +112,31 @@ const only_for_admins = """
 fn set_up_users(name: Str) -> Customer {
   (user, signed_out, admin) = (joined(name), joined("old-{name}"), signed_in("admin"))
   expect signed_out.post("/_calls/sign_out", "").status() == 204
-  ((clerk, _), (leaver, leaver_id)) =
-    (invited("clerk-{name}", :scheduler), invited("left-{name}", :scheduler))
+  ((scheduler, _), (leaver, leaver_id)) =
+    (invited("scheduler-{name}", :scheduler), invited("left-{name}", :scheduler))
+  use_every_feature(name, user, admin)
   Customer {
     people: [user],
-    staff: [copy admin, copy clerk],  // They may see every user's data.
-    staff_only: ["/_calls/people/*"],
-    refused: [(signed_out, "/_calls/account/my_name"), (clerk, only_for_admins)],
+    staff: [copy admin, copy scheduler],  // They may see every user's data.
+    staff_only: ["/_calls/people/*", "/_calls/darkness/*", "/_calls/reservations/release"],
+    refused: [(signed_out, "/_calls/account/my_name"), (scheduler, only_for_admins)],
     leavers: [(leaver, admin.new_call(Server.people.set_disabled(leaver_id, true)))],
   }
+}
+
+// Each user has a night of their own, so that neither is in the other's way.
+fn use_every_feature(name: Str, user: TestClient, admin: TestClient) {
+  day = if name == access_test.names[0] { 10 } else { 11 }
+  admin.send(Server.darkness.mark(adding(span(day, 20, 6))))
+  admin.send(Server.darkness.mark(removing(span(day, 4, 6))))
+  id = proposed(user, "{name}'s star", 6, span(day, 19, 4))
+  user.send(Server.proposals.mark_window(id, removing(span(day, 19, 20))))
+  decide(user, id, :withdrawn)
+  decide(user, id, :proposed)
+  decide(admin, id, :approved, note: "Good luck, {name}")
+  user.send(Server.history.dismiss(user.send(Server.history.news()).map(item => item.entry.id)))
+  user.send(Server.reservations.reserve(id, Set.of(span(day, 20, 23))))
+  user.send(Server.reservations.give_back(id, Set.of(span(day, 20, 21))))
+  admin.send(Server.reservations.release(id, Set.of(span(day, 21, 22)), "Sorry, {name}", false))
+  user.send(Server.reservations.reserve(id, Set.of(span(day, 20, 22))))
 }

@@ -32,6 +32,7 @@ test "only its astronomer edits a proposal, and other astronomers can't tell tha
     marking = Server.proposals.mark_window(crab, adding(span(2, 20, 23)))
 
     expect bo.send(revising) fails e and e.kind is :not_found
+    expect bo.send(Server.proposals.viewing_window(crab)) fails e and e.kind is :not_found
     expect bo.send(marking) fails e and e.kind is :not_found
     expect scheduler.send(revising) fails e and e.kind is :forbidden
     expect scheduler.send(marking) fails e and e.kind is :forbidden
