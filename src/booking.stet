@@ -26,6 +26,20 @@ pub fn book(edit db: State, id: Str, taker: Project, wanted: Set<Hour>, now: Mom
       and (old db).held(id) + wanted.size <= taker.total
       and is_fair(old db, id, wanted, now))
 
+  claim every hour in wanted {
+    if succeeds { db.reservations.row(hour)?.project_id == id }
+  }
+
+  // The harm that must never happen is that a project could finish before, and now can't.
+  claim every other_id, other in db.projects.contents() {
+    if succeeds
+        and other_id != id
+        and other.status is :approved
+        and (old db).spare(other_id, other, now) >= 0 {
+      db.spare(other_id, other, now) >= 0
+    }
+  }
+
   // Whoever could have used one of these hours can still finish.
   claim every other_id, other in db.projects.contents() {
     if succeeds and other_id != id and other.status is :approved and other.window.has_any(wanted) {

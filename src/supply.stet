@@ -20,6 +20,12 @@ pub spec fn State.reservation_count(self, project_id: Str) -> Int {
 pub fn State.still_needed(self, id: Str, project: Project) -> Int { project.total - @held(id) }
 
 pub fn State.is_free(self, hour: Hour, now: Moment) -> Bool {
+  // The rules and the booking both call this, so only this claim would notice a mistake in it.
+  claim result
+    == (now < hours.start_of(hour)
+      and @dark_hours.row(hour) is not none
+      and @reservations.row(hour) is none)
+
   not hours.has_begun(hour, now) and @dark_hours.has(hour) and not @reservations.has(hour)
 }
 
