@@ -28,7 +28,7 @@ view Decision(report: Report, choices: Choices) {
       <form
         on.submit={
           await Server.reviews.set_status(@decision.seen, status, form)
-          @chosen = none
+          if @chosen == status { @chosen = none }
         }
       >
         <hgroup>
