@@ -2,9 +2,10 @@
 import test_tabs { BrowserTab, css }
 import server/scenarios { becomes_true, wait }
 import ../share/hours { span }
+import ./darkness
 import ./main { play }
 import ./observatory { Observatory, reserving, set_up }
-import ./proposals { proposed, set_total }
+import ./proposals { adding, proposed, set_total }
 import ./reviews { decide }
 
 with scenarios, test_tabs
@@ -184,5 +185,44 @@ test "an astronomer is told when the scheduler releases their hour, and why" {
     expect anns.texts(css(".news p"))
       == ["Crab: sam released Tue 2 Mar, 20:00–21:00. “Mirror washing”"]
     expect cells(anns).size == 7
+  })
+}
+
+test "an hour is drawn under its night and beside its time" {
+  play(() => {
+    Observatory { ann, crab, .. } = set_up()
+    ann.send(reserving(crab, 1, 2))
+    tab = ann.open_tab("/")
+    grid = tab.texts(css(".week > *"))
+    position = grid.find("Crab") else panic("it isn't drawn")
+    expect grid[position % 8].starts_with("Tue") and grid[position - position % 8] == "01:00"
+
+    expect tab.attribute(css(".thumbnail .sky-reserved"), "style") == "grid-area: 7 / 2;"
+  })
+}
+
+test "a waning crescent is drawn on the right, as it's seen from the south" {
+  play(() => {
+    outline = set_up().ann.open_tab("/").attribute(css(".night[aria-current] path"), "d") else ""
+
+    // It goes clockwise down the limb, and then anticlockwise back up the same side.
+    expect outline.starts_with("M0 -10 A10 10 0 0 1 0 10") and outline.ends_with("10 0 0 0 0 -10")
+  })
+}
+
+test "a long list of suggestions starts folded, and can be reserved whole" {
+  play(() => {
+    Observatory { sam, bo, .. } = set_up()
+    window = [8, 9, 10, 11, 12, 13].flat_map(day => span(day, 22, 0))
+    sam.send(Server.darkness.mark(adding(window)))
+    lmc = proposed(bo, "LMC", 11, window)
+    decide(sam, lmc, :approved)
+
+    tab = bo.open_tab("/?project={lmc}")
+    expect tab.count(css(".suggestions li")) == 4
+    tab.click("Show 2 more")
+    expect tab.texts(css(".suggestions span"))[5] == "Sat 13 Mar, 22:00–23:00"
+    tab.click("Reserve all (11 hours)")
+    expect tab.is_visible("It has 11 of its 11 hours.")
   })
 }

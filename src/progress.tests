@@ -141,3 +141,22 @@ test "a scheduler is warned before an approval that starts a standoff" {
     expect becomes_true(5s, () => tab.is_visible("This starts a standoff with Vela."))
   })
 }
+
+test "a project is complete once its last hour has begun" {
+  play(() => {
+    Observatory { bo, vela, .. } = set_up()
+    bo.send(reserving(vela, 22, 0))
+    wait(48h)
+    tab = bo.open_tab("/projects/{vela}")
+    expect tab.is_visible("Complete") and tab.count(css(".neighbors li")) == 0
+  })
+}
+
+test "everyone still sees a project that's on hold, and the hours that it keeps" {
+  play(() => {
+    Observatory { sam, ann, bo, vela, .. } = set_up()
+    bo.send(reserving(vela, 22, 23))
+    decide(sam, vela, :on_hold)
+    expect rows(ann.open_tab("/projects"))[1] == "bo | 1 of 2 | 0 | 1 | 1 | 2 | On hold"
+  })
+}
