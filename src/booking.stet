@@ -26,8 +26,14 @@ pub fn book(edit db: State, id: Str, taker: Project, wanted: Set<Hour>, now: Mom
       and (old db).held(id) + wanted.size <= taker.total
       and is_fair(old db, id, wanted, now))
 
-  claim every hour in wanted {
-    if succeeds { db.reservations.row(hour)?.project_id == id }
+  // The project gets just these hours, and nothing else changes.
+  claim identical(db, State { ..old db, reservations: db.reservations })
+  claim every hour: Hour {
+    if succeeds and wanted.has(hour) {
+      db.reservations.row(hour)?.project_id == id and taker.window.has(hour)
+    } else {
+      db.reservations.row(hour) == (old db).reservations.row(hour)
+    }
   }
 
   // The harm that must never happen is that a project could finish before, and now can't.
