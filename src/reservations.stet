@@ -15,11 +15,12 @@ pub type Hours = Set<Hour> where it.size > 0, "Choose at least one hour."
 
 export mutation reserve(user: User, edit db: State, edit tx: Tx, id: Text, wanted: Hours) {
   taker = access.own_project(db, user, id)
+  history.record(edit db, edit tx, id, taker, "reserved {labels.several(wanted.keys())}")
+
+  // A refusal undoes that entry. Booking comes last so that its claims describe what's saved.
   booking.book(edit db, id, taker, wanted, tx.now) catch obstacle {
     fail calls.invalid(explain(obstacle))
   }
-
-  history.record(edit db, edit tx, id, taker, "reserved {labels.several(wanted.keys())}")
 }
 
 fn explain(obstacle: Obstacle) -> Text {
