@@ -27,6 +27,7 @@
 
 .field-pair { display: grid; grid-template-columns: 1fr 1fr; gap: 1rem }
 .news > div { flex: 1 }
+.news p { margin-block: .15rem }
 .refusal { padding: 4rem 1rem; text-align: center }
 .account { display: flex; align-items: center; gap: .5rem; color: inherit; text-decoration: none }
 
