@@ -44,3 +44,4 @@
 - A project "could use" a free hour if it's approved, still needs hours and has that one in its window.
 - Suggested hours are those that other projects depend on least, and among equals the earliest.
 - The almanac calls an hour dark if the Sun is 18° below the horizon and the Moon is down for all of it, at 23.27° S, 16.50° E. It only fills in a form, and what people save is what counts.
+- Disabling an astronomer leaves their projects as they are. A scheduler can put those on hold and release their hours.

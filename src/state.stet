@@ -25,6 +25,7 @@ pub ReservationIndexes is store.Indexes<Hour, Reservation> {
   }
 }
 
+// access.stet says who may see which of these rows.
 pub type State {
   // By user id. Show these to others, and not email addresses.
   pub names: store.Table<Text, UserName> = store.Table(),
