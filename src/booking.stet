@@ -79,13 +79,7 @@ fn assign(edit db: State, id: Str, wanted: Set<Hour>) {
     other_id == id or db.reservation_count(other_id) == (old db).reservation_count(other_id)
   }
 
-  for hour in wanted {
-    invariant every other_id: Text {
-      other_id == id or db.reservation_count(other_id) == (old db).reservation_count(other_id)
-    }
-
-    db.reservations.insert(hour, Reservation { project_id: id })
-  }
+  for hour in wanted { db.reservations.insert(hour, Reservation { project_id: id }) }
 }
 
 pub fn free(edit db: State, freed: Set<Hour>) {
