@@ -31,7 +31,7 @@ It also shows that the function that books hours accepts every request that thos
 
 - What those proofs take as given: the instant at which an hour begins, which roles are schedulers, and that a private row is saved under its project's astronomer. The counts of usable and needed hours are compared with a plain model.
 - Who could use each hour, and the suggestions, against the same model. The warning that projects can't all finish is compared with a search of every group.
-- That other astronomers learn nothing about a proposal, apart from how many came before their own, or about anyone's email address.
+- That other astronomers learn nothing of what's in a proposal, or of anyone's email address. They can tell roughly how many proposals there have been.
 - The almanac, against published positions and eclipses. It's good to a few minutes.
 - The whole page, and races, old screens, lost replies, crashes and restarts.
 - A full calendar, with two years of darkness and 40 projects that want all of it, on the built server. The slowest call took under half a second.
