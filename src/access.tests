@@ -29,9 +29,9 @@ test "each route keeps users apart" with scenarios {
     // An hour's number looks like an id, but any project may have any hour in its window.
     :shared_input("POST /_calls/proposals/mark_window", "added"),
     :shared_input("POST /_calls/proposals/mark_window", "removed"),
-    // The test can't replay these after this set-up. account.tests and history.tests cover them.
-    :untested("/_calls/account/change_password"),
-    :untested("/_calls/history/dismiss"),
+    // A password may be any text. If the test tried a project's id as one, that would work, and the
+    // old password in its later requests would then be wrong.
+    :shared_input("POST /_calls/account/change_password", "new_password"),
   ])
 }
 
@@ -135,6 +135,12 @@ fn use_every_feature(name: Str, user: TestClient, admin: TestClient) {
   decide(user, id, :proposed)
   decide(admin, id, :approved, note: "Good luck, {name}")
   user.send(Server.history.dismiss(user.send(Server.history.news()).map(item => item.entry.id)))
+
+  // The test uses up a notice each time that it tries `dismiss`, and only a scheduler can make
+  // more.
+  decide(admin, id, :on_hold, note: "Wait, {name}")
+  decide(admin, id, :approved, note: "Go on, {name}")
+
   user.send(Server.reservations.reserve(id, Set.of(span(day, 20, 23))))
   user.send(Server.reservations.give_back(id, Set.of(span(day, 20, 21))))
   admin.send(Server.reservations.release(id, Set.of(span(day, 21, 22)), "Sorry, {name}", false))
