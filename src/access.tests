@@ -7,6 +7,7 @@ import ./account { joined, signed_in }
 import ./main { play }
 import ./observatory { Observatory, giving_back, releasing, reserving, set_up }
 import ./people { invited }
+import ./project { Status }
 import ./proposals { Details, adding, proposed, removing }
 import ./reviews { decide }
 import ./darkness
@@ -55,17 +56,24 @@ test "only schedulers can tell what a member's email address is" with scenarios 
 
 test "other astronomers learn nothing about a proposal that hasn't been approved" with scenarios {
   set_time_limit(5m)
+  status = each(Status.proposed, :declined, :withdrawn)
   two_worlds.run(play, worlds => {
-    Observatory { ann, bo, vela, .. } = set_up()
+    site = set_up()
     _ = worlds.secretly_either(
-      owner: ann,
-      outsiders: [copy bo, anonymous()],
-      () => ann.post_call(Server.proposals.details(proposed(ann, "LMC", 3, span(2, 22, 1)))),
-      () => ann.post_call(Server.proposals.details(proposed(ann, "M87", 1, span(2, 2, 4)))),
+      owner: site.ann,
+      outsiders: [copy site.bo, anonymous()],
+      () => leave_as(site, proposed(site.ann, "LMC", 3, span(2, 22, 1)), status),
+      () => leave_as(site, proposed(site.ann, "M87", 1, span(2, 2, 4)), status),
     )
 
-    try_every_reservation(bo, vela)
+    try_every_reservation(site.bo, site.vela)
   })
+}
+
+fn leave_as(site: Observatory, id: Str, status: Status) -> scenarios.Reply {
+  if status is :declined { decide(site.sam, id, status) }
+  if status is :withdrawn { decide(site.ann, id, status) }
+  site.ann.post_call(Server.proposals.details(id))
 }
 
 test "other astronomers can't read an approved project's science case or history" with scenarios {

@@ -25,6 +25,28 @@ fn verdicts_are_by_scheduler(before: State, after: State, tx: Tx) -> Bool {
   )
 }
 
+// Otherwise a scheduler could publish a proposal that its astronomer had taken back.
+fn withdrawals_are_by_owner(before: State, after: State, tx: Tx) -> Bool {
+  after.projects.all_changes(before.projects, (_, old_project, new_project) => {
+    (some(previous), some(project)) = (old_project, new_project) else return true
+    if project.status == previous.status { return true }
+    if project.status is :proposed | :withdrawn { return previous.owner_id == tx.user_id }
+    previous.status is not :withdrawn
+  })
+}
+
+// `was_ever_approved` is what lets every astronomer see a project.
+fn is_published_by_approval(before: State, after: State, tx: Tx) -> Bool {
+  after.projects.all_changes(before.projects, (_, old_project, new_project) => {
+    project = new_project else return true
+    was_public = old_project?.was_ever_approved else false
+    is_approval = roles.is_scheduler(tx.role)
+      and project.status is :approved
+      and old_project?.status != :approved
+    project.was_ever_approved == (was_public or is_approval)
+  })
+}
+
 fn may_take_hours(before: State, after: State, tx: Tx) -> Bool {
   after.reservations.all_changes(before.reservations, (hour, _, taken) => {
     reservation = taken else return true

@@ -97,6 +97,18 @@ pub State is saved_state.Stored {
     )
     proved require kept_verdicts
 
+    kept_withdrawals = tx.keeps_rule(
+      "only its astronomer withdraws a project, or brings it back",
+      withdrawals_are_by_owner(before, after, tx),
+    )
+    proved require kept_withdrawals
+
+    kept_private = tx.keeps_rule(
+      "a project is private until a scheduler approves it, and public from then on",
+      is_published_by_approval(before, after, tx),
+    )
+    proved require kept_private
+
     kept_taking = tx.keeps_rule(
       "an hour is reserved before it begins, by an approved project's astronomer",
       may_take_hours(before, after, tx),

@@ -1,6 +1,7 @@
 // These tests break each rule on purpose. The mutations never do, so nothing else would notice if
 // one were weakened or removed.
 import ../share/hours { march, moment, span }
+import ./project { Status }
 
 pub fn sample_now() -> Moment { moment("2027-03-01T20:30:00+02:00") }
 
@@ -19,7 +20,24 @@ pub fn sample_state() -> State {
 }
 
 pub fn approved(owner_id: Str, target: Str, total: Int, window: [Hour]) -> Project {
-  Project { owner_id, title: target, target, total, window: Set.of(window), status: :approved }
+  Project {
+    ..proposal(owner_id, target),
+    total,
+    window: Set.of(window),
+    status: :approved,
+    was_ever_approved: true,
+  }
+}
+
+fn proposal(owner_id: Str, target: Str) -> Project {
+  Project { owner_id, title: target, target, total: 1 }
+}
+
+// The sample, with a project of Ann's that has never been approved.
+fn sample_with_lmc(status: Status) -> State {
+  var sample = sample_state()
+  sample.projects.put("lmc", Project { ..proposal("ann", "LMC"), status })
+  sample
 }
 
 // Reserves hours without any checks.
@@ -33,7 +51,10 @@ pub fn change(edit db: State, id: Str, make_edit: fn(edit Project)) {
 
 // Returns the rule that the edit breaks, or "". Sam is the scheduler.
 fn broken_by(user_id: Str, make_edit: fn(edit State)) -> Text {
-  before = sample_state()
+  broken_in(sample_state(), user_id, make_edit)
+}
+
+fn broken_in(before: State, user_id: Str, make_edit: fn(edit State)) -> Text {
   role = if user_id == "sam" { Role.scheduler } else { Role.astronomer }
   var after = copy before, tx = saved_state.fake_tx(user_id, sample_now(), role.rank())
   make_edit(edit after)
@@ -69,9 +90,8 @@ test "only its astronomer proposes or edits a project" {
   expect broken_by("ann", db => change(edit db, "crab", crab => crab.owner_id = "bo")) == rule
   expect broken_by("bo", db => change(edit db, "crab", crab => crab.status = :withdrawn)) == rule
 
-  proposal = Project { owner_id: "ann", title: "LMC", target: "LMC", total: 1 }
-  expect broken_by("ann", db => db.projects.put("lmc", proposal)) == ""
-  expect broken_by(other, db => db.projects.put("lmc", proposal)) == rule
+  expect broken_by("ann", db => db.projects.put("lmc", proposal("ann", "LMC"))) == ""
+  expect broken_by(other, db => db.projects.put("lmc", proposal("ann", "LMC"))) == rule
 }
 
 test "only a scheduler approves, declines or holds a project" {
@@ -80,6 +100,35 @@ test "only a scheduler approves, declines or holds a project" {
     .contains("holds a project")
   expect broken_by("ann", db => db.projects.put("lmc", approved("ann", "LMC", 1, [])))
     .contains("approves")
+}
+
+test "only its astronomer withdraws a project, or brings it back" {
+  rule = "only its astronomer withdraws a project, or brings it back"
+  expect broken_by("bo", db => change(edit db, "vela", it => it.status = :withdrawn)) == ""
+  expect broken_by("sam", db => change(edit db, "vela", it => it.status = :withdrawn)) == rule
+
+  before = sample_with_lmc(:withdrawn)
+  status = each(Status.proposed, :approved, :declined)
+  expect broken_in(before, "ann", db => change(edit db, "lmc", it => it.status = :proposed)) == ""
+  expect broken_in(before, "sam", db => change(edit db, "lmc", it => it.status = status)) == rule
+}
+
+test "a project is private until a scheduler approves it, and public from then on" {
+  rule = "a project is private until a scheduler approves it, and public from then on"
+  expect broken_by_review("sam", :approved, true) == ""
+  expect broken_by_review("sam", :approved, false) == rule
+  expect broken_by_review("sam", :declined, false) == ""
+  expect broken_by_review("sam", :declined, true) == rule
+  expect broken_by_review(each("ann", "sam"), :proposed, true) == rule
+  expect broken_by("ann", db => change(edit db, "crab", it => it.was_ever_approved = false)) == rule
+
+  born_public = Project { ..proposal("ann", "LMC"), was_ever_approved: true }
+  expect broken_by("ann", db => db.projects.put("lmc", born_public)) == rule
+}
+
+fn broken_by_review(user_id: Str, status: Status, was_ever_approved: Bool) -> Text {
+  reviewed = Project { ..proposal("ann", "LMC"), status, was_ever_approved }
+  broken_in(sample_with_lmc(:proposed), user_id, db => db.projects.put("lmc", reviewed))
 }
 
 test "an hour is reserved before it begins, by an approved project's astronomer" {
