@@ -40,7 +40,7 @@
 - Withdrawing a project frees its hours that haven't begun. A withdrawn or declined project can be proposed again.
 - A scheduler may approve their own project, since a small observatory may have only one. Its history shows who did.
 - An astronomer is told of whatever someone else does to their project, until they dismiss the notice.
-- A reserved hour counts as observed once it begins. If it was lost, as to cloud, a scheduler releases it, and the project needs it again.
+- A reserved hour counts as observed once it begins. If it was lost, as to cloud, a scheduler releases it, and the project needs it again. A release can also take an hour off the dark hours, but only one that hasn't begun.
 - A project "could use" a free hour if it's approved, still needs hours and has that one in its window.
 - Suggested hours are those that other projects depend on least, and among equals the earliest.
 - The almanac calls an hour dark if the Sun is 18° below the horizon and the Moon is down for all of it, at 23.27° S, 16.50° E. It only fills in a form, and what people save is what counts.

@@ -44,6 +44,11 @@ pub fn is_too_far_ahead(hour: Hour, now: Moment) -> Bool {
   time.days_between(tonight(now), night_of(hour)) > max_nights_ahead
 }
 
+// Whether an hour may be added to the dark hours or a window, or taken out of them.
+pub fn can_be_marked(hour: Hour, now: Moment) -> Bool {
+  not has_begun(hour, now) and not is_too_far_ahead(hour, now)
+}
+
 // Groups hours into runs, in order. A run's hours follow one another in a single night.
 pub fn runs(chosen: [Hour]) -> List<List<Hour>> {
   var found = List<List<Hour>>()

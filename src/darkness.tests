@@ -1,10 +1,10 @@
 import test_tabs { css, open_tab }
 import server/scenarios { TestClient, wait }
-import ../share/hours { Hour, span }
+import ../share/hours { Hour, march, span }
 import ./account { join_by_form, joined, signed_in }
 import ./main { play }
-import ./observatory { Observatory, reserving, set_up }
-import ./proposals { adding }
+import ./observatory { Observatory, refusal, reserving, set_up }
+import ./proposals { adding, removing }
 
 fn saved_hours(scheduler: TestClient) -> List<Hour> {
   scheduler.send(Server.darkness.sheet()).marked.keys()
@@ -26,6 +26,26 @@ test "an astronomer can't enter dark hours" with scenarios, test_tabs {
     ann = joined("ann")
     expect not ann.open_tab("/").is_visible("Dark hours")
     expect ann.send(Server.darkness.mark(adding(span(2, 20, 22)))) fails e and e.kind is :forbidden
+  })
+}
+
+test "dark hours can't be changed in the past, or over two years ahead" with scenarios {
+  play(() => {
+    sam = signed_in("admin")
+    sam.send(Server.darkness.mark(adding(span(1, 20, 22))))
+    wait(9h)  // It's now just after 20:00.
+    expect refusal(sam, Server.darkness.mark(adding([march(1, 23), march(1, 19)])))
+      == "Mon 1 Mar, 19:00 has already begun, so it can't be changed."
+    expect refusal(sam, Server.darkness.mark(removing(span(1, 20, 22))))
+      == "Mon 1 Mar, 20:00 has already begun, so it can't be changed."
+
+    last = march(1, 6) + 730 * 12
+    expect refusal(sam, Server.darkness.mark(adding([last + 1])))
+      == "The calendar only goes two years ahead."
+
+    sam.send(Server.darkness.mark(removing(span(1, 21, 22))))
+    sam.send(Server.darkness.mark(adding([last])))
+    expect saved_hours(sam) == [march(1, 20), last]
   })
 }
 

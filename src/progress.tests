@@ -114,6 +114,7 @@ test "releasing an hour that was lost to cloud makes the project need it again" 
     wait(33h)
     tab = sam.open_tab("/projects/{crab}")
     tab.click("Release Tue 2 Mar, 20:00–21:00")
+    expect not tab.is_visible("Take this time off the dark hours too")
     tab.click(css("dialog button", text: "Release"))
     expect tab.texts(css(".stats dd")) == ["4", "0", "1", "3", "6"]
   })

@@ -48,7 +48,8 @@ export mutation give_back(user: User, edit db: State, edit tx: Tx, id: Text, fre
 }
 
 // A scheduler can also release an hour that has passed, as when it was lost to cloud. With
-// `is_lost`, the hours stop being dark in the same change, so nobody can take them in between.
+// `is_lost`, those still to come stop being dark in the same change, so nobody can take them in
+// between.
 export mutation release(
   staff: Staff,
   edit db: State,
@@ -62,7 +63,9 @@ export mutation release(
   check_held(db, id, freed)
   booking.free(edit db, freed)
   if is_lost {
-    for hour in freed { db.dark_hours.remove(hour) }
+    for hour in freed {
+      if hours.can_be_marked(hour, tx.now) { db.dark_hours.remove(hour) }
+    }
   }
 
   history.record(

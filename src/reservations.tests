@@ -127,6 +127,19 @@ test "a released hour is free again, unless it was lost" {
   })
 }
 
+test "a lost hour that has begun is released, but stays among the dark hours" {
+  play(() => {
+    Observatory { sam, ann, crab, .. } = set_up()
+    ann.send(reserving(crab, 20, 22))
+    wait(33h)  // until just after 20:00 on Tuesday
+    sam.send(releasing(crab, 20, 22, is_lost: true))
+
+    sheet = sam.send(Server.darkness.sheet())
+    expect sheet.reserved.is_empty()
+    expect sheet.marked.keys() == span(2, 20, 21) + span(2, 22, 4)
+  })
+}
+
 test "the dark hours, a window and a total can't be cut from under a reservation" {
   play(() => {
     Observatory { sam, ann, crab, .. } = set_up()

@@ -47,11 +47,11 @@ pub view FreeingButtons(holder: Standing, held: List<Hour>, now: Moment, is_sche
     </button>
   }
   if @release is some(release) {
-    <ReleaseDialog release={release} on.close={@release = none}/>
+    <ReleaseDialog release={release} now={now} on.close={@release = none}/>
   }
 }
 
-view ReleaseDialog(release: Release, on.close) {
+view ReleaseDialog(release: Release, now: Moment, on.close) {
   <dialog.Dialog aria-label="Release a reservation" on.close={on.close()}>
     <form
       on.submit={
@@ -65,7 +65,9 @@ view ReleaseDialog(release: Release, on.close) {
         <p>{labels.several(release.freed)}</p>
       </hgroup>
       <Field label="Reason, for its astronomer" name="reason" autofocus/>
-      <label><input type="checkbox" name="is_lost"/> "Take this time off the dark hours too"</label>
+      <label hidden={release.freed.all(hour => hours.has_begun(hour, now))}>
+        <input type="checkbox" name="is_lost"/> "Take this time off the dark hours too"
+      </label>
       <footer>
         <button type="button" on.click={on.close()}>"Cancel"</button>
         <button class="danger">"Release"</button>

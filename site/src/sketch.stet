@@ -34,9 +34,7 @@ pub fn Sketch.forget(edit self, saved: Marks) {
 }
 
 pub fn is_locked(sheet: Sheet, hour: Hour) -> Bool {
-  hours.has_begun(hour, sheet.now)
-    or hours.is_too_far_ahead(hour, sheet.now)
-    or sheet.reserved.has(hour)
+  not hours.can_be_marked(hour, sheet.now) or sheet.reserved.has(hour)
 }
 
 // The block of nights and slots that has these two hours at its corners.
