@@ -46,6 +46,10 @@ pub fn is_too_far_ahead(hour: Hour, now: Moment) -> Bool {
 
 // Whether an hour may be added to the dark hours or a window, or taken out of them.
 pub fn can_be_marked(hour: Hour, now: Moment) -> Bool {
+  // This uses the clock and not the dates, so that it would notice a slip in the count of nights.
+  claim if result and now >= Moment.epoch() { now < start_of(hour) < now + 731 * 24h }
+  claim if now < start_of(hour) <= now + 730 * 24h { result }
+
   not has_begun(hour, now) and not is_too_far_ahead(hour, now)
 }
 

@@ -12,6 +12,10 @@ pub data Sheet { now: Moment, marked: Set<Hour>, reserved: Set<Hour> }
 pub data Marks { added: Set<Hour> = Set(), removed: Set<Hour> = Set() }
 
 pub fn Marks.check_dates(self, now: Moment) {
+  claim succeeds == every hour: Hour {
+    if @added.has(hour) or @removed.has(hour) { hours.can_be_marked(hour, now) }
+  }
+
   for hour in @added { check_date(hour, now) }
   for hour in @removed { check_date(hour, now) }
 }

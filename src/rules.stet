@@ -81,6 +81,20 @@ fn loses_no_hour(before: State, after: State, id: Str, project: Project) -> Bool
   })
 }
 
+fn marks_are_in_range(before: State, after: State, now: Moment) -> Bool {
+  for_darkness =
+    after.dark_hours.all_changes(before.dark_hours, (hour, _, _) => hours.can_be_marked(hour, now))
+
+  for_windows = after.projects.all_changes(before.projects, (_, old_project, new_project) => {
+    project = new_project else return true
+    previous = old_project else return project.window.all(hour => hours.can_be_marked(hour, now))
+    project.window.all(hour => previous.window.has(hour) or hours.can_be_marked(hour, now))
+      and previous.window.all(hour => project.window.has(hour) or hours.can_be_marked(hour, now))
+  })
+
+  for_darkness and for_windows
+}
+
 // ## Invariants
 // Each of these could be broken from either side, so each looks at two tables' changes.
 

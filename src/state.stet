@@ -126,6 +126,12 @@ pub State is saved_state.Stored {
       leaves_nobody_short(before, after, tx.now),
     )
     proved require kept_fair
+
+    kept_dates = tx.keeps_rule(
+      "dark hours and windows only change from the next hour until 730 nights ahead",
+      marks_are_in_range(before, after, tx.now),
+    )
+    proved require kept_dates
   }
 
   fn invariants(before: State, after: State, edit checks: saved_state.Checks) {

@@ -155,6 +155,22 @@ test "nobody takes an hour that leaves another approved project short" {
   expect broken_by("bo", db => force(edit db, "vela", span(1, 22, 0))) == ""
 }
 
+test "dark hours and windows only change from the next hour until 730 nights ahead" {
+  rule = "dark hours and windows only change from the next hour until 730 nights ahead"
+  last = march(1, 6) + 730 * 12
+  (added, if_added) = each((march(1, 19) - 1, rule), (last, ""), (last + 1, rule))
+  expect broken_by("sam", db => db.dark_hours.put(added, ())) == if_added
+  expect broken_by("ann", db => change(edit db, "crab", it => it.window.add(added))) == if_added
+
+  lmc = Project { ..proposal("ann", "LMC"), window: Set.of([Hour(added)]) }
+  expect broken_by("ann", db => db.projects.put("lmc", lmc)) == if_added
+
+  (removed, if_removed) = each((march(1, 20), rule), (march(1, 21), ""))
+  expect broken_by("sam", db => db.dark_hours.remove(removed)) == if_removed
+  expect broken_by("ann", db => change(edit db, "crab", it => it.window.swap_remove(removed)))
+    == if_removed
+}
+
 test "a reserved hour is dark" {
   rule = "a reserved hour is dark"
   expect broken_by("ann", db => force(edit db, "crab", [march(1, 4)])) == rule
@@ -164,7 +180,8 @@ test "a reserved hour is dark" {
 test "a reserved hour is inside its project's window" {
   rule = "a reserved hour is inside its project's window"
   expect broken_by("bo", db => force(edit db, "vela", [march(1, 21)])) == rule
-  expect broken_by("ann", db => change(edit db, "crab", crab => crab.window.clear())) == rule
+  expect broken_by("ann", db => change(edit db, "crab", it => it.window.swap_remove(march(1, 3))))
+    == rule
 }
 
 test "no project holds more hours than it asked for" {
