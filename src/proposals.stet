@@ -9,7 +9,7 @@ import ./access
 import ./history
 import ./marking { Marks, Sheet }
 import ./project { Declination, Project, RightAscension, ScienceCase, Target, Title, Total }
-import ./state { State }
+import ./state { max_waiting, State }
 
 pub data Details {
   title: Title,
@@ -19,9 +19,6 @@ pub data Details {
   declination: Declination? = none,
   science_case: ScienceCase = "",
 }
-
-// Anyone can join, so this keeps one account from burying the scheduler.
-const max_waiting = 20
 
 export query details(user: User, db: State, id: Text) -> Details {
   details_of(db, user, id, access.own_project(db, user, id))
@@ -47,9 +44,7 @@ export mutation propose(user: User, edit db: State, edit tx: Tx, proposal: Detai
 }
 
 pub fn check_may_propose(db: State, user: User) {
-  waiting =
-    db.projects.all().values().count(it => access.is_owner(user, it) and it.status is :proposed)
-  if waiting >= max_waiting {
+  if db.projects.count_by(it => it.waiting, user.id) >= max_waiting {
     fail calls.invalid("You already have {max_waiting} proposals waiting for the scheduler.")
   }
 }

@@ -4,6 +4,7 @@ import ../share/hours { march, span }
 import ./account { joined, signed_in }
 import ./main { play }
 import ./observatory { Observatory, reserving, set_up }
+import ./reviews { decide }
 
 with scenarios
 
@@ -76,6 +77,23 @@ test "an astronomer can have twenty proposals waiting" {
     for number in 1..=20 { _ = proposed(ann, "Field {number}", 1, []) }
     expect proposed(ann, "Crab", 1, []) fails e and e.message.contains("20 proposals waiting")
     _ = proposed(joined("bo"), "Crab", 1, [])
+  })
+}
+
+test "a project that's proposed again counts toward the twenty" {
+  play(() => {
+    (ann, scheduler) = (joined("ann"), signed_in("admin"))
+    (crab, vela) = (proposed(ann, "Crab", 1, []), proposed(ann, "Vela", 1, []))
+    decide(scheduler, crab, :declined)
+    decide(ann, vela, :withdrawn)
+    fields = List.filled_by(20, number => proposed(ann, "Field {number}", 1, []))
+    for id in [crab, vela] {
+      expect decide(ann, id, :proposed) fails e and e.message.contains("20 proposals waiting")
+    }
+
+    decide(scheduler, fields[0], :approved)
+    decide(ann, crab, :proposed)
+    expect decide(ann, vela, :proposed) fails e and e.message.contains("20 proposals waiting")
   })
 }
 

@@ -47,6 +47,15 @@ fn is_published_by_approval(before: State, after: State, tx: Tx) -> Bool {
   })
 }
 
+fn proposals_are_within_limit(before: State, after: State) -> Bool {
+  after.projects.all_changes(before.projects, (_, old_project, new_project) => {
+    project = new_project else return true
+    project.status is not :proposed
+      or old_project?.status == :proposed
+      or after.projects.count_by(it => it.waiting, project.owner_id) <= max_waiting
+  })
+}
+
 fn may_take_hours(before: State, after: State, tx: Tx) -> Bool {
   after.reservations.all_changes(before.reservations, (hour, _, taken) => {
     reservation = taken else return true

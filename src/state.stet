@@ -15,6 +15,18 @@ import ./roles { Role }
 pub type UserName = Text
   where not it.is_blank() and it.char_count() <= 100, "Enter a name of up to 100 characters."
 
+// Anyone can join, so this keeps one account from burying the scheduler.
+pub const max_waiting = 20
+
+// `waiting` has the proposals that await a verdict, by their astronomer's id.
+pub data ProjectIndexes { waiting: store.Index<Text> }
+
+pub ProjectIndexes is store.Indexes<Text, Project> {
+  fn add_keys(edit self, _id: Text, project: Project) {
+    if project.status is :proposed { @waiting.add(project.owner_id) }
+  }
+}
+
 pub data Reservation { project_id: Text }
 
 pub data ReservationIndexes { project: store.Index<Text> }
@@ -30,7 +42,8 @@ pub type State {
   // By user id. Show these to others, and not email addresses.
   pub names: store.Table<Text, UserName> = store.Table(),
   pub dark_hours: store.Table<Hour, ()> = store.Table(),
-  pub projects: store.Table<Text, Project> = store.Table(),                    // by id
+  // by id
+  pub projects: store.Table<Text, Project, store.InMemory, ProjectIndexes> = store.Table(),
   pub science_cases: store.Table<Text, Private<ScienceCase>> = store.Table(),  // by project id
 
   // The key is the hour, so no hour can belong to two projects.
@@ -108,6 +121,12 @@ pub State is saved_state.Stored {
       is_published_by_approval(before, after, tx),
     )
     proved require kept_private
+
+    kept_waiting = tx.keeps_rule(
+      "no astronomer has too many proposals waiting",
+      proposals_are_within_limit(before, after),
+    )
+    proved require kept_waiting
 
     kept_taking = tx.keeps_rule(
       "an hour is reserved before it begins, by an approved project's astronomer",

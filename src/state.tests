@@ -131,6 +131,19 @@ fn broken_by_review(user_id: Str, status: Status, was_ever_approved: Bool) -> Te
   broken_in(sample_with_lmc(:proposed), user_id, db => db.projects.put("lmc", reviewed))
 }
 
+test "no astronomer has too many proposals waiting" {
+  (waiting, rule) = each((19, ""), (20, "no astronomer has too many proposals waiting"))
+  var before = sample_with_lmc(each(Status.declined, :withdrawn))
+  for number in 1..=waiting {
+    before.projects.put("{number}", proposal("ann", "Field {number}"))
+  }
+
+  expect broken_in(before, "ann", db => db.projects.put("m87", proposal("ann", "M87"))) == rule
+  expect broken_in(before, "ann", db => db.projects.put("lmc", proposal("ann", "LMC"))) == rule
+  expect broken_in(before, "ann", db => change(edit db, "1", it => it.total = 2)) == ""
+  expect broken_in(before, "bo", db => db.projects.put("m87", proposal("bo", "M87"))) == ""
+}
+
 test "an hour is reserved before it begins, by an approved project's astronomer" {
   rule = "an hour is reserved before it begins, by an approved project's astronomer"
   expect broken_by("ann", db => force(edit db, "crab", [march(1, 21)])) == ""
