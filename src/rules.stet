@@ -151,3 +151,38 @@ fn holdings_are_within_totals(before: State, after: State) -> Bool {
 fn State.is_within_total(self, id: Str) -> Bool {
   @projects.get(id) is some(project) and @held(id) <= project.total
 }
+
+fn private_rows_follow_projects(before: State, after: State) -> Bool {
+  for_cases = after.science_cases.all_changes(before.science_cases, (id, _, saved) => {
+    stored = saved else return true
+    after.owns(stored.owner, id)
+  })
+
+  for_events = after.events.all_changes(before.events, ((id, _), _, saved) => {
+    stored = saved else return true
+    after.owns(stored.owner, id)
+  })
+
+  owners_stay = after.projects.all_changes(before.projects, (id, old_project, _) => {
+    previous = old_project else return true
+    after.owns(previous.owner_id, id)
+  })
+
+  for_cases and for_events and owners_stay
+}
+
+fn State.owns(self, user_id: Str, project_id: Str) -> Bool {
+  @projects.get(project_id)?.owner_id == user_id
+}
+
+// What that invariant says of all the rows at once. The proofs about privacy rest on it.
+pub spec fn State.is_well_filed(self) -> Bool {
+  (every id: Text {
+    if @science_cases.row(id) is some(stored) { @owns(stored.owner, id) }
+  })
+    and every key: (Text, Text) {
+      if @events.row(key) is some(stored) { @owns(stored.owner, key.0) }
+    }
+}
+
+pub proof fn new_state_is_well_filed() { claim State {}.is_well_filed() }

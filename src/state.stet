@@ -87,10 +87,15 @@ pub State is saved_state.Stored {
       only_own_name or roles.is_scheduler(tx.role),
     )
 
-    only_own_case = science_cases.all_old_rows(before.science_cases, row => row.owner == tx.user_id)
-    tx.guard_rule("only its author edits a science case", only_own_case)
+    kept_cases = tx.keeps_rule(
+      "only its author edits a science case",
+      science_cases.all_changes(before.science_cases, (id, _, _) => after.owns(tx.user_id, id)),
+    )
+    proved require kept_cases
 
-    tx.guard_rule("history is never rewritten", events.all_old_rows(before.events, _ => false))
+    kept_history =
+      tx.keeps_rule("history is never rewritten", events.all_old_rows(before.events, _ => false))
+    proved require kept_history
 
     kept_darkness = tx.keeps_rule(
       "only a scheduler enters dark hours",
@@ -168,5 +173,12 @@ pub State is saved_state.Stored {
       holdings_are_within_totals(before, after),
     )
     proved require kept_totals
+
+    kept_filing = checks.keeps_rule(
+      "a science case or a history entry is saved under its project's astronomer",
+      private_rows_follow_projects(before, after),
+    )
+    proved require kept_filing
+    proved require if before.is_well_filed() and checks.have_passed() { after.is_well_filed() }
   }
 }

@@ -13,8 +13,7 @@ pub fn sample_state() -> State {
   sample.projects.put("crab", approved("ann", "Crab", 4, span(1, 19, 6)))
   sample.projects.put("vela", approved("bo", "Vela", 2, span(1, 22, 1)))
   sample.science_cases.put("crab", Private("ann", "It flares."))
-  event = Event { at: sample_now(), author_id: "sam", deed: "approved the project", note: "" }
-  sample.events.put(("crab", "1"), Private("ann", event))
+  sample.events.put(("crab", "1"), event_for("ann"))
   force(edit sample, "crab", [march(1, 19), march(1, 3)])
   sample
 }
@@ -31,6 +30,10 @@ pub fn approved(owner_id: Str, target: Str, total: Int, window: [Hour]) -> Proje
 
 fn proposal(owner_id: Str, target: Str) -> Project {
   Project { owner_id, title: target, target, total: 1 }
+}
+
+fn event_for(owner_id: Str) -> Private<Event> {
+  Private(owner_id, Event { at: sample_now(), author_id: "sam", deed: "approved it", note: "" })
 }
 
 // The sample, with a project of Ann's that has never been approved.
@@ -70,6 +73,8 @@ test "only a scheduler can set someone else's name" {
 test "only its author edits a science case" {
   expect broken_by("ann", db => db.science_cases.remove("crab")) == ""
   expect broken_by(each("bo", "sam"), db => db.science_cases.remove("crab")).contains("its author")
+  expect broken_by(each("ann", "sam"), db => db.science_cases.put("vela", Private("bo", "Forged.")))
+    .contains("its author")
 }
 
 test "history is never rewritten" {
@@ -202,6 +207,14 @@ test "no project holds more hours than it asked for" {
   expect broken_by("bo", db => force(edit db, "vela", span(1, 22, 1))) == rule
   expect broken_by("ann", db => change(edit db, "crab", crab => crab.total = 2)) == ""
   expect broken_by("ann", db => change(edit db, "crab", crab => crab.total = 1)) == rule
+}
+
+test "a science case or a history entry is saved under its project's astronomer" {
+  rule = "a science case or a history entry is saved under its project's astronomer"
+  (owner_id, broken) = each(("ann", ""), ("bo", rule), ("sam", rule))
+  expect broken_by("ann", db => db.science_cases.put("crab", Private(owner_id, "New."))) == broken
+  expect broken_by("ann", db => db.events.put(("crab", "2"), event_for(owner_id))) == broken
+  expect broken_by("ann", db => db.events.put(("no such project", "2"), event_for("ann"))) == rule
 }
 
 test "an hour is only usable if it's dark, in the window, unreserved and still to come" {
