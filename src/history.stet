@@ -23,7 +23,7 @@ pub fn record(edit db: State, edit tx: Tx, id: Str, subject: Project, deed: Str,
   event_id = tx.new_id()
   event = Event { at: tx.now, author_id: tx.user_id, deed, note }
   db.events.insert((id, event_id), Private(subject.owner_id, event))
-  if tx.user_id != subject.owner_id { db.news.put((subject.owner_id, event_id), id) }
+  if tx.user_id != subject.owner_id { db.news.insert((subject.owner_id, event_id), id) }
 }
 
 // Gives the newest entries first.

@@ -104,6 +104,41 @@ fn marks_are_in_range(before: State, after: State, now: Moment) -> Bool {
   for_darkness and for_windows
 }
 
+fn changes_are_in_history(before: State, after: State) -> Bool {
+  after.projects.all_changes(before.projects, (id, _, _) => has_new_event(before, after, id))
+    and after.reservations.all_changes(before.reservations, (_, freed, taken) => {
+      if freed is some(it) and not has_new_event(before, after, it.project_id) { return false }
+      reservation = taken else return true
+      has_new_event(before, after, reservation.project_id)
+    })
+}
+
+fn has_new_event(before: State, after: State, project_id: Str) -> Bool {
+  after.events.count_under(project_id) > before.events.count_under(project_id)
+}
+
+fn news_follows_history(before: State, after: State, tx: Tx) -> Bool {
+  none_is_missing = after.events.all_changes(before.events, ((id, event_id), _, _) => {
+    project = after.projects.get(id) else return true
+    project.owner_id == tx.user_id or after.news.get((project.owner_id, event_id)) == id
+  })
+
+  none_is_extra = after.news.all_changes(before.news, ((reader_id, event_id), _, notice) => {
+    id = notice else return true
+    is_new = after.events.has((id, event_id)) and not before.events.has((id, event_id))
+    is_new and after.owns(reader_id, id) and reader_id != tx.user_id
+  })
+
+  none_is_missing and none_is_extra
+}
+
+fn dismissals_are_by_reader(before: State, after: State, tx: Tx) -> Bool {
+  after.news.all_changes(
+    before.news,
+    ((reader_id, _), old_notice, _) => old_notice is none or reader_id == tx.user_id,
+  )
+}
+
 // ## Invariants
 // Each of these could be broken from either side, so each looks at two tables' changes.
 

@@ -156,6 +156,24 @@ pub State is saved_state.Stored {
       marks_are_in_range(before, after, tx.now),
     )
     proved require kept_dates
+
+    kept_record = tx.keeps_rule(
+      "each change to a project or its hours goes in its history",
+      changes_are_in_history(before, after),
+    )
+    proved require kept_record
+
+    kept_news = tx.keeps_rule(
+      "an astronomer's news is just what others do to their projects",
+      news_follows_history(before, after, tx),
+    )
+    proved require kept_news
+
+    kept_notices = tx.keeps_rule(
+      "a notice stays until its astronomer dismisses it",
+      dismissals_are_by_reader(before, after, tx),
+    )
+    proved require kept_notices
   }
 
   fn invariants(before: State, after: State, edit checks: saved_state.Checks) {

@@ -14,6 +14,7 @@ pub fn sample_state() -> State {
   sample.projects.put("vela", approved("bo", "Vela", 2, span(1, 22, 1)))
   sample.science_cases.put("crab", Private("ann", "It flares."))
   sample.events.put(("crab", "1"), event_for("ann"))
+  sample.news.put(("ann", "1"), "crab")
   force(edit sample, "crab", [march(1, 19), march(1, 3)])
   sample
 }
@@ -57,7 +58,18 @@ fn broken_by(user_id: Str, make_edit: fn(edit State)) -> Text {
   broken_in(sample_state(), user_id, make_edit)
 }
 
+// This adds to each project's history, so that a test needn't.
 fn broken_in(before: State, user_id: Str, make_edit: fn(edit State)) -> Text {
+  broken_without_history(before, user_id, db => {
+    make_edit(edit db)
+    for (id, Project { owner_id, .. }) in db.projects.all().to_list() {
+      db.events.put((id, "new in {id}"), event_for(owner_id))
+      if owner_id != user_id { db.news.put((owner_id, "new in {id}"), id) }
+    }
+  })
+}
+
+fn broken_without_history(before: State, user_id: Str, make_edit: fn(edit State)) -> Text {
   role = if user_id == "sam" { Role.scheduler } else { Role.astronomer }
   var after = copy before, tx = saved_state.fake_tx(user_id, sample_now(), role.rank())
   make_edit(edit after)
@@ -187,6 +199,45 @@ test "dark hours and windows only change from the next hour until 730 nights ahe
   expect broken_by("sam", db => db.dark_hours.remove(removed)) == if_removed
   expect broken_by("ann", db => change(edit db, "crab", it => it.window.swap_remove(removed)))
     == if_removed
+}
+
+test "each change to a project or its hours goes in its history" {
+  rule = "each change to a project or its hours goes in its history"
+  (entry_under, broken) = each(("crab", ""), ("lmc", rule))
+  deed = each("edit", "reserve", "give back")
+  expect broken == broken_without_history(sample_with_lmc(:proposed), "ann", db => {
+    match deed {
+      "edit" => change(edit db, "crab", crab => crab.total = 9)
+      "reserve" => force(edit db, "crab", [march(1, 21)])
+      else => db.reservations.remove(march(1, 3))
+    }
+
+    db.events.put((entry_under, "2"), event_for("ann"))
+  })
+}
+
+test "an astronomer's news is just what others do to their projects" {
+  rule = "an astronomer's news is just what others do to their projects"
+  expect broken_by_telling("sam", ["ann"]) == ""
+  expect broken_by_telling("sam", []) == rule
+  expect broken_by_telling("sam", ["ann", "bo"]) == rule
+  expect broken_by_telling("ann", []) == ""
+  expect broken_by_telling("ann", ["ann"]) == rule
+  expect broken_by("sam", db => db.news.put(("ann", "no such event"), "crab")) == rule
+}
+
+// Adds an entry to the history of Ann's Crab, and makes it news to these people.
+fn broken_by_telling(user_id: Str, reader_ids: [Str]) -> Text {
+  broken_without_history(sample_state(), user_id, db => {
+    db.events.put(("crab", "2"), event_for("ann"))
+    for reader_id in reader_ids { db.news.put((reader_id, "2"), "crab") }
+  })
+}
+
+test "a notice stays until its astronomer dismisses it" {
+  expect broken_by("ann", db => db.news.remove(("ann", "1"))) == ""
+  expect broken_by(each("bo", "sam"), db => db.news.remove(("ann", "1")))
+    == "a notice stays until its astronomer dismisses it"
 }
 
 test "a reserved hour is dark" {
