@@ -7,6 +7,16 @@ import ./project { Project, ScienceCase, Status }
 import ./roles
 import ./state { State }
 
+// The claims use these two, and the code doesn't, so that one slip can't change both.
+pub spec fn is_confidant(db: State, user: User, id: Str) -> Bool {
+  db.projects.row(id) is some(project)
+    and (project.owner_id == user.id or user.role >= roles.Role.scheduler.rank())
+}
+
+pub spec fn is_visible(db: State, user: User, id: Str) -> Bool {
+  db.projects.row(id)?.was_ever_approved == true or is_confidant(db, user, id)
+}
+
 pub fn is_owner(user: User, project: Project) -> Bool { project.owner_id == user.id }
 
 pub fn is_scheduler(user: User) -> Bool { roles.is_scheduler(user.role) }
@@ -22,15 +32,21 @@ fn may_see(user: User, project: Project) -> Bool {
 
 // The projects that the user may see, with their ids, oldest first.
 pub fn projects(db: State, user: User) -> List<(Text, Project)> {
+  claim every entry in result { is_visible(db, user, entry.0) }
+
   db.projects.all().to_list().filter(((_, saved)) => may_see(user, saved))
 }
 
 pub fn visible_project(db: State, user: User, id: Str) -> Project {
+  claim succeeds == is_visible(db, user, id)
+
   if db.projects.get(id) is some(saved) and may_see(user, saved) { return saved }
   fail calls.not_found("There's no such project.")
 }
 
 pub fn own_project(db: State, user: User, id: Str) -> Project {
+  claim succeeds == (db.projects.row(id)?.owner_id == user.id)
+
   saved = visible_project(db, user, id)
   if not is_owner(user, saved) {
     fail calls.forbidden("Only this project's astronomer can do that.")
@@ -41,6 +57,8 @@ pub fn own_project(db: State, user: User, id: Str) -> Project {
 
 // A project whose science case and history the user may read.
 pub fn confided_project(db: State, user: User, id: Str) -> Project {
+  claim succeeds == is_confidant(db, user, id)
+
   saved = visible_project(db, user, id)
   if not is_insider(user, saved) {
     fail calls.forbidden("That's only for this project's astronomer and the schedulers.")

@@ -2,7 +2,7 @@ import calls { Edit }
 import server/access_test { Customer }
 import server/scenarios { TestClient, anonymous }
 import server/two_worlds
-import ../share/hours { span }
+import ../share/hours { Hour, span }
 import ./account { joined, signed_in }
 import ./main { play }
 import ./observatory { Observatory, giving_back, releasing, reserving, set_up }
@@ -52,6 +52,31 @@ test "only schedulers can tell what a member's email address is" with scenarios 
 
     try_every_reservation(bo, vela)
   })
+}
+
+test "a visitor learns nothing of the calendar or its projects" with scenarios {
+  set_time_limit(5m)
+  two_worlds.run(play, worlds => {
+    (ann, sam) = (joined("ann"), invited("sam", :scheduler).0)
+    _ = worlds.secretly_either(
+      owner: ann,
+      outsiders: [anonymous()],
+      () => fill_calendar(sam, ann, "Crab", span(2, 20, 4)),
+      () => fill_calendar(sam, ann, "Vela", span(3, 22, 1)),
+    )
+  })
+}
+
+fn fill_calendar(
+  scheduler: TestClient,
+  owner: TestClient,
+  target: Str,
+  wanted: [Hour],
+) -> scenarios.Reply {
+  scheduler.send(Server.darkness.mark(adding(wanted)))
+  id = proposed(owner, target, wanted.size, wanted)
+  decide(scheduler, id, :approved)
+  owner.post_call(Server.reservations.reserve(id, Set.of(wanted)))
 }
 
 test "other astronomers learn nothing about a proposal that hasn't been approved" with scenarios {

@@ -43,6 +43,10 @@ pub data Calendar {
 // With no `night`, this shows tonight's week. With no `project_id`, it chooses the user's first
 // approved project, and with one that names no project, such as "all", it chooses none.
 export query show(user: User, db: State, now: Now, night: Date?, project_id: Text?) -> Calendar {
+  claim if succeeds {
+    every listed in result.projects { access.is_visible(db, user, listed.id) }
+  }
+
   projects = standing.all(db, user, now)
   chosen = projects.first_where(it => match project_id {
     some(id) => it.id == id

@@ -13,6 +13,8 @@ pub fn Contender.is_protected(self) -> Bool { @spare() <= 0 }
 
 // Gives those with the least to spare first.
 pub fn contenders(db: State, now: Moment) -> List<Contender> {
+  claim every contender in result { db.projects.row(contender.id)?.status == :approved }
+
   var found = List<Contender>()
   for (id, saved) in db.projects.all().to_list() {
     still_needed = db.still_needed(id, saved)

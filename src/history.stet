@@ -28,6 +28,8 @@ pub fn record(edit db: State, edit tx: Tx, id: Str, subject: Project, deed: Str,
 
 // Gives the newest entries first.
 export query of_project(user: User, db: State, id: Text, before: Text?) -> Entries {
+  claim if succeeds { access.is_confidant(db, user, id) }
+
   _ = access.confided_project(db, user, id)
   newest_first = db.events.all().under(id).reversed()
   page = newest_first.page(
@@ -39,6 +41,10 @@ export query of_project(user: User, db: State, id: Text, before: Text?) -> Entri
 }
 
 export query news(user: User, db: State) -> List<News> {
+  claim if succeeds and db.is_well_filed() {
+    every item in result { access.is_confidant(db, user, item.project_id) }
+  }
+
   db.news.all().under(user.id).reversed().to_list().filter_map((((_, event_id), project_id)) => {
     entry = try entry_of(db, user, event_id, try db.events.get((project_id, event_id)))
     some(News { project_id, target: try db.projects.get(project_id)?.target, entry })

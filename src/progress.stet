@@ -19,6 +19,10 @@ pub data Overview {
 }
 
 export query overview(user: User, db: State, now: Now) -> Overview {
+  claim if succeeds {
+    every listed in result.projects { access.is_visible(db, user, listed.id) }
+  }
+
   contenders = demand.contenders(db, now)
   Overview {
     projects: standing.all(db, user, now),
@@ -45,6 +49,10 @@ pub data Report {
 }
 
 export query report(user: User, db: State, now: Now, id: Text) -> Report {
+  claim if succeeds and db.is_well_filed() and result.science_case is not none {
+    access.is_confidant(db, user, id)
+  }
+
   saved = access.visible_project(db, user, id)
   others = demand.contenders(db, now).filter(other => other.id != id).map(other => {
     in_common = other.usable.intersection(saved.window).size
