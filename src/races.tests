@@ -2,15 +2,16 @@
 import calls { Edit, Seen }
 import sim
 import tasks
-import server/scenarios { Call, Reply, set_disk_fault, wait }
+import server/scenarios { Call, Reply, TestClient, set_disk_fault, wait }
 import ../share/hours { Hour, span }
+import ./account { joined }
 import ./darkness
 import ./history
 import ./main { play }
 import ./observatory { Observatory, releasing, reserving, set_up }
 import ./progress
 import ./proposals { Details, proposed, removing }
-import ./reviews
+import ./reviews { decide }
 
 with scenarios
 
@@ -25,10 +26,7 @@ fn prepare(site: Observatory, squeeze: Squeeze) -> Call {
       version = sam.send(Server.reviews.choices(proposed(bo, "LMC", 1, span(2, 0, 1)))).version
       sam.new_call(Server.reviews.set_status(Seen.of(version), :approved))
     }
-    :higher_total => {
-      seen = bo.send(Server.proposals.details(vela))
-      bo.new_call(Server.proposals.revise(vela, Edit.of(seen, Details { ..seen, total: 3 })))
-    }
+    :higher_total => setting_total(bo, vela, 3)
     :narrower_window => bo.new_call(Server.proposals.mark_window(vela, removing(span(2, 22, 23))))
     :less_darkness => sam.new_call(Server.darkness.mark(removing(span(2, 22, 23))))
     :lost_reservation => {
@@ -36,6 +34,11 @@ fn prepare(site: Observatory, squeeze: Squeeze) -> Call {
       sam.new_call(releasing(vela, 22, 23, is_lost: true))
     }
   }
+}
+
+fn setting_total(owner: TestClient, id: Str, total: Int) -> Call {
+  seen = owner.send(Server.proposals.details(id))
+  owner.new_call(Server.proposals.revise(id, Edit.of(seen, Details { ..seen, total })))
 }
 
 // Sends each call on a connection of its own, and returns the replies in the same order.
@@ -102,4 +105,50 @@ fn latest_author(site: Observatory) -> Text? {
   projects = site.sam.send(Server.progress.overview()).projects
   entries = projects.flat_map(it => site.sam.send(Server.history.of_project(it.id, none)).items)
   entries.max_by(entry => entry.id)?.author
+}
+
+// ## Races that only one call may win
+
+test "three astronomers race for different hours of a project with one to spare, and one wins" (
+  _order: sim.Seed,
+) {
+  play(() => {
+    Observatory { sam, .. } = set_up()
+    racers = ["cy", "di", "ed"].map(name => joined(name))
+    ids = racers.map(racer => proposed(racer, "Survey", 1, span(2, 20, 4)))
+    for id in ids { decide(sam, id, :approved) }
+    replies = tasks.map_index(3, i => racers[i].post_call(reserving(ids[i], 22 + i, 23 + i)))
+    expect replies.map(reply => reply.status()).sorted() == [200, 400, 400]
+  })
+}
+
+type Clash = same_hour | no_longer_dark | out_of_window | lower_total
+
+test "a reservation races a call that would rule it out, and one wins" (_order: sim.Seed) {
+  clash = each(Clash.all)
+  play(() => {
+    site = set_up()
+    Observatory { sam, ann, bo, crab, vela } = site
+    ann.send(reserving(crab, 21, 22))
+    cut = removing(span(2, 22, 23))
+    rival = match clash {
+      :same_hour => bo.new_call(reserving(vela, 22, 23))
+      :no_longer_dark => sam.new_call(Server.darkness.mark(cut))
+      :out_of_window => ann.new_call(Server.proposals.mark_window(crab, cut))
+      :lower_total => setting_total(ann, crab, 1)
+    }
+
+    (taken, other) = race(ann.new_call(reserving(crab, 22, 23)), rival)
+    expect [taken.status(), other.status()].sorted() == [200, 400]
+    expect hours_of_crab(site) == span(2, 21, if taken.status() == 200 { 23 } else { 22 })
+  })
+}
+
+test "two proposals race for an astronomer's twentieth place, and one wins" (_order: sim.Seed) {
+  play(() => {
+    ann = joined("ann")
+    proposing = Server.proposals.propose(Details { title: "A survey", target: "Field", total: 1 })
+    for _ in 0..19 { _ = ann.send(proposing) }
+    expect tasks.map_index(2, _ => ann.post_call(proposing).status()).sorted() == [200, 400]
+  })
 }

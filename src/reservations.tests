@@ -1,7 +1,5 @@
-import tasks
 import server/scenarios { anonymous, kill, start, wait }
 import ../share/hours { span }
-import ./account { joined }
 import ./main { play }
 import ./observatory { Observatory, giving_back, refusal, releasing, reserving, set_up }
 import ./proposals { adding, proposed, removing, set_total }
@@ -161,19 +159,6 @@ test "withdrawing frees the hours to come, and keeps those that were observed" {
     decide(ann, crab, :withdrawn)
     expect refusal(sam, releasing(crab, 21, 22)).contains("no longer holds")
     sam.send(releasing(crab, 20, 21))
-  })
-}
-
-test "three astronomers race for different hours of a project with one to spare, and one wins" {
-  play(() => {
-    Observatory { sam, .. } = set_up()
-    racers = ["cy", "di", "ed"].map(name => joined(name))
-    ids = racers.map(racer => proposed(racer, "Survey", 1, span(2, 20, 4)))
-    for id in ids { decide(sam, id, :approved) }
-    simulate(only: [], () => {
-      replies = tasks.map_index(3, i => racers[i].post_call(reserving(ids[i], 22 + i, 23 + i)))
-      expect replies.map(reply => reply.status()).sorted() == [200, 400, 400]
-    })
   })
 }
 
