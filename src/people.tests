@@ -2,8 +2,12 @@ import test_tabs { open_tab }
 import server/scenarios { TestClient, anonymous, checkpoint }
 import ./account { mailed_code, signed_in }
 import ./main { play }
+import ./observatory { Observatory, refusal, releasing, reserving, set_up }
 import ./people
+import ./progress
+import ./proposals { proposed }
 import ./reset
+import ./reviews { decide }
 import ./roles { Role }
 
 // Returns someone whom the admin has invited, and their account's id.
@@ -56,5 +60,49 @@ test "an admin can disable another, even the first, but not themselves" with sce
     ann.send(Server.people.set_disabled(id_of(ann, "admin"), true))
     expect first.send(Server.people.list()) fails e and e.kind is :signed_out
     expect ann.send(Server.people.set_disabled(ann_id, true)) fails e and e.kind is :forbidden
+  })
+}
+
+test "a scheduler who's demoted can no longer read proposals or release hours" with scenarios {
+  play(() => {
+    Observatory { sam, ann, crab, .. } = set_up()
+    (admin, lmc) = (signed_in("admin"), proposed(ann, "LMC", 1, []))
+    ann.send(reserving(crab, 20, 21))
+    expect sam.send(Server.progress.report(lmc)).science_case is not none
+
+    admin.send(Server.people.set_role(id_of(admin, "sam"), :astronomer))
+    expect sam.send(Server.progress.report(lmc)) fails e and e.kind is :not_found
+    expect sam.send(Server.progress.report(crab)).science_case is none
+    expect sam.send(releasing(crab, 20, 21)) fails e and e.kind is :forbidden
+  })
+}
+
+test "a scheduler disables an astronomer, whose project stays as it was" with scenarios {
+  play(() => {
+    Observatory { sam, ann, bo, crab, vela } = set_up()
+    bo.send(reserving(vela, 22, 23))
+    sam.send(Server.people.set_disabled(id_of(sam, "bo"), true))
+    expect bo.send(reserving(vela, 23, 0)) fails e and e.kind is :signed_out
+    expect refusal(ann, reserving(crab, 23, 1)).starts_with("That would leave Vela")
+
+    decide(sam, vela, :on_hold)
+    sam.send(releasing(vela, 22, 23))
+    ann.send(reserving(crab, 22, 1))
+  })
+}
+
+test "a scheduler invites an astronomer, but can't use that to rename or demote anyone"
+    with scenarios {
+  play(() => {
+    Observatory { sam, .. } = set_up()
+    signed_in("admin").send(Server.people.invite("di", "di@example.com", :admin))
+    sam.send(Server.people.invite("cy", "cy@example.com", :astronomer))
+    everyone = sam.send(Server.people.list())
+    replies = ["ann", "admin", "di"].map(name => {
+      sam.post_call(Server.people.invite("Nobody", "{name}@example.com", :astronomer))
+    })
+
+    expect replies.map(reply => reply.status()) == [409, 409, 403]
+    expect sam.send(Server.people.list()) == everyone
   })
 }

@@ -37,6 +37,18 @@ test "another project's spare hour can be taken, but no more" {
   })
 }
 
+test "a scheduler may approve their own project, but can't take another's last hours for it" {
+  play(() => {
+    Observatory { sam, .. } = set_up()
+    lmc = proposed(sam, "LMC", 2, span(2, 20, 4))
+    decide(sam, lmc, :approved)
+    approval = sam.send(Server.history.of_project(lmc, none)).items[0]
+    expect "{approval.author} {approval.deed}" == "sam approved the project"
+    expect refusal(sam, reserving(lmc, 22, 0)).starts_with("That would leave Vela")
+    sam.send(reserving(lmc, 21, 23))
+  })
+}
+
 type Squeezing = higher_total | narrower_window | less_darkness | new_approval | time_passing
 
 test "whatever leaves a project with nothing to spare protects its hours at once" {

@@ -1,8 +1,9 @@
+import calls { Edit }
 import server/scenarios { TestClient }
 import ../share/hours { span }
 import ./account { joined, signed_in }
 import ./main { play }
-import ./proposals { adding, proposed, set_total }
+import ./proposals { Details, adding, proposed, set_total }
 
 with scenarios
 
@@ -67,6 +68,25 @@ test "a proposal isn't approved if its total or window has changed since the sch
       ann.send(Server.proposals.mark_window(crab, adding(span(2, 20, 23))))
     }
 
+    expect scheduler.send(Server.reviews.set_status(seen, :approved)) fails e
+      and e.code == "changed_elsewhere"
+  })
+}
+
+test "a proposal isn't approved if its title, target, position or science case has changed" {
+  play(() => {
+    (ann, scheduler) = (joined("ann"), signed_in("admin"))
+    crab = proposed(ann, "Crab", 4, [])
+    seen = Seen.of(scheduler.send(Server.reviews.choices(crab)).version)
+    details = ann.send(Server.proposals.details(crab))
+    revised = each(
+      Details { ..details, title: "Something else" },
+      Details { ..details, target: "Vela" },
+      Details { ..details, declination: 22.0 },
+      Details { ..details, science_case: "It flares." },
+    )
+
+    _ = ann.send(Server.proposals.revise(crab, Edit.of(details, revised)))
     expect scheduler.send(Server.reviews.set_status(seen, :approved)) fails e
       and e.code == "changed_elsewhere"
   })

@@ -185,6 +185,15 @@ test "nobody takes an hour that leaves another approved project short" {
   expect broken_by("bo", db => force(edit db, "vela", span(1, 22, 0))) == ""
 }
 
+test "fairness binds a scheduler too, and two projects of one astronomer" {
+  taker_id = each("sam", "bo")
+  var before = sample_state()
+  before.projects.put("lmc", approved(taker_id, "LMC", 2, span(1, 21, 3)))
+  expect broken_in(before, taker_id, db => force(edit db, "lmc", span(1, 22, 23))) == ""
+  expect broken_in(before, taker_id, db => force(edit db, "lmc", span(1, 22, 0)))
+    .contains("project short")
+}
+
 test "dark hours and windows only change from the next hour until 730 nights ahead" {
   rule = "dark hours and windows only change from the next hour until 730 nights ahead"
   last = march(1, 6) + 730 * 12
