@@ -1,5 +1,6 @@
 import calls { Edit }
 import server/access_test { Customer }
+import server/request_search
 import server/scenarios { TestClient, anonymous }
 import server/two_worlds
 import ../share/hours { Hour, span }
@@ -132,6 +133,18 @@ fn try_every_reservation(outsider: TestClient, id: Str) {
   for call in [reserving(id, 22, 23), releasing(id, 22, 23), giving_back(id, 22, 23)] {
     _ = outsider.post_call(call)
   }
+}
+
+test "no request gets a 500" (seed: request_search.Seed) with scenarios {
+  set_time_limit(5m)
+
+  // The search can't get these to save, since they need staff or a mailed link.
+  out_of_reach: [Str] = [
+    "POST /_calls/people/set_role",
+    "POST /_calls/people/withdraw",
+    "POST /_calls/reset/set_password",
+  ]
+  request_search.run(play, seed, set_up_users, except: out_of_reach)
 }
 
 // List what a lower role may use after `except`, so that a route that's added later is refused too.

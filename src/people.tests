@@ -106,3 +106,16 @@ test "a scheduler invites an astronomer, but can't use that to rename or demote 
     expect sam.send(Server.people.list()) == everyone
   })
 }
+
+test "an invitation can be withdrawn, but an account can't" with scenarios {
+  play(() => {
+    (admin, (_, ann_id), since) = (signed_in("admin"), invited("ann"), checkpoint())
+    everyone = admin.send(Server.people.list())
+    admin.send(Server.people.invite("bo", "bo@example.com", :astronomer))
+    accepting = Server.reset.set_password(mailed_code("bo", since), "a-password")
+    admin.send(Server.people.withdraw(id_of(admin, "bo")))
+    expect anonymous().send(accepting) fails e and e.kind is :invalid
+    expect admin.post_call(Server.people.withdraw(ann_id)).status() == 409
+    expect admin.send(Server.people.list()) == everyone
+  })
+}
