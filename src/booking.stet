@@ -79,7 +79,13 @@ fn assign(edit db: State, id: Str, wanted: Set<Hour>) {
     other_id == id or db.reservation_count(other_id) == (old db).reservation_count(other_id)
   }
 
-  for hour in wanted { db.reservations.insert(hour, Reservation { project_id: id }) }
+  for hour in wanted {
+    // The prover can do without this, but only after a long search.
+    invariant db.reservation_count(id) + _rest.size()
+      <= (old db).reservation_count(id) + wanted.size
+
+    db.reservations.insert(hour, Reservation { project_id: id })
+  }
 }
 
 pub fn free(edit db: State, freed: Set<Hour>) {

@@ -21,6 +21,8 @@ export mutation reserve(user: User, edit db: State, edit tx: Tx, id: Text, wante
   booking.book(edit db, id, taker, wanted, tx.now) catch obstacle {
     fail calls.invalid(explain(obstacle))
   }
+
+  proof state.booking_is_fair(old db, db, id, wanted, tx.now)
 }
 
 fn explain(obstacle: Obstacle) -> Text {

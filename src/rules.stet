@@ -90,6 +90,25 @@ fn loses_no_hour(before: State, after: State, id: Str, project: Project) -> Bool
   })
 }
 
+// Gets from what `booking.book` claims to the rule. Without it, the proof isn't always found.
+pub proof fn booking_is_fair(before: State, after: State, id: Str, wanted: Set<Hour>, now: Moment) {
+  require every hour: Hour {
+    if wanted.has(hour) {
+      after.reservations.row(hour)?.project_id == id
+    } else {
+      after.reservations.row(hour) == before.reservations.row(hour)
+    }
+  }
+
+  require every other_id, other in after.projects.contents() {
+    if other_id != id and other.status is :approved and other.window.has_any(wanted) {
+      after.spare(other_id, other, now) >= 0
+    }
+  }
+
+  claim leaves_nobody_short(before, after, now)
+}
+
 fn marks_are_in_range(before: State, after: State, now: Moment) -> Bool {
   for_darkness =
     after.dark_hours.all_changes(before.dark_hours, (hour, _, _) => hours.can_be_marked(hour, now))
