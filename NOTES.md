@@ -29,15 +29,16 @@
 - **An admin** is a scheduler who also gives out roles.
 - Until a project is first approved, only its astronomer and the schedulers see it.
 - Only they ever see its science case and its history.
+- Each change to a project or its reservations goes in its history, which is never rewritten.
 - Only schedulers see email addresses.
 
 ## Other rules
 
 - A night has twelve whole hours, from 19:00 to 07:00, and is named for the date of its evening. Times are Namibia's (CAT, UTC+2), wherever the reader is.
 - Dark hours and windows can be changed from the next hour until 730 nights ahead. An hour can't leave either while it's reserved.
-- An astronomer can have up to 20 proposals waiting.
+- An astronomer can have up to 20 proposals waiting, counting any that are proposed again.
 - A project on hold keeps its reservations, but can't make more, and no hours are protected for it.
-- Withdrawing a project frees its hours that haven't begun. A withdrawn or declined project can be proposed again.
+- Withdrawing a project frees its hours that haven't begun. Its astronomer can propose a withdrawn or declined project again. A scheduler can still approve a declined one, but not a withdrawn one.
 - A scheduler may approve their own project, since a small observatory may have only one. Its history shows who did.
 - An astronomer is told of whatever someone else does to their project, until they dismiss the notice.
 - A reserved hour counts as observed once it begins. If it was lost, as to cloud, a scheduler releases it, and the project needs it again. A release can also take an hour off the dark hours, but only one that hasn't begun.

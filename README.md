@@ -23,24 +23,45 @@ Anyone can join as an astronomer, with a code that's mailed to them, unless shar
 - A reserved hour is dark and inside its project's window, and no project holds more hours than it asked for.
 - An hour is only reserved before it begins, for an approved project, by that project's astronomer.
 - An hour is only freed by a scheduler, or by its astronomer before it begins.
-- Only a scheduler changes the dark hours, or approves, declines or holds a project. Only its astronomer changes its title, target, total or window.
+- Dark hours and windows never change for an hour that has begun, or one that's 731 days or more away.
+- Only a scheduler changes the dark hours, or approves, declines or holds a project. Only its astronomer changes its title, target, total, window or science case, withdraws it or brings it back.
+- A project becomes public when a scheduler first approves it, and in no other way.
+- No astronomer comes to have over 20 proposals waiting, whether they're new or proposed again.
+- A science case or a history entry is saved under its project's astronomer.
+- Each change to a project or its reservations adds to its history, which is never rewritten.
+- An astronomer gets a notice of each entry that someone else adds to their project's history. Nobody else gets it, or can dismiss it.
 
-It also shows that the function that books hours accepts every request that those rules allow, and books just the hours that it's given. And a saved science case or history entry can only be opened for its owner or a scheduler.
+A server that refused everything would keep those rules. So it's also proved that the function that books hours accepts every request that the rules for reserving allow, and books just the hours that it's given.
+
+These are proved of what people are shown. The first covers any code, and the others cover only today's queries.
+
+- A saved science case or history entry can only be opened for its project's astronomer or a scheduler.
+- The lists of projects on the calendar and the Projects screen have only public ones and the reader's own, unless they're a scheduler. Only approved projects are counted as competing for an hour.
+- Asking for a hidden project's report, details, window, choices of status, history or suggestions gets the same refusal as asking for one that doesn't exist.
+
+## What's only checked at every save
+
+Nobody but a scheduler sets another person's name.
 
 ## What's only tested
 
-- What those proofs take as given: the instant at which an hour begins, which roles are schedulers, and that a private row is saved under its project's astronomer. The counts of usable and needed hours are compared with a plain model.
-- Who could use each hour, and the suggestions, against the same model. The warning that projects can't all finish is compared with a search of every group.
-- That other astronomers learn nothing of what's in a proposal, or of anyone's email address. They can tell roughly how many proposals there have been.
+- What those proofs take as given: the instant at which an hour begins, which roles are schedulers, and that the limit on proposals is set to 20. The counts of usable and needed hours are compared with a plain model.
+- That the other mutations accept what they should, that the calendar ends exactly with the 730th night, and what a history entry says.
+- That nobody approves a proposal that has changed since they read it.
+- Who could use each hour, and the suggestions, against that plain model. The warning that projects can't all finish is compared with a search of every group.
+- That no other part of any reply tells other astronomers what's in a waiting, declined or withdrawn proposal, a science case or a history, or anyone's email address. They can tell roughly how many proposals there have been.
+- That a visitor learns nothing of the calendar, and who may invite, disable or promote whom.
+- Races between reservations, and between one and an approval, a new total, a narrower window or lost darkness. Each is run with 128 seeds, which vary the order.
+- That generated requests get no 500.
 - The almanac, against published positions and eclipses. It's good to a few minutes.
-- The whole page, and races, old screens, lost replies, crashes and restarts.
-- A full calendar, with two years of darkness and 40 projects that want all of it, on the built server. The slowest call took under half a second.
+- The whole page, and old screens, lost replies, crashes and restarts.
+- A full calendar, with two years of darkness and 40 projects that want all of it, on the built server. The slowest call took about half a second.
 
 Run `stet prove --thorough`, and then `stet test --thorough --scripts`. After changing a saved type, run `stet accept`.
 
 ## Reading the code
 
-Start with src/state.stet, which has the data and the rules, and src/booking.stet, which decides on a reservation. src/access.stet says who may see and do what. site/src/ is the page, and share/ has the calendar and the almanac. Most scenes begin in the observatory that src/observatory.tests draws.
+Start with src/state.stet, which has the data and the rules, and src/booking.stet, which decides on a reservation. src/access.stet says who may see and do what, and src/privacy.stet proves that a hidden project seems not to exist. site/src/ is the page, and share/ has the calendar and the almanac. Most scenes begin in the observatory that src/observatory.tests draws.
 
 The page uses Stet's look, icons, avatar, data_table, dialog, toasts, tooltips and relative_time. The calendar and the editor for hours don't use data_table or its grid. Those show records with fields to sort and type in, and these are pictures of time, whose cells are picked or painted.
 
