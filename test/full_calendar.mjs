@@ -1,27 +1,32 @@
 #!/usr/bin/env node
 // Runs the built server at the calendar's full size: two years in which every hour is dark, and 40
 // projects that could use all of them. One of those then reserves the largest total there is.
+// Strangers then join and leave 700 proposals of that size, which mustn't stop anyone's work.
 import assert from "node:assert/strict";
 import { spawn } from "node:child_process";
+import { createInterface } from "node:readline";
 import { setTimeout as sleep } from "node:timers/promises";
 
 const { PROGRAM, URL: url } = process.env;
 const [email, password] = ["admin@example.com", "a-long-test-password"];
-const env = { ...process.env, ADMIN_EMAIL: email, ADMIN_PASSWORD: password };
+const env = { ...process.env, ADMIN_EMAIL: email, ADMIN_PASSWORD: password, SMTP: "log" };
 const slowest = {};
-let cookie = "";
+const admin = { cookie: "" };
+const mailedCodes = [];
+const tomorrow = Math.floor(Date.now() / 86_400_000) + 1;
+const hours = Array.from({ length: 729 * 12 }, (_, i) => tomorrow * 12 + i);
 
-async function call(name, args) {
+async function call(name, args, caller = admin) {
   const started = performance.now();
   const reply = await fetch(`${url}/_calls/${name}`, {
     method: "POST",
-    headers: { "content-type": "application/json", origin: url, cookie },
+    headers: { "content-type": "application/json", origin: url, cookie: caller.cookie },
     body: JSON.stringify(args),
     signal: AbortSignal.timeout(60_000),
   });
   const body = await reply.text();
   assert.equal(reply.status, 200, `${name}: ${body}`);
-  cookie ||= reply.headers.getSetCookie().map((line) => line.split(";")[0]).join("; ");
+  caller.cookie ||= reply.headers.getSetCookie().map((line) => line.split(";")[0]).join("; ");
   slowest[name] = Math.max(slowest[name] ?? 0, Math.round(performance.now() - started));
   return JSON.parse(body);
 }
@@ -34,23 +39,38 @@ async function waitForServer() {
   assert.fail("The server didn't start.");
 }
 
-async function addApprovedProject(total, added) {
+async function join(name) {
+  const member = { cookie: "" };
+  const account = { name, email: `${name}@example.com`, password };
+  await call("account/join", { ...account, code: null }, { cookie: "" });
+  for (let tries = 0; mailedCodes.length === 0; tries++) {
+    assert.ok(tries < 3000, "No code was mailed.");
+    await sleep(10);
+  }
+  await call("account/join", { ...account, code: mailedCodes.pop() }, member);
+  return member;
+}
+
+async function propose(total, owner) {
   const proposal = { title: "A survey", target: "Everything", total };
-  const id = await call("proposals/propose", { proposal });
-  await call("proposals/mark_window", { id, marks: { added } });
+  const id = await call("proposals/propose", { proposal }, owner);
+  await call("proposals/mark_window", { id, marks: { added: hours } }, owner);
+  return id;
+}
+
+async function addApprovedProject(total) {
+  const id = await propose(total, admin);
   const { version } = await call("reviews/choices", { id });
   await call("reviews/set_status", { seen: version, status: "approved" });
   return id;
 }
 
 async function fillCalendar() {
-  const tomorrow = Math.floor(Date.now() / 86_400_000) + 1;
-  const hours = Array.from({ length: 729 * 12 }, (_, i) => tomorrow * 12 + i);
   await call("account/sign_in", { email, password });
   await call("darkness/mark", { marks: { added: hours } });
-  for (let i = 1; i < 40; i++) await addApprovedProject(200, hours);
+  for (let i = 1; i < 40; i++) await addApprovedProject(200);
 
-  const id = await addApprovedProject(4380, hours);
+  const id = await addApprovedProject(4380);
   const wanted = await call("suggestions/for_project", { id });
   await call("reservations/reserve", { id, wanted });
   const overview = await call("progress/overview", {});
@@ -62,10 +82,30 @@ async function fillCalendar() {
   assert.equal(calendar.dark_hours.at(-1).rivals.length, 39);
 }
 
-const server = spawn(PROGRAM, { env, stdio: "ignore" });
+async function workAmongManyProposals() {
+  for (let i = 0; i < 35; i++) {
+    const stranger = await join(`stranger-${i}`);
+    for (let j = 0; j < 20; j++) await propose(1, stranger);
+  }
+
+  const id = await addApprovedProject(1);
+  await call("reservations/reserve", { id, wanted: await call("suggestions/for_project", { id }) });
+  const calendar = await call("calendar/show", { night: null, project_id: id });
+  assert.equal(calendar.chosen.reserved, 1);
+  const { projects } = await call("progress/overview", {});
+  assert.equal(projects.filter((project) => project.status === "proposed").length, 700);
+  assert.ok(projects.every((project) => project.usable === hours.length - 1));
+}
+
+const server = spawn(PROGRAM, { env, stdio: ["ignore", "ignore", "pipe"] });
+createInterface({ input: server.stderr }).on("line", (line) => {
+  const code = line.match(/^mail: +(\w{4}-\w{4}-\w{4})$/)?.[1];
+  if (code) mailedCodes.push(code);
+});
 try {
   await waitForServer();
   await fillCalendar();
+  await workAmongManyProposals();
   console.log("The slowest call of each kind, in milliseconds:", slowest);
 } finally {
   server.kill();
