@@ -9,6 +9,9 @@ limits src/main.stet
   may edit ($DATA or data) including $MORE_DATA
   // A change that called this would be left out of the proofs of State's rules.
   nobody may use saved_state.Tx.skip_proof
+  // These copy many rows at once, and a few hundred windows would fill a request's memory.
+  nobody may use store.Iter.to_list
+  only src/state may use store.Iter.to_map
 
 // The sites that the page may load from or send to. It checks each address against this as it runs (stet doc NEEDS, Pages).
 limits site
