@@ -30,11 +30,11 @@ fn may_see(user: User, project: Project) -> Bool {
   project.was_ever_approved or is_insider(user, project)
 }
 
-// The projects that the user may see, with their ids, oldest first.
-pub fn projects(db: State, user: User) -> List<(Text, Project)> {
-  claim every entry in result { is_visible(db, user, entry.0) }
+// The ids of the projects that the user may see, oldest first.
+pub fn project_ids(db: State, user: User) -> List<Text> {
+  claim every id: Text { result.has(id) == is_visible(db, user, id) }
 
-  db.projects.all().to_list().filter(((_, saved)) => may_see(user, saved))
+  db.projects.all().keys().filter(id => db.projects.read(id, saved => may_see(user, saved)) == true)
 }
 
 pub fn visible_project(db: State, user: User, id: Str) -> Project {

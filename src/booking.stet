@@ -129,10 +129,8 @@ fn check_available(db: State, taker: Project, wanted: Set<Hour>, now: Moment) {
 fn check_fair(db: State, id: Str, wanted: Set<Hour>, now: Moment) {
   claim succeeds == is_fair(db, id, wanted, now)
 
-  for other_id, other in db.projects.all().to_map() {
-    if other_id == id or other.status is not :approved or not other.window.has_any(wanted) {
-      continue
-    }
+  for other_id, other in db.approved_projects() {
+    if other_id == id or not other.window.has_any(wanted) { continue }
 
     usable = usable_without(db, other, wanted, now)
     still_needed = db.still_needed(other_id, other)

@@ -16,9 +16,9 @@ pub fn contenders(db: State, now: Moment) -> List<Contender> {
   claim every contender in result { db.projects.row(contender.id)?.status == :approved }
 
   var found = List<Contender>()
-  for (id, saved) in db.projects.all().to_list() {
+  for id, saved in db.approved_projects() {
     still_needed = db.still_needed(id, saved)
-    if saved.status is not :approved or still_needed == 0 { continue }
+    if still_needed == 0 { continue }
     usable = saved.window.filter(hour => db.is_free(hour, now))
     found.push(Contender { id, target: saved.target, number: saved.number, still_needed, usable })
   }

@@ -45,7 +45,8 @@ export query news(user: User, db: State) -> List<News> {
     every item in result { access.is_confidant(db, user, item.project_id) }
   }
 
-  db.news.all().under(user.id).reversed().to_list().filter_map((((_, event_id), project_id)) => {
+  db.news.all().under(user.id).reversed().keys().filter_map(((_, event_id)) => {
+    project_id = try db.news.get((user.id, event_id))
     entry = try entry_of(db, user, event_id, try db.events.get((project_id, event_id)))
     some(News { project_id, target: try db.projects.get(project_id)?.target, entry })
   })

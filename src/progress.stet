@@ -26,7 +26,7 @@ export query overview(user: User, db: State, now: Now) -> Overview {
   contenders = demand.contenders(db, now)
   Overview {
     projects: standing.all(db, user, now),
-    free: db.dark_hours.all().keys().count(hour => db.is_free(hour, now)),
+    free: db.free_hours(now).size,
     still_needed: contenders.sum(contender => contender.still_needed),
     standoffs: outlook.standoffs(contenders),
     shortfall: outlook.shortfall(contenders),

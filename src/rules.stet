@@ -75,9 +75,8 @@ fn may_free_hours(before: State, after: State, tx: Tx) -> Bool {
 }
 
 fn leaves_nobody_short(before: State, after: State, now: Moment) -> Bool {
-  after.projects.all().to_map().all((id, project) => {
-    project.status is not :approved
-      or loses_no_hour(before, after, id, project)
+  after.approved_projects().all((id, project) => {
+    loses_no_hour(before, after, id, project)
       or after.usable(project, now) >= after.still_needed(id, project)
   })
 }

@@ -27,6 +27,26 @@ pub data Standing {
 pub Standing is fields.Fields
 
 pub fn of(db: State, user: User, now: Moment, id: Str, saved: Project) -> Standing {
+  among(db, user, now, db.free_hours(now), id, saved)
+}
+
+pub fn all(db: State, user: User, now: Moment) -> List<Standing> {
+  claim if succeeds {
+    every listed in result { access.is_visible(db, user, listed.id) }
+  }
+
+  free = db.free_hours(now)
+  var found = List<Standing>()
+  for id in access.project_ids(db, user) {
+    found.push(among(db, user, now, free, id, access.visible_project(db, user, id)))
+  }
+
+  found
+}
+
+// `free` has the free hours, so that a long list of projects only looks them up once.
+fn among(db: State, user: User, now: Moment, free: Set<Hour>, id: Str, saved: Project) -> Standing {
+  (usable, still_needed) = (saved.window.count(hour => free.has(hour)), db.still_needed(id, saved))
   observed = db.hours_held(id).count(hour => hours.has_begun(hour, now))
   Standing {
     id,
@@ -39,12 +59,8 @@ pub fn of(db: State, user: User, now: Moment, id: Str, saved: Project) -> Standi
     total: saved.total,
     observed,
     reserved: db.held(id) - observed,
-    still_needed: db.still_needed(id, saved),
-    usable: db.usable(saved, now),
-    spare: db.spare(id, saved, now),
+    still_needed,
+    usable,
+    spare: usable - still_needed,
   }
-}
-
-pub fn all(db: State, user: User, now: Moment) -> List<Standing> {
-  access.projects(db, user).map(((id, saved)) => of(db, user, now, id, saved))
 }

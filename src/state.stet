@@ -8,7 +8,7 @@ import server/private_rows { Private }
 import server/saved_state { Tx }
 import server/store
 import ../share/hours { Hour }
-import ./project { Event, Project, ScienceCase }
+import ./project { Event, Project, ScienceCase, Status }
 import ./roles { Role }
 
 // A form shows the message that follows each `where`.
@@ -18,12 +18,15 @@ pub type UserName = Text
 // Anyone can join, so this keeps one account from burying the scheduler.
 pub const max_waiting = 20
 
-// `waiting` has the proposals that await a verdict, by their astronomer's id.
-pub data ProjectIndexes { waiting: store.Index<Text> }
+pub data ProjectIndexes {
+  waiting: store.Index<Text>,  // the proposals that await a verdict, by their astronomer's id
+  status: store.Index<Text>,   // every project, by the name of its status
+}
 
 pub ProjectIndexes is store.Indexes<Text, Project> {
   fn add_keys(edit self, _id: Text, project: Project) {
     if project.status is :proposed { @waiting.add(project.owner_id) }
+    @status.add(project.status.name)
   }
 }
 

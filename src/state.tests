@@ -1,7 +1,6 @@
 // These tests break each rule on purpose. The mutations never do, so nothing else would notice if
 // one were weakened or removed.
 import ../share/hours { march, moment, span }
-import ./project { Status }
 
 pub fn sample_now() -> Moment { moment("2027-03-01T20:30:00+02:00") }
 

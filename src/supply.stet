@@ -1,6 +1,18 @@
 // How many hours a project has, still needs and could still get.
 part of state
 
+// Anyone can add proposals, so what runs for every save or screen uses this and doesn't read them.
+pub fn State.approved_projects(self) -> Map<Text, Project> {
+  claim every id: Text {
+    identical(
+      result.get(id),
+      if @projects.row(id)?.status == :approved { @projects.row(id) } else { none },
+    )
+  }
+
+  @projects.all_with_key(it => it.status, Status.approved.name).to_map()
+}
+
 // The hours that a project has reserved or observed, in order.
 pub fn State.hours_held(self, project_id: Str) -> List<Hour> {
   @reservations.all_with_key(it => it.project, project_id).keys()
@@ -27,6 +39,12 @@ pub fn State.is_free(self, hour: Hour, now: Moment) -> Bool {
       and @reservations.row(hour) is none)
 
   not hours.has_begun(hour, now) and @dark_hours.has(hour) and not @reservations.has(hour)
+}
+
+pub fn State.free_hours(self, now: Moment) -> Set<Hour> {
+  claim every hour: Hour { result.has(hour) == @is_free(hour, now) }
+
+  Set.of(@dark_hours.all().keys()).filter(hour => @is_free(hour, now))
 }
 
 pub fn State.usable(self, project: Project, now: Moment) -> Int {
