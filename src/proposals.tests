@@ -97,6 +97,46 @@ test "a project that's proposed again counts toward the twenty" {
   })
 }
 
+test "withdrawing proposals doesn't make room for any number of them" {
+  play(() => {
+    (ann, scheduler) = (joined("ann"), signed_in("admin"))
+    crab = proposed(ann, "Crab", 1, [])
+    for number in 2..=40 {
+      decide(ann, proposed(ann, "Field {number}", 1, []), :withdrawn)
+    }
+
+    expect proposed(ann, "Vela", 1, []) fails e and e.message.contains("40 proposals")
+
+    // She can still use an old one again, and a verdict makes room.
+    decide(ann, crab, :withdrawn)
+    set_total(ann, crab, 2)
+    decide(ann, crab, :proposed)
+    decide(scheduler, crab, each(:approved, :declined))
+    expect proposed(ann, "Vela", 1, []) succeeds
+  })
+}
+
+test "a proposal's history can't grow without end, but it can always be decided or withdrawn" {
+  set_time_limit(2m)
+  play(() => {
+    ann = joined("ann")
+    crab = proposed(ann, "Crab", 1, [])
+    for total in 2..=1_000 { set_total(ann, crab, total) }
+    why = "This proposal has been changed too many times. Withdraw it, and propose a new one."
+    expect set_total(ann, crab, 1) fails e and e.message == why
+    marking = Server.proposals.mark_window(crab, adding(span(2, 20, 23)))
+    expect ann.send(marking) fails e and e.message == why
+
+    if each(true, false) {
+      decide(signed_in("admin"), crab, :approved)
+      expect ann.send(marking) succeeds
+    } else {
+      decide(ann, crab, :withdrawn)
+      expect decide(ann, crab, :proposed) fails e and e.message == why
+    }
+  })
+}
+
 // ## Through the page
 
 test "an astronomer proposes a project, and fills in its window from the target's position"
