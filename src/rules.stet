@@ -56,6 +56,24 @@ fn proposals_are_within_limit(before: State, after: State) -> Bool {
   })
 }
 
+fn new_projects_are_within_limit(before: State, after: State) -> Bool {
+  after.projects.all_changes(before.projects, (_, old_project, new_project) => {
+    (none, some(project)) = (old_project, new_project) else return true
+    after.projects.count_by(it => it.undecided, project.owner_id) <= max_undecided
+  })
+}
+
+fn early_histories_are_within_limit(before: State, after: State, tx: Tx) -> Bool {
+  after.projects.all_changes(before.projects, (id, old_project, new_project) => {
+    (some(previous), some(project)) = (old_project, new_project) else return true
+    is_withdrawal = previous.status is not :withdrawn and project.status is :withdrawn
+    previous.was_ever_approved
+      or roles.is_scheduler(tx.role)
+      or is_withdrawal
+      or before.events.count_under(id) < max_early_events
+  })
+}
+
 fn may_take_hours(before: State, after: State, tx: Tx) -> Bool {
   after.reservations.all_changes(before.reservations, (hour, _, taken) => {
     reservation = taken else return true

@@ -15,17 +15,24 @@ import ./roles { Role }
 pub type UserName = Text
   where not it.is_blank() and it.char_count() <= 100, "Enter a name of up to 100 characters."
 
-// Anyone can join, so this keeps one account from burying the scheduler.
+// Anyone can join, so these keep one account from burying the scheduler or filling the server.
 pub const max_waiting = 20
+pub const max_undecided = 40  // proposals that are waiting or withdrawn, and were never approved
+pub const max_early_events = 1_000  // in the history of a project that has never been approved
 
 pub data ProjectIndexes {
-  waiting: store.Index<Text>,  // the proposals that await a verdict, by their astronomer's id
-  status: store.Index<Text>,   // every project, by the name of its status
+  waiting: store.Index<Text>,    // the proposals that await a verdict, by their astronomer's id
+  undecided: store.Index<Text>,  // those that `max_undecided` counts, by their astronomer's id
+  status: store.Index<Text>,     // every project, by the name of its status
 }
 
 pub ProjectIndexes is store.Indexes<Text, Project> {
   fn add_keys(edit self, _id: Text, project: Project) {
     if project.status is :proposed { @waiting.add(project.owner_id) }
+    if project.status is :proposed | :withdrawn and not project.was_ever_approved {
+      @undecided.add(project.owner_id)
+    }
+
     @status.add(project.status.name)
   }
 }
@@ -135,6 +142,18 @@ pub State is saved_state.Stored {
       proposals_are_within_limit(before, after),
     )
     proved require kept_waiting
+
+    kept_undecided = tx.keeps_rule(
+      "no astronomer piles up proposals that have no verdict",
+      new_projects_are_within_limit(before, after),
+    )
+    proved require kept_undecided
+
+    kept_short = tx.keeps_rule(
+      "an astronomer can only withdraw a proposal whose history is full",
+      early_histories_are_within_limit(before, after, tx),
+    )
+    proved require kept_short
 
     kept_taking = tx.keeps_rule(
       "an hour is reserved before it begins, by an approved project's astronomer",

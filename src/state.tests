@@ -160,6 +160,31 @@ test "no astronomer has too many proposals waiting" {
   expect broken_in(before, "bo", db => db.projects.put("m87", proposal("bo", "M87"))) == ""
 }
 
+test "no astronomer piles up proposals that have no verdict" {
+  (withdrawn, rule) = each((39, ""), (40, "no astronomer piles up proposals that have no verdict"))
+  var before = sample_with_lmc(:declined)
+  for number in 1..=withdrawn {
+    before.projects.put("{number}", Project { ..proposal("ann", "Field"), status: :withdrawn })
+  }
+
+  expect broken_in(before, "ann", db => db.projects.put("m87", proposal("ann", "M87"))) == rule
+  expect broken_in(before, "ann", db => change(edit db, "1", it => it.status = :proposed)) == ""
+  expect broken_in(before, "bo", db => db.projects.put("m87", proposal("bo", "M87"))) == ""
+}
+
+test "an astronomer can only withdraw a proposal whose history is full" {
+  (entries, rule) =
+    each((999, ""), (1_000, "an astronomer can only withdraw a proposal whose history is full"))
+  var before = sample_with_lmc(:proposed)
+  for number in 1..=entries {
+    for id in ["lmc", "crab"] { before.events.put((id, "{number}"), event_for("ann")) }
+  }
+
+  expect broken_in(before, "ann", db => change(edit db, "lmc", it => it.total = 2)) == rule
+  expect broken_in(before, "ann", db => change(edit db, "lmc", it => it.status = :withdrawn)) == ""
+  expect broken_in(before, "sam", db => change(edit db, "lmc", it => it.status = :declined)) == ""
+}
+
 test "an hour is reserved before it begins, by an approved project's astronomer" {
   rule = "an hour is reserved before it begins, by an approved project's astronomer"
   expect broken_by("ann", db => force(edit db, "crab", [march(1, 21)])) == ""
