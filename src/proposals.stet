@@ -9,7 +9,7 @@ import ./access
 import ./history
 import ./marking { Marks, Sheet }
 import ./project { Declination, Project, RightAscension, ScienceCase, Target, Title, Total }
-import ./state { max_waiting, State }
+import ./state { max_early_events, max_undecided, max_waiting, State }
 
 pub data Details {
   title: Title,
@@ -33,6 +33,12 @@ fn details_of(db: State, user: User, id: Str, saved: Project) -> Details {
 // Returns the new project's id.
 export mutation propose(user: User, edit db: State, edit tx: Tx, proposal: Details) -> Text {
   check_may_propose(db, user)
+  if db.projects.count_by(it => it.undecided, user.id) >= max_undecided {
+    fail calls.invalid(
+      "You already have {max_undecided} proposals that are waiting or withdrawn. Edit a withdrawn one, and propose it again."
+    )
+  }
+
   id = tx.new_id()
   Details { title, target, total, right_ascension, declination, science_case } = proposal
   number = db.projects.size()
@@ -49,6 +55,14 @@ pub fn check_may_propose(db: State, user: User) {
   }
 }
 
+pub fn check_history_has_room(db: State, id: Str, saved: Project) {
+  if not saved.was_ever_approved and db.events.count_under(id) >= max_early_events {
+    fail calls.invalid(
+      "This proposal has been changed too many times. Withdraw it, and propose a new one."
+    )
+  }
+}
+
 export mutation revise(
   user: User,
   edit db: State,
@@ -60,6 +74,7 @@ export mutation revise(
   previous = details_of(db, user, id, saved)
   revised = change.over(previous)
   if revised == previous { return revised }
+  check_history_has_room(db, id, saved)
 
   Details { title, target, total, right_ascension, declination, science_case } = revised
   if total < db.held(id) {
@@ -104,6 +119,7 @@ export mutation mark_window(user: User, edit db: State, edit tx: Tx, id: Text, m
   marks.check_dates(tx.now)
   window = saved.window.difference(marks.removed).union(marks.added)
   if window.same_as(saved.window) { return }
+  check_history_has_room(db, id, saved)
   if db.hours_held(id).first_where(hour => not window.has(hour)) is some(reserved) {
     fail calls.invalid(
       "You've reserved {labels.hour(reserved)}. Give it back before you take it out of the window."

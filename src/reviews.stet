@@ -42,7 +42,11 @@ export mutation set_status(
     fail calls.forbidden("You can't mark this project as {status.label.lower_ascii()}.")
   }
 
-  if status is :proposed { proposals.check_may_propose(db, user) }
+  if status is :proposed {
+    proposals.check_may_propose(db, user)
+    proposals.check_history_has_room(db, id, saved)
+  }
+
   if status is :withdrawn {
     upcoming = db.hours_held(id).filter(hour => not hours.has_begun(hour, tx.now))
     booking.free(edit db, Set.of(upcoming))
