@@ -91,3 +91,18 @@ test "a proposal isn't approved if its title, target, position or science case h
       and e.code == "changed_elsewhere"
   })
 }
+
+test "an approval that arrives late doesn't undo a newer hold" {
+  play(() => {
+    (ann, scheduler) = (joined("ann"), signed_in("admin"))
+    crab = proposed(ann, "Crab", 4, [])
+    decide(scheduler, crab, :approved)
+    decide(scheduler, crab, :on_hold)
+    seen = Seen.of(scheduler.send(Server.reviews.choices(crab)).version)
+
+    decide(scheduler, crab, :approved)
+    decide(scheduler, crab, :on_hold, note: "It blocks Vela.")
+    expect scheduler.send(Server.reviews.set_status(seen, :approved)) fails e
+      and e.code == "changed_elsewhere"
+  })
+}
