@@ -12,8 +12,17 @@ fn edits_are_by_owner(before: State, after: State, tx: Tx) -> Bool {
     project = new_project else return false
     previous = old_project else return project.owner_id == tx.user_id
     if previous.owner_id == tx.user_id { return project.owner_id == tx.user_id }
-    Project { status, was_ever_approved, .. } = project
-    roles.is_scheduler(tx.role) and project == Project { ..previous, status, was_ever_approved }
+    Project { status, was_ever_approved, revision, .. } = project
+    roles.is_scheduler(tx.role)
+      and project == Project { ..previous, status, was_ever_approved, revision }
+  })
+}
+
+// So a decision about an older version is refused, even if the project has been changed back.
+fn revisions_rise(before: State, after: State) -> Bool {
+  after.projects.all_changes(before.projects, (_, old_project, new_project) => {
+    (some(previous), some(project)) = (old_project, new_project) else return true
+    project.revision > previous.revision
   })
 }
 

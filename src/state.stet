@@ -125,6 +125,10 @@ pub State is saved_state.Stored {
     )
     proved require kept_verdicts
 
+    kept_revisions =
+      tx.keeps_rule("each change to a project raises its revision", revisions_rise(before, after))
+    proved require kept_revisions
+
     kept_withdrawals = tx.keeps_rule(
       "only its astronomer withdraws a project, or brings it back",
       withdrawals_are_by_owner(before, after, tx),

@@ -49,7 +49,10 @@ pub fn force(edit db: State, project_id: Str, wanted: [Hour]) {
 }
 
 pub fn change(edit db: State, id: Str, make_edit: fn(edit Project)) {
-  expect db.projects.update(id, project => make_edit(edit project))
+  expect db.projects.update(id, project => {
+    project.revision += 1
+    make_edit(edit project)
+  })
 }
 
 // Returns the rule that the edit breaks, or "". Sam is the scheduler.
@@ -143,8 +146,16 @@ test "a project is private until a scheduler approves it, and public from then o
 }
 
 fn broken_by_review(user_id: Str, status: Status, was_ever_approved: Bool) -> Text {
-  reviewed = Project { ..proposal("ann", "LMC"), status, was_ever_approved }
+  reviewed = Project { ..proposal("ann", "LMC"), status, was_ever_approved, revision: 2 }
   broken_in(sample_with_lmc(:proposed), user_id, db => db.projects.put("lmc", reviewed))
+}
+
+test "each change to a project raises its revision" {
+  (revision, rule) = each((2, ""), (1, "each change to a project raises its revision"))
+  expect rule == broken_by("sam", db => change(edit db, "crab", crab => {
+    crab.status = :on_hold
+    crab.revision = revision
+  }))
 }
 
 test "no astronomer has too many proposals waiting" {
@@ -155,7 +166,7 @@ test "no astronomer has too many proposals waiting" {
   }
 
   expect broken_in(before, "ann", db => db.projects.put("m87", proposal("ann", "M87"))) == rule
-  expect broken_in(before, "ann", db => db.projects.put("lmc", proposal("ann", "LMC"))) == rule
+  expect broken_in(before, "ann", db => change(edit db, "lmc", it => it.status = :proposed)) == rule
   expect broken_in(before, "ann", db => change(edit db, "1", it => it.total = 2)) == ""
   expect broken_in(before, "bo", db => db.projects.put("m87", proposal("bo", "M87"))) == ""
 }
