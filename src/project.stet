@@ -38,7 +38,7 @@ pub data Project {
   status: Status = :proposed,
   was_ever_approved: Bool = false,
   number: Int = 0,    // how many projects came before it, which gives it its color
-  revision: Int = 1,  // This goes up with each edit, so that nobody approves one unread.
+  revision: Int = 1,  // This goes up with each change, so that no verdict overlooks one.
 }
 
 pub fn Project.position(self) -> Position? {

@@ -53,7 +53,7 @@ export mutation set_status(
   }
 
   was_ever_approved = saved.was_ever_approved or status is :approved
-  db.projects.put(id, Project { ..saved, status, was_ever_approved })
+  db.projects.put(id, Project { ..saved, status, was_ever_approved, revision: saved.revision + 1 })
   history.record(edit db, edit tx, id, saved, deed_for(status), note: note)
 }
 
