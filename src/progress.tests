@@ -107,6 +107,24 @@ test "Approve is stopped once if the proposal changes while the scheduler is dec
   })
 }
 
+test "Approve is stopped if the proposal changes just after it's drawn, on a slow network" {
+  play(() => {
+    Observatory { sam, bo, .. } = set_up()
+    lmc = proposed(bo, "LMC", 1, span(2, 20, 23))
+    tab = sam.open_tab("/projects")
+    tab.set_network(:late_request(1s), only: "/_calls/reviews/", optional: true)
+    tab.click("Review LMC")
+    expect tab.texts(css(".stats dd"))[0] == "1"
+
+    set_total(bo, lmc, 300)
+    wait(5s)
+    tab.click("Approve")
+    tab.click(css("dialog button", text: "Approve"))
+    expect bo.send(Server.progress.report(lmc)).project.status == :proposed
+    expect tab.has_text(css("dialog"), "has changed since")
+  })
+}
+
 test "releasing an hour that was lost to cloud makes the project need it again" {
   play(() => {
     Observatory { sam, ann, crab, .. } = set_up()
