@@ -15,11 +15,16 @@ import server/saved_state
 import ./access
 import ./people
 import ./privacy
+import ./progress
+import ./reviews
 import ./routes
 import ./state { database }
 
 // Nothing else can look inside a private row.
 claim never uses private_rows.read_as except [access.confidential]
+
+// A version is only handed out with the report that it describes, so it's what the person has read.
+claim never uses reviews.Version.new except [progress.report, reviews.set_status]
 
 fn main() {
   system.private_file_modes()  // so that this machine's other users can't read what it saves
