@@ -6,6 +6,8 @@ import ./access
 import ./demand
 import ./outlook
 import ./outlook { Shortfall, Standoff }
+import ./reviews
+import ./reviews { Choices }
 import ./standing
 import ./standing { Standing }
 import ./state { State }
@@ -36,7 +38,7 @@ export query overview(user: User, db: State, now: Now) -> Overview {
 // Another project that could use some of the same hours.
 pub data Neighbor { key id: Text, target: Text, number: Int, spare: Int, in_common: Int }
 
-// An insider is its astronomer or a scheduler. Nobody else gets the science case.
+// An insider is its astronomer or a scheduler. Nobody else gets the science case or the choices.
 pub data Report {
   now: Moment,
   project: Standing,
@@ -46,12 +48,15 @@ pub data Report {
   neighbors: List<Neighbor>,
   is_insider: Bool,
   science_case: Text?,
+  choices: Choices?,
 }
 
 export query report(user: User, db: State, now: Now, id: Text) -> Report {
   claim if succeeds and db.is_well_filed() and result.science_case is not none {
     access.is_confidant(db, user, id)
   }
+
+  claim if succeeds and result.choices is not none { access.is_confidant(db, user, id) }
 
   saved = access.visible_project(db, user, id)
   others = demand.contenders(db, now).filter(other => other.id != id).map(other => {
@@ -74,5 +79,6 @@ export query report(user: User, db: State, now: Now, id: Text) -> Report {
     neighbors: others.filter(other => other.in_common > 0),
     is_insider: access.is_insider(user, saved),
     science_case: access.science_case(db, user, id),
+    choices: reviews.choices(user, id, saved),
   }
 }

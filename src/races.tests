@@ -11,7 +11,7 @@ import ./main { play }
 import ./observatory { Observatory, releasing, reserving, set_up }
 import ./progress
 import ./proposals { Details, proposed, removing }
-import ./reviews { decide }
+import ./reviews { choices_for, decide }
 
 with scenarios
 
@@ -23,7 +23,7 @@ fn prepare(site: Observatory, squeeze: Squeeze) -> Call {
   Observatory { sam, bo, vela, .. } = site
   match squeeze {
     :approval => {
-      version = sam.send(Server.reviews.choices(proposed(bo, "LMC", 1, span(2, 0, 1)))).version
+      version = choices_for(sam, proposed(bo, "LMC", 1, span(2, 0, 1))).version
       sam.new_call(Server.reviews.set_status(Seen.of(version), :approved))
     }
     :higher_total => setting_total(bo, vela, 3)

@@ -21,8 +21,9 @@ pub fn Version.new(id: Str, saved: Project) -> Version {
 // The statuses that the user may give a project now.
 pub data Choices { version: Version, statuses: List<Status> }
 
-export query choices(user: User, db: State, id: Text) -> Choices {
-  saved = access.confided_project(db, user, id)
+// Returns none unless the user is its astronomer or a scheduler.
+pub fn choices(user: User, id: Str, saved: Project) -> Choices? {
+  if not access.is_insider(user, saved) { return none }
   statuses = Status.all.filter(status => access.may_set_status(user, saved, status))
   Choices { version: Version(id, saved), statuses }
 }

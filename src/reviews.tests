@@ -3,12 +3,17 @@ import server/scenarios { TestClient }
 import ../share/hours { span }
 import ./account { joined, signed_in }
 import ./main { play }
+import ./progress
 import ./proposals { Details, adding, proposed, set_total }
 
 with scenarios
 
+pub fn choices_for(person: TestClient, id: Str) -> Choices {
+  person.send(Server.progress.report(id)).choices else panic("they aren't an insider")
+}
+
 pub fn decide(person: TestClient, id: Str, status: Status, note: Str = "") {
-  version = person.send(Server.reviews.choices(id)).version
+  version = choices_for(person, id).version
   person.send(Server.reviews.set_status(Seen.of(version), status, note: note))
 }
 
@@ -39,7 +44,7 @@ test "a scheduler gives verdicts, and an astronomer withdraws or proposes again"
 
 // Expects that the person is offered just these, and that the server refuses them any other.
 fn expect_choices(person: TestClient, id: Str, offered: [Status]) {
-  expect person.send(Server.reviews.choices(id)).statuses == offered
+  expect choices_for(person, id).statuses == offered
   for status in Status.all.filter(it => not offered.has(it)) {
     expect decide(person, id, status) fails e and e.kind is :forbidden
   }
@@ -50,7 +55,7 @@ test "another astronomer can't change a project's status" {
     (ann, bo) = (joined("ann"), joined("bo"))
     crab = proposed(ann, "Crab", 4, [])
     decide(signed_in("admin"), crab, :approved)
-    seen = Seen.of(ann.send(Server.reviews.choices(crab)).version)
+    seen = Seen.of(choices_for(ann, crab).version)
     for status in Status.all {
       expect bo.send(Server.reviews.set_status(seen, status)) fails e and e.kind is :forbidden
     }
@@ -61,7 +66,7 @@ test "a proposal isn't approved if its total or window has changed since the sch
   play(() => {
     (ann, scheduler) = (joined("ann"), signed_in("admin"))
     crab = proposed(ann, "Crab", 4, [])
-    seen = Seen.of(scheduler.send(Server.reviews.choices(crab)).version)
+    seen = Seen.of(choices_for(scheduler, crab).version)
     if each(true, false) {
       set_total(ann, crab, 400)
     } else {
@@ -77,7 +82,7 @@ test "a proposal isn't approved if its title, target, position or science case h
   play(() => {
     (ann, scheduler) = (joined("ann"), signed_in("admin"))
     crab = proposed(ann, "Crab", 4, [])
-    seen = Seen.of(scheduler.send(Server.reviews.choices(crab)).version)
+    seen = Seen.of(choices_for(scheduler, crab).version)
     details = ann.send(Server.proposals.details(crab))
     revised = each(
       Details { ..details, title: "Something else" },
@@ -98,7 +103,7 @@ test "an approval that arrives late doesn't undo a newer hold" {
     crab = proposed(ann, "Crab", 4, [])
     decide(scheduler, crab, :approved)
     decide(scheduler, crab, :on_hold)
-    seen = Seen.of(scheduler.send(Server.reviews.choices(crab)).version)
+    seen = Seen.of(choices_for(scheduler, crab).version)
 
     decide(scheduler, crab, :approved)
     decide(scheduler, crab, :on_hold, note: "It blocks Vela.")

@@ -60,7 +60,7 @@ async function propose(total, owner) {
 
 async function addApprovedProject(total) {
   const id = await propose(total, admin);
-  const { version } = await call("reviews/choices", { id });
+  const { version } = (await call("progress/report", { id })).choices;
   await call("reviews/set_status", { seen: version, status: "approved" });
   return id;
 }

@@ -65,7 +65,7 @@ view Heading(report: Report) {
         <a class="button" href="/projects/{@project.id}/window">"Viewing window"</a>
         <a class="button" href="/projects/{@project.id}/edit">"Edit details"</a>
       }
-      if report.is_insider { <StatusButtons report={report}/> }
+      if report.choices is some(choices) { <StatusButtons report={report} choices={choices}/> }
     </div>
   </header>
 }

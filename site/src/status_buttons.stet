@@ -7,13 +7,7 @@ import ../../src/project { Status }
 import ../../src/reviews { Choices }
 import ./layout { Field }
 
-pub view StatusButtons(report: Report) {
-  live choices = Server.reviews.choices(report.project.id)
-
-  if @choices is some(choices) { <Decision report={report} choices={choices}/> }
-}
-
-view Decision(report: Report, choices: Choices) {
+pub view StatusButtons(report: Report, choices: Choices) {
   live project = report.project
   live is_tight = @project.still_needed > 0 and @project.spare <= 0
   live dependents = report.neighbors.filter(other => other.spare <= 0).map(other => other.target)
