@@ -11,3 +11,9 @@ test "hours that nobody else wants come first, and then those of the most flexib
 test "no more of a rival's hours are suggested than it can spare" {
   expect pick([contender("crab", 3, [1, 2, 3]), contender("vela", 2, [1, 2, 3])], "crab") == [1]
 }
+
+test "a rival's few spare hours aren't all suggested while another has plenty" {
+  (few, plenty) = (List.filled_by(4, i => Hour(1 + i)), List.filled_by(100, i => Hour(10 + i)))
+  rivals = [contender("vela", 1, few), contender("lmc", 30, plenty)]
+  expect pick([contender("crab", 3, few + plenty)] + rivals, "crab") == [1, 10, 11]
+}
