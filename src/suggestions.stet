@@ -16,23 +16,45 @@ export query for_project(user: User, db: State, now: Now, id: Text) -> List<Hour
 pub fn pick(contenders: [Contender], id: Str) -> List<Hour> {
   taker = contenders.first_where(it => it.id == id) else return []
   var rivals = contenders.filter(it => it.id != id), picked = List<Hour>()
-  gentlest_first = taker.usable.map(hour => (pressure_on(hour, rivals), hour)).sorted()
-  for (_, hour) in gentlest_first {
-    if picked.size == taker.still_needed { break }
-    if rivals.any(rival => rival.is_protected() and rival.usable.has(hour)) { continue }
-    for edit rival in rivals { rival.usable.swap_remove(hour) }
-    picked.push(hour)
+  var pools = Heap.of(pools_of(taker.usable, rivals), is_gentler)
+  while picked.size < taker.still_needed {
+    var pool = pools.pop(is_gentler) else break
+    if pool.rivals.any(at => rivals[at].is_protected()) { continue }
+
+    // Each pick makes its rivals depend more on their other hours. Pressure only rises, so if this
+    // pool's is up to date, it's the gentlest.
+    pressure = pool.rivals.sum(at => share_needed(rivals[at]))
+    if pressure == pool.pressure {
+      hour = pool.hours.remove(0)
+      for at in pool.rivals { rivals[at].usable.swap_remove(hour) }
+      picked.push(hour)
+    }
+
+    pool.pressure = pressure
+    if not pool.hours.is_empty() { pools.push(pool, is_gentler) }
   }
 
   picked.sorted()
 }
 
-// Each rival adds the share of its usable hours that it needs, in millionths. So one that needs 9
-// of its 10 hours counts for far more than one that needs 9 of 200.
-fn pressure_on(hour: Hour, rivals: [Contender]) -> Int {
-  rivals.sum(rival => if rival.usable.has(hour) {
-    1_000_000 * rival.still_needed / rival.usable.size
-  } else {
-    0
-  })
+// The hours, in order, that just the rivals at these positions could use. `pressure` is how much
+// they depended on each one when it was last worked out.
+data Pool { rivals: List<Int>, hours: List<Hour>, pressure: Int = 0 }
+
+fn pools_of(usable: Set<Hour>, rivals: [Contender]) -> List<Pool> {
+  everyone = List.filled_by(rivals.size, at => at)
+  var by_rivals = Map<List<Int>, List<Hour>>()
+  for hour in usable.keys().sorted() {
+    by_rivals.get_or_insert(everyone.filter(at => rivals[at].usable.has(hour)), []).push(hour)
+  }
+
+  by_rivals.map((positions, hours) => Pool { rivals: positions, hours })
 }
+
+fn is_gentler(one: Pool, other: Pool) -> Bool {
+  (one.pressure, one.hours[0]) < (other.pressure, other.hours[0])
+}
+
+// The share of its usable hours that a rival needs, in millionths. So one that needs 9 of its 10
+// hours counts for far more than one that needs 9 of 200.
+fn share_needed(rival: Contender) -> Int { 1_000_000 * rival.still_needed / rival.usable.size }
