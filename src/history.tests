@@ -1,8 +1,10 @@
-import server/scenarios
+import calls { Edit }
+import server/scenarios { TestClient, wait }
 import ../share/hours { span }
 import ./account { joined, signed_in }
 import ./main { play }
-import ./proposals { proposed, removing, set_total }
+import ./observatory { Observatory, reserving, set_up }
+import ./proposals { Details, proposed, removing, set_total }
 import ./reviews { decide }
 
 with scenarios
@@ -41,5 +43,32 @@ test "a verdict is news to the astronomer, until they dismiss it" {
     expect ann.send(Server.history.news()) == news
     ann.send(dismissing)
     expect ann.send(Server.history.news()).is_empty()
+  })
+}
+
+fn latest_deed(reader: TestClient, id: Str) -> Text {
+  reader.send(Server.history.of_project(id, none)).items[0].deed
+}
+
+test "a new total doesn't hide a new target from the scheduler" {
+  play(() => {
+    Observatory { sam, ann, crab, .. } = set_up()
+    seen = ann.send(Server.proposals.details(crab))
+    revised = Details { ..seen, target: "M87", total: 5 }
+    _ = ann.send(Server.proposals.revise(crab, Edit.of(seen, revised)))
+    expect latest_deed(sam, crab)
+      == "changed the target from “Crab” to “M87” and the total from 4 to 5 hours"
+  })
+}
+
+test "a withdrawal says which hours it freed" {
+  play(() => {
+    Observatory { sam, ann, bo, crab, vela } = set_up()
+    ann.send(reserving(crab, 20, 23))
+    wait(33h)  // Crab's first hour has begun.
+    decide(ann, crab, :withdrawn)
+    decide(bo, vela, :withdrawn)
+    expect latest_deed(sam, crab) == "withdrew the project, and gave back Tue 2 Mar, 21:00–23:00"
+    expect latest_deed(sam, vela) == "withdrew the project"
   })
 }
