@@ -61,6 +61,31 @@ test "a new total doesn't hide a new target from the scheduler" {
   })
 }
 
+test "an edit's entry names just the details that it changed, in any combination" {
+  play(() => {
+    ann = joined("ann")
+    crab = proposed(ann, "Crab", 4, [])
+    names: List<Text> = [
+      "title", "target", "total", "right ascension", "declination", "science case",
+    ]
+    for choice in 1..(1 << names.size) {
+      changed = List.filled_by(names.size, bit => (choice >> bit) % 2 == 1)
+      seen = ann.send(Server.proposals.details(crab))
+      var revised = copy seen
+      if changed[0] { revised.title = "Study {choice}" }
+      if changed[1] { revised.target = "Field {choice}" }
+      if changed[2] { revised.total += 1 }
+      if changed[3] { revised.right_ascension = F64(choice) }
+      if changed[4] { revised.declination = F64(choice) }
+      if changed[5] { revised.science_case = "Reason {choice}" }
+
+      _ = ann.send(Server.proposals.revise(crab, Edit.of(seen, revised)))
+      deed = latest_deed(ann, crab)
+      expect names.map(name => deed.contains("the {name}")) == changed
+    }
+  })
+}
+
 test "a withdrawal says which hours it freed" {
   play(() => {
     Observatory { sam, ann, bo, crab, vela } = set_up()
