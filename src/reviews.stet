@@ -10,6 +10,7 @@ import ./history
 import ./project { Note, Project, Status }
 import ./proposals
 import ./state { State }
+import ../share/labels
 
 // A project as someone saw it when they decided.
 pub data Version { id: Text, status: Status, revision: Int }
@@ -48,14 +49,16 @@ export mutation set_status(
     proposals.check_history_has_room(db, id, saved)
   }
 
+  var deed = Text(deed_for(status))
   if status is :withdrawn {
     upcoming = db.hours_held(id).filter(hour => not hours.has_begun(hour, tx.now))
     booking.free(edit db, Set.of(upcoming))
+    if not upcoming.is_empty() { deed.add(", and gave back {labels.several(upcoming)}") }
   }
 
   was_ever_approved = saved.was_ever_approved or status is :approved
   db.projects.put(id, Project { ..saved, status, was_ever_approved, revision: saved.revision + 1 })
-  history.record(edit db, edit tx, id, saved, deed_for(status), note: note)
+  history.record(edit db, edit tx, id, saved, deed, note: note)
 }
 
 table deed_for(status: Status) -> Str {
