@@ -114,3 +114,33 @@ test "a scheduler is told if an hour that they're removing has been reserved mea
     expect tab.has_text(css("body"), "Tue 2 Mar, 20:00 is reserved.")
   })
 }
+
+test "an hour that another scheduler adds and then removes isn't put back by an open editor"
+    with scenarios, test_tabs {
+  play(() => {
+    (sam, admin) = (set_up().sam, signed_in("admin"))
+    tab = sam.open_tab("/dark-hours")
+    tab.click("Tue 2 Mar, 04:00")
+    admin.send(Server.darkness.mark(adding(span(2, 4, 5))))
+    wait(5s)
+    expect not tab.is_visible("Save")
+
+    admin.send(Server.darkness.mark(removing(span(2, 4, 5))))
+    wait(5s)
+    tab.click("Tue 2 Mar, 19:00")
+    tab.click("Save")
+    expect saved_hours(sam) == span(2, 19, 4)
+  })
+}
+
+test "a correction that's made during a save is kept" with scenarios, test_tabs {
+  play(() => {
+    tab = set_up().sam.open_tab("/dark-hours")
+    tab.click("Tue 2 Mar, 04:00")
+    tab.set_network(:late_request(1s))
+    tab.click("Save")
+    tab.click("Tue 2 Mar, 04:00")
+    wait(5s)
+    expect tab.is_visible("0 hours to add, and 1 to remove")
+  })
+}
