@@ -144,3 +144,50 @@ test "a correction that's made during a save is kept" with scenarios, test_tabs 
     expect tab.is_visible("0 hours to add, and 1 to remove")
   })
 }
+
+type Move = click | save | click_during_save | failed_save | change_elsewhere
+
+test "an hour is unsaved from a click until the server agrees, whatever happens in between"
+    with scenarios, test_tabs {
+  set_time_limit(5m)
+  play(() => {
+    sam = signed_in("admin")
+    (tab, cell) = (sam.open_tab("/dark-hours"), "Tue 2 Mar, 04:00")
+    var is_dark = false, is_shown_dark = false
+    for move in [Move.click, each(Move.all), each(Move.all), Move.change_elsewhere] {
+      if move is :save | :click_during_save | :failed_save and is_dark == is_shown_dark { continue }
+      match move {
+        :click => {
+          tab.click(cell)
+          is_shown_dark = not is_shown_dark
+        }
+        :save => {
+          tab.click("Save")
+          is_dark = is_shown_dark
+        }
+        :click_during_save => {
+          tab.set_network(each(:late_request(1s), :late_reply(1s)))
+          tab.click("Save")
+          tab.click(cell)
+          (is_dark, is_shown_dark) = (is_shown_dark, not is_shown_dark)
+        }
+        :failed_save => {
+          tab.set_network(:offline)
+          tab.click("Save")
+          wait(1m)
+          tab.set_network(:ok)
+        }
+        :change_elsewhere => {
+          marks = if is_dark { removing(span(2, 4, 5)) } else { adding(span(2, 4, 5)) }
+          sam.send(Server.darkness.mark(marks))
+          (is_dark, is_shown_dark) = (not is_dark, not is_dark)
+        }
+      }
+
+      wait(10s)
+      expect saved_hours(sam).has(march(2, 4)) == is_dark
+      expect tab.attribute(cell, "aria-pressed") == "{is_shown_dark}"
+      expect tab.is_visible("Save") == (is_dark != is_shown_dark)
+    }
+  })
+}
