@@ -16,9 +16,7 @@ pub fn Sketch.is_marked(self, sheet: Sheet, hour: Hour) -> Bool {
 
 // This ignores a change that the server would refuse.
 pub fn Sketch.set(edit self, sheet: Sheet, hour: Hour, is_marked: Bool) {
-  if is_marked == sheet.marked.has(hour) {
-    _ = @touched.swap_remove(hour)
-  } else if not is_locked(sheet, hour) {
+  if is_marked == sheet.marked.has(hour) or not is_locked(sheet, hour) {
     @touched[hour] = is_marked
   }
 }
@@ -30,7 +28,18 @@ pub fn Sketch.marks(self, sheet: Sheet) -> Marks {
 
 // This keeps whatever was changed while `saved` was on its way.
 pub fn Sketch.forget(edit self, saved: Marks) {
-  @touched.retain((hour, _) => not saved.added.has(hour) and not saved.removed.has(hour))
+  @touched.retain((hour, is_marked) => {
+    if is_marked { not saved.added.has(hour) } else { not saved.removed.has(hour) }
+  })
+}
+
+// Lets each hour that's already as the person wants it follow what's saved again.
+pub fn Sketch.settle(edit self, sheet: Sheet) {
+  @touched.retain((hour, is_marked) => is_marked != sheet.marked.has(hour))
+}
+
+pub fn Sketch.can_settle(self, sheet: Sheet) -> Bool {
+  @touched.any((hour, is_marked) => is_marked == sheet.marked.has(hour))
 }
 
 pub fn is_locked(sheet: Sheet, hour: Hour) -> Bool {

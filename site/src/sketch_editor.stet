@@ -28,6 +28,7 @@ pub view SketchEditor(
 ) {
   var month = hours.tonight(sheet.now).year_month()
   var draft = Sketch {}
+  var is_saving = false
   live marks = @draft.marks(sheet)
   live has_changes = @marks.added.size + @marks.removed.size > 0
 
@@ -35,6 +36,13 @@ pub view SketchEditor(
     run while @has_changes
 
     await router.ask_before_leaving("Leave without saving these hours?")
+  }
+
+  // During a save, `sheet` is about to change, so an hour that agrees with it may be a correction.
+  task settle {
+    run while not @is_saving and @draft.can_settle(sheet)
+
+    @draft.settle(sheet)
   }
 
   fn fill(first: Date, last: Date) {
@@ -49,7 +57,13 @@ pub view SketchEditor(
 
   fn save() {
     sent = copy @marks
-    await on.save(sent)
+    @is_saving = true
+    await on.save(sent) catch error {
+      @is_saving = false
+      fail error
+    }
+
+    @is_saving = false
     @draft.forget(sent)
     toasts.show("Saved", kind: :success)
   }
