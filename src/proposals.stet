@@ -96,7 +96,13 @@ export mutation revise(
   })
 
   db.science_cases.put(id, Private(user.id, science_case))
-  history.record(edit db, edit tx, id, saved, "changed {labels.list(differences(previous, revised))}")
+  history.record(
+    edit db,
+    edit tx,
+    id,
+    saved,
+    "changed {labels.list(differences(previous, revised))}",
+  )
   revised
 }
 
@@ -105,8 +111,14 @@ fn differences(previous: Details, revised: Details) -> List<Text> {
   Details { title, target, total, right_ascension, declination, science_case } = revised
   var found = List<Text>()
   if title != previous.title { found.push("the title") }
-  if target != previous.target { found.push("the target from “{previous.target}” to “{target}”") }
-  if total != previous.total { found.push("the total from {previous.total} to {labels.count(total)}") }
+  if target != previous.target {
+    found.push("the target from “{previous.target}” to “{target}”")
+  }
+
+  if total != previous.total {
+    found.push("the total from {previous.total} to {labels.count(total)}")
+  }
+
   if right_ascension != previous.right_ascension { found.push("the right ascension") }
   if declination != previous.declination { found.push("the declination") }
   if science_case != previous.science_case { found.push("the science case") }
