@@ -1,11 +1,11 @@
 // The calendar screen, in the observatory of observatory.tests.
 import test_tabs { BrowserTab, css }
 import server/scenarios { becomes_true, wait }
-import ../share/hours { span }
+import ../share/hours { Hour, span }
 import ./darkness
 import ./main { play }
 import ./observatory { Observatory, reserving, set_up }
-import ./proposals { adding, proposed, set_total }
+import ./proposals { adding, proposed, removing, set_total }
 import ./reviews { decide }
 
 with scenarios, test_tabs
@@ -224,5 +224,16 @@ test "a long list of suggestions starts folded, and can be reserved whole" {
     expect tab.texts(css(".suggestions span"))[5] == "Sat 13 Mar, 22:00–23:00"
     tab.click("Reserve all (11 hours)")
     expect tab.is_visible("It has 11 of its 11 hours.")
+  })
+}
+
+test "a suggestion for next year can't be taken for one next week" {
+  play(() => {
+    Observatory { sam, ann, crab, .. } = set_up()
+    next_year = span(9, 22, 2).map(hour => Hour(hour + 366 * 12))
+    sam.send(Server.darkness.mark(adding(next_year)))
+    ann.send(Server.proposals.mark_window(crab, adding(next_year)))
+    ann.send(Server.proposals.mark_window(crab, removing(span(2, 19, 6))))
+    expect ann.open_tab("/").texts(css(".suggestions span")) == ["Thu 9 Mar 2028, 22:00–02:00"]
   })
 }
