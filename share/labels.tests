@@ -14,3 +14,15 @@ expect list(["Crab", "Vela", "LMC"]) == "Crab, Vela and LMC"
 
 expect several([9, 2, 4, 3].map(day_of_month => march(day_of_month, 22)))
   == "4 hours, from Tue 2 Mar to Tue 9 Mar"
+
+type Ahead = Int where 0 <= it <= 730 * 12
+
+test "every label for an hour has its night's whole date" (ahead: Ahead) {
+  (first, last) = (march(1, 19), Hour(march(2, 19) + ahead))
+  date = hours.night_of(last)
+  whole = "{date.day} {time.month_names[date.month - 1].first_bytes(3)} {date.year}"
+  many = several([first, first + 2, first + 4, last])
+  for label in [hour(last), run([last]), several([first, last]), many] {
+    expect label.contains(whole)
+  }
+}
