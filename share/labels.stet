@@ -12,7 +12,8 @@ pub fn day(date: Date) -> Text {
   "{date.day} {time.month_names[date.month - 1].first_bytes(3)}"
 }
 
-pub fn night(date: Date) -> Text { "{weekday(date)} {day(date)}" }
+// This has the year, since the calendar goes two years ahead and a history lasts for good.
+pub fn night(date: Date) -> Text { "{weekday(date)} {day(date)} {date.year}" }
 
 // The time once this many of a night's hours have passed.
 pub fn clock(hours_passed: Int) -> Text { "{hours.oclock(hours_passed).zero_pad(2)}:00" }

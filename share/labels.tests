@@ -1,19 +1,20 @@
 import ./hours { march }
 
-expect hour(march(1, 19)) == "Mon 1 Mar, 19:00"
-expect hour(march(7, 2)) == "Sun 7 Mar, 02:00"
+expect hour(march(1, 19)) == "Mon 1 Mar 2027, 19:00"
+expect hour(march(7, 2)) == "Sun 7 Mar 2027, 02:00"
 
 expect several([march(1, 0), march(1, 23), march(1, 2)])
-  == "Mon 1 Mar, 23:00–01:00; Mon 1 Mar, 02:00–03:00"
+  == "Mon 1 Mar 2027, 23:00–01:00; Mon 1 Mar 2027, 02:00–03:00"
 
 // A day lies between one night's last hour and the next night's first.
-expect several([march(1, 6), march(2, 19)]) == "Mon 1 Mar, 06:00–07:00; Tue 2 Mar, 19:00–20:00"
+expect several([march(1, 6), march(2, 19)])
+  == "Mon 1 Mar 2027, 06:00–07:00; Tue 2 Mar 2027, 19:00–20:00"
 
 expect list(["Crab"]) == "Crab"
 expect list(["Crab", "Vela", "LMC"]) == "Crab, Vela and LMC"
 
 expect several([9, 2, 4, 3].map(day_of_month => march(day_of_month, 22)))
-  == "4 hours, from Tue 2 Mar to Tue 9 Mar"
+  == "4 hours, from Tue 2 Mar 2027 to Tue 9 Mar 2027"
 
 type Ahead = Int where 0 <= it <= 730 * 12
 

@@ -17,7 +17,7 @@ fn cells(tab: BrowserTab) -> List<Text> { tab.texts(css(".cell")) }
 fn colors(tab: BrowserTab) -> Text {
   ["20", "21", "22", "23", "00", "01", "02", "03"]
     .map(oclock => {
-      classes = tab.attribute("Tue 2 Mar, {oclock}:00", "class") else ""
+      classes = tab.attribute("Tue 2 Mar 2027, {oclock}:00", "class") else ""
       Text((classes.cut_text("sky-").1 else "").cut(' ').0)
     })
     .join(" ")
@@ -35,7 +35,7 @@ test "each free hour shows the other projects that could use it, and what they h
 
     sams.type("Show the calendar for", "Crab")
     expect cells(sams) == cells(anns)
-    sams.click("Tue 2 Mar, 20:00")
+    sams.click("Tue 2 Mar 2027, 20:00")
     expect not sams.is_visible("Reserve for Crab")
   })
 }
@@ -44,17 +44,18 @@ test "taking a project's last spare hour protects its others, on everyone's scre
   play(() => {
     Observatory { ann, bo, .. } = set_up()
     (anns, bos) = (ann.open_tab("/"), bo.open_tab("/"))
-    anns.click("Tue 2 Mar, 22:00")
+    anns.click("Tue 2 Mar 2027, 22:00")
     anns.click("Reserve for Crab")
     expect colors(anns) == "clear clear reserved protected protected clear clear clear"
 
-    anns.click("Tue 2 Mar, 00:00")
+    anns.click("Tue 2 Mar 2027, 00:00")
     expect anns.texts(css(".hour-panel li")) == ["Vela none to spare"]
-    expect anns.is_visible("That's early on Wed 3 Mar.") and not anns.is_visible("Reserve for Crab")
+    expect anns.is_visible("That's early on Wed 3 Mar 2027.")
+      and not anns.is_visible("Reserve for Crab")
     expect becomes_true(5s, () => cells(bos)[2..4] == ["Crab", "Crab +4"])
 
-    anns.click("Tue 2 Mar, 22:00")
-    anns.click("Give back Tue 2 Mar, 22:00–23:00")
+    anns.click("Tue 2 Mar 2027, 22:00")
+    anns.click("Give back Tue 2 Mar 2027, 22:00–23:00")
     anns.click(css("dialog button", text: "Give back"))
     expect cells(anns)[2..4] == ["Vela +1", "Vela +1"]
   })
@@ -64,7 +65,7 @@ test "a reservation that's overtaken by a change to another project is refused, 
   play(() => {
     Observatory { ann, bo, vela, .. } = set_up()
     tab = ann.open_tab("/")
-    tab.click("Tue 2 Mar, 22:00")
+    tab.click("Tue 2 Mar 2027, 22:00")
     tab.set_network(:late_request(2s))
     tab.click("Reserve for Crab")
     set_total(bo, vela, 3)
@@ -79,7 +80,7 @@ test "a reservation that's overtaken by a change to another project is refused, 
 test "an hour is reserved once, with no false refusal, whatever the network does" {
   play(() => {
     tab = set_up().ann.open_tab("/")
-    tab.click("Tue 2 Mar, 20:00")
+    tab.click("Tue 2 Mar 2027, 20:00")
     tab.set_network(each(:lost_request(1), :lost_reply(1), :repeat(5s)))
     tab.click("Reserve for Crab")
     wait(45s)
@@ -95,7 +96,7 @@ test "a crowded hour names the tightest projects, and its panel lists them all" 
     tab = sam.open_tab("/")
     expect cells(tab)[2..4] == ["LMC -1 M87 0 2 more", "M87 0 Vela +1 Crab +4"]
     expect colors(tab) == "shared shared standoff protected shared shared shared shared"
-    tab.click("Tue 2 Mar, 22:00")
+    tab.click("Tue 2 Mar 2027, 22:00")
     expect tab.texts(css(".hour-panel li"))
       == ["LMC 1 short", "M87 none to spare", "Vela 1 to spare", "Crab 4 to spare"]
   })
@@ -106,11 +107,11 @@ test "only a scheduler is offered Release" {
     Observatory { sam, ann, bo, crab, .. } = set_up()
     ann.send(reserving(crab, 20, 22))
     (sams, bos) = (sam.open_tab("/"), bo.open_tab("/"))
-    bos.click("Tue 2 Mar, 20:00")
+    bos.click("Tue 2 Mar 2027, 20:00")
     expect not bos.has_text(css("aside"), "Release") and not bos.has_text(css("aside"), "Give back")
 
-    sams.click("Tue 2 Mar, 20:00")
-    sams.click("Release Tue 2 Mar, 20:00–21:00")
+    sams.click("Tue 2 Mar 2027, 20:00")
+    sams.click("Release Tue 2 Mar 2027, 20:00–21:00")
     sams.click(css("dialog button", text: "Release"))
     expect cells(sams)[..2] == ["Crab +4", "Crab"]
   })
@@ -151,19 +152,19 @@ test "the suggestions steer a flexible project around another's few hours" {
   play(() => {
     tab = set_up().ann.open_tab("/")
     expect tab.texts(css(".suggestions span"))
-      == ["Tue 2 Mar, 20:00–22:00", "Tue 2 Mar, 01:00–03:00"]
+      == ["Tue 2 Mar 2027, 20:00–22:00", "Tue 2 Mar 2027, 01:00–03:00"]
     expect tab.texts(css(".margins-panel li")) == ["Vela 1 to spare", "Crab 4 to spare"]
 
-    tab.click("Tue 2 Mar, 20:00")
+    tab.click("Tue 2 Mar 2027, 20:00")
     tab.click("Reserve for Crab")
     expect tab.is_visible("It has 1 of its 4 hours. It needs 3 more, from 7 usable.")
-    tab.click("Reserve Tue 2 Mar, 21:00–22:00")
+    tab.click("Reserve Tue 2 Mar 2027, 21:00–22:00")
     tab.click("Reserve all (2 hours)")
     expect cells(tab) == ["Crab", "Crab", "Vela +1", "Vela +1", "Vela +1", "Crab", "Crab", "Free"]
     expect tab.is_visible("Fully booked")
       and tab.texts(css(".margins-panel li")) == ["Vela 1 to spare"]
 
-    tab.click("Tue 2 Mar, 03:00")
+    tab.click("Tue 2 Mar 2027, 03:00")
     expect not tab.is_visible("Reserve for Crab")
   })
 }
@@ -176,14 +177,14 @@ test "an astronomer is told when the scheduler releases their hour, and why" {
     expect anns.texts(css(".news p")) == ["Crab: sam approved the project."]
     anns.click("Got it")
 
-    sams.click("Tue 2 Mar, 20:00")
-    sams.click("Release Tue 2 Mar, 20:00–21:00")
+    sams.click("Tue 2 Mar 2027, 20:00")
+    sams.click("Release Tue 2 Mar 2027, 20:00–21:00")
     sams.type("Reason, for its astronomer", "Mirror washing")
     sams.click("Take this time off the dark hours too")
     sams.click(css("dialog button", text: "Release"))
     wait(5s)
     expect anns.texts(css(".news p"))
-      == ["Crab: sam released Tue 2 Mar, 20:00–21:00. “Mirror washing”"]
+      == ["Crab: sam released Tue 2 Mar 2027, 20:00–21:00. “Mirror washing”"]
     expect cells(anns).size == 7
   })
 }
@@ -221,7 +222,7 @@ test "a long list of suggestions starts folded, and can be reserved whole" {
     tab = bo.open_tab("/?project={lmc}")
     expect tab.count(css(".suggestions li")) == 4
     tab.click("Show 2 more")
-    expect tab.texts(css(".suggestions span"))[5] == "Sat 13 Mar, 22:00–23:00"
+    expect tab.texts(css(".suggestions span"))[5] == "Sat 13 Mar 2027, 22:00–23:00"
     tab.click("Reserve all (11 hours)")
     expect tab.is_visible("It has 11 of its 11 hours.")
   })

@@ -35,9 +35,9 @@ test "dark hours can't be changed in the past, or over two years ahead" with sce
     sam.send(Server.darkness.mark(adding(span(1, 20, 22))))
     wait(9h)  // It's now just after 20:00.
     expect refusal(sam, Server.darkness.mark(adding([march(1, 23), march(1, 19)])))
-      == "Mon 1 Mar, 19:00 has already begun, so it can't be changed."
+      == "Mon 1 Mar 2027, 19:00 has already begun, so it can't be changed."
     expect refusal(sam, Server.darkness.mark(removing(span(1, 20, 22))))
-      == "Mon 1 Mar, 20:00 has already begun, so it can't be changed."
+      == "Mon 1 Mar 2027, 20:00 has already begun, so it can't be changed."
 
     last = march(1, 6) + 730 * 12
     expect refusal(sam, Server.darkness.mark(adding([last + 1])))
@@ -54,11 +54,11 @@ test "a scheduler marks a block by dragging, and one hour by a click or a key"
   play(() => {
     sam = signed_in("admin")
     tab = sam.open_tab("/dark-hours")
-    tab.hover("Thu 4 Mar, 23:00")
+    tab.hover("Thu 4 Mar 2027, 23:00")
     tab.pointer_down()
-    tab.hover("Wed 3 Mar, 01:00")
+    tab.hover("Wed 3 Mar 2027, 01:00")
     tab.pointer_up()
-    tab.click("Thu 4 Mar, 01:00")
+    tab.click("Thu 4 Mar 2027, 01:00")
     tab.press("right")
     tab.press("space")
     expect tab.is_visible("6 hours to add, and 0 to remove")
@@ -94,8 +94,8 @@ test "two schedulers' changes to one night are both kept" with scenarios, test_t
   play(() => {
     sam = set_up().sam
     (first, second) = (sam.open_tab("/dark-hours"), signed_in("admin").open_tab("/dark-hours"))
-    first.click("Tue 2 Mar, 20:00")
-    second.click("Tue 2 Mar, 04:00")
+    first.click("Tue 2 Mar 2027, 20:00")
+    second.click("Tue 2 Mar 2027, 04:00")
     first.click("Save")
     second.click("Save")
     expect saved_hours(sam) == span(2, 21, 5)
@@ -107,11 +107,11 @@ test "a scheduler is told if an hour that they're removing has been reserved mea
   play(() => {
     Observatory { sam, ann, crab, .. } = set_up()
     tab = sam.open_tab("/dark-hours")
-    tab.click("Tue 2 Mar, 20:00")
+    tab.click("Tue 2 Mar 2027, 20:00")
     ann.send(reserving(crab, 20, 21))
     wait(5s)
     tab.click("Save")
-    expect tab.has_text(css("body"), "Tue 2 Mar, 20:00 is reserved.")
+    expect tab.has_text(css("body"), "Tue 2 Mar 2027, 20:00 is reserved.")
   })
 }
 
@@ -120,14 +120,14 @@ test "an hour that another scheduler adds and then removes isn't put back by an 
   play(() => {
     (sam, admin) = (set_up().sam, signed_in("admin"))
     tab = sam.open_tab("/dark-hours")
-    tab.click("Tue 2 Mar, 04:00")
+    tab.click("Tue 2 Mar 2027, 04:00")
     admin.send(Server.darkness.mark(adding(span(2, 4, 5))))
     wait(5s)
     expect not tab.is_visible("Save")
 
     admin.send(Server.darkness.mark(removing(span(2, 4, 5))))
     wait(5s)
-    tab.click("Tue 2 Mar, 19:00")
+    tab.click("Tue 2 Mar 2027, 19:00")
     tab.click("Save")
     expect saved_hours(sam) == span(2, 19, 4)
   })
@@ -136,10 +136,10 @@ test "an hour that another scheduler adds and then removes isn't put back by an 
 test "a correction that's made during a save is kept" with scenarios, test_tabs {
   play(() => {
     tab = set_up().sam.open_tab("/dark-hours")
-    tab.click("Tue 2 Mar, 04:00")
+    tab.click("Tue 2 Mar 2027, 04:00")
     tab.set_network(:late_request(1s))
     tab.click("Save")
-    tab.click("Tue 2 Mar, 04:00")
+    tab.click("Tue 2 Mar 2027, 04:00")
     wait(5s)
     expect tab.is_visible("0 hours to add, and 1 to remove")
   })
@@ -152,7 +152,7 @@ test "an hour is unsaved from a click until the server agrees, whatever happens 
   set_time_limit(5m)
   play(() => {
     sam = signed_in("admin")
-    (tab, cell) = (sam.open_tab("/dark-hours"), "Tue 2 Mar, 04:00")
+    (tab, cell) = (sam.open_tab("/dark-hours"), "Tue 2 Mar 2027, 04:00")
     var is_dark = false, is_shown_dark = false
     for move in [Move.click, each(Move.all), each(Move.all), Move.change_elsewhere] {
       if move is :save | :click_during_save | :failed_save and is_dark == is_shown_dark { continue }

@@ -93,7 +93,8 @@ test "a withdrawal says which hours it freed" {
     wait(33h)  // Crab's first hour has begun.
     decide(ann, crab, :withdrawn)
     decide(bo, vela, :withdrawn)
-    expect latest_deed(sam, crab) == "withdrew the project, and gave back Tue 2 Mar, 21:00–23:00"
+    expect latest_deed(sam, crab)
+      == "withdrew the project, and gave back Tue 2 Mar 2027, 21:00–23:00"
     expect latest_deed(sam, vela) == "withdrew the project"
   })
 }

@@ -75,9 +75,9 @@ test "a project's screen has its figures, its hours and its neighbors" {
     tab.click("Crab")
     expect tab.texts(css(".stats dd")) == ["4", "1", "2", "1", "4"]
     expect tab.texts(css(".held li")) == [
-      "Tue 2 Mar, 21:00–22:00 Observed",
-      "Tue 2 Mar, 22:00–23:00 1 hour",
-      "Tue 2 Mar, 03:00–04:00 1 hour",
+      "Tue 2 Mar 2027, 21:00–22:00 Observed",
+      "Tue 2 Mar 2027, 22:00–23:00 1 hour",
+      "Tue 2 Mar 2027, 03:00–04:00 1 hour",
     ]
     expect tab.texts(css(".neighbors li")) == ["Vela 2 hours in common none to spare"]
     for hidden in [
@@ -131,7 +131,7 @@ test "releasing an hour that was lost to cloud makes the project need it again" 
     ann.send(reserving(crab, 20, 22))
     wait(33h)
     tab = sam.open_tab("/projects/{crab}")
-    tab.click("Release Tue 2 Mar, 20:00–21:00")
+    tab.click("Release Tue 2 Mar 2027, 20:00–21:00")
     expect not tab.is_visible("Take this time off the dark hours too")
     tab.click(css("dialog button", text: "Release"))
     expect tab.texts(css(".stats dd")) == ["4", "0", "1", "3", "6"]

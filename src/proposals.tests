@@ -62,7 +62,7 @@ test "a window can't be changed in the past, or over two years ahead" {
     crab = proposed(ann, "Crab", 4, span(1, 19, 23))
     wait(8h)  // It's now just after 19:00.
     expect ann.send(Server.proposals.mark_window(crab, removing(span(1, 19, 21)))) fails e
-      and e.message == "Mon 1 Mar, 19:00 has already begun, so it can't be changed."
+      and e.message == "Mon 1 Mar 2027, 19:00 has already begun, so it can't be changed."
 
     last = march(1, 6) + 730 * 12
     ann.send(Server.proposals.mark_window(crab, adding([last])))
@@ -179,8 +179,8 @@ test "a window is edited by hand, apart from its reserved hours" with test_tabs 
     bo.send(reserving(vela, 22, 23))
     tab = bo.open_tab("/projects/{vela}/window")
     expect tab.is_disabled("Fill in") and tab.count(css("button.is-dark")) == 8
-    tab.press_in("Tue 2 Mar, 22:00", "space")
-    tab.click("Tue 2 Mar, 23:00")
+    tab.press_in("Tue 2 Mar 2027, 22:00", "space")
+    tab.click("Tue 2 Mar 2027, 23:00")
     expect tab.is_visible("0 hours to add, and 1 to remove")
     tab.click("Save")
     expect tab.is_visible("Usable hours in the saved window: 1. Still needed: 1.")

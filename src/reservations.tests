@@ -11,13 +11,14 @@ with scenarios
 test "an hour has to be dark, inside the window, free and needed" {
   play(() => {
     Observatory { ann, bo, crab, vela, .. } = set_up()
-    expect refusal(ann, reserving(crab, 19, 21)) == "Tue 2 Mar, 19:00 isn't a dark hour."
+    expect refusal(ann, reserving(crab, 19, 21)) == "Tue 2 Mar 2027, 19:00 isn't a dark hour."
     expect refusal(bo, reserving(vela, 0, 2))
-      == "Tue 2 Mar, 01:00 is outside this project's viewing window."
+      == "Tue 2 Mar 2027, 01:00 is outside this project's viewing window."
     expect refusal(bo, reserving(vela, 22, 1)) == "This project only needs 2 hours more."
 
     bo.send(reserving(vela, 23, 1))
-    expect refusal(ann, reserving(crab, 22, 0)) == "Tue 2 Mar, 23:00 has already been reserved."
+    expect refusal(ann, reserving(crab, 22, 0))
+      == "Tue 2 Mar 2027, 23:00 has already been reserved."
     expect refusal(bo, reserving(vela, 22, 23))
       == "This project already has all the hours that it asked for."
     ann.send(reserving(crab, 20, 23))
@@ -108,7 +109,7 @@ test "an hour that has begun can only be released" {
     Observatory { sam, ann, crab, .. } = set_up()
     ann.send(reserving(crab, 20, 21))
     wait(34h)
-    expect refusal(ann, reserving(crab, 21, 22)) == "Tue 2 Mar, 21:00 has already begun."
+    expect refusal(ann, reserving(crab, 21, 22)) == "Tue 2 Mar 2027, 21:00 has already begun."
     expect refusal(ann, giving_back(crab, 20, 21))
       == "Once an hour has begun, only the scheduler can release it."
     sam.send(releasing(crab, 20, 21))
@@ -121,7 +122,8 @@ test "a release from an old screen doesn't free another project's newer reservat
     ann.send(reserving(crab, 22, 23))
     ann.send(giving_back(crab, 22, 23))
     bo.send(reserving(vela, 22, 23))
-    expect refusal(sam, releasing(crab, 22, 23)) == "That project no longer holds Tue 2 Mar, 22:00."
+    expect refusal(sam, releasing(crab, 22, 23))
+      == "That project no longer holds Tue 2 Mar 2027, 22:00."
     expect refusal(ann, giving_back(crab, 22, 23)).contains("no longer holds")
   })
 }
@@ -156,7 +158,7 @@ test "the dark hours, a window and a total can't be cut from under a reservation
     ann.send(reserving(crab, 20, 22))
     cut = removing(span(2, 21, 23))
     expect refusal(sam, Server.darkness.mark(cut))
-      == "Tue 2 Mar, 21:00 is reserved. Release it on the calendar first."
+      == "Tue 2 Mar 2027, 21:00 is reserved. Release it on the calendar first."
     expect refusal(ann, Server.proposals.mark_window(crab, cut)).contains("Give it back")
     expect set_total(ann, crab, 1) fails e and e.message.contains("already holds 2 hours")
     set_total(ann, crab, 2)
@@ -184,7 +186,7 @@ test "a reservation is saved once, even if the server crashes or its disk fails"
     kill()
     start([])
     deeds = ann.send(Server.history.of_project(crab, none)).items.map(entry => entry.deed)
-    expect deeds[..2] == ["reserved Tue 2 Mar, 21:00–23:00", "approved the project"]
+    expect deeds[..2] == ["reserved Tue 2 Mar 2027, 21:00–23:00", "approved the project"]
     expect refusal(ann, reserving(crab, 23, 0)).starts_with("That would leave Vela")
   })
 }
