@@ -119,3 +119,15 @@ test "an invitation can be withdrawn, but an account can't" with scenarios {
     expect admin.send(Server.people.list()) == everyone
   })
 }
+
+// The search in access.tests can't reach these three.
+test "an odd id or code gets a plain refusal" with scenarios {
+  play(() => {
+    admin = signed_in("admin")
+    for odd in [Text(""), "\n", "x".repeat(9_000)] {
+      expect admin.post_call(Server.people.set_role(odd, :scheduler)).status() == 404
+      expect admin.post_call(Server.people.withdraw(odd)).status() == 404
+      expect anonymous().post_call(Server.reset.set_password(odd, "a-password")).status() == 400
+    }
+  })
+}
