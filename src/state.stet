@@ -92,11 +92,11 @@ pub State is saved_state.Stored {
       after
 
     only_own_name = names.all_changes(before.names, (id, _, _) => id == tx.user_id)
-    kept = tx.keeps_rule(
+    kept_names = tx.keeps_rule(
       "only a scheduler can set someone else's name",
       only_own_name or roles.is_scheduler(tx.role),
     )
-    proved require kept
+    proved require kept_names
 
     kept_cases = tx.keeps_rule(
       "only its author edits a science case",
