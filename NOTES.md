@@ -3,9 +3,11 @@
 ## Open questions
 
 1. **Who gets an hour that two projects both depend on?** Read as written, the brief lets neither take it. We keep to that, with no override, and show the scheduler the standoff. They can end it by adding dark hours, releasing a reservation or putting one project on hold.
-2. **Does a project that's already short block every reservation?** We say no. It only blocks the hours that it could use, since taking any other leaves it no worse off.
-3. **Should raising an approved project's total, or narrowing its window, need a new approval?** "However recently that changed" suggests not, so it counts at once. An astronomer could use that to fence off hours. The scheduler sees it in the project's history, and can put the project on hold.
-4. **Should the rule look at projects together?** Three projects can each have an hour to spare and still not all fit. The brief's rule is about one project at a time, so that's all that we refuse. The Projects screen warns when they can't all finish.
+2. **Does a project that's already short block every reservation?** We say no. It only blocks the hours that it could use, since taking any other leaves it no worse off. But nights that haven't been entered count as not dark, so a project that needs a whole season looks short, and blocks its window, until enough of that season is entered.
+3. **Should raising an approved project's total, or narrowing its window, need a new approval?** "However recently that changed" suggests not, so it counts at once. So any approved astronomer can stop every other reservation, by asking for 4,380 hours with a window of all night. They can also change the target. The scheduler gets no notice, but sees it in the history, and can put the project on hold. The alternative is that a higher total or a new target waits for approval.
+4. **Should the rule look at projects together?** Three projects can each have an hour to spare and still not all fit. The brief's rule is about one project at a time, so that's all that we refuse. The Projects screen warns when they can't all finish. Even a suggestion can cause that: if A needs hour 2, and B needs hour 1 or 2, a third project may be offered hour 1 though it had a harmless choice. The alternative is to avoid or refuse any hour that makes the projects' joint shortfall worse.
+5. **Should strangers be able to join?** They can, under any name, even a scheduler's. What one account can store is limited, but the number of accounts isn't, and no project is ever removed. Thousands of proposals would slow the schedulers' screens. The alternative is invitations only, which is one line in share/joining.stet.
+6. **Should disabling an admin end the invitations that they sent?** It doesn't, so one to be an admin still works for its week. Other admins can see it under People, and delete it.
 
 ## Rules that must always hold
 
@@ -37,12 +39,16 @@
 - A night has twelve whole hours, from 19:00 to 07:00, and is named for the date of its evening. Times are Namibia's (CAT, UTC+2), wherever the reader is.
 - Dark hours and windows can be changed from the next hour until 730 nights ahead. An hour can't leave either while it's reserved.
 - An astronomer can have up to 20 proposals waiting, counting any that are proposed again.
+- They can't add a new one while 40 of theirs that were never approved are waiting or withdrawn. They can still edit a withdrawn one and propose it again.
+- A project that was never approved can't be edited or proposed again once its history has 1,000 entries. It can still be withdrawn or given a verdict.
+- A change of status is refused if the project has changed since it was shown, even if it has been changed back.
+- An edit's history entry names each detail that changed, and a withdrawal's names the hours that it freed.
 - A project on hold keeps its reservations, but can't make more, and no hours are protected for it.
 - Withdrawing a project frees its hours that haven't begun. Its astronomer can propose a withdrawn or declined project again. A scheduler can still approve a declined one, but not a withdrawn one.
 - A scheduler may approve their own project, since a small observatory may have only one. Its history shows who did.
 - An astronomer is told of whatever someone else does to their project, until they dismiss the notice.
 - A reserved hour counts as observed once it begins. If it was lost, as to cloud, a scheduler releases it, and the project needs it again. A release can also take an hour off the dark hours, but only one that hasn't begun.
 - A project "could use" a free hour if it's approved, still needs hours and has that one in its window.
-- Suggested hours are those that other projects depend on least, and among equals the earliest.
+- Suggested hours are those that other projects depend on least, and among equals the earliest. Each is chosen as if those before it had been reserved.
 - The almanac calls an hour dark if the Sun is 18° below the horizon and the Moon is down for all of it, at 23.27° S, 16.50° E. It only fills in a form, and what people save is what counts.
 - Disabling an astronomer leaves their projects as they are. A scheduler can put those on hold and release their hours.

@@ -26,7 +26,10 @@ Anyone can join as an astronomer, with a code that's mailed to them, unless shar
 - Dark hours and windows never change for an hour that has begun, or one that's 731 days or more away.
 - Only a scheduler changes the dark hours, or approves, declines or holds a project. Only its astronomer changes its title, target, total, window or science case, withdraws it or brings it back.
 - A project becomes public when a scheduler first approves it, and in no other way.
-- No astronomer comes to have over 20 proposals waiting, whether they're new or proposed again.
+- No astronomer comes to have over 20 proposals waiting, whether they're new or proposed again. Nor can they add a new one while 40 of theirs that were never approved are waiting or withdrawn.
+- Once a project that was never approved has 1,000 entries in its history, an astronomer can only withdraw it.
+- Each change to a project raises its revision, which is what a verdict is checked against.
+- Nobody but a scheduler sets another person's name.
 - A science case or a history entry is saved under its project's astronomer.
 - Each change to a project or its reservations adds to its history, which is never rewritten.
 - An astronomer gets a notice of each entry that someone else adds to their project's history. Nobody else gets it, or can dismiss it.
@@ -37,25 +40,24 @@ These are proved of what people are shown. The first covers any code, and the ot
 
 - A saved science case or history entry can only be opened for its project's astronomer or a scheduler.
 - The lists of projects on the calendar and the Projects screen have only public ones and the reader's own, unless they're a scheduler. Only approved projects are counted as competing for an hour.
-- Asking for a hidden project's report, details, window, choices of status, history or suggestions gets the same refusal as asking for one that doesn't exist.
+- Asking for a hidden project's report, details, window, history or suggestions gets the same refusal as asking for one that doesn't exist.
+- Only a project's astronomer and the schedulers are sent its revision and its choices of status.
 
-## What's only checked at every save
-
-Nobody but a scheduler sets another person's name.
+No proof covers time or memory.
 
 ## What's only tested
 
-- What those proofs take as given: the instant at which an hour begins, which roles are schedulers, and that the limit on proposals is set to 20. The counts of usable and needed hours are compared with a plain model.
+- What those proofs take as given: the instant at which an hour begins, which roles are schedulers, and that the limits on proposals are set to 20, 40 and 1,000, and which proposals they count. The counts of usable and needed hours are compared with a plain model.
 - That the other mutations accept what they should, that the calendar ends exactly with the 730th night, and what a history entry says.
-- That nobody approves a proposal that has changed since they read it.
-- Who could use each hour, and the suggestions, against that plain model. The warning that projects can't all finish is compared with a search of every group.
-- That no other part of any reply tells other astronomers what's in a waiting, declined or withdrawn proposal, a science case or a history, or anyone's email address. They can tell roughly how many proposals there have been.
+- That nobody approves a proposal that has changed since they read it. The compiler checks that a revision only goes out with the project's report.
+- Who could use each hour, and that the suggestions can be reserved, against that plain model. Which hours are suggested is tested by examples, and against asking for one at a time. The warning that projects can't all finish is compared with a search of every group.
+- That no other part of any reply tells other astronomers what's in a proposal that was never approved, a science case or a history, or anyone's email address. They can tell roughly how many proposals there have been. A project that was once approved stays public, even if it's withdrawn, edited and proposed again.
 - That a visitor learns nothing of the calendar, and who may invite, disable or promote whom.
 - Races between reservations, and between one and an approval, a new total, a narrower window or lost darkness. Each is run with 128 seeds, which vary the order.
 - That generated requests get no 500.
 - The almanac, against published positions and eclipses. It's good to a few minutes.
 - The whole page, and old screens, lost replies, crashes and restarts.
-- A full calendar, with two years of darkness and 40 projects that want all of it, on the built server. The slowest call took about half a second.
+- A full calendar, with two years of darkness, and 40 approved projects and 700 proposals that want all of it, on the built server. The slowest call took about half a second.
 
 Run `stet prove --thorough`, and then `stet test --thorough --scripts`. After changing a saved type, run `stet accept`.
 
