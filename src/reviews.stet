@@ -4,13 +4,13 @@ import calls
 import calls { Seen }
 import server/backend { Tx, User }
 import ../share/hours
+import ../share/labels
 import ./access
 import ./booking
 import ./history
 import ./project { Note, Project, Status }
 import ./proposals
 import ./state { State }
-import ../share/labels
 
 // A project as someone saw it when they decided.
 pub data Version { id: Text, status: Status, revision: Int }

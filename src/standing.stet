@@ -46,6 +46,10 @@ pub fn all(db: State, user: User, now: Moment) -> List<Standing> {
 
 // `free` has the free hours, so that a long list of projects only looks them up once.
 fn among(db: State, user: User, now: Moment, free: Set<Hour>, id: Str, saved: Project) -> Standing {
+  proved require every hour: Hour { free.has(hour) == db.is_free(hour, now) }
+  // These are the figures that the rule for reserving goes by.
+  claim result.usable == db.usable(saved, now) and result.spare == db.spare(id, saved, now)
+
   (usable, still_needed) = (saved.window.count(hour => free.has(hour)), db.still_needed(id, saved))
   observed = db.hours_held(id).count(hour => hours.has_begun(hour, now))
   Standing {

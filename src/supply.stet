@@ -1,7 +1,7 @@
 // How many hours a project has, still needs and could still get.
 part of state
 
-// Anyone can add proposals, so what runs for every save or screen uses this and doesn't read them.
+// Anyone can add proposals, so saves and reservations use this, and don't read those.
 pub fn State.approved_projects(self) -> Map<Text, Project> {
   claim every id: Text {
     identical(
