@@ -41,7 +41,7 @@ These are proved of what people are shown. The first covers any code, and the ot
 - A saved science case or history entry can only be opened for its project's astronomer or a scheduler.
 - The lists of projects on the calendar and the Projects screen have only public ones and the reader's own, unless they're a scheduler. Only approved projects are counted as competing for an hour.
 - Asking for a hidden project's report, details, window, history or suggestions gets the same refusal as asking for one that doesn't exist.
-- Only a project's astronomer and the schedulers are sent its revision and its choices of status.
+- A project's report only has its choices of status for its astronomer or a scheduler.
 
 No proof covers time or memory.
 
@@ -49,7 +49,7 @@ No proof covers time or memory.
 
 - What those proofs take as given: the instant at which an hour begins, which roles are schedulers, and that the limits on proposals are set to 20, 40 and 1,000, and which proposals they count. The counts of usable and needed hours are compared with a plain model.
 - That the other mutations accept what they should, that the calendar ends exactly with the 730th night, and what a history entry says.
-- That nobody approves a proposal that has changed since they read it. The compiler checks that a revision only goes out with the project's report.
+- That nobody approves a proposal that has changed since they read it.
 - Who could use each hour, and that the suggestions can be reserved, against that plain model. Which hours are suggested is tested by examples, and against asking for one at a time. The warning that projects can't all finish is compared with a search of every group.
 - That no other part of any reply tells other astronomers what's in a proposal that was never approved, a science case or a history, or anyone's email address. They can tell roughly how many proposals there have been. A project that was once approved stays public, even if it's withdrawn, edited and proposed again.
 - That a visitor learns nothing of the calendar, and who may invite, disable or promote whom.
