@@ -47,6 +47,7 @@ pub fn all(db: State, user: User, now: Moment) -> List<Standing> {
 // `free` has the free hours, so that a long list of projects only looks them up once.
 fn among(db: State, user: User, now: Moment, free: Set<Hour>, id: Str, saved: Project) -> Standing {
   proved require every hour: Hour { free.has(hour) == db.is_free(hour, now) }
+
   // These are the figures that the rule for reserving goes by.
   claim result.usable == db.usable(saved, now) and result.spare == db.spare(id, saved, now)
 
