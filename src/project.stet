@@ -27,6 +27,9 @@ pub table Status | label: Str {
   withdrawn      | "Withdrawn"
 }
 
+// A project with such a status has been given its total, and only a scheduler can give it more.
+pub fn Status.has_allotment(self) -> Bool { self is :approved | :on_hold }
+
 pub data Project {
   owner_id: Text,
   title: Title,
@@ -39,7 +42,12 @@ pub data Project {
   was_ever_approved: Bool = false,
   number: Int = 0,    // how many projects came before it, which gives it its color
   revision: Int = 1,  // This goes up with each change, so that no verdict overlooks one.
+
+  // A higher total that awaits a scheduler's answer, and counts for nothing until then.
+  requested_total: Total? = none,
 }
+  where requested_total is none
+    or (requested_total is some(requested) and requested > total and status.has_allotment())
 
 pub fn Project.position(self) -> Position? {
   Position { right_ascension: try @right_ascension, declination: try @declination }

@@ -18,6 +18,16 @@ fn edits_are_by_owner(before: State, after: State, tx: Tx) -> Bool {
   })
 }
 
+// It looks at both statuses, so that a higher total can't slip in along with a verdict.
+fn totals_rise_by_grant(before: State, after: State, tx: Tx) -> Bool {
+  after.projects.all_changes(before.projects, (_, old_project, new_project) => {
+    (some(previous), some(project)) = (old_project, new_project) else return true
+    is_bound = previous.status is :approved | :on_hold or project.status is :approved | :on_hold
+    is_grant = roles.is_scheduler(tx.role) and previous.requested_total == project.total
+    project.total <= previous.total or not is_bound or is_grant
+  })
+}
+
 // So a decision about an older version is refused, even if the project has been changed back.
 fn revisions_rise(before: State, after: State) -> Bool {
   after.projects.all_changes(before.projects, (_, old_project, new_project) => {

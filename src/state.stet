@@ -126,6 +126,12 @@ pub State is saved_state.Stored {
     )
     proved require kept_verdicts
 
+    kept_allotments = tx.keeps_rule(
+      "an approved or held project's total only rises when a scheduler grants its request",
+      totals_rise_by_grant(before, after, tx),
+    )
+    proved require kept_allotments
+
     kept_revisions =
       tx.keeps_rule("each change to a project raises its revision", revisions_rise(before, after))
     proved require kept_revisions

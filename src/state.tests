@@ -104,8 +104,8 @@ test "only a scheduler enters dark hours" {
 test "only its astronomer proposes or edits a project" {
   rule = "only its astronomer proposes or edits a project"
   other = each("bo", "sam")
-  expect broken_by("ann", db => change(edit db, "crab", crab => crab.total = 9)) == ""
-  expect broken_by(other, db => change(edit db, "crab", crab => crab.total = 9)) == rule
+  expect broken_by("ann", db => change(edit db, "crab", crab => crab.total = 3)) == ""
+  expect broken_by(other, db => change(edit db, "crab", crab => crab.total = 3)) == rule
   expect broken_by("ann", db => change(edit db, "crab", crab => crab.owner_id = "bo")) == rule
   expect broken_by("bo", db => change(edit db, "crab", crab => crab.status = :withdrawn)) == rule
 
@@ -119,6 +119,32 @@ test "only a scheduler approves, declines or holds a project" {
     .contains("holds a project")
   expect broken_by("ann", db => db.projects.put("lmc", approved("ann", "LMC", 1, [])))
     .contains("approves")
+}
+
+test "an approved or held project's total only rises when a scheduler grants its request" {
+  rule = "an approved or held project's total only rises when a scheduler grants its request"
+  status = each(Status.approved, :on_hold)
+  expect broken_by_total("ann", status, none, 3) == ""
+  expect broken_by_total(each("ann", "sam"), status, none, 5) == rule
+  expect broken_by_total("ann", status, 8, 8) == rule
+  expect broken_by_total("sam", status, 8, 8) == ""
+  expect broken_by_total("sam", status, 8, each(7, 9)) == rule
+  expect broken_by_total("ann", each(Status.proposed, :declined, :withdrawn), none, 5) == ""
+}
+
+// Someone gives their own project, whose total is 4, another.
+fn broken_by_total(owner_id: Str, status: Status, requested_total: Int?, total: Int) -> Text {
+  lmc = Project { ..approved(owner_id, "LMC", 4, []), status }
+  var before = sample_state()
+  before.projects.put("lmc", Project { ..lmc, requested_total })
+  broken_in(before, owner_id, db => db.projects.put("lmc", Project { ..lmc, total, revision: 2 }))
+}
+
+test "a higher total can't come along with an approval" {
+  var before = sample_state()
+  before.projects.put("lmc", proposal("sam", "LMC"))
+  raised = Project { ..approved("sam", "LMC", 2, []), revision: 2 }
+  expect broken_in(before, "sam", db => db.projects.put("lmc", raised)).contains("only rises")
 }
 
 test "only its astronomer withdraws a project, or brings it back" {
@@ -251,7 +277,7 @@ test "each change to a project or its hours goes in its history" {
   deed = each("edit", "reserve", "give back")
   expect broken == broken_without_history(sample_with_lmc(:proposed), "ann", db => {
     match deed {
-      "edit" => change(edit db, "crab", crab => crab.total = 9)
+      "edit" => change(edit db, "crab", crab => crab.total = 3)
       "reserve" => force(edit db, "crab", [march(1, 21)])
       else => db.reservations.remove(march(1, 3))
     }
