@@ -9,7 +9,8 @@ import ./main { play }
 import ./observatory { Observatory, giving_back, releasing, reserving, set_up }
 import ./people { invited }
 import ./project { Status }
-import ./proposals { Details, adding, proposed, removing }
+import ./proposals { Details, adding, proposed, removing, set_total }
+import ./requests { answering }
 import ./reviews { decide }
 import ./darkness
 import ./reservations
@@ -51,7 +52,7 @@ test "only schedulers can tell what a member's email address is" with scenarios 
       () => admin.post_call(Server.people.invite("Ann", "amy@example.com", :astronomer)),
     )
 
-    try_every_reservation(bo, vela)
+    try_every_change(bo, vela)
   })
 }
 
@@ -92,7 +93,7 @@ test "other astronomers learn nothing about a proposal that hasn't been approved
       () => leave_as(site, proposed(site.ann, "M87", 1, span(2, 2, 4)), status),
     )
 
-    try_every_reservation(site.bo, site.vela)
+    try_every_change(site.bo, site.vela)
   })
 }
 
@@ -113,7 +114,7 @@ test "other astronomers can't read an approved project's science case or history
       () => confide(site, "It will fade."),
     )
 
-    try_every_reservation(site.bo, site.vela)
+    try_every_change(site.bo, site.vela)
   })
 }
 
@@ -129,10 +130,12 @@ fn confide(site: Observatory, secret: Str) -> scenarios.Reply {
 }
 
 // The test can't make up arguments for these by itself.
-fn try_every_reservation(outsider: TestClient, id: Str) {
+fn try_every_change(outsider: TestClient, id: Str) {
   for call in [reserving(id, 22, 23), releasing(id, 22, 23), giving_back(id, 22, 23)] {
     _ = outsider.post_call(call)
   }
+
+  _ = outsider.post_call(answering(outsider, id, true))
 }
 
 test "no request gets a 500" (seed: request_search.Seed) with scenarios {
@@ -164,7 +167,10 @@ fn set_up_users(name: Str) -> Customer {
   Customer {
     people: [user],
     staff: [copy admin, copy scheduler],  // They may see every user's data.
-    staff_only: ["/_calls/people/*", "/_calls/darkness/*", "/_calls/reservations/release"],
+    staff_only: [
+      "/_calls/people/*", "/_calls/darkness/*", "/_calls/requests/answer",
+      "/_calls/reservations/release",
+    ],
     refused: [(signed_out, "/_calls/account/my_name"), (scheduler, only_for_admins)],
     leavers: [(leaver, admin.new_call(Server.people.set_disabled(leaver_id, true)))],
   }
@@ -186,6 +192,10 @@ fn use_every_feature(name: Str, user: TestClient, admin: TestClient) {
   // more.
   decide(admin, id, :on_hold, note: "Wait, {name}")
   decide(admin, id, :approved, note: "Go on, {name}")
+
+  set_total(user, id, 7)
+  admin.send(answering(admin, id, true, note: "One more, {name}"))
+  set_total(user, id, 8)
 
   user.send(Server.reservations.reserve(id, Set.of(span(day, 20, 23))))
   user.send(Server.reservations.give_back(id, Set.of(span(day, 20, 21))))

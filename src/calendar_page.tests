@@ -5,7 +5,8 @@ import ../share/hours { Hour, span }
 import ./darkness
 import ./main { play }
 import ./observatory { Observatory, reserving, set_up }
-import ./proposals { adding, proposed, removing, set_total }
+import ./proposals { adding, proposed, removing }
+import ./requests { raise_total }
 import ./reviews { decide }
 
 with scenarios, test_tabs
@@ -63,12 +64,12 @@ test "taking a project's last spare hour protects its others, on everyone's scre
 
 test "a reservation that's overtaken by a change to another project is refused, with the reason" {
   play(() => {
-    Observatory { ann, bo, vela, .. } = set_up()
+    Observatory { sam, ann, bo, vela, .. } = set_up()
     tab = ann.open_tab("/")
     tab.click("Tue 2 Mar 2027, 22:00")
     tab.set_network(:late_request(2s))
     tab.click("Reserve for Crab")
-    set_total(bo, vela, 3)
+    raise_total(bo, sam, vela, 3)
     expect becomes_true(
       10s,
       () => tab.is_visible("That would leave Vela with 2 usable hours, and it still needs 3."),

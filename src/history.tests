@@ -14,13 +14,13 @@ test "a project's history is for its astronomer and the schedulers" {
     (ann, scheduler) = (joined("ann"), signed_in("admin"))
     crab = proposed(ann, "Crab", 4, span(2, 20, 23))
     decide(scheduler, crab, :approved)
-    set_total(ann, crab, 6)
+    set_total(ann, crab, 3)
     ann.send(Server.proposals.mark_window(crab, removing(span(2, 22, 4))))
 
     reading = Server.history.of_project(crab, none)
     expect ann.send(reading).items.map(entry => "{entry.author} {entry.deed}") == [
       "ann changed the window, adding 0 hours and removing 1",
-      "ann changed the total from 4 to 6 hours",
+      "ann changed the total from 4 to 3 hours",
       "Admin approved the project",
       "ann changed the window, adding 3 hours and removing 0",
       "ann proposed the project",
@@ -54,10 +54,13 @@ test "a new total doesn't hide a new target from the scheduler" {
   play(() => {
     Observatory { sam, ann, crab, .. } = set_up()
     seen = ann.send(Server.proposals.details(crab))
-    revised = Details { ..seen, target: "M87", total: 5 }
+    (total, ending) = each(
+      (3, " and the total from 4 to 3 hours"),
+      (5, ", and asked to raise the total from 4 to 5 hours"),
+    )
+    revised = Details { ..seen, target: "M87", total }
     _ = ann.send(Server.proposals.revise(crab, Edit.of(seen, revised)))
-    expect latest_deed(sam, crab)
-      == "changed the target from “Crab” to “M87” and the total from 4 to 5 hours"
+    expect latest_deed(sam, crab) == "changed the target from “Crab” to “M87”{ending}"
   })
 }
 

@@ -16,6 +16,7 @@ import ./access
 import ./people
 import ./privacy
 import ./progress
+import ./requests
 import ./reviews
 import ./routes
 import ./state { database }
@@ -24,7 +25,7 @@ import ./state { database }
 claim never uses private_rows.read_as except [access.confidential]
 
 // A version is only handed out with the report that it describes, so it's what the person has read.
-claim never uses reviews.Version.new except [progress.report, reviews.set_status]
+claim never uses reviews.Version.new except [progress.report, requests.answer, reviews.set_status]
 
 fn main() {
   system.private_file_modes()  // so that this machine's other users can't read what it saves

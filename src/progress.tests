@@ -6,6 +6,7 @@ import ./account { joined }
 import ./main { play }
 import ./observatory { Observatory, reserving, set_up }
 import ./proposals { proposed, set_total }
+import ./requests { raise_total }
 import ./reviews { decide }
 
 with scenarios, test_tabs
@@ -42,8 +43,8 @@ test "the scheduler sees each project's progress, with the tightest first" {
 test "a standoff is reported until a project is put on hold" {
   play(() => {
     Observatory { sam, ann, bo, crab, vela } = set_up()
-    set_total(ann, crab, 9)
-    set_total(bo, vela, 3)
+    raise_total(ann, sam, crab, 9)
+    raise_total(bo, sam, vela, 3)
     tab = sam.open_tab("/projects")
     expect tab.is_visible(
       "However the free hours are shared out, Crab and Vela will be 4 hours short."
@@ -156,7 +157,7 @@ test "a scheduler is warned before an approval that starts a standoff" {
     tab.click("Approve")
     expect tab.has_text(css("dialog"), "none to spare")
       and not tab.has_text(css("dialog"), "standoff")
-    set_total(bo, vela, 3)
+    raise_total(bo, sam, vela, 3)
     expect becomes_true(5s, () => tab.is_visible("This starts a standoff with Vela."))
   })
 }

@@ -9,6 +9,7 @@ import ./access
 import ./history
 import ./marking { Marks, Sheet }
 import ./project { Declination, Project, RightAscension, ScienceCase, Target, Title, Total }
+import ./requests
 import ./state { max_early_events, max_undecided, max_waiting, State }
 
 pub data Details {
@@ -63,6 +64,7 @@ pub fn check_history_has_room(db: State, id: Str, saved: Project) {
   }
 }
 
+// Returns the details that now count. Those have the old total if the new one is only a request.
 export mutation revise(
   user: User,
   edit db: State,
@@ -72,8 +74,14 @@ export mutation revise(
 ) -> Details {
   saved = access.own_project(db, user, id)
   previous = details_of(db, user, id, saved)
-  revised = change.over(previous)
-  if revised == previous { return revised }
+  typed = change.over(previous)
+  is_request = saved.status.has_allotment() and typed.total > saved.total
+  revised = Details { ..typed, total: if is_request { saved.total } else { typed.total } }
+  var requested_total = saved.requested_total
+  if is_request { requested_total = typed.total }
+  if typed.total < saved.total { requested_total = none }
+
+  if revised == previous and requested_total == saved.requested_total { return revised }
   check_history_has_room(db, id, saved)
 
   Details { title, target, total, right_ascension, declination, science_case } = revised
@@ -93,17 +101,27 @@ export mutation revise(
     right_ascension,
     declination,
     revision,
+    requested_total,
   })
 
   db.science_cases.put(id, Private(user.id, science_case))
-  history.record(
-    edit db,
-    edit tx,
-    id,
-    saved,
-    "changed {labels.list(differences(previous, revised))}",
-  )
+  deed = describe_edit(saved, differences(previous, revised), requested_total)
+  history.record(edit db, edit tx, id, saved, deed)
   revised
+}
+
+fn describe_edit(saved: Project, changed: [Text], requested_total: Total?) -> Text {
+  var deeds = List<Text>()
+  if not changed.is_empty() { deeds.push("changed {labels.list(changed)}") }
+  match (saved.requested_total, requested_total) {
+    (none, some(asked)) => deeds.push("asked {requests.aim(saved, asked)}")
+    (some(replaced), some(asked)) if asked != replaced =>
+      deeds.push("asked {requests.aim(saved, asked)}, in place of {labels.count(replaced)}")
+    (some(ended), none) => deeds.push("ended the request {requests.aim(saved, ended)}")
+    else => {}
+  }
+
+  deeds.join(", and ")
 }
 
 fn differences(previous: Details, revised: Details) -> List<Text> {

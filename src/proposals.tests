@@ -1,9 +1,10 @@
 import test_tabs { css }
-import server/scenarios { TestClient, wait }
+import server/scenarios { TestClient, becomes_true, wait }
 import ../share/hours { march, span }
 import ./account { joined, signed_in }
 import ./main { play }
 import ./observatory { Observatory, reserving, set_up }
+import ./requests { answering }
 import ./reviews { decide }
 
 with scenarios
@@ -189,7 +190,7 @@ test "a window is edited by hand, apart from its reserved hours" with test_tabs 
 
 test "an astronomer changes their total, but not to less than they hold" with test_tabs {
   play(() => {
-    Observatory { ann, crab, .. } = set_up()
+    Observatory { sam, ann, crab, .. } = set_up()
     ann.send(reserving(crab, 20, 22))
     tab = ann.open_tab("/projects/{crab}")
     tab.click("Edit details")
@@ -198,6 +199,8 @@ test "an astronomer changes their total, but not to less than they hold" with te
     expect tab.is_visible("This project already holds 2 hours. Give some back first.")
     tab.type("Hours needed in all", "9")
     tab.click("Save")
-    expect tab.is_visible("1 short")
+    expect tab.is_visible("4 to spare")
+    sam.send(answering(sam, crab, true))
+    expect becomes_true(5s, () => tab.is_visible("1 short"))
   })
 }

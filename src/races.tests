@@ -10,7 +10,8 @@ import ./history
 import ./main { play }
 import ./observatory { Observatory, releasing, reserving, set_up }
 import ./progress
-import ./proposals { Details, proposed, removing }
+import ./proposals { Details, proposed, removing, set_total }
+import ./requests { answering }
 import ./reviews { choices_for, decide }
 
 with scenarios
@@ -26,7 +27,10 @@ fn prepare(site: Observatory, squeeze: Squeeze) -> Call {
       version = choices_for(sam, proposed(bo, "LMC", 1, span(2, 0, 1))).version
       sam.new_call(Server.reviews.set_status(Seen.of(version), :approved))
     }
-    :higher_total => setting_total(bo, vela, 3)
+    :higher_total => {
+      set_total(bo, vela, 3)
+      sam.new_call(answering(sam, vela, true))
+    }
     :narrower_window => bo.new_call(Server.proposals.mark_window(vela, removing(span(2, 22, 23))))
     :less_darkness => sam.new_call(Server.darkness.mark(removing(span(2, 22, 23))))
     :lost_reservation => {

@@ -3,6 +3,7 @@ import ../share/hours { span }
 import ./main { play }
 import ./observatory { Observatory, giving_back, refusal, releasing, reserving, set_up }
 import ./proposals { adding, proposed, removing, set_total }
+import ./requests { raise_total }
 import ./reviews { decide }
 import ./darkness
 
@@ -56,7 +57,7 @@ test "whatever leaves a project with nothing to spare protects its hours at once
   play(() => {
     Observatory { sam, ann, bo, crab, vela } = set_up()
     match each(Squeezing.all) {
-      :higher_total => set_total(bo, vela, 3)
+      :higher_total => raise_total(bo, sam, vela, 3)
       :narrower_window => bo.send(Server.proposals.mark_window(vela, removing(span(2, 22, 23))))
       :less_darkness => sam.send(Server.darkness.mark(removing(span(2, 22, 23))))
       :new_approval => decide(sam, proposed(ann, "LMC", 1, span(2, 0, 1)), :approved)
@@ -69,8 +70,8 @@ test "whatever leaves a project with nothing to spare protects its hours at once
 
 test "a project that's short only blocks the hours that it could use" {
   play(() => {
-    Observatory { ann, bo, crab, vela, .. } = set_up()
-    set_total(bo, vela, 10)
+    Observatory { sam, ann, bo, crab, vela } = set_up()
+    raise_total(bo, sam, vela, 10)
     ann.send(reserving(crab, 21, 22))
     expect refusal(ann, reserving(crab, 22, 23)).starts_with("That would leave Vela")
     bo.send(reserving(vela, 22, 1))

@@ -10,6 +10,7 @@ import ./booking
 import ./history
 import ./project { Note, Project, Status }
 import ./proposals
+import ./requests
 import ./state { State }
 
 // A project as someone saw it when they decided.
@@ -54,10 +55,15 @@ export mutation set_status(
     upcoming = db.hours_held(id).filter(hour => not hours.has_begun(hour, tx.now))
     booking.free(edit db, Set.of(upcoming))
     if not upcoming.is_empty() { deed.add(", and gave back {labels.several(upcoming)}") }
+    if saved.requested_total is some(ended) {
+      deed.add(", and ended the request {requests.aim(saved, ended)}")
+    }
   }
 
   was_ever_approved = saved.was_ever_approved or status is :approved
-  db.projects.put(id, Project { ..saved, status, was_ever_approved, revision: saved.revision + 1 })
+  requested_total = if status is :withdrawn { none } else { saved.requested_total }
+  revision = saved.revision + 1
+  db.projects.put(id, Project { ..saved, status, was_ever_approved, revision, requested_total })
   history.record(edit db, edit tx, id, saved, deed, note: note)
 }
 

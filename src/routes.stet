@@ -9,6 +9,7 @@ import ./history
 import ./people
 import ./progress
 import ./proposals
+import ./requests
 import ./reservations
 import ./reset
 import ./reviews
@@ -31,6 +32,7 @@ pub fn add(edit router: backend.Router) {
   people.add_routes(edit router)
   progress.add_routes(edit router)
   proposals.add_routes(edit router)
+  requests.add_routes(edit router)
   reservations.add_routes(edit router)
   reset.add_routes(edit router)
   reviews.add_routes(edit router)

@@ -6,15 +6,19 @@ fn darkness_is_by_scheduler(before: State, after: State, tx: Tx) -> Bool {
   after.dark_hours.all_changes(before.dark_hours, (_, _, _) => roles.is_scheduler(tx.role))
 }
 
-// A project is never removed or handed over. All that a scheduler can change is its status.
+// A project is never removed or handed over. All that a scheduler can do is change its status, and
+// grant or refuse its request.
 fn edits_are_by_owner(before: State, after: State, tx: Tx) -> Bool {
   after.projects.all_changes(before.projects, (_, old_project, new_project) => {
     project = new_project else return false
     previous = old_project else return project.owner_id == tx.user_id
     if previous.owner_id == tx.user_id { return project.owner_id == tx.user_id }
-    Project { status, was_ever_approved, revision, .. } = project
+    Project { status, was_ever_approved, revision, total, requested_total, .. } = project
     roles.is_scheduler(tx.role)
-      and project == Project { ..previous, status, was_ever_approved, revision }
+      and (total == previous.total or previous.requested_total == total)
+      and (requested_total == previous.requested_total or requested_total is none)
+      and project
+        == Project { ..previous, status, was_ever_approved, revision, total, requested_total }
   })
 }
 
@@ -232,7 +236,8 @@ fn holdings_are_within_totals(before: State, after: State) -> Bool {
 
   stay_within = after.projects.all_changes(before.projects, (id, old_project, new_project) => {
     previous = old_project else return true
-    new_project?.total == previous.total or after.is_within_total(id)
+    project = new_project else return false
+    project.total >= previous.total or after.is_within_total(id)
   })
 
   start_within and stay_within

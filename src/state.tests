@@ -113,6 +113,27 @@ test "only its astronomer proposes or edits a project" {
   expect broken_by(other, db => db.projects.put("lmc", proposal("ann", "LMC"))) == rule
 }
 
+test "a scheduler can answer another's request, but can't make one or choose the figure" {
+  rule = "only its astronomer proposes or edits a project"
+  asking = Project { ..approved("ann", "LMC", 4, []), requested_total: 8 }
+  var before = sample_state()
+  before.projects.put("lmc", asking)
+  outcomes: List<(Int, Int?, Text)> = [
+    (8, none, ""),
+    (4, none, ""),
+    (6, none, rule),
+    (3, none, rule),
+    (4, 9, rule),
+  ]
+  for (total, requested_total, broken) in outcomes {
+    answered = Project { ..asking, total, requested_total, revision: 2 }
+    expect broken_in(before, "sam", db => db.projects.put("lmc", answered)) == broken
+    expect broken_in(before, "bo", db => db.projects.put("lmc", answered)) == rule
+  }
+
+  expect broken_by("sam", db => change(edit db, "crab", crab => crab.requested_total = 8)) == rule
+}
+
 test "only a scheduler approves, declines or holds a project" {
   expect broken_by("sam", db => change(edit db, "crab", crab => crab.status = :on_hold)) == ""
   expect broken_by("ann", db => change(edit db, "crab", crab => crab.status = :on_hold))

@@ -1,0 +1,52 @@
+// What becomes of a request for a higher total. An astronomer makes one by saving that total, in
+// `proposals.revise`.
+import calls
+import calls { Seen }
+import server/backend { Staff, Tx, User }
+import ../share/labels
+import ./access
+import ./history
+import ./project { Note, Project, Total }
+import ./reviews { Version }
+import ./state { State }
+
+// What a request is for, as the history puts it.
+pub fn aim(saved: Project, requested: Total) -> Text {
+  "to raise the total from {saved.total} to {labels.count(requested)}"
+}
+
+export mutation answer(
+  staff: Staff,
+  edit db: State,
+  edit tx: Tx,
+  seen: Seen<Version>,
+  is_granted: Bool,
+  note: Note = "",
+) {
+  id = seen.value.id
+  saved = access.visible_project(db, User.of_staff(staff), id)
+  requested = waiting_request(seen, saved)
+  total = if is_granted { requested } else { saved.total }
+  db.projects.put(id, Project {
+    ..saved,
+    total,
+    requested_total: none,
+    revision: saved.revision + 1,
+  })
+
+  verb = if is_granted { "granted" } else { "refused" }
+  history.record(
+    edit db,
+    edit tx,
+    id,
+    saved,
+    "{verb} the request {aim(saved, requested)}",
+    note: note,
+  )
+}
+
+// Each new request raises the revision, so this is the one that the person saw.
+fn waiting_request(seen: Seen<Version>, saved: Project) -> Total {
+  seen.check_unchanged(Version(seen.value.id, saved))
+  saved.requested_total else fail calls.invalid("This project has no request waiting.")
+}
