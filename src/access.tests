@@ -10,11 +10,12 @@ import ./observatory { Observatory, giving_back, releasing, reserving, set_up }
 import ./people { invited }
 import ./project { Status }
 import ./proposals { Details, adding, proposed, removing, set_total }
-import ./requests { answering }
+import ./requests { answering, canceling }
 import ./reviews { decide }
 import ./darkness
 import ./reservations
 import ./history
+import ./progress
 
 // This fails if a user can see or change what's another's, or use what's only for staff. It finds
 // each export by itself, so keep it when you replace the example. If the app is meant to share
@@ -129,6 +130,19 @@ fn confide(site: Observatory, secret: Str) -> scenarios.Reply {
   })))
 }
 
+test "other astronomers can't tell that a project has asked for more hours" with scenarios {
+  set_time_limit(5m)
+  two_worlds.run(play, worlds => {
+    site = set_up()
+    _ = worlds.secretly(owner: site.ann, outsiders: [copy site.bo, anonymous()], () => {
+      set_total(site.ann, site.crab, 4_380)
+      site.ann.post_call(Server.progress.report(site.crab))
+    })
+
+    try_every_change(site.bo, site.vela)
+  })
+}
+
 // The test can't make up arguments for these by itself.
 fn try_every_change(outsider: TestClient, id: Str) {
   for call in [reserving(id, 22, 23), releasing(id, 22, 23), giving_back(id, 22, 23)] {
@@ -136,6 +150,7 @@ fn try_every_change(outsider: TestClient, id: Str) {
   }
 
   _ = outsider.post_call(answering(outsider, id, true))
+  _ = outsider.post_call(canceling(outsider, id))
 }
 
 test "no request gets a 500" (seed: request_search.Seed) with scenarios {
@@ -196,6 +211,8 @@ fn use_every_feature(name: Str, user: TestClient, admin: TestClient) {
   set_total(user, id, 7)
   admin.send(answering(admin, id, true, note: "One more, {name}"))
   set_total(user, id, 8)
+  user.send(canceling(user, id))
+  set_total(user, id, 9)
 
   user.send(Server.reservations.reserve(id, Set.of(span(day, 20, 23))))
   user.send(Server.reservations.give_back(id, Set.of(span(day, 20, 21))))

@@ -25,7 +25,12 @@ import ./state { database }
 claim never uses private_rows.read_as except [access.confidential]
 
 // A version is only handed out with the report that it describes, so it's what the person has read.
-claim never uses reviews.Version.new except [progress.report, requests.answer, reviews.set_status]
+claim never uses reviews.Version.new except [
+  progress.report,
+  requests.answer,
+  requests.cancel,
+  reviews.set_status,
+]
 
 fn main() {
   system.private_file_modes()  // so that this machine's other users can't read what it saves

@@ -4,14 +4,14 @@ import sim
 import tasks
 import server/scenarios { Call, Reply, TestClient, set_disk_fault, wait }
 import ../share/hours { Hour, span }
-import ./account { joined }
+import ./account { joined, signed_in }
 import ./darkness
 import ./history
 import ./main { play }
 import ./observatory { Observatory, releasing, reserving, set_up }
 import ./progress
 import ./proposals { Details, proposed, removing, set_total }
-import ./requests { answering }
+import ./requests { answering, canceling }
 import ./reviews { choices_for, decide }
 
 with scenarios
@@ -145,6 +145,37 @@ test "a reservation races a call that would rule it out, and one wins" (_order: 
     (taken, other) = race(ann.new_call(reserving(crab, 22, 23)), rival)
     expect [taken.status(), other.status()].sorted() == [200, 400]
     expect hours_of_crab(site) == span(2, 21, if taken.status() == 200 { 23 } else { 22 })
+  })
+}
+
+test "a grant races a cancel or a refusal, and one wins" (_order: sim.Seed) {
+  is_cancel = each(true, false)
+  play(() => {
+    Observatory { sam, ann, crab, .. } = set_up()
+    set_total(ann, crab, 6)
+    rival = if is_cancel {
+      ann.new_call(canceling(ann, crab))
+    } else {
+      signed_in("admin").new_call(answering(sam, crab, false))
+    }
+
+    (granted, other) = race(sam.new_call(answering(sam, crab, true)), rival)
+    expect (granted.status() == 200) != (other.status() == 200)
+    shown = sam.send(Server.progress.report(crab)).project
+    expect shown.total == if granted.status() == 200 { 6 } else { 4 }
+    expect shown.requested_total is none
+  })
+}
+
+test "a grant that races a far higher request never grants that one" (_order: sim.Seed) {
+  play(() => {
+    Observatory { sam, ann, crab, .. } = set_up()
+    set_total(ann, crab, 6)
+    (granted, asked) = race(sam.new_call(answering(sam, crab, true)), setting_total(ann, crab, 300))
+    expect (granted.status() == 200) != (asked.status() == 200)
+    shown = sam.send(Server.progress.report(crab)).project
+    expect (shown.total, shown.requested_total)
+      == if granted.status() == 200 { (6, none) } else { (4, some(300)) }
   })
 }
 

@@ -45,6 +45,14 @@ export mutation answer(
   )
 }
 
+export mutation cancel(user: User, edit db: State, edit tx: Tx, seen: Seen<Version>) {
+  id = seen.value.id
+  saved = access.own_project(db, user, id)
+  requested = waiting_request(seen, saved)
+  db.projects.put(id, Project { ..saved, requested_total: none, revision: saved.revision + 1 })
+  history.record(edit db, edit tx, id, saved, "canceled the request {aim(saved, requested)}")
+}
+
 // Each new request raises the revision, so this is the one that the person saw.
 fn waiting_request(seen: Seen<Version>, saved: Project) -> Total {
   seen.check_unchanged(Version(seen.value.id, saved))

@@ -1,10 +1,13 @@
 // Asking for a higher total, in the observatory of observatory.tests.
-import calls { ExportCall }
-import server/scenarios { TestClient }
+import calls { Edit, ExportCall }
+import server/scenarios { TestClient, kill, start }
+import ../share/hours { span }
 import ./main { play }
 import ./observatory { Observatory, refusal, reserving, set_up }
-import ./proposals { set_total }
-import ./reviews { choices_for }
+import ./proposals { Details, proposed, removing, set_total }
+import ./reviews { choices_for, decide }
+import ./progress
+import ./reservations
 
 with scenarios
 
@@ -13,9 +16,34 @@ pub fn answering(person: TestClient, id: Str, is_granted: Bool, note: Str = "") 
   Server.requests.answer(Seen.of(choices_for(person, id).version), is_granted, note: note)
 }
 
+pub fn canceling(person: TestClient, id: Str) -> ExportCall<()> {
+  Server.requests.cancel(Seen.of(choices_for(person, id).version))
+}
+
 pub fn raise_total(owner: TestClient, scheduler: TestClient, id: Str, total: Int) {
   set_total(owner, id, total)
   scheduler.send(answering(scheduler, id, true))
+}
+
+// The total that counts, and the one that's been asked for.
+fn totals(person: TestClient, id: Str) -> (Int, Int?) {
+  shown = person.send(Server.progress.report(id)).project
+  (shown.total, shown.requested_total)
+}
+
+fn needed_and_spare(person: TestClient, id: Str) -> (Int, Int) {
+  shown = person.send(Server.progress.report(id)).project
+  (shown.still_needed, shown.spare)
+}
+
+// What has happened since the project was approved, oldest first.
+fn deeds(person: TestClient, id: Str) -> List<Text> {
+  entries = person.send(Server.history.of_project(id, none)).items.reversed()
+  entries[3..].map(entry => "{entry.author} {entry.deed}")
+}
+
+fn notices(person: TestClient) -> List<(Text, Text)> {
+  person.send(Server.history.news()).map(item => (item.entry.deed, item.entry.note))
 }
 
 test "an astronomer can't stop other reservations by saving a higher total" {
@@ -23,5 +51,143 @@ test "an astronomer can't stop other reservations by saving a higher total" {
     Observatory { ann, bo, crab, vela, .. } = set_up()
     set_total(ann, crab, 4_380)
     expect refusal(bo, reserving(vela, 22, 23)) == ""
+  })
+}
+
+test "a higher total is only a request, and the rest of the edit counts at once" {
+  play(() => {
+    Observatory { sam, ann, bo, crab, vela } = set_up()
+    seen = ann.send(Server.proposals.details(crab))
+    typed = Details { ..seen, title: "Flares", total: 4_380 }
+    expect ann.send(Server.proposals.revise(crab, Edit.of(seen, typed))).total == 4
+    expect bo.send(Server.progress.report(crab)).project.title == "Flares"
+    expect needed_and_spare(ann, crab) == (4, 4)
+    expect totals(ann, crab) == (4, 4_380) and totals(sam, crab) == (4, 4_380)
+    expect totals(bo, crab) == (4, none)
+    expect deeds(sam, crab)
+      == ["ann changed the title, and asked to raise the total from 4 to 4,380 hours"]
+
+    bo.send(reserving(vela, 22, 23))
+    five = Server.reservations.reserve(crab, Set.of(span(2, 20, 22) + span(2, 1, 4)))
+    expect refusal(ann, five) == "This project only needs 4 hours more."
+    expect ann.send(answering(ann, crab, true)) fails e and e.kind is :forbidden
+
+    kill()
+    start([])
+    expect totals(sam, crab) == (4, 4_380)
+  })
+}
+
+test "a grant counts at once, even if the project is then short" {
+  (total, spare) = each((8, 0), (9, -1))
+  play(() => {
+    Observatory { sam, ann, bo, crab, vela } = set_up()
+    raise_total(ann, sam, crab, total)
+    expect totals(ann, crab) == (total, none) and needed_and_spare(ann, crab) == (total, spare)
+    expect notices(ann)[0] == ("granted the request to raise the total from 4 to {total} hours", "")
+    expect refusal(bo, reserving(vela, 22, 23)).starts_with("That would leave Crab")
+  })
+}
+
+test "a refusal leaves the total, and its note reaches the astronomer" {
+  play(() => {
+    Observatory { sam, ann, bo, crab, vela } = set_up()
+    set_total(ann, crab, 8)
+    sam.send(answering(sam, crab, false, note: "Vela needs those."))
+    expect totals(ann, crab) == (4, none)
+    expect notices(ann)[0]
+      == ("refused the request to raise the total from 4 to 8 hours", "Vela needs those.")
+    expect refusal(sam, answering(sam, crab, true)) == "This project has no request waiting."
+    bo.send(reserving(vela, 22, 23))
+  })
+}
+
+test "a request is replaced by a new one, and ended by a lower total or by canceling" {
+  play(() => {
+    Observatory { sam, ann, crab, .. } = set_up()
+    set_total(ann, crab, 6)
+    granting = answering(sam, crab, true)
+    set_total(ann, crab, 300)
+    expect sam.send(granting) fails e and e.code == "changed_elsewhere"
+    expect totals(sam, crab) == (4, 300)
+
+    set_total(ann, crab, 3)
+    expect totals(sam, crab) == (3, none)
+    set_total(ann, crab, 4)
+    expect totals(sam, crab) == (3, 4)
+    ann.send(canceling(ann, crab))
+    expect totals(sam, crab) == (3, none)
+    expect deeds(sam, crab) == [
+      "ann asked to raise the total from 4 to 6 hours",
+      "ann asked to raise the total from 4 to 300 hours, in place of 6 hours",
+      "ann changed the total from 4 to 3 hours, and ended the request to raise the total from 4 to 300 hours",
+      "ann asked to raise the total from 3 to 4 hours",
+      "ann canceled the request to raise the total from 3 to 4 hours",
+    ]
+  })
+}
+
+test "a request outlasts a hold and a new approval, but not a withdrawal" {
+  play(() => {
+    Observatory { sam, ann, bo, crab, vela } = set_up()
+    set_total(ann, crab, 8)
+    decide(sam, crab, :on_hold)
+    decide(sam, crab, :approved)
+    expect totals(sam, crab) == (4, 8)
+
+    decide(ann, crab, :withdrawn)
+    expect totals(sam, crab) == (4, none)
+    expect deeds(sam, crab).last()
+      == "ann withdrew the project, and ended the request to raise the total from 4 to 8 hours"
+    set_total(ann, crab, 8)
+    decide(ann, crab, :proposed)
+    expect totals(sam, crab) == (8, none)
+    bo.send(reserving(vela, 22, 23))
+  })
+}
+
+test "another edit leaves a request waiting, but an answer or a cancel from before it fails" {
+  play(() => {
+    Observatory { sam, ann, crab, .. } = set_up()
+    set_total(ann, crab, 8)
+    (granting, refusing, late) =
+      (answering(sam, crab, true), answering(sam, crab, false), canceling(ann, crab))
+    if each(true, false) {
+      seen = ann.send(Server.proposals.details(crab))
+      _ = ann.send(Server.proposals.revise(crab, Edit.of(seen, Details { ..seen, target: "M87" })))
+    } else {
+      ann.send(Server.proposals.mark_window(crab, removing(span(2, 20, 22))))
+    }
+
+    expect sam.send(granting) fails e and e.code == "changed_elsewhere"
+    expect sam.send(refusing) fails e and e.code == "changed_elsewhere"
+    expect ann.send(late) fails e and e.code == "changed_elsewhere"
+    expect totals(sam, crab) == (4, 8)
+  })
+}
+
+test "a scheduler's own project has to ask too, on hold or not, and asking twice grants nothing" {
+  play(() => {
+    sam = set_up().sam
+    lmc = proposed(sam, "LMC", 1, span(2, 20, 4))
+    decide(sam, lmc, :approved)
+    if each(true, false) { decide(sam, lmc, :on_hold) }
+    set_total(sam, lmc, 5)
+    once = deeds(sam, lmc)
+    set_total(sam, lmc, 5)
+    expect totals(sam, lmc) == (1, 5) and deeds(sam, lmc) == once
+
+    sam.send(answering(sam, lmc, true))
+    expect totals(sam, lmc) == (5, none)
+  })
+}
+
+test "only its astronomer cancels a request" {
+  play(() => {
+    Observatory { sam, ann, bo, crab, .. } = set_up()
+    set_total(ann, crab, 8)
+    for other in [sam, bo] {
+      expect other.send(canceling(ann, crab)) fails e and e.kind is :forbidden
+    }
   })
 }

@@ -22,6 +22,7 @@ pub data Standing {
   still_needed: Int,
   usable: Int,
   spare: Int,
+  requested_total: Int?,  // This is only for its astronomer and the schedulers.
 }
 
 pub Standing is fields.Fields
@@ -67,5 +68,6 @@ fn among(db: State, user: User, now: Moment, free: Set<Hour>, id: Str, saved: Pr
     still_needed,
     usable,
     spare: usable - still_needed,
+    requested_total: if access.is_insider(user, saved) { saved.requested_total } else { none },
   }
 }
