@@ -7,11 +7,12 @@ import ./access
 import ./history
 import ./progress
 import ./proposals
+import ./requests
 import ./state { State }
 import ./suggestions
 
 // Each query that needs a project's id. Add a case for any new one.
-pub type Query = report | details | viewing_window | history(before: Text?) | suggestions
+pub type Query = report | details | terms | viewing_window | history(before: Text?) | suggestions
 
 pub fn seems_missing(db: State, user: User, now: Now, id: Text, asked: Query) -> Bool
     fails nothing {
@@ -31,6 +32,7 @@ fn ask(db: State, user: User, now: Now, id: Text, asked: Query) {
   match asked {
     :report => _ = progress.report(user, db, now, id)
     :details => _ = proposals.details(user, db, id)
+    :terms => _ = requests.terms(user, db, id)
     :viewing_window => _ = proposals.viewing_window(user, db, now, id)
     :history(before) => _ = history.of_project(user, db, id, before)
     :suggestions => _ = suggestions.for_project(user, db, now, id)

@@ -15,6 +15,14 @@ pub fn aim(saved: Project, requested: Total) -> Text {
   "to raise the total from {saved.total} to {labels.count(requested)}"
 }
 
+// What the form for a project's details says about its total.
+pub data Terms { needs_grant: Bool, requested_total: Int? }
+
+export query terms(user: User, db: State, id: Text) -> Terms {
+  saved = access.own_project(db, user, id)
+  Terms { needs_grant: saved.status.has_allotment(), requested_total: saved.requested_total }
+}
+
 export mutation answer(
   staff: Staff,
   edit db: State,

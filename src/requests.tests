@@ -1,6 +1,7 @@
 // Asking for a higher total, in the observatory of observatory.tests.
 import calls { Edit, ExportCall }
-import server/scenarios { TestClient, kill, start }
+import test_tabs { css }
+import server/scenarios { TestClient, kill, start, wait }
 import ../share/hours { span }
 import ./main { play }
 import ./observatory { Observatory, refusal, reserving, set_up }
@@ -189,5 +190,91 @@ test "only its astronomer cancels a request" {
     for other in [sam, bo] {
       expect other.send(canceling(ann, crab)) fails e and e.kind is :forbidden
     }
+  })
+}
+
+// ## Through the page
+
+test "the form says that a higher total is a request, which its astronomer sees and cancels"
+    with test_tabs {
+  play(() => {
+    Observatory { ann, bo, crab, .. } = set_up()
+    tab = ann.open_tab("/projects/{crab}/edit")
+    expect tab.has_text(css("form"), "A higher total is only a request")
+    tab.type("Title", "Flares")
+    tab.type("Hours needed in all", "4380")
+    tab.click("Save")
+    expect tab.is_visible(
+      "A request to raise the total from 4 to 4,380 hours is waiting for a scheduler."
+    )
+    expect tab.texts(css(".stats dd")) == ["4", "0", "0", "4", "8"]
+    expect tab.is_visible("Flares · ann") and not tab.is_visible("Grant")
+    for path in [Text("/"), "/projects", "/projects/{crab}"] {
+      expect not bo.open_tab(path).screen().contains("380")
+    }
+
+    tab.click("Edit details")
+    expect tab.value("Hours needed in all") == "4"
+    expect tab.has_text(css("form"), "You've asked for 4,380 hours.")
+    tab.type("Title", "More flares")
+    tab.click("Save")
+    tab.click("Cancel request")
+    expect tab.count(css(".request")) == 0 and totals(ann, crab) == (4, none)
+
+    tab.visit("/projects/{proposed(ann, "LMC", 1, [])}/edit")
+    expect not tab.has_text(css("form"), "request")
+  })
+}
+
+test "a scheduler finds each request on the Projects screen, and answers it" with test_tabs {
+  play(() => {
+    Observatory { sam, ann, bo, crab, vela } = set_up()
+    ann.send(reserving(crab, 20, 21))
+    set_total(ann, crab, 9)
+    decide(sam, vela, :on_hold)
+    set_total(bo, vela, 3)
+    tab = sam.open_tab("/projects")
+    expect tab.texts(css(".review-queue small")) == [
+      "ann asks to raise the total from 4 to 9 hours.",
+      "bo asks to raise the total from 2 to 3 hours.",
+    ]
+
+    tab.click("Review Crab")
+    expect not tab.is_visible("Cancel request")
+    tab.click("Grant")
+    expect tab.is_visible("It will need 8 hours more, from 7 usable: 1 short.")
+    expect tab.has_text(css("dialog"), "closed to other projects")
+    tab.click(css("dialog button", text: "Grant"))
+    expect tab.texts(css(".stats dd")) == ["9", "0", "1", "8", "7"]
+
+    // The scheduler's own approval doesn't stop their next press.
+    tab.visit("/projects/{vela}")
+    tab.click("Approve")
+    tab.click(css("dialog button", text: "Approve"))
+    tab.click("Refuse")
+    tab.type("Note (optional)", "Not this month.")
+    tab.click(css("dialog button", text: "Refuse"))
+    expect bo.open_tab("/").has_text(
+      css(".news"),
+      "sam refused the request to raise the total from 2 to 3 hours. “Not this month.”",
+    )
+    tab.visit("/projects")
+    expect not tab.is_visible("Waiting for review")
+  })
+}
+
+test "Grant is stopped if the request is replaced while the scheduler is deciding" with test_tabs {
+  play(() => {
+    Observatory { sam, ann, crab, .. } = set_up()
+    set_total(ann, crab, 6)
+    tab = sam.open_tab("/projects/{crab}")
+    is_open = each(true, false)
+    if is_open { tab.click("Grant") }
+    set_total(ann, crab, 300)
+    wait(5s)
+    if not is_open { tab.click("Grant") }
+    tab.click(css("dialog button", text: "Grant"))
+    expect tab.has_text(css("dialog"), "has changed since") and totals(sam, crab) == (4, 300)
+    expect tab.is_visible("It asks to go from 4 to 300 hours.")
   })
 }

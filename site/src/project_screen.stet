@@ -7,6 +7,7 @@ import ./freeing { FreeingButtons }
 import ./history_views { History }
 import ./layout { Shell }
 import ./project_parts { Dot, Margin, ProgressBar, SpareBadge }
+import ./request_banner { RequestBanner }
 import ./status_buttons { StatusButtons }
 
 view ProjectScreen(id: Text) at "/projects/{id}" in Shell {
@@ -25,8 +26,16 @@ view ProjectScreen(id: Text) at "/projects/{id}" in Shell {
       "Once a scheduler approves this project, it can reserve hours, and those that it depends on are protected."
     </p>
   }
+  if @project.requested_total is some(requested) and @report.choices is some(choices) {
+    <RequestBanner
+      report={@report}
+      requested={requested}
+      version={choices.version}
+      is_scheduler={@is_scheduler}
+    />
+  }
   <dl class="stats">
-    <div><dt>"Hours asked for"</dt><dd>{@project.total}</dd></div>
+    <div><dt>"Hours in all"</dt><dd>{@project.total}</dd></div>
     <div><dt>"Observed"</dt><dd>{@project.observed}</dd></div>
     <div><dt>"Reserved"</dt><dd>{@project.reserved}</dd></div>
     <div><dt>"Still needed"</dt><dd>{@project.still_needed}</dd></div>

@@ -13,7 +13,8 @@ import ./project_parts { Dot, Margin, ProgressBar }
 view ProjectsScreen() at "/projects" in Shell {
   live overview = await Server.progress.overview()
   live is_scheduler = await Server.account.is_scheduler()
-  live waiting = @overview.projects.filter(project => project.status is :proposed)
+  live waiting =
+    @overview.projects.filter(it => it.status is :proposed or it.requested_total is not none)
 
   <title>"Projects"</title>
   <header>
@@ -66,7 +67,11 @@ view ReviewQueue(waiting: List<Standing>) {
           <div>
             "{project.target}: {project.title}"
             <small>
-              "{project.astronomer} asks for {labels.count(project.still_needed)}, from {project.usable} usable."
+              if project.requested_total is some(requested) {
+                "{project.astronomer} asks to raise the total from {project.total.with_commas()} to {labels.count(requested)}."
+              } else {
+                "{project.astronomer} asks for {labels.count(project.still_needed)}, from {project.usable} usable."
+              }
             </small>
           </div>
           <a

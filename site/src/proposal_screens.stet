@@ -1,7 +1,9 @@
 // The forms that propose a project and edit it.
 import editing { Draft }
 import router
+import ../../share/labels
 import ../../src/proposals { Details }
+import ../../src/requests { Terms }
 import ./layout { Field, Shell }
 
 view NewProjectScreen() at "/projects/new" in Shell {
@@ -28,6 +30,7 @@ view NewProjectScreen() at "/projects/new" in Shell {
 
 view EditProjectScreen(id: Text) at "/projects/{id}/edit" in Shell {
   live saved = await Server.proposals.details(id)
+  live terms = await Server.requests.terms(id)
   var draft = Draft.of(@saved)
 
   <title>"Edit {@saved.target}"</title>
@@ -41,12 +44,22 @@ view EditProjectScreen(id: Text) at "/projects/{id}/edit" in Shell {
       router.push("/projects/{id}")
     }
   >
+    if @terms.needs_grant { <RequestNote terms={@terms}/> }
     <DetailFields details={edit @draft}/>
     <footer>
       <button type="button" on.click={router.push("/projects/{id}")}>"Cancel"</button>
       <button class="primary">"Save"</button>
     </footer>
   </form>
+}
+
+view RequestNote(terms: Terms) {
+  <p class="alert">
+    "A higher total is only a request, and counts once a scheduler grants it. Your other changes count at once."
+    if terms.requested_total is some(requested) {
+      " You've asked for {labels.count(requested)}. Raising the total here replaces that request, and lowering it ends the request."
+    }
+  </p>
 }
 
 view DetailFields(edit details: Draft<Details>) {
