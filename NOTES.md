@@ -4,7 +4,6 @@
 
 1. **Who gets an hour that two projects both depend on?** Read as written, the brief lets neither take it. We keep to that, with no override, and show the scheduler the standoff. They can end it by adding dark hours, releasing a reservation or putting one project on hold.
 2. **Does a project that's already short block every reservation?** We say no. It only blocks the hours that it could use, since taking any other leaves it no worse off. But nights that haven't been entered count as not dark, so a project that needs a whole season looks short, and blocks its window, until enough of that season is entered.
-3. **Should raising an approved project's total, or narrowing its window, need a new approval?** "However recently that changed" suggests not, so it counts at once. So any approved astronomer can stop every other reservation, by asking for 4,380 hours with a window of all night. They can also change the target. The scheduler gets no notice, but sees it in the history, and can put the project on hold. The alternative is that a higher total or a new target waits for approval.
 4. **Should the rule look at projects together?** Three projects can each have an hour to spare and still not all fit. The brief's rule is about one project at a time, so that's all that we refuse. The Projects screen warns when they can't all finish. Even a suggestion can cause that: if A needs hour 2, and B needs hour 1 or 2, a third project may be offered hour 1 though it had a harmless choice. The alternative is to avoid or refuse any hour that makes the projects' joint shortfall worse.
 5. **Should strangers be able to join?** They can, under any name, even a scheduler's. What one account can store is limited, but the number of accounts isn't, and no project is ever removed. Thousands of proposals would slow the schedulers' screens. The alternative is invitations only, which is one line in share/joining.stet.
 6. **Should disabling an admin end the invitations that they sent?** It doesn't, so one to be an admin still works for its week. Other admins can see it under People, and delete it.
@@ -19,7 +18,8 @@
   - It *still needs* its total, less the hours that it has reserved or observed.
 - An hour belongs to one project at most.
 - Only an approved project gets new hours, and only its own astronomer reserves them.
-- No project holds more hours than it asked for.
+- No project holds more hours than its total.
+- While a project is approved or on hold, its total only rises when a scheduler grants the very figure that its astronomer asked for.
 - An hour that has begun can't be reserved or given back. Only a scheduler can release it.
 - Only a project's astronomer or a scheduler can free its hours.
 
@@ -27,10 +27,10 @@
 
 - **A visitor** can sign in or create an account, and sees nothing else.
 - **An astronomer** is anyone with an account. They see the calendar, and each project that has ever been approved, with its window and progress. They propose projects, and nobody else can edit those.
-- **A scheduler** is an astronomer who also sees every project. Only a scheduler enters dark hours, and approves, declines or holds a project. They can invite and disable astronomers.
+- **A scheduler** is an astronomer who also sees every project. Only a scheduler enters dark hours, and approves, declines or holds a project, or grants it a higher total. They can invite and disable astronomers.
 - **An admin** is a scheduler who also gives out roles.
 - Until a project is first approved, only its astronomer and the schedulers see it.
-- Only they ever see its science case and its history.
+- Only they ever see its science case, its history and its request for a higher total.
 - Each change to a project or its reservations goes in its history, which is never rewritten.
 - Only schedulers see email addresses.
 
@@ -52,3 +52,14 @@
 - Suggested hours are those that other projects depend on least, and among equals the earliest. Each is chosen as if those before it had been reserved.
 - The almanac calls an hour dark if the Sun is 18° below the horizon and the Moon is down for all of it, at 23.27° S, 16.50° E. It only fills in a form, and what people save is what counts.
 - Disabling an astronomer leaves their projects as they are. A scheduler can put those on hold and release their hours.
+
+### Asking for a higher total
+
+- While a project is approved or on hold, saving a higher total only makes a request, even for a scheduler's own project. The rest of that edit counts at once. Until it's granted, every rule and figure goes by the old total, which is also what the form holds.
+- A lower total, a new window and a new target count at once. So does any total for a proposed, declined or withdrawn project.
+- A project has one request at most, and a new one replaces it. Asking again for the same figure changes nothing.
+- A request ends if its astronomer cancels it, lowers the total or withdraws the project. Other edits, a hold and a new approval leave it waiting.
+- Schedulers find the waiting requests on the Projects screen, with both totals. They grant or refuse each, with an optional note, and may answer their own.
+- A grant, a refusal or a cancel fails if the project has changed since it was shown.
+- A grant counts at once, even if the project is then short.
+- Each step goes in the history with both totals.

@@ -5,9 +5,10 @@ import server/backend { User }
 import server/private_rows { Private }
 import ./project { Project, ScienceCase, Status }
 import ./roles
+import ./standing { Standing }
 import ./state { State }
 
-// The claims use these two, and the code doesn't, so that one slip can't change both.
+// The claims use these three, and the code doesn't, so that one slip can't change both.
 pub spec fn is_confidant(db: State, user: User, id: Str) -> Bool {
   db.projects.row(id) is some(project)
     and (project.owner_id == user.id or user.role >= roles.Role.scheduler.rank())
@@ -15,6 +16,12 @@ pub spec fn is_confidant(db: State, user: User, id: Str) -> Bool {
 
 pub spec fn is_visible(db: State, user: User, id: Str) -> Bool {
   db.projects.row(id)?.was_ever_approved == true or is_confidant(db, user, id)
+}
+
+// Whether the user may be sent these figures.
+pub spec fn may_be_shown(db: State, user: User, shown: Standing) -> Bool {
+  is_visible(db, user, shown.id)
+    and (shown.requested_total is none or is_confidant(db, user, shown.id))
 }
 
 pub fn is_owner(user: User, project: Project) -> Bool { project.owner_id == user.id }

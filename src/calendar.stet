@@ -44,8 +44,10 @@ pub data Calendar {
 // approved project, and with one that names no project, such as "all", it chooses none.
 export query show(user: User, db: State, now: Now, night: Date?, project_id: Text?) -> Calendar {
   claim if succeeds {
-    every listed in result.projects { access.is_visible(db, user, listed.id) }
+    every listed in result.projects { access.may_be_shown(db, user, listed) }
   }
+
+  claim if succeeds and result.chosen is some(chosen) { access.may_be_shown(db, user, chosen) }
 
   projects = standing.all(db, user, now)
   chosen = projects.first_where(it => match project_id {

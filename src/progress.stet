@@ -22,7 +22,7 @@ pub data Overview {
 
 export query overview(user: User, db: State, now: Now) -> Overview {
   claim if succeeds {
-    every listed in result.projects { access.is_visible(db, user, listed.id) }
+    every listed in result.projects { access.may_be_shown(db, user, listed) }
   }
 
   contenders = demand.contenders(db, now)
@@ -57,6 +57,7 @@ export query report(user: User, db: State, now: Now, id: Text) -> Report {
   }
 
   claim if succeeds and result.choices is not none { access.is_confidant(db, user, id) }
+  claim if succeeds { access.may_be_shown(db, user, result.project) }
 
   saved = access.visible_project(db, user, id)
   others = demand.contenders(db, now).filter(other => other.id != id).map(other => {

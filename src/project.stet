@@ -47,7 +47,10 @@ pub data Project {
   requested_total: Total? = none,
 }
   where requested_total is none
-    or (requested_total is some(requested) and requested > total and status.has_allotment())
+    or (requested_total is some(requested)
+      and requested > total
+      and status.has_allotment()
+      and was_ever_approved)
 
 pub fn Project.position(self) -> Position? {
   Position { right_ascension: try @right_ascension, declination: try @declination }

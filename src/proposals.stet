@@ -72,6 +72,13 @@ export mutation revise(
   id: Text,
   change: Edit<Details>,
 ) -> Details {
+  // The rules would let a scheduler's edit grant their own request.
+  claim if succeeds
+      and (old db).projects.row(id) is some(was)
+      and was.status is :approved | :on_hold {
+    db.projects.row(id) is some(after) and after.total <= was.total
+  }
+
   saved = access.own_project(db, user, id)
   previous = details_of(db, user, id, saved)
   typed = change.over(previous)

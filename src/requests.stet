@@ -31,6 +31,15 @@ export mutation answer(
   is_granted: Bool,
   note: Note = "",
 ) {
+  // It answers the version that was seen, and a grant gives just what that asked for.
+  claim if succeeds {
+    (old db).projects.row(seen.value.id) is some(was)
+      and db.projects.row(seen.value.id) is some(after)
+      and was.revision == seen.value.revision
+      and after.requested_total is none
+      and if is_granted { was.requested_total == after.total } else { was.total == after.total }
+  }
+
   id = seen.value.id
   saved = access.visible_project(db, User.of_staff(staff), id)
   requested = waiting_request(seen, saved)

@@ -33,7 +33,7 @@ pub fn of(db: State, user: User, now: Moment, id: Str, saved: Project) -> Standi
 
 pub fn all(db: State, user: User, now: Moment) -> List<Standing> {
   claim if succeeds {
-    every listed in result { access.is_visible(db, user, listed.id) }
+    every listed in result { access.may_be_shown(db, user, listed) }
   }
 
   free = db.free_hours(now)
