@@ -1,5 +1,6 @@
+import calls { ExportCall }
 import test_tabs { open_tab }
-import server/scenarios { TestClient, anonymous, checkpoint }
+import server/scenarios { Checkpoint, TestClient, anonymous, checkpoint, wait }
 import ./account { mailed_code, signed_in }
 import ./main { play }
 import ./observatory { Observatory, refusal, releasing, reserving, set_up }
@@ -14,8 +15,13 @@ import ./roles { Role }
 pub fn invited(name: Str, role: Role = :astronomer) -> (TestClient, Text) {
   (admin, since) = (signed_in("admin"), checkpoint())
   admin.send(Server.people.invite(name, "{name}@example.com", role))
-  anonymous().send(Server.reset.set_password(mailed_code(name, since), "a-password"))
+  anonymous().send(accepting(name, since))
   (signed_in(name), id_of(admin, name))
+}
+
+// The call that uses the newest link that they were mailed.
+fn accepting(name: Str, since: Checkpoint) -> ExportCall<()> {
+  Server.reset.set_password(mailed_code(name, since), "a-password")
 }
 
 fn id_of(staff: TestClient, name: Str) -> Text {
@@ -112,11 +118,47 @@ test "an invitation can be withdrawn, but an account can't" with scenarios {
     (admin, (_, ann_id), since) = (signed_in("admin"), invited("ann"), checkpoint())
     everyone = admin.send(Server.people.list())
     admin.send(Server.people.invite("bo", "bo@example.com", :astronomer))
-    accepting = Server.reset.set_password(mailed_code("bo", since), "a-password")
+    link = accepting("bo", since)
     admin.send(Server.people.withdraw(id_of(admin, "bo")))
-    expect anonymous().send(accepting) fails e and e.kind is :invalid
+    expect anonymous().send(link) fails e and e.kind is :invalid
     expect admin.post_call(Server.people.withdraw(ann_id)).status() == 409
     expect admin.send(Server.people.list()) == everyone
+  })
+}
+
+test "an admin who's disabled or demoted can't get back in by an invitation that they sent"
+    with scenarios {
+  play(() => {
+    (admin, (eve, eve_id), since) = (signed_in("admin"), invited("eve", :admin), checkpoint())
+    eve.send(Server.people.invite("fay", "fay@example.com", :admin))
+    fays_link = accepting("fay", since)
+    eve.send(Server.people.invite("gus", "gus@example.com", :scheduler))
+    anonymous().send(accepting("gus", since))
+    eve.send(Server.people.invite("hal", "hal@example.com", :astronomer))
+    _ = mailed_code("hal", since)
+    again = checkpoint()
+    admin.send(Server.people.invite("hal", "hal@example.com", :astronomer))
+    hals_link = accepting("hal", again)
+
+    (removing, restoring) = each(
+      (Server.people.set_disabled(eve_id, true), Server.people.set_disabled(eve_id, false)),
+      (Server.people.set_role(eve_id, :scheduler), Server.people.set_role(eve_id, :admin)),
+    )
+    for call in [removing, restoring] {
+      admin.send(call)
+      expect anonymous().send(fays_link) fails e and e.kind is :invalid
+      expect admin.send(Server.people.list()).map(it => it.name) == ["Admin", "eve", "gus", "hal"]
+
+      wait(11m)  // Another link is only mailed after ten minutes.
+      forgotten = checkpoint()
+      anonymous().send(Server.reset.send_link("fay@example.com"))
+      wait(1m)
+      expect forgotten.outgoing_calls("MAIL fay@example.com").is_empty()
+    }
+
+    expect signed_in("gus").send(Server.account.is_scheduler())
+    anonymous().send(hals_link)
+    expect signed_in("hal").send(Server.account.my_name()) == "hal"
   })
 }
 
