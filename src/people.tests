@@ -20,11 +20,11 @@ pub fn invited(name: Str, role: Role = :astronomer) -> (TestClient, Text) {
 }
 
 // The call that uses the newest link that they were mailed.
-fn accepting(name: Str, since: Checkpoint) -> ExportCall<()> {
+pub fn accepting(name: Str, since: Checkpoint) -> ExportCall<()> {
   Server.reset.set_password(mailed_code(name, since), "a-password")
 }
 
-fn id_of(staff: TestClient, name: Str) -> Text {
+pub fn id_of(staff: TestClient, name: Str) -> Text {
   everyone = staff.send(Server.people.list())
   copy (everyone.first_where(it => it.email == "{name}@example.com") else panic("not listed")).id
 }
