@@ -6,7 +6,6 @@
 2. **Does a project that's already short block every reservation?** We say no. It only blocks the hours that it could use, since taking any other leaves it no worse off. But nights that haven't been entered count as not dark, so a project that needs a whole season looks short, and blocks its window, until enough of that season is entered.
 4. **Should the rule look at projects together?** Three projects can each have an hour to spare and still not all fit. The brief's rule is about one project at a time, so that's all that we refuse. The Projects screen warns when they can't all finish. Even a suggestion can cause that: if A needs hour 2, and B needs hour 1 or 2, a third project may be offered hour 1 though it had a harmless choice. The alternative is to avoid or refuse any hour that makes the projects' joint shortfall worse.
 5. **Should strangers be able to join?** They can, under any name, even a scheduler's. What one account can store is limited, but the number of accounts isn't, and no project is ever removed. Thousands of proposals would slow the schedulers' screens. The alternative is invitations only, which is one line in share/joining.stet.
-6. **Should disabling an admin end the invitations that they sent?** It doesn't, so one to be an admin still works for its week. Other admins can see it under People, and delete it.
 
 ## Rules that must always hold
 
@@ -29,6 +28,7 @@
 - **An astronomer** is anyone with an account. They see the calendar, and each project that has ever been approved, with its window and progress. They propose projects, and nobody else can edit those.
 - **A scheduler** is an astronomer who also sees every project. Only a scheduler enters dark hours, and approves, declines or holds a project, or grants it a higher total. They can invite and disable astronomers.
 - **An admin** is a scheduler who also gives out roles.
+- No invitation can be accepted after its sender has been disabled or demoted, unless it was saved before senders were recorded.
 - Until a project is first approved, only its astronomer and the schedulers see it.
 - Only they ever see its science case, its history and its request for a higher total.
 - Each change to a project or its reservations goes in its history, which is never rewritten.
@@ -51,6 +51,7 @@
 - A project "could use" a free hour if it's approved, still needs hours and has that one in its window.
 - Suggested hours are those that other projects depend on least, and among equals the earliest. Each is chosen as if those before it had been reserved.
 - The almanac calls an hour dark if the Sun is 18° below the horizon and the Moon is down for all of it, at 23.27° S, 16.50° E. It only fills in a form, and what people save is what counts.
+- Disabling someone, or lowering their role, withdraws each of their invitations that hasn't been accepted, and undoing that doesn't bring those back. One that was sent again belongs to its latest sender. Accepted invitations stay, and so do those that have no recorded sender.
 - Disabling an astronomer leaves their projects as they are. A scheduler can put those on hold and release their hours.
 
 ### Asking for a higher total

@@ -1,7 +1,9 @@
 // Whose invitations still work, after any changes to the people who sent them.
 import calls { ExportCall }
-import server/scenarios { anonymous, checkpoint }
-import ./account { signed_in }
+import sim
+import tasks
+import server/scenarios { anonymous, checkpoint, kill, set_disk_fault, start, wait }
+import ./account { joined, signed_in }
 import ./main { play }
 import ./people { accepting, id_of, invited }
 import ./roles { Role }
@@ -82,5 +84,63 @@ test "an invitation works until it's withdrawn, or its latest sender is disabled
       expected = visits.map((guest, visit) => (Text(guest.name), visit.sender is not none))
       expect listed.sorted() == expected.sorted()
     }
+  })
+}
+
+fn removing(id: Str, is_demotion: Bool) -> ExportCall<()> {
+  if is_demotion {
+    Server.people.set_role(id, :scheduler)
+  } else {
+    Server.people.set_disabled(id, true)
+  }
+}
+
+test "an invitation's sender is remembered after a restart, and the address is free once it ends" {
+  play(() => {
+    (eve, eve_id) = invited("eve", :admin)
+    eve.send(Server.people.invite("fay", "fay@example.com", :admin))
+    kill()
+    start([])
+    signed_in("admin").send(removing(eve_id, each(true, false)))
+    wait(1m)
+    expect not joined("fay").send(Server.account.is_scheduler())
+  })
+}
+
+test "an invitation that races its sender's removal doesn't outlast it" (_order: sim.Seed) {
+  (is_demotion, is_disk_slow) = (each(true, false), each(true, false))
+  play(() => {
+    (admin, (eve, eve_id)) = (signed_in("admin"), invited("eve", :admin))
+    if is_disk_slow { set_disk_fault(:slow(1s)) }
+    (removed, _) = tasks.all(
+      () => admin.post_call(removing(eve_id, is_demotion)),
+      () => {
+        if is_disk_slow { wait(200ms) }  // so that the removal is on its way to the disk
+        eve.post_call(Server.people.invite("fay", "fay@example.com", :admin))
+      },
+    )
+
+    expect removed.status() == 200
+    expect admin.send(Server.people.list()).map(it => it.name) == ["Admin", "eve"]
+  })
+}
+
+test "a link that races its sender's removal only works if it's used first" (_order: sim.Seed) {
+  is_demotion = each(true, false)
+  play(() => {
+    (admin, (eve, eve_id), since) = (signed_in("admin"), invited("eve", :admin), checkpoint())
+    eve.send(Server.people.invite("fay", "fay@example.com", :admin))
+    link = accepting("fay", since)
+    (accepted, once_removed) = tasks.all(
+      () => anonymous().post_call(link),
+      () => {
+        admin.send(removing(eve_id, is_demotion))
+        admin.send(Server.people.list())
+      },
+    )
+
+    expect once_removed.size == if accepted.status() == 200 { 3 } else { 2 }
+    expect once_removed.all(it => not it.is_invited)
+    expect admin.send(Server.people.list()) == once_removed
   })
 }

@@ -10,6 +10,8 @@ import server/compression
 import server/config
 import server/earlier_pages
 import server/http
+import server/members
+import server/password_reset
 import server/private_rows
 import server/saved_state
 import ./access
@@ -31,6 +33,18 @@ claim never uses reviews.Version.new except [
   requests.cancel,
   reviews.set_status,
 ]
+
+// Only these two see to a person's invitations. An invitee, whose role `save` sets, has sent none.
+claim never uses members.disable except [people.set_disabled]
+
+claim never uses members.set_role except [
+  people.set_role,
+  people.Invitee.save,
+  people.add_first_admin,
+]
+
+// Only this records an invitation's sender.
+claim never uses password_reset.invite except [people.Invitee.save]
 
 fn main() {
   system.private_file_modes()  // so that this machine's other users can't read what it saves

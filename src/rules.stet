@@ -2,6 +2,12 @@
 // with the State after it.
 part of state
 
+fn invitations_name_their_sender(before: State, after: State, tx: Tx) -> Bool {
+  after.invitations.all_changes(before.invitations, (_, _, sent) => {
+    roles.is_scheduler(tx.role) and (sent is none or sent?.sender_id == tx.user_id)
+  })
+}
+
 fn darkness_is_by_scheduler(before: State, after: State, tx: Tx) -> Bool {
   after.dark_hours.all_changes(before.dark_hours, (_, _, _) => roles.is_scheduler(tx.role))
 }

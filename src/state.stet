@@ -47,10 +47,25 @@ pub ReservationIndexes is store.Indexes<Hour, Reservation> {
   }
 }
 
+pub data Invitation { sender_id: Text }
+
+pub data InvitationIndexes { sender: store.Index<Text> }
+
+pub InvitationIndexes is store.Indexes<Text, Invitation> {
+  fn add_keys(edit self, _invitee_id: Text, invitation: Invitation) {
+    @sender.add(invitation.sender_id)
+  }
+}
+
 // access.stet says who may see which of these rows.
 pub type State {
   // By user id. Show these to others, and not email addresses.
   pub names: store.Table<Text, UserName> = store.Table(),
+
+  // Each person's latest invitation, by their user id. It may have been accepted since. Those that
+  // were sent before this table was added aren't here.
+  pub invitations: store.Table<Text, Invitation, store.InMemory, InvitationIndexes> = store.Table(),
+
   pub dark_hours: store.Table<Hour, ()> = store.Table(),
   // by id
   pub projects: store.Table<Text, Project, store.InMemory, ProjectIndexes> = store.Table(),
@@ -88,8 +103,16 @@ pub State is saved_state.Stored {
 
   fn rules(before: State, after: State, edit tx: Tx) {
     // A new table won't compile until it's listed here. Give it a rule in rules.stet.
-    State { names, dark_hours: _, projects: _, science_cases, reservations: _, events, news: _ } =
-      after
+    State {
+      names,
+      invitations: _,
+      dark_hours: _,
+      projects: _,
+      science_cases,
+      reservations: _,
+      events,
+      news: _,
+    } = after
 
     only_own_name = names.all_changes(before.names, (id, _, _) => id == tx.user_id)
     kept_names = tx.keeps_rule(
@@ -97,6 +120,12 @@ pub State is saved_state.Stored {
       only_own_name or roles.is_scheduler(tx.role),
     )
     proved require kept_names
+
+    kept_senders = tx.keeps_rule(
+      "only a scheduler sends or ends an invitation, and it's saved as its sender's",
+      invitations_name_their_sender(before, after, tx),
+    )
+    proved require kept_senders
 
     kept_cases = tx.keeps_rule(
       "only its author edits a science case",

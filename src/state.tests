@@ -84,6 +84,17 @@ test "only a scheduler can set someone else's name" {
   expect broken_by("bo", db => db.names.put("ann", "Ann")).contains("someone else's name")
 }
 
+test "only a scheduler sends or ends an invitation, and it's saved as its sender's" {
+  rule = "only a scheduler sends or ends an invitation, and it's saved as its sender's"
+  (user_id, sender_id, broken) = each(("sam", "sam", ""), ("sam", "eve", rule), ("bo", "bo", rule))
+  expect broken_by(user_id, db => db.invitations.put("fay", Invitation { sender_id })) == broken
+
+  var before = sample_state()
+  before.invitations.put("fay", Invitation { sender_id: "eve" })
+  expect broken_in(before, "sam", db => db.invitations.remove("fay")) == ""
+  expect broken_in(before, "bo", db => db.invitations.remove("fay")) == rule
+}
+
 test "only its author edits a science case" {
   expect broken_by("ann", db => db.science_cases.remove("crab")) == ""
   expect broken_by(each("bo", "sam"), db => db.science_cases.remove("crab")).contains("its author")

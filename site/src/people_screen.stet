@@ -34,7 +34,9 @@ view PeopleScreen() at "/people" in Shell {
       </select>
     </label>
     if @is_admin {
-      <p class="muted">"An admin can demote or disable any other admin, including you."</p>
+      <p class="muted">
+        "An admin can demote or disable any other admin, including you. Demoting or disabling someone ends their invitations that haven't been accepted."
+      </p>
     }
     <button class="primary">"Invite"</button>
   </form>
