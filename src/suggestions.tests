@@ -1,3 +1,16 @@
+import test_tabs { css }
+import server/scenarios { TestClient }
+import ../share/hours { span }
+import ./account { joined, signed_in }
+import ./darkness
+import ./main { play }
+import ./observatory { reserving }
+import ./outlook { Shortfall }
+import ./progress
+import ./proposals { adding, proposed }
+import ./reviews { decide }
+import ./suggestions
+
 pub fn contender(id: Str, still_needed: Int, usable: [Hour]) -> Contender {
   Contender { id, target: id, number: 0, still_needed, usable: Set.of(usable) }
 }
@@ -40,4 +53,45 @@ test "reserving all the suggestions takes the same hours as asking again after e
   }
 
   expect all_at_once == one_by_one.sorted()
+}
+
+// ## On a night that's dark from 20:00 to 04:00
+
+// Approves a project of Ann's for each window, which needs one hour. They're called A, B, C and D.
+fn crowd(windows: [List<Hour>]) -> (TestClient, List<Text>) {
+  (ann, scheduler) = (joined("ann"), signed_in("admin"))
+  scheduler.send(Server.darkness.mark(adding(span(2, 20, 4))))
+  ids = List.filled_by(windows.size, at => proposed(ann, ["A", "B", "C", "D"][at], 1, windows[at]))
+  for id in ids { decide(scheduler, id, :approved) }
+  (ann, ids)
+}
+
+test "an hour that would cause a standoff isn't suggested, though it can be picked by hand"
+    with scenarios, test_tabs {
+  play(() => {
+    (ann, ids) =
+      crowd([span(2, 21, 22), span(2, 20, 22), span(2, 20, 21) + span(2, 22, 23), span(2, 22, 0)])
+    expect ann.send(Server.suggestions.for_project(ids[2])) == span(2, 22, 23)
+
+    if each(true, false) {
+      ann.open_tab("/?project={ids[2]}").click("Reserve all (1 hour)")
+      expect ann.send(Server.progress.report(ids[2])).held == span(2, 22, 23)
+      expect ann.open_tab("/projects").count(css(".alert")) == 0
+    } else {
+      ann.send(reserving(ids[2], 20, 21))
+      expect ann.open_tab("/projects")
+        .is_visible("However the free hours are shared out, A and B will be 1 hour short.")
+    }
+  })
+}
+
+test "an hour is still suggested if the projects lack no more after it than before" with scenarios {
+  play(() => {
+    (ann, ids) = crowd([span(2, 21, 22), span(2, 20, 22), span(2, 20, 21)])
+    expect ann.send(Server.progress.overview()).shortfall?.missing == 1
+    expect ann.send(Server.suggestions.for_project(ids[2])) == span(2, 20, 21)
+    ann.send(reserving(ids[2], 20, 21))
+    expect ann.send(Server.progress.overview()).shortfall
+      == Shortfall { targets: ["A", "B"], missing: 1 }
+  })
 }
