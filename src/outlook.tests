@@ -18,11 +18,16 @@ test "a standoff is just the hours that two projects with nothing to spare have 
 
 type Small = Int where 1 <= it <= 6
 
-// By Hall's theorem, it's the most by which any group's needs exceed the hours that it can use.
 test "the shortfall is that of the worst group" (wants: [(Small, List<Small>); 4]) {
   contenders = wants.map(((need, usable)) => contender("any", need, usable.map(hour => Hour(hour))))
+  expect (shortfall(contenders)?.missing else 0) == worst_lack(contenders)
+}
+
+// By Hall's theorem, the shortfall is the most by which any group's needs exceed the hours that it
+// can use.
+pub fn worst_lack(contenders: [Contender]) -> Int {
   var worst = 0
-  for group in 0..16 {
+  for group in 0..(1 << contenders.size) {
     var needed = 0, usable = Set<Hour>()
     for position, member in contenders {
       if (group >> position) % 2 == 0 { continue }
@@ -33,5 +38,5 @@ test "the shortfall is that of the worst group" (wants: [(Small, List<Small>); 4
     worst = max(worst, needed - usable.size)
   }
 
-  expect (shortfall(contenders)?.missing else 0) == worst
+  worst
 }

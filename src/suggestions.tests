@@ -1,3 +1,4 @@
+import random
 import test_tabs { css }
 import server/scenarios { TestClient }
 import ../share/hours { span }
@@ -5,7 +6,7 @@ import ./account { joined, signed_in }
 import ./darkness
 import ./main { play }
 import ./observatory { reserving }
-import ./outlook { Shortfall }
+import ./outlook { Shortfall, worst_lack }
 import ./progress
 import ./proposals { adding, proposed }
 import ./reviews { decide }
@@ -53,6 +54,71 @@ test "reserving all the suggestions takes the same hours as asking again after e
   }
 
   expect all_at_once == one_by_one.sorted()
+}
+
+// ## A plain model
+// The first contender is the one that's reserving.
+
+fn after_reserving(contenders: [Contender], hour: Hour) -> List<Contender> {
+  var next =
+    contenders.map(it => Contender { ..it, usable: it.usable.filter(other => other != hour) })
+  next[0].still_needed -= 1
+  next
+}
+
+// Tries each hour afresh at each turn.
+fn plainly_picked(contenders: [Contender]) -> List<Hour> {
+  if contenders[0].still_needed == 0 { return [] }
+  var choices = List<(Int, Hour)>()
+  for hour in contenders[0].usable {
+    losers = contenders[1..].filter(it => it.usable.has(hour))
+    if losers.any(it => it.usable.size - 1 < it.still_needed) { continue }
+    if worst_lack(after_reserving(contenders, hour)) > worst_lack(contenders) { continue }
+    choices.push((losers.sum(it => 1_000_000 * it.still_needed / it.usable.size), hour))
+  }
+
+  (_, best) = choices.min() else return []
+  [best] + plainly_picked(after_reserving(contenders, best))
+}
+
+// Drawn windows are seldom tight enough for one hour to matter. So each of five rivals gets enough
+// hours of its own, and then a few at random, on a calendar that has only one to three more.
+fn tight_crowd(seed: Int) -> List<Contender> {
+  var rng = random.new(u64(seed)), rivals = List<Contender>(), open = 0
+  for _ in 0..5 {
+    need = 1 + rng.below(2)
+    rivals.push(contender("rival", need, List.filled_by(need, i => Hour(open + i))))
+    open += need
+  }
+
+  open += 1 + rng.below(3)
+  for edit rival in rivals {
+    for _ in 0..rng.below(4) { rival.usable.add(rng.below(open)) }
+    if rng.below(20) == 0 { rival.still_needed += 1 }
+  }
+
+  window = List.filled_by(2 + rng.below(6), _ => Hour(rng.below(open)))
+  [contender("crab", 1 + rng.below(3), window)] + rivals
+}
+
+// In about one of every fifty, the gentlest hour is one that does harm.
+const crowds = 2_000
+
+test "the suggestions are the gentlest hours that don't add to the joint shortfall" {
+  contenders = tight_crowd(each(0..crowds))
+  expect pick(contenders, "crab") == plainly_picked(contenders).sorted()
+}
+
+// The page offers them a run at a time, so they may be reserved in any order.
+test "reserving any of the suggestions never raises the warning's figure" {
+  var contenders = tight_crowd(each(0..crowds)), rng = random.new(1)
+  var suggested = pick(contenders, "crab")
+  rng.shuffle(edit suggested)
+  missing = outlook.shortfall(contenders)?.missing else 0
+  for hour in suggested {
+    contenders = after_reserving(contenders, hour)
+    expect (outlook.shortfall(contenders)?.missing else 0) <= missing
+  }
 }
 
 // ## On a night that's dark from 20:00 to 04:00
