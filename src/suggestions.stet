@@ -4,6 +4,7 @@ import ../share/hours { Hour }
 import ./access
 import ./demand
 import ./demand { Contender }
+import ./sharing { Sharing }
 import ./state { State }
 
 export query for_project(user: User, db: State, now: Now, id: Text) -> List<Hour> {
@@ -12,11 +13,13 @@ export query for_project(user: User, db: State, now: Now, id: Text) -> List<Hour
 }
 
 // Returns hours that the project can reserve all at once, in order. They're fewer than it needs if
-// no other hour could be added to them.
+// no other hour could be added to them. None of them adds to the projects' joint shortfall.
 pub fn pick(contenders: [Contender], id: Str) -> List<Hour> {
   taker = contenders.first_where(it => it.id == id) else return []
   var rivals = contenders.filter(it => it.id != id), picked = List<Hour>()
   var pools = Heap.of(pools_of(taker.usable, rivals), is_gentler)
+  var shared = Sharing(rivals)
+  var overlap = unavoidable_overlap(taker, shared)
   while picked.size < taker.still_needed {
     var pool = pools.pop(is_gentler) else break
     if pool.rivals.any(at => rivals[at].is_protected()) { continue }
@@ -26,6 +29,12 @@ pub fn pick(contenders: [Contender], id: Str) -> List<Hour> {
     pressure = pool.rivals.sum(at => share_needed(rivals[at]))
     if pressure == pool.pressure {
       hour = pool.hours.remove(0)
+      if not shared.give_up(hour) {
+        // The pool's other hours are just as needed, now and after any more picks.
+        if overlap == 0 { continue }
+        overlap -= 1
+      }
+
       for at in pool.rivals { rivals[at].usable.swap_remove(hour) }
       picked.push(hour)
     }
@@ -35,6 +44,17 @@ pub fn pick(contenders: [Contender], id: Str) -> List<Hour> {
   }
 
   picked.sorted()
+}
+
+// How much of the taker's need can't be met from hours that its rivals can do without. The joint
+// shortfall already counts that, so it only rises if the taker gets more of their hours than this.
+fn unavoidable_overlap(taker: Contender, take shared: Sharing) -> Int {
+  var unmet = taker.still_needed
+  for hour in taker.usable {
+    if unmet > 0 and shared.give_up(hour) { unmet -= 1 }
+  }
+
+  unmet
 }
 
 // The hours, in order, that just the rivals at these positions could use. `pressure` is how much

@@ -1,0 +1,105 @@
+// Which hours some projects can do without, taken together. A Sharing lends each free hour to one
+// project at most, and meets as much of their needs as any sharing could. It's mended as each hour
+// is given up, since working out `outlook.shortfall` again for every one would take far too long.
+import ../share/hours { Hour }
+import ./demand { Contender }
+
+pub type Sharing {
+  places: Map<Hour, Int>,  // where each hour is in `uses`
+  uses: List<Use>,
+  borrowers: List<Borrower>,
+}
+
+type Use = open | lent(borrower: Int) | given_up
+
+// No hour ever becomes open again, so what `passed` and `is_stuck` say stays true.
+data Borrower {
+  usable: List<u32>,       // its hours' places
+  passed: Int = 0,         // This many of those, from the first, aren't open.
+  is_stuck: Bool = false,  // No swaps could get it another hour.
+}
+
+pub fn Sharing.new(contenders: [Contender]) -> Sharing {
+  var places = Map<Hour, Int>(), borrowers = List<Borrower>()
+  for contender in contenders {
+    var usable = List<u32>()
+    for hour in contender.usable {
+      next_place = places.size
+      usable.push(u32(places.get_or_insert(hour, next_place)))
+    }
+
+    borrowers.push(Borrower { usable })
+  }
+
+  var sharing = Sharing { uses: List.filled(places.size, Use.open), places, borrowers }
+  for borrower, contender in contenders {
+    for _ in 0..contender.still_needed {
+      if not sharing.lend_another(borrower) { break }
+    }
+  }
+
+  sharing
+}
+
+// Returns false, and keeps the hour, if the projects would lack more without it.
+pub fn Sharing.give_up(edit self, hour: Hour) -> Bool {
+  place = @places.get(hour) else return true
+  if @uses[place] is :lent(borrower) and not @lend_another(borrower) { return false }
+  @uses[place] = :given_up
+  true
+}
+
+// An hour that a project would hand to another, if it could get one in return.
+data Swap { place: Int, receiver: Int }
+
+// Looks for the shortest chain of swaps that ends at an open hour.
+fn Sharing.lend_another(edit self, first: Int) -> Bool {
+  if @borrowers[first].is_stuck { return false }
+  if @lend_open_hour(first) { return true }
+
+  var swaps: List<Swap?> = List.filled(@borrowers.size, none)
+  var asked: List<Int> = [first], next = 0
+  while next < asked.size {
+    receiver = asked[next]
+    next += 1
+    for at in 0..@borrowers[receiver].usable.size {
+      place = Int(@borrowers[receiver].usable[at])
+      :lent(giver) = @uses[place] else continue
+      if giver == first or swaps[giver] is not none or @borrowers[giver].is_stuck { continue }
+
+      swaps[giver] = Swap { place, receiver }
+      if @lend_open_hour(giver) {
+        @hand_along(swaps, giver)
+        return true
+      }
+
+      asked.push(giver)
+    }
+  }
+
+  for borrower in asked { @borrowers[borrower].is_stuck = true }
+  false
+}
+
+fn Sharing.lend_open_hour(edit self, borrower: Int) -> Bool {
+  edit it = @borrowers[borrower]
+  while it.passed < it.usable.size {
+    place = it.usable[it.passed]
+    it.passed += 1
+    if @uses[place] is :open {
+      @uses[place] = :lent(borrower)
+      return true
+    }
+  }
+
+  false
+}
+
+// Makes the chain of swaps that begins with this project's.
+fn Sharing.hand_along(edit self, swaps: [Swap?], last_asked: Int) {
+  var giver = last_asked
+  while swaps[giver] is some(swap) {
+    @uses[swap.place] = :lent(swap.receiver)
+    giver = swap.receiver
+  }
+}

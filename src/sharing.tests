@@ -1,0 +1,30 @@
+import random
+import ./outlook
+import ./suggestions { contender }
+
+test "an hour is given up by way of a long chain of swaps, but only once" {
+  var sharing = Sharing(List.filled_by(50, i => contender("link", 1, [Hour(i), Hour(i + 1)])))
+  expect sharing.give_up(0)
+  for hour in 1..=50 { expect not sharing.give_up(hour) }
+  expect sharing.give_up(51)
+}
+
+// These are too many projects for a search of every group, so this goes by the warning's figure.
+test "an hour is given up just when the shortfall would be the same without it" (seed: u32) {
+  var rng = random.new(seed)
+  var contenders = List.filled_by(20, _ => {
+    (start, need) = (rng.below(60), 1 + rng.below(4))
+    contender("any", need, List.filled_by(2 + rng.below(20), _ => Hour(start + rng.below(20))))
+  })
+
+  var sharing = Sharing(contenders), order = List.filled_by(80, i => Hour(i))
+  rng.shuffle(edit order)
+  missing = outlook.shortfall(contenders)?.missing
+  for hour in order {
+    var without = copy contenders
+    for edit it in without { it.usable.swap_remove(hour) }
+    is_spare = outlook.shortfall(without)?.missing == missing
+    expect sharing.give_up(hour) == is_spare
+    if is_spare { contenders = without }
+  }
+}
