@@ -14,9 +14,9 @@ export query for_project(user: User, db: State, now: Now, id: Text) -> List<Hour
 
 // Returns hours that the project can reserve all at once, in order. They're fewer than it needs if
 // no other hour could be added to them. None of them adds to the projects' joint shortfall.
-pub fn pick(contenders: [Contender], id: Str) -> List<Hour> {
-  taker = contenders.first_where(it => it.id == id) else return []
-  var rivals = contenders.filter(it => it.id != id), picked = List<Hour>()
+pub fn pick(take contenders: List<Contender>, id: Str) -> List<Hour> {
+  var rivals = contenders, picked = List<Hour>()
+  taker = rivals.remove(rivals.find_where(it => it.id == id) else return [])
   var pools = Heap.of(pools_of(taker.usable, rivals), is_gentler)
   var shared = Sharing(rivals)
   var overlap = unavoidable_overlap(taker, shared)
