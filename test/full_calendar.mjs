@@ -1,6 +1,7 @@
 #!/usr/bin/env node
 // Runs the built server at the calendar's full size: two years in which every hour is dark, and 40
-// projects that could use all of them. One of those then reserves the largest total there is.
+// projects that could use all of them. One of those is granted the largest total there is, and
+// reserves it as suggested.
 // Strangers then join and leave 700 proposals of that size, which mustn't stop anyone's work.
 import assert from "node:assert/strict";
 import { spawn } from "node:child_process";
@@ -65,17 +66,27 @@ async function addApprovedProject(total) {
   return id;
 }
 
+async function raiseTotal(id, total) {
+  const was = await call("proposals/details", { id });
+  await call("proposals/revise", { id, change: { was, now: { ...was, total } } });
+  const { version } = (await call("progress/report", { id })).choices;
+  await call("requests/answer", { seen: version, is_granted: true });
+}
+
 async function fillCalendar() {
   await call("account/sign_in", { email, password });
   await call("darkness/mark", { marks: { added: hours } });
   for (let i = 1; i < 40; i++) await addApprovedProject(200);
 
-  const id = await addApprovedProject(4380);
+  const id = await addApprovedProject(1);
+  await raiseTotal(id, 4380);
+  const { shortfall } = await call("progress/overview", {});
   const wanted = await call("suggestions/for_project", { id });
   await call("reservations/reserve", { id, wanted });
   const overview = await call("progress/overview", {});
   assert.equal(overview.free, hours.length - 4380);
   assert.equal(overview.shortfall.missing, 39 * 200 - overview.free);
+  assert.equal(overview.shortfall.missing, shortfall.missing);
 
   await call("reservations/give_back", { id, freed: wanted });
   const calendar = await call("calendar/show", { night: null, project_id: id });
@@ -107,6 +118,7 @@ try {
   await fillCalendar();
   await workAmongManyProposals();
   console.log("The slowest call of each kind, in milliseconds:", slowest);
+  assert.ok(slowest["suggestions/for_project"] < 1000, "Suggestions took a second or more.");
 } finally {
   server.kill();
 }
