@@ -2,10 +2,7 @@
 
 ## Open questions
 
-1. **Who gets an hour that two projects both depend on?** Read as written, the brief lets neither take it. We keep to that, with no override, and show the scheduler the standoff. They can end it by adding dark hours, releasing a reservation or putting one project on hold.
-2. **Does a project that's already short block every reservation?** We say no. It only blocks the hours that it could use, since taking any other leaves it no worse off. But nights that haven't been entered count as not dark, so a project that needs a whole season looks short, and blocks its window, until enough of that season is entered.
-4. **Should the rule look at projects together?** Three projects can each have an hour to spare and still not all fit. The brief's rule is about one project at a time, so that's all that we refuse. The Projects screen warns when they can't all finish. Even a suggestion can cause that: if A needs hour 2, and B needs hour 1 or 2, a third project may be offered hour 1 though it had a harmless choice. The alternative is to avoid or refuse any hour that makes the projects' joint shortfall worse.
-5. **Should strangers be able to join?** They can, under any name, even a scheduler's. What one account can store is limited, but the number of accounts isn't, and no project is ever removed. Thousands of proposals would slow the schedulers' screens. The alternative is invitations only, which is one line in share/joining.stet.
+There are none.
 
 ## Rules that must always hold
 
@@ -15,6 +12,8 @@
 - Nobody takes an hour that leaves another approved project with fewer usable hours than it still needs. That goes by how things stand when the reservation is saved, whatever the screen showed. It binds schedulers too, and two projects of one astronomer.
   - A project's *usable* hours are dark, inside its window, not reserved and not yet begun.
   - It *still needs* its total, less the hours that it has reserved or observed.
+- Reserving just what's suggested, with nothing changed in between, is accepted and never raises the joint shortfall.
+  - The *joint shortfall* is how many hours the approved projects will lack between them, however the free hours are shared out. It's the figure in the Projects screen's warning, or 0 without one.
 - An hour belongs to one project at most.
 - Only an approved project gets new hours, and only its own astronomer reserves them.
 - No project holds more hours than its total.
@@ -37,6 +36,10 @@
 ## Other rules
 
 - A night has twelve whole hours, from 19:00 to 07:00, and is named for the date of its evening. Times are Namibia's (CAT, UTC+2), wherever the reader is.
+- Nobody may take an hour that two projects both depend on, and there's no override. The Projects screen shows the standoff. A scheduler can end it by adding dark hours, releasing a reservation or putting one project on hold.
+- A project that's already short only blocks the hours that it could use. Nights that haven't been entered count as not dark, so a project that needs a whole season looks short, and blocks its window, until enough of that season is entered.
+- A reservation is judged against one other project at a time. So an hour that's picked by hand may raise the joint shortfall.
+- Anyone can join, under any name, even a scheduler's. What one account can store is limited, but the number of accounts isn't, and no project is ever removed.
 - Dark hours and windows can be changed from the next hour until 730 nights ahead. An hour can't leave either while it's reserved.
 - An astronomer can have up to 20 proposals waiting, counting any that are proposed again.
 - They can't add a new one while 40 of theirs that were never approved are waiting or withdrawn. They can still edit a withdrawn one and propose it again.
@@ -49,7 +52,7 @@
 - An astronomer is told of whatever someone else does to their project, until they dismiss the notice.
 - A reserved hour counts as observed once it begins. If it was lost, as to cloud, a scheduler releases it, and the project needs it again. A release can also take an hour off the dark hours, but only one that hasn't begun.
 - A project "could use" a free hour if it's approved, still needs hours and has that one in its window.
-- Suggested hours are those that other projects depend on least, and among equals the earliest. Each is chosen as if those before it had been reserved.
+- An hour that would raise the joint shortfall is never suggested. Of the rest, the suggestions are those that other projects depend on least, and among equals the earliest. Each is chosen as if those before it had been reserved.
 - The almanac calls an hour dark if the Sun is 18° below the horizon and the Moon is down for all of it, at 23.27° S, 16.50° E. It only fills in a form, and what people save is what counts.
 - Disabling someone, or lowering their role, withdraws each of their invitations that hasn't been accepted, and undoing that doesn't bring those back. One that was sent again belongs to its latest sender. Accepted invitations stay, and so do those that have no recorded sender.
 - Disabling an astronomer leaves their projects as they are. A scheduler can put those on hold and release their hours.

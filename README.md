@@ -2,10 +2,10 @@
 
 The observing calendar of a gamma-ray telescope in Namibia. It steers flexible projects away from the few moonless hours that another project depends on.
 
-- **Astronomers** propose a project, and mark when its target is high enough, by hand or from its coordinates. Each free hour on the calendar shows who else could use it, and what they have to spare. The app suggests the hours that others will miss least, and refuses any that would leave another approved project short.
-- **Schedulers** enter the dark hours, by hand or from the built-in almanac. They approve projects, follow their progress and release reservations, and are warned when the projects can't all finish.
+- **Astronomers** propose a project, and mark when its target is high enough, by hand or from its coordinates. Each free hour on the calendar shows who else could use it, and what they have to spare. The app suggests the hours that others will miss least, and never one that adds to what the projects lack between them. It refuses any that would leave another approved project short. Once a project is approved, a higher total is only a request.
+- **Schedulers** enter the dark hours, by hand or from the built-in almanac. They approve projects, grant or refuse their requests, follow their progress and release reservations, and are warned when the projects can't all finish.
 
-NOTES.md has the rules and the open questions.
+NOTES.md has the rules.
 
 ## Starting it
 
@@ -13,34 +13,39 @@ NOTES.md has the rules and the open questions.
 
 That needs Node 22.15 or later. Open http://127.0.0.1:8081 and sign in. Under **Dark hours**, press **Fill in** and then **Save**. Then propose a project, approve it and reserve its hours.
 
-Anyone can join as an astronomer, with a code that's mailed to them, unless share/joining.stet says otherwise. `stet run` prints the mail. An admin is also a scheduler, and gives out roles under **People**. Admins can demote or disable each other.
+Anyone can join as an astronomer, with a code that's mailed to them, unless share/joining.stet says otherwise. `stet run` prints the mail. An admin is also a scheduler, and gives out roles under **People**. Admins can demote or disable each other. Demoting or disabling someone ends their invitations that haven't been accepted.
 
 ## What's proved
 
 `stet prove` shows that no mutation can break these rules, if Stet's store works as it says. They're also checked at every save.
 
 - Nobody takes an hour that leaves another approved project with fewer usable hours than it still needs.
-- A reserved hour is dark and inside its project's window, and no project holds more hours than it asked for.
+- A reserved hour is dark and inside its project's window, and no project holds more hours than its total.
 - An hour is only reserved before it begins, for an approved project, by that project's astronomer.
 - An hour is only freed by a scheduler, or by its astronomer before it begins.
 - Dark hours and windows never change for an hour that has begun, or one that's 731 days or more away.
-- Only a scheduler changes the dark hours, or approves, declines or holds a project. Only its astronomer changes its title, target, total, window or science case, withdraws it or brings it back.
+- Only a scheduler changes the dark hours, or approves, declines or holds a project. Only its astronomer changes its title, target, window or science case, asks for a higher total, withdraws it or brings it back. Only they change its total, apart from a grant.
+- While a project is approved or on hold, its total only rises when a scheduler gives it the very figure that its astronomer asked for.
 - A project becomes public when a scheduler first approves it, and in no other way.
 - No astronomer comes to have over 20 proposals waiting, whether they're new or proposed again. Nor can they add a new one while 40 of theirs that were never approved are waiting or withdrawn.
 - Once a project that was never approved has 1,000 entries in its history, an astronomer can only withdraw it.
 - Each change to a project raises its revision, which is what a verdict is checked against.
 - Nobody but a scheduler sets another person's name.
+- Only a scheduler records or removes an invitation's sender, and the sender that they record is themselves. Ending the invitations of someone who's disabled or demoted is only tested.
 - A science case or a history entry is saved under its project's astronomer.
 - Each change to a project or its reservations adds to its history, which is never rewritten.
 - An astronomer gets a notice of each entry that someone else adds to their project's history. Nobody else gets it, or can dismiss it.
 
 A server that refused everything would keep those rules. So it's also proved that the function that books hours accepts every request that the rules for reserving allow, and books just the hours that it's given.
 
+It's proved too that editing an approved or held project never raises its total, even for a scheduler, and that a request is only granted or refused at the revision that the scheduler names.
+
 These are proved of what people are shown. The first covers any code, and the others cover only today's queries.
 
 - A saved science case or history entry can only be opened for its project's astronomer or a scheduler.
 - The lists of projects on the calendar and the Projects screen have only public ones and the reader's own, unless they're a scheduler. Only approved projects are counted as competing for an hour.
-- Asking for a hidden project's report, details, window, history or suggestions gets the same refusal as asking for one that doesn't exist.
+- Those lists, and a project's report, only show its request to its astronomer or a scheduler.
+- Asking for a hidden project's report, details, request, window, history or suggestions gets the same refusal as asking for one that doesn't exist.
 - A project's report only has its choices of status for its astronomer or a scheduler.
 
 No proof covers time or memory.
@@ -50,20 +55,29 @@ No proof covers time or memory.
 - What those proofs take as given: the instant at which an hour begins, which roles are schedulers, and that the limits on proposals are set to 20, 40 and 1,000, and which proposals they count. The counts of usable and needed hours are compared with a plain model.
 - That the other mutations accept what they should, that the calendar ends exactly with the 730th night, and what a history entry says.
 - That nobody approves a proposal that has changed since they read it.
-- Who could use each hour, and that the suggestions can be reserved, against that plain model. Which hours are suggested is tested by examples, and against asking for one at a time. The warning that projects can't all finish is compared with a search of every group.
-- That no other part of any reply tells other astronomers what's in a proposal that was never approved, a science case or a history, or anyone's email address. They can tell roughly how many proposals there have been. A project that was once approved stays public, even if it's withdrawn, edited and proposed again.
+- That a request has the figure that was typed, and what replaces it, ends it or leaves it waiting.
+- Who could use each hour, and that the suggestions can be reserved, against that plain model. The warning that projects can't all finish is compared with a search of every group.
+- That suggestions never raise the warning's figure, and which hours are suggested. They're compared with a model that tries every hour at every turn, on 2,000 tight calendars.
+- That no other part of any reply tells other astronomers what's in a proposal that was never approved, a science case, a history or a request, or anyone's email address. They can tell roughly how many proposals there have been. A project that was once approved stays public, even if it's withdrawn, edited and proposed again.
 - That a visitor learns nothing of the calendar, and who may invite, disable or promote whom.
-- Races between reservations, and between one and an approval, a new total, a narrower window or lost darkness. Each is run with 128 seeds, which vary the order.
+- That an invitation ends when its latest sender is disabled or demoted, against a plain model.
+- Races between reservations, and between one and an approval, a grant, a lower total, a narrower window or lost darkness. Also those between a grant and a change to its request, and between an invitation and its sender's removal. Each is run with 128 seeds, which vary the order.
 - That generated requests get no 500.
 - The almanac, against published positions and eclipses. It's good to a few minutes.
 - The whole page, and old screens, lost replies, crashes and restarts.
-- A full calendar, with two years of darkness, and 40 approved projects and 700 proposals that want all of it, on the built server. The slowest call took about half a second.
+- A full calendar, with two years of darkness, and 40 approved projects and 700 proposals that want all of it, on the built server. The slowest call took about half a second, and suggestions have to take under one.
 
 Run `stet prove --thorough`, and then `stet test --thorough --scripts`. After changing a saved type, run `stet accept`.
 
+## How much it can hold
+
+The screens about projects read every approved project's window, and a request's memory is limited. If each project wants every hour of two wholly dark years, 230 approved projects work. With 240 the Projects screen fails with 507, and with 290 so do the Calendar and each project's screen. Real windows are far smaller, and worked with 1,250 projects.
+
+Strangers can open any number of accounts, and thousands of proposals would slow the schedulers' screens.
+
 ## Reading the code
 
-Start with src/state.stet, which has the data and the rules, and src/booking.stet, which decides on a reservation. src/access.stet says who may see and do what, and src/privacy.stet proves that a hidden project seems not to exist. site/src/ is the page, and share/ has the calendar and the almanac. Most scenes begin in the observatory that src/observatory.tests draws.
+Start with src/state.stet, which has the data and the rules, and src/booking.stet, which decides on a reservation. src/access.stet says who may see and do what, and src/privacy.stet proves that a hidden project seems not to exist. src/suggestions.stet picks hours, and asks src/sharing.stet which ones the other projects can do without. site/src/ is the page, and share/ has the calendar and the almanac. Most scenes begin in the observatory that src/observatory.tests draws.
 
 The page uses Stet's look, icons, avatar, data_table, dialog, toasts, tooltips and relative_time. The calendar and the editor for hours don't use data_table or its grid. Those show records with fields to sort and type in, and these are pictures of time, whose cells are picked or painted.
 
