@@ -19,6 +19,7 @@ const page_size = 10
 pub fn record(edit db: State, edit tx: Tx, id: Str, subject: Project, deed: Str, note: Str = "") {
   claim identical(db, State { ..old db, events: db.events, news: db.news })
   claim tx.now == old tx.now and tx.user_id == old tx.user_id and tx.role == old tx.role
+  claim if succeeds { db.events.count_under(id) > (old db).events.count_under(id) }
 
   event_id = tx.new_id()
   event = Event { at: tx.now, author_id: tx.user_id, deed, note }

@@ -259,6 +259,24 @@ pub State is saved_state.Stored {
       private_rows_follow_projects(before, after),
     )
     proved require kept_filing
+
+    // At a start every row is new. Without these two steps, that proof isn't always found.
+    proved require every id: Text {
+      if checks.have_passed()
+          and after.science_cases.row(id) is some(stored)
+          and before.science_cases.row(id) is none {
+        after.owns(stored.owner, id)
+      }
+    }
+
+    proved require every key: (Text, Text) {
+      if checks.have_passed()
+          and after.events.row(key) is some(stored)
+          and before.events.row(key) is none {
+        after.owns(stored.owner, key.0)
+      }
+    }
+
     proved require if before.is_well_filed() and checks.have_passed() { after.is_well_filed() }
   }
 }
