@@ -17,15 +17,16 @@ There are none.
 - An hour belongs to one project at most.
 - Only an approved project gets new hours, and only its own astronomer reserves them.
 - No project holds more hours than its total.
-- While a project is approved or on hold, its total only rises when a scheduler grants the very figure that its astronomer asked for.
+- While a project is approved or on hold, only a scheduler's grant raises its total, and never above a figure that its astronomer asked for.
+- Applying a plan leaves no joint shortfall, cuts exactly as many hours as that was, and frees no reservation.
 - An hour that has begun can't be reserved or given back. Only a scheduler can release it.
 - Only a project's astronomer or a scheduler can free its hours.
 
 ### Who may see and do what
 
 - **A visitor** can sign in or create an account, and sees nothing else.
-- **An astronomer** is anyone with an account. They see the calendar, and each project that has ever been approved, with its window and progress. They propose projects, and nobody else can edit those.
-- **A scheduler** is an astronomer who also sees every project. Only a scheduler enters dark hours, and approves, declines or holds a project, or grants it a higher total. They can invite and disable astronomers.
+- **An astronomer** is anyone with an account. They see the calendar, and each project that has ever been approved, with its window and progress. They propose projects, and nobody else can edit those, apart from what a scheduler does to their totals.
+- **A scheduler** is an astronomer who also sees every project. Only a scheduler enters dark hours, approves, declines or holds a project, grants it a higher total or cuts it, and sees or applies a plan. They can invite and disable astronomers.
 - **An admin** is a scheduler who also gives out roles.
 - No invitation can be accepted after its sender has been disabled or demoted, unless it was saved before senders were recorded.
 - Until a project is first approved, only its astronomer and the schedulers see it.
@@ -36,7 +37,7 @@ There are none.
 ## Other rules
 
 - A night has twelve whole hours, from 19:00 to 07:00, and is named for the date of its evening. Times are Namibia's (CAT, UTC+2), wherever the reader is.
-- Nobody may take an hour that two projects both depend on, and there's no override. The Projects screen shows the standoff. A scheduler can end it by adding dark hours, releasing a reservation or putting one project on hold.
+- Nobody may take an hour that two projects both depend on, and there's no override. The Projects screen shows the standoff. A scheduler can end it by adding dark hours, releasing a reservation, cutting a total or putting one project on hold.
 - A project that's already short only blocks the hours that it could use. Nights that haven't been entered count as not dark, so a project that needs a whole season looks short, and blocks its window, until enough of that season is entered.
 - A reservation is judged against one other project at a time. So an hour that's picked by hand may raise the joint shortfall.
 - Anyone can join, under any name, even a scheduler's. What one account can store is limited, but the number of accounts isn't, and no project is ever removed.
@@ -45,7 +46,7 @@ There are none.
 - They can't add a new one while 40 of theirs that were never approved are waiting or withdrawn. They can still edit a withdrawn one and propose it again.
 - A project that was never approved can't be edited or proposed again once its history has 1,000 entries. It can still be withdrawn or given a verdict.
 - A change of status is refused if the project has changed since it was shown, even if it has been changed back.
-- An edit's history entry names each detail that changed, and a withdrawal's names the hours that it freed.
+- An edit's history entry names each detail that changed, and a withdrawal's names the hours that it freed. A new window's counts the hours added and removed, and leaves out a part that's 0.
 - A project on hold keeps its reservations, but can't make more, and no hours are protected for it.
 - Withdrawing a project frees its hours that haven't begun. Its astronomer can propose a withdrawn or declined project again. A scheduler can still approve a declined one, but not a withdrawn one.
 - A scheduler may approve their own project, since a small observatory may have only one. Its history shows who did.
@@ -64,6 +65,28 @@ There are none.
 - A project has one request at most, and a new one replaces it. Asking again for the same figure changes nothing.
 - A request ends if its astronomer cancels it, lowers the total or withdraws the project. Other edits, a hold and a new approval leave it waiting.
 - Schedulers find the waiting requests on the Projects screen, with both totals. They grant or refuse each, with an optional note, and may answer their own.
+- A grant may give any total above the present one, up to the request. After a part grant, the request stays.
 - A grant, a refusal or a cancel fails if the project has changed since it was shown.
 - A grant counts at once, even if the project is then short.
 - Each step goes in the history with both totals.
+
+### Giving fewer hours
+
+- An approval may give a lower total than the project has. Its dialog starts at the whole figure, and so does a grant's.
+- A scheduler may cut an approved or held project's total, with an optional note. That fails if the project has changed since it was shown.
+- No approval, grant or cut leaves a total under 1, or under the hours that the project has reserved or observed.
+- Hours that are held back stay asked for. After a lower approval or a cut, the old total becomes the project's request, unless it already has one. It's an ordinary request in every way.
+- The dialogs for approving and granting say how many hours *fit*. That's the largest total, perhaps 0, at which the project, if approved, would add nothing to the other approved projects' joint shortfall. It counts the hours that the project holds, and may be more than was asked for. It's only advice.
+- Each goes in the history with its figures, and gives the usual notice.
+
+### The plan
+
+- While there's a joint shortfall, its warning on the Projects screen leads schedulers to a plan. That lists each approved project, oldest first, with its total now and under the plan, and the hours cut in all. It names the last night with a dark hour, and warns that later nights count as not dark.
+- The new totals are exactly those that this gives:
+  1. Each approved project starts with the hours that it has reserved or observed. Requests and other projects are ignored.
+  2. A project can have one more hour if it's below its present total, and the new totals would still have no joint shortfall.
+  3. Of those that can, the one with the smallest share of its present total so far gets one more. Shares are compared exactly, and a tie goes to the project that was created first. That's repeated until none can.
+- The scheduler may tick projects to serve first. In step 3, any ticked project that can have an hour comes before every unticked one. Ticks aren't saved, even on the device, and one on a project that's no longer approved is ignored.
+- A project that would get 0 is put on hold instead, and keeps its total and any request. All of its hours count as cut.
+- One press applies the plan, with an optional note, all or nothing. Each cut or hold is like one made by hand, and other projects aren't touched.
+- If the plan, worked out again with the same ticks, has other cuts or holds than were shown, nothing is saved and the scheduler sees the new one. A cut or a hold is the same if it has the same project, the same total now and the same under the plan. So a new title doesn't stop it.
