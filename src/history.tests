@@ -3,6 +3,7 @@ import server/scenarios { TestClient, wait }
 import ../share/hours { span }
 import ./account { joined, signed_in }
 import ./main { play }
+import ./marking { Marks }
 import ./observatory { Observatory, reserving, set_up }
 import ./proposals { Details, proposed, removing, set_total }
 import ./reviews { decide }
@@ -16,13 +17,16 @@ test "a project's history is for its astronomer and the schedulers" {
     decide(scheduler, crab, :approved)
     set_total(ann, crab, 3)
     ann.send(Server.proposals.mark_window(crab, removing(span(2, 22, 4))))
+    moved = Marks { added: Set.of(span(2, 1, 3)), removed: Set.of(span(2, 20, 21)) }
+    ann.send(Server.proposals.mark_window(crab, moved))
 
     reading = Server.history.of_project(crab, none)
     expect ann.send(reading).items.map(entry => "{entry.author} {entry.deed}") == [
-      "ann changed the window, adding 0 hours and removing 1",
+      "ann changed the window, adding 2 hours and removing 1",
+      "ann changed the window, removing 1 hour",
       "ann changed the total from 4 to 3 hours",
       "Admin approved the project",
-      "ann changed the window, adding 3 hours and removing 0",
+      "ann changed the window, adding 3 hours",
       "ann proposed the project",
     ]
     expect scheduler.send(reading) == ann.send(reading)

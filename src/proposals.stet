@@ -172,6 +172,11 @@ export mutation mark_window(user: User, edit db: State, edit tx: Tx, id: Text, m
 
   db.projects.put(id, Project { ..saved, window, revision: saved.revision + 1 })
   (added, removed) = (window.difference(saved.window).size, saved.window.difference(window).size)
-  deed = "changed the window, adding {labels.count(added)} and removing {removed}"
-  history.record(edit db, edit tx, id, saved, deed)
+  history.record(edit db, edit tx, id, saved, "changed the window, {describe_marks(added, removed)}")
+}
+
+fn describe_marks(added: Int, removed: Int) -> Text {
+  if removed == 0 { return "adding {labels.count(added)}" }
+  if added == 0 { return "removing {labels.count(removed)}" }
+  "adding {labels.count(added)} and removing {removed}"
 }

@@ -242,7 +242,9 @@ test "a scheduler finds each request on the Projects screen, and answers it" wit
     tab.click("Review Crab")
     expect not tab.is_visible("Cancel request")
     tab.click("Grant")
-    expect tab.is_visible("It will need 8 hours more, from 7 usable: 1 short.")
+    expect tab.is_visible(
+      "With 9 hours in all, it will have 8 left to reserve, from 7 usable: 1 short."
+    )
     expect tab.has_text(css("dialog"), "closed to other projects")
     tab.click(css("dialog button", text: "Grant"))
     expect tab.texts(css(".stats dd")) == ["9", "0", "1", "8", "7"]

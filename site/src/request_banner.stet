@@ -62,7 +62,7 @@ view Consequences(report: Report, extra: Int) {
   live spare = @project.spare - extra
 
   <p>
-    "It will need {labels.count(@project.still_needed + extra)} more, from {@project.usable} usable: {spare_text(@spare)}."
+    "With {labels.count(@project.total + extra)} in all, it will have {@project.still_needed + extra} left to reserve, from {@project.usable} usable: {spare_text(@spare)}."
   </p>
   if @project.status is :approved and @spare <= 0 {
     <p class="alert warning">
