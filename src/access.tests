@@ -5,6 +5,7 @@ import server/scenarios { TestClient, anonymous }
 import server/two_worlds
 import ../share/hours { Hour, span }
 import ./account { joined, signed_in }
+import ./allotments { cutting }
 import ./main { play }
 import ./observatory { Observatory, giving_back, releasing, reserving, set_up }
 import ./people { invited }
@@ -151,6 +152,7 @@ fn try_every_change(outsider: TestClient, id: Str) {
 
   _ = outsider.post_call(answering(outsider, id, true))
   _ = outsider.post_call(canceling(outsider, id))
+  _ = outsider.post_call(cutting(outsider, id, 1))
 }
 
 test "no request gets a 500" (seed: request_search.Seed) with scenarios {
@@ -184,7 +186,7 @@ fn set_up_users(name: Str) -> Customer {
     staff: [copy admin, copy scheduler],  // They may see every user's data.
     staff_only: [
       "/_calls/people/*", "/_calls/darkness/*", "/_calls/requests/answer",
-      "/_calls/reservations/release",
+      "/_calls/reservations/release", "/_calls/allotments/*",
     ],
     refused: [(signed_out, "/_calls/account/my_name"), (scheduler, only_for_admins)],
     leavers: [(leaver, admin.new_call(Server.people.set_disabled(leaver_id, true)))],
@@ -210,6 +212,7 @@ fn use_every_feature(name: Str, user: TestClient, admin: TestClient) {
 
   set_total(user, id, 7)
   admin.send(answering(admin, id, true, note: "One more, {name}"))
+  admin.send(cutting(admin, id, 6, note: "One less, {name}"))
   set_total(user, id, 8)
   user.send(canceling(user, id))
   set_total(user, id, 9)

@@ -15,6 +15,7 @@ import server/password_reset
 import server/private_rows
 import server/saved_state
 import ./access
+import ./allotments
 import ./people
 import ./privacy
 import ./progress
@@ -28,6 +29,7 @@ claim never uses private_rows.read_as except [access.confidential]
 
 // A version is only handed out with the report that it describes, so it's what the person has read.
 claim never uses reviews.Version.new except [
+  allotments.cut,
   progress.report,
   requests.answer,
   requests.cancel,

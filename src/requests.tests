@@ -27,12 +27,12 @@ pub fn raise_total(owner: TestClient, scheduler: TestClient, id: Str, total: Int
 }
 
 // The total that counts, and the one that's been asked for.
-fn totals(person: TestClient, id: Str) -> (Int, Int?) {
+pub fn totals(person: TestClient, id: Str) -> (Int, Int?) {
   shown = person.send(Server.progress.report(id)).project
   (shown.total, shown.requested_total)
 }
 
-fn needed_and_spare(person: TestClient, id: Str) -> (Int, Int) {
+pub fn needed_and_spare(person: TestClient, id: Str) -> (Int, Int) {
   shown = person.send(Server.progress.report(id)).project
   (shown.still_needed, shown.spare)
 }
@@ -43,7 +43,7 @@ fn deeds(person: TestClient, id: Str) -> List<Text> {
   entries[3..].map(entry => "{entry.author} {entry.deed}")
 }
 
-fn notices(person: TestClient) -> List<(Text, Text)> {
+pub fn notices(person: TestClient) -> List<(Text, Text)> {
   person.send(Server.history.news()).map(item => (item.entry.deed, item.entry.note))
 }
 

@@ -3,6 +3,7 @@ import server/backend
 import server/http
 import ./account
 import ./account_mail
+import ./allotments
 import ./calendar
 import ./darkness
 import ./history
@@ -26,6 +27,7 @@ pub fn config() -> http.Config {
 // A file's add_routes serves its queries and mutations.
 pub fn add(edit router: backend.Router) {
   account.add_routes(edit router)
+  allotments.add_routes(edit router)
   calendar.add_routes(edit router)
   darkness.add_routes(edit router)
   history.add_routes(edit router)

@@ -12,17 +12,18 @@ fn darkness_is_by_scheduler(before: State, after: State, tx: Tx) -> Bool {
   after.dark_hours.all_changes(before.dark_hours, (_, _, _) => roles.is_scheduler(tx.role))
 }
 
-// A project is never removed or handed over. All that a scheduler can do is change its status, and
-// grant or refuse its request.
+// A project is never removed or handed over. All that a scheduler can do is change its status,
+// refuse its request, or change its total and leave the same figure asked for.
 fn edits_are_by_owner(before: State, after: State, tx: Tx) -> Bool {
   after.projects.all_changes(before.projects, (_, old_project, new_project) => {
     project = new_project else return false
     previous = old_project else return project.owner_id == tx.user_id
     if previous.owner_id == tx.user_id { return project.owner_id == tx.user_id }
     Project { status, was_ever_approved, revision, total, requested_total, .. } = project
+    is_refusal = total == previous.total and requested_total is none
+    asks_the_same = (requested_total else total) == (previous.requested_total else previous.total)
     roles.is_scheduler(tx.role)
-      and (total == previous.total or previous.requested_total == total)
-      and (requested_total == previous.requested_total or requested_total is none)
+      and (is_refusal or asks_the_same)
       and project
         == Project { ..previous, status, was_ever_approved, revision, total, requested_total }
   })

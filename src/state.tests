@@ -124,7 +124,7 @@ test "only its astronomer proposes or edits a project" {
   expect broken_by(other, db => db.projects.put("lmc", proposal("ann", "LMC"))) == rule
 }
 
-test "a scheduler can answer another's request, but can't make one or choose the figure" {
+test "a scheduler can answer or cut another's project, but what's held back stays asked for" {
   rule = "only its astronomer proposes or edits a project"
   asking = Project { ..approved("ann", "LMC", 4, []), requested_total: 8 }
   var before = sample_state()
@@ -135,6 +135,8 @@ test "a scheduler can answer another's request, but can't make one or choose the
     (6, none, rule),
     (3, none, rule),
     (4, 9, rule),
+    (3, 8, ""),
+    (3, 4, rule),
   ]
   for (total, requested_total, broken) in outcomes {
     answered = Project { ..asking, total, requested_total, revision: 2 }
@@ -143,6 +145,11 @@ test "a scheduler can answer another's request, but can't make one or choose the
   }
 
   expect broken_by("sam", db => change(edit db, "crab", crab => crab.requested_total = 8)) == rule
+  for (requested_total, broken) in [(4, ""), (5, rule), (3, rule)] {
+    expect broken == broken_by("sam", db => change(edit db, "crab", crab => {
+      crab = Project { ..crab, total: 2, requested_total }
+    }))
+  }
 }
 
 test "only a scheduler approves, declines or holds a project" {

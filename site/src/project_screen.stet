@@ -3,6 +3,7 @@ import ../../share/hours
 import ../../share/labels
 import ../../src/account
 import ../../src/progress { Neighbor, Report }
+import ./cut_button { CutButton }
 import ./freeing { FreeingButtons }
 import ./history_views { History }
 import ./layout { Shell }
@@ -16,7 +17,7 @@ view ProjectScreen(id: Text) at "/projects/{id}" in Shell {
   live project = @report.project
 
   <title>{@project.target}</title>
-  <Heading report={@report}/>
+  <Heading report={@report} is_scheduler={@is_scheduler}/>
   if not @report.has_window {
     <p class="alert warning">
       "This project has no viewing window yet, so it can't use any hours."
@@ -57,7 +58,7 @@ view ProjectScreen(id: Text) at "/projects/{id}" in Shell {
   </div>
 }
 
-view Heading(report: Report) {
+view Heading(report: Report, is_scheduler: Bool) {
   live project = report.project
 
   <header>
@@ -74,7 +75,12 @@ view Heading(report: Report) {
         <a class="button" href="/projects/{@project.id}/window">"Viewing window"</a>
         <a class="button" href="/projects/{@project.id}/edit">"Edit details"</a>
       }
-      if report.choices is some(choices) { <StatusButtons report={report} choices={choices}/> }
+      if report.choices is some(choices) {
+        if is_scheduler and @project.status is :approved | :on_hold {
+          <CutButton project={@project} version={choices.version}/>
+        }
+        <StatusButtons report={report} choices={choices}/>
+      }
     </div>
   </header>
 }

@@ -52,7 +52,7 @@ view Warnings(overview: Overview) {
         <a href="/?project=all&night={hours.night_of(standoff.hours[0])}">
           "the same {labels.count(standoff.hours.size)}"
         </a>
-        ", which nobody may take until the scheduler adds dark hours, releases some or puts a project on hold."
+        ", which nobody may take until the scheduler adds dark hours, releases some, cuts a total or puts a project on hold."
       </span>
     </p>
   }

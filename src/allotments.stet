@@ -1,0 +1,58 @@
+// How a scheduler gives a project fewer hours than it asks for.
+import calls
+import calls { Seen }
+import server/backend { Staff, Tx, User }
+import ../share/labels
+import ./access
+import ./history
+import ./project { Note, Project, Total }
+import ./reviews { Version }
+import ./state { State }
+
+// Returns the project with this total. The hours that are held back stay asked for.
+pub fn with_total(db: State, id: Str, saved: Project, total: Total) -> Project {
+  if total < db.held(id) {
+    fail calls.invalid(
+      "This project already holds {labels.count(db.held(id))}, so its total can't be lower.",
+      field: "total",
+    )
+  }
+
+  asked = saved.requested_total else saved.total
+  Project { ..saved, total, requested_total: if total < asked { asked } else { none } }
+}
+
+// How a history entry ends when some hours were held back.
+pub fn remainder(given: Project) -> Text {
+  requested = given.requested_total else return ""
+  ", leaving a request for {requested.with_commas()}"
+}
+
+export mutation cut(
+  staff: Staff,
+  edit db: State,
+  edit tx: Tx,
+  seen: Seen<Version>,
+  total: Total,
+  note: Note = "",
+) {
+  id = seen.value.id
+  saved = access.visible_project(db, User.of_staff(staff), id)
+  seen.check_unchanged(Version(id, saved))
+  save_cut(edit db, edit tx, id, saved, total, note)
+}
+
+pub fn save_cut(edit db: State, edit tx: Tx, id: Str, saved: Project, total: Total, note: Str) {
+  if not saved.status.has_allotment() {
+    fail calls.invalid("Only a project that's approved or on hold can be cut.")
+  }
+
+  if total >= saved.total {
+    fail calls.invalid("A cut has to leave less than {labels.count(saved.total)}.", field: "total")
+  }
+
+  given = with_total(db, id, saved, total)
+  db.projects.put(id, Project { ..given, revision: saved.revision + 1 })
+  deed = "cut the total from {saved.total.with_commas()} to {labels.count(total)}{remainder(given)}"
+  history.record(edit db, edit tx, id, saved, deed, note: note)
+}
