@@ -5,7 +5,7 @@ import server/scenarios { TestClient, anonymous }
 import server/two_worlds
 import ../share/hours { Hour, span }
 import ./account { joined, signed_in }
-import ./allotments { cutting }
+import ./allotments { approving, cutting }
 import ./main { play }
 import ./observatory { Observatory, giving_back, releasing, reserving, set_up }
 import ./people { invited }
@@ -142,6 +142,26 @@ test "other astronomers can't tell that a project has asked for more hours" with
 
     try_every_change(site.bo, site.vela)
   })
+}
+
+test "other astronomers can't tell how many hours an approval held back" with scenarios {
+  set_time_limit(5m)
+  two_worlds.run(play, worlds => {
+    site = set_up()
+    _ = worlds.secretly_either(
+      owner: site.ann,
+      outsiders: [copy site.bo, anonymous()],
+      () => approve_for_two(site, proposed(site.ann, "LMC", 10, span(2, 20, 4))),
+      () => approve_for_two(site, proposed(site.ann, "LMC", 3, span(2, 20, 4))),
+    )
+
+    try_every_change(site.bo, site.vela)
+  })
+}
+
+fn approve_for_two(site: Observatory, id: Str) -> scenarios.Reply {
+  site.sam.send(approving(site.sam, id, 2))
+  site.ann.post_call(Server.progress.report(id))
 }
 
 // The test can't make up arguments for these by itself.

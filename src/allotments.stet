@@ -10,7 +10,7 @@ import ./reviews { Version }
 import ./state { State }
 
 // Returns the project with this total. The hours that are held back stay asked for.
-pub fn with_total(db: State, id: Str, saved: Project, total: Total) -> Project {
+pub fn with_total(db: State, id: Str, take saved: Project, total: Total) -> Project {
   if total < db.held(id) {
     fail calls.invalid(
       "This project already holds {labels.count(db.held(id))}, so its total can't be lower.",

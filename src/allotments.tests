@@ -17,6 +17,139 @@ pub fn cutting(person: TestClient, id: Str, total: Int, note: Str = "") -> Expor
   Server.allotments.cut(Seen.of(choices_for(person, id).version), total, note: note)
 }
 
+pub fn approving(person: TestClient, id: Str, total: Int) -> ExportCall<()> {
+  Server.reviews.set_status(Seen.of(choices_for(person, id).version), :approved, total: total)
+}
+
+pub fn granting(person: TestClient, id: Str, total: Int) -> ExportCall<()> {
+  Server.requests.answer(Seen.of(choices_for(person, id).version), true, total: total)
+}
+
+// The observatory, but Crab is only proposed, for 10.
+fn set_up_proposal() -> Observatory {
+  site = set_up()
+  decide(site.ann, site.crab, :withdrawn)
+  Observatory { ..site, crab: proposed(site.ann, "Crab", 10, span(2, 19, 7)) }
+}
+
+// ## Approvals and grants
+
+test "an approval may give a lower total, and the rest stays asked for" with test_tabs {
+  play(() => {
+    Observatory { sam, ann, bo, crab, .. } = set_up_proposal()
+    tab = sam.open_tab("/projects/{crab}")
+    tab.click("Approve")
+    expect tab.value("Hours in all") == "10" and tab.has_text(css("dialog"), "none to spare")
+    for (total, problem) in [("0", "from 1 to 4,380"), ("11", "can give up to 10 hours")] {
+      tab.type("Hours in all", total)
+      tab.click(css("dialog button", text: "Approve"))
+      expect tab.has_text(css("dialog"), problem) and tab.is_visible("Proposed")
+    }
+
+    tab.type("Hours in all", "6")
+    expect tab.is_visible("It needs 6 hours more, from 8 usable.")
+    expect not tab.has_text(css("dialog"), "none to spare")
+    tab.click(css("dialog button", text: "Approve"))
+    expect tab.is_visible("2 to spare") and sam.open_tab("/projects").count(css(".alert")) == 0
+    expect notices(ann)[0].0
+      == "approved the project for 6 of its 10 hours, leaving a request for 10"
+    for insider in [ann, sam] {
+      expect insider.open_tab("/projects/{crab}").has_text(css(".request"), "from 6 to 10 hours")
+    }
+
+    expect totals(bo, crab) == (6, none)
+  })
+}
+
+test "a grant may give part of a request, which then stays" with test_tabs {
+  play(() => {
+    Observatory { sam, ann, crab, .. } = set_up()
+    set_total(ann, crab, 8)
+    tab = sam.open_tab("/projects/{crab}")
+    tab.click("Grant")
+    expect tab.value("Hours in all") == "8"
+    for total in ["4", "9"] {
+      tab.type("Hours in all", total)
+      tab.click(css("dialog button", text: "Grant"))
+      expect tab.is_visible("A grant has to be over 4 hours, and no more than 8.")
+    }
+
+    tab.type("Hours in all", "7")
+    expect tab.is_visible(
+      "With 7 hours in all, it will have 7 left to reserve, from 8 usable: 1 to spare."
+    )
+    tab.click(css("dialog button", text: "Grant"))
+    expect tab.has_text(css(".request"), "from 7 to 8 hours")
+    expect sam.open_tab("/projects").has_text(css(".alert.warning"), "will be 1 hour short")
+    expect notices(ann)[0].0 == "raised the total from 4 to 7 hours, leaving a request for 8"
+
+    tab.click("Refuse")
+    tab.click(css("dialog button", text: "Refuse"))
+    expect totals(sam, crab) == (7, none)
+  })
+}
+
+test "each dialog starts at the whole figure again, and a blank total isn't taken for it"
+    with test_tabs {
+  play(() => {
+    Observatory { sam, ann, crab, .. } = set_up()
+    decide(sam, crab, :on_hold)
+    set_total(ann, crab, 8)
+    (verb, whole) = each(("Approve", "4"), ("Grant", "8"))
+    tab = sam.open_tab("/projects/{crab}")
+    tab.click(verb)
+    at_first = tab.texts(css("dialog p"))
+    tab.type("Hours in all", "")
+    tab.click(css("dialog button", text: verb))
+    expect totals(sam, crab) == (4, 8) and tab.is_visible("On hold")
+
+    tab.type("Hours in all", "5")
+    tab.click("Cancel")
+    tab.click(verb)
+    expect tab.value("Hours in all") == whole and tab.texts(css("dialog p")) == at_first
+  })
+}
+
+test "a typed total stays if the proposal changes while the scheduler is deciding" with test_tabs {
+  play(() => {
+    Observatory { sam, ann, crab, .. } = set_up_proposal()
+    tab = sam.open_tab("/projects/{crab}")
+    tab.click("Approve")
+    tab.type("Hours in all", "6")
+    set_total(ann, crab, 300)
+    wait(5s)
+    tab.click(css("dialog button", text: "Approve"))
+    expect tab.has_text(css("dialog"), "has changed since")
+    tab.click(css("dialog button", text: "Approve"))
+    expect totals(sam, crab) == (6, 300)
+  })
+}
+
+test "approving a held project can't grant its request, or go under the hours that it holds" {
+  play(() => {
+    Observatory { sam, ann, crab, .. } = set_up()
+    ann.send(reserving(crab, 20, 22))
+    set_total(ann, crab, 8)
+    decide(sam, crab, :on_hold)
+    expect refusal(sam, approving(sam, crab, 5)) == "An approval can give up to 4 hours."
+    expect refusal(sam, approving(sam, crab, 1)).starts_with("This project already holds 2 hours")
+    sam.send(approving(sam, crab, 2))
+    expect totals(sam, crab) == (2, 8)
+  })
+}
+
+test "no other verdict, and no refusal, sets a total" {
+  play(() => {
+    Observatory { sam, ann, crab, .. } = set_up()
+    set_total(ann, crab, 8)
+    seen = Seen.of(choices_for(sam, crab).version)
+    expect refusal(sam, Server.reviews.set_status(seen, :on_hold, total: 2))
+      == "Only an approval can set the total."
+    expect refusal(sam, Server.requests.answer(seen, false, total: 6))
+      == "Only a grant can set the total."
+  })
+}
+
 // ## Cuts
 
 test "a cut keeps a project's hours, and its old total waits as a request" {

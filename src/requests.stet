@@ -1,10 +1,11 @@
 // What becomes of a request for a higher total. An astronomer makes one by saving that total, in
-// `proposals.revise`.
+// `proposals.revise`, and one is left when a scheduler holds hours back.
 import calls
 import calls { Seen }
 import server/backend { Staff, Tx, User }
 import ../share/labels
 import ./access
+import ./allotments
 import ./history
 import ./project { Note, Project, Total }
 import ./reviews { Version }
@@ -23,6 +24,7 @@ export query terms(user: User, db: State, id: Text) -> Terms {
   Terms { needs_grant: saved.status.has_allotment(), requested_total: saved.requested_total }
 }
 
+// Only a grant takes a `total`. Without one, it gives all that was asked for.
 export mutation answer(
   staff: Staff,
   edit db: State,
@@ -30,36 +32,54 @@ export mutation answer(
   seen: Seen<Version>,
   is_granted: Bool,
   note: Note = "",
+  total: Total? = none,
 ) {
-  // It answers the version that was seen, and a grant gives just what that asked for.
+  // It answers the version that was seen. A grant gives just what the scheduler chose, and the
+  // request stays unless that's all of it.
   claim if succeeds {
     (old db).projects.row(seen.value.id) is some(was)
       and db.projects.row(seen.value.id) is some(after)
       and was.revision == seen.value.revision
-      and after.requested_total is none
-      and if is_granted { was.requested_total == after.total } else { was.total == after.total }
+      and was.requested_total is some(asked)
+      and if is_granted {
+        after.total == (total else asked)
+          and was.total < after.total <= asked
+          and after.requested_total == if after.total < asked { some(asked) } else { none }
+      } else {
+        after.total == was.total and after.requested_total is none
+      }
   }
 
   id = seen.value.id
   saved = access.visible_project(db, User.of_staff(staff), id)
   requested = waiting_request(seen, saved)
-  total = if is_granted { requested } else { saved.total }
-  db.projects.put(id, Project {
-    ..saved,
-    total,
-    requested_total: none,
-    revision: saved.revision + 1,
-  })
+  if not is_granted and total is not none { fail calls.invalid("Only a grant can set the total.") }
+  answered = if is_granted {
+    granted(db, id, saved, requested, total else requested)
+  } else {
+    Project { ..saved, requested_total: none }
+  }
 
+  db.projects.put(id, Project { ..answered, revision: saved.revision + 1 })
   verb = if is_granted { "granted" } else { "refused" }
-  history.record(
-    edit db,
-    edit tx,
-    id,
-    saved,
-    "{verb} the request {aim(saved, requested)}",
-    note: note,
-  )
+  deed = if answered.requested_total is none {
+    "{verb} the request {aim(saved, requested)}"
+  } else {
+    "raised the total from {saved.total.with_commas()} to {labels.count(answered.total)}{allotments.remainder(answered)}"
+  }
+
+  history.record(edit db, edit tx, id, saved, deed, note: note)
+}
+
+fn granted(db: State, id: Str, saved: Project, requested: Total, total: Total) -> Project {
+  if total <= saved.total or total > requested {
+    fail calls.invalid(
+      "A grant has to be over {labels.count(saved.total)}, and no more than {requested.with_commas()}.",
+      field: "total",
+    )
+  }
+
+  allotments.with_total(db, id, saved, total)
 }
 
 export mutation cancel(user: User, edit db: State, edit tx: Tx, seen: Seen<Version>) {

@@ -6,9 +6,10 @@ import server/backend { Tx, User }
 import ../share/hours
 import ../share/labels
 import ./access
+import ./allotments
 import ./booking
 import ./history
-import ./project { Note, Project, Status }
+import ./project { Note, Project, Status, Total }
 import ./proposals
 import ./requests
 import ./state { State }
@@ -30,6 +31,7 @@ pub fn choices(user: User, id: Str, saved: Project) -> Choices? {
   Choices { version: Version(id, saved), statuses }
 }
 
+// Only an approval takes a `total`. Without one, the project gets all that it has.
 export mutation set_status(
   user: User,
   edit db: State,
@@ -37,6 +39,7 @@ export mutation set_status(
   seen: Seen<Version>,
   status: Status,
   note: Note = "",
+  total: Total? = none,
 ) {
   id = seen.value.id
   saved = access.confided_project(db, user, id)
@@ -48,6 +51,13 @@ export mutation set_status(
   if status is :proposed {
     proposals.check_may_propose(db, user)
     proposals.check_history_has_room(db, id, saved)
+  }
+
+  if total is some(chosen) {
+    if status is not :approved { fail calls.invalid("Only an approval can set the total.") }
+    if chosen > saved.total {
+      fail calls.invalid("An approval can give up to {labels.count(saved.total)}.", field: "total")
+    }
   }
 
   var deed = Text(deed_for(status))
@@ -63,7 +73,14 @@ export mutation set_status(
   was_ever_approved = saved.was_ever_approved or status is :approved
   requested_total = if status is :withdrawn { none } else { saved.requested_total }
   revision = saved.revision + 1
-  db.projects.put(id, Project { ..saved, status, was_ever_approved, revision, requested_total })
+  var decided = Project { ..saved, status, was_ever_approved, revision, requested_total }
+  if total is some(chosen) and chosen < saved.total {
+    decided = allotments.with_total(db, id, decided, chosen)
+    deed.add(" for {chosen.with_commas()} of its {labels.count(saved.total)}")
+    deed.add(allotments.remainder(decided))
+  }
+
+  db.projects.put(id, decided)
   history.record(edit db, edit tx, id, saved, deed, note: note)
 }
 

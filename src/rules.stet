@@ -34,7 +34,9 @@ fn totals_rise_by_grant(before: State, after: State, tx: Tx) -> Bool {
   after.projects.all_changes(before.projects, (_, old_project, new_project) => {
     (some(previous), some(project)) = (old_project, new_project) else return true
     is_bound = previous.status is :approved | :on_hold or project.status is :approved | :on_hold
-    is_grant = roles.is_scheduler(tx.role) and previous.requested_total == project.total
+    is_grant = roles.is_scheduler(tx.role)
+      and previous.requested_total is some(requested)
+      and project.total <= requested
     project.total <= previous.total or not is_bound or is_grant
   })
 }

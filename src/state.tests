@@ -135,6 +135,9 @@ test "a scheduler can answer or cut another's project, but what's held back stay
     (6, none, rule),
     (3, none, rule),
     (4, 9, rule),
+    (6, 8, ""),
+    (6, 7, rule),
+    (9, none, rule),
     (3, 8, ""),
     (3, 4, rule),
   ]
@@ -165,9 +168,9 @@ test "an approved or held project's total only rises when a scheduler grants its
   status = each(Status.approved, :on_hold)
   expect broken_by_total("ann", status, none, 3) == ""
   expect broken_by_total(each("ann", "sam"), status, none, 5) == rule
-  expect broken_by_total("ann", status, 8, 8) == rule
-  expect broken_by_total("sam", status, 8, 8) == ""
-  expect broken_by_total("sam", status, 8, each(7, 9)) == rule
+  expect broken_by_total("ann", status, 8, each(7, 8)) == rule
+  expect broken_by_total("sam", status, 8, each(7, 8)) == ""
+  expect broken_by_total("sam", status, 8, 9) == rule
   expect broken_by_total("ann", each(Status.proposed, :declined, :withdrawn), none, 5) == ""
 }
 

@@ -7,12 +7,23 @@ import ../../src/requests
 import ../../src/reviews { Version }
 import ./layout { Field }
 import ./project_parts { spare_text }
+import ./total_field { TotalField }
 
 pub view RequestBanner(report: Report, requested: Int, version: Version, is_scheduler: Bool) {
   live project = report.project
   live change = "from {@project.total.with_commas()} to {labels.count(requested)}"
   live decision = calls.deciding_on(version)
   var will_grant: Bool? = none
+  var typed_total: Int? = none
+
+  // A typed total that would be refused has no consequences to show.
+  live given =
+    if @typed_total is some(total) and @project.total < total <= requested { total } else { requested }
+
+  fn ask_to_grant() {
+    @typed_total = none
+    @will_grant = true
+  }
 
   <div class="alert primary request">
     <span>"A request to raise the total {@change} is waiting for a scheduler."</span>
@@ -23,7 +34,7 @@ pub view RequestBanner(report: Report, requested: Int, version: Version, is_sche
     }
     if is_scheduler {
       <button class="small" on.click={@will_grant = false}>"Refuse"</button>
-      <button class="small primary" on.click={@will_grant = true}>"Grant"</button>
+      <button class="small primary" on.click={ask_to_grant()}>"Grant"</button>
     }
   </div>
   if @will_grant is some(is_granted) {
@@ -40,7 +51,8 @@ pub view RequestBanner(report: Report, requested: Int, version: Version, is_sche
           <p>"It asks to go {@change}."</p>
         </hgroup>
         if is_granted {
-          <Consequences report={report} extra={requested - @project.total}/>
+          <TotalField whole={requested} typed={edit @typed_total}/>
+          <Consequences report={report} extra={@given - @project.total}/>
         } else {
           <p>"Its total stays as it is, and its astronomer can ask again."</p>
         }

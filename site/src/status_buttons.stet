@@ -5,17 +5,26 @@ import ../../share/labels
 import ../../src/progress { Report }
 import ../../src/project { Status }
 import ../../src/reviews { Choices }
+import ../../src/standing { Standing }
 import ./layout { Field }
+import ./total_field { TotalField }
 
 pub view StatusButtons(report: Report, choices: Choices) {
   live project = report.project
-  live is_tight = @project.still_needed > 0 and @project.spare <= 0
+  var typed_total: Int? = none
+  live needed = @project.still_needed + given_total(@project, @typed_total) - @project.total
+  live is_tight = @needed > 0 and @needed >= @project.usable
   live dependents = report.neighbors.filter(other => other.spare <= 0).map(other => other.target)
   live decision = calls.deciding_on(choices.version)
   var chosen: Status? = none
 
+  fn ask(status: Status) {
+    @typed_total = none
+    @chosen = status
+  }
+
   for status in choices.statuses key status {
-    <button class.primary={status is :approved} on.click={@chosen = status}>{verb(status)}</button>
+    <button class.primary={status is :approved} on.click={ask(status)}>{verb(status)}</button>
   }
   if @chosen is some(status) {
     <dialog.Dialog aria-label={verb(status)} on.close={@chosen = none}>
@@ -28,9 +37,10 @@ pub view StatusButtons(report: Report, choices: Choices) {
         <hgroup>
           <h2>"{verb(status)}: {@project.target}"</h2>
           <p>
-            "It needs {labels.count(@project.still_needed)} more, from {@project.usable} usable."
+            "It needs {labels.count(@needed)} more, from {@project.usable} usable."
           </p>
         </hgroup>
+        if status is :approved { <TotalField whole={@project.total} typed={edit @typed_total}/> }
         <p>{consequence(status, has_spare: not @is_tight)}</p>
         if status is :approved and @is_tight and not @dependents.is_empty() {
           <p class="alert danger">"This starts a standoff with {labels.list(@dependents)}."</p>
@@ -45,6 +55,12 @@ pub view StatusButtons(report: Report, choices: Choices) {
       </form>
     </dialog.Dialog>
   }
+}
+
+// A typed total that would be refused has no consequences to show.
+fn given_total(project: Standing, typed: Int?) -> Int {
+  least = max(1, project.reserved + project.observed)
+  if typed is some(total) and least <= total <= project.total { total } else { project.total }
 }
 
 table verb(status: Status) -> Str {
