@@ -1,13 +1,24 @@
 // How a scheduler gives a project fewer hours than it asks for.
 import calls
 import calls { Seen }
-import server/backend { Staff, Tx, User }
+import server/backend { Now, Staff, Tx, User }
 import ../share/labels
 import ./access
+import ./demand
 import ./history
 import ./project { Note, Project, Total }
 import ./reviews { Version }
+import ./sharing
 import ./state { State }
+
+// The largest total at which the project, if approved, would add nothing to the other approved
+// projects' joint shortfall. It's only advice.
+export query hours_that_fit(staff: Staff, db: State, now: Now, id: Text) -> Int {
+  saved = access.visible_project(db, User.of_staff(staff), id)
+  var others = demand.contenders(db, now)
+  others.retain(other => other.id != id)
+  db.held(id) + sharing.room_among(others, saved.window.filter(hour => db.is_free(hour, now)))
+}
 
 // Returns the project with this total. The hours that are held back stay asked for.
 pub fn with_total(db: State, id: Str, take saved: Project, total: Total) -> Project {

@@ -7,7 +7,7 @@ import ./main { play }
 import ./observatory { Observatory, refusal, reserving, set_up }
 import ./progress
 import ./proposals { proposed, set_total }
-import ./requests { answering, canceling, needed_and_spare, notices, totals }
+import ./requests { answering, canceling, needed_and_spare, notices, raise_total, totals }
 import ./reviews { choices_for, decide }
 
 with scenarios
@@ -40,6 +40,7 @@ test "an approval may give a lower total, and the rest stays asked for" with tes
     tab = sam.open_tab("/projects/{crab}")
     tab.click("Approve")
     expect tab.value("Hours in all") == "10" and tab.has_text(css("dialog"), "none to spare")
+    expect tab.texts(css(".fit"))[0].starts_with("6 hours fit.")
     for (total, problem) in [("0", "from 1 to 4,380"), ("11", "can give up to 10 hours")] {
       tab.type("Hours in all", total)
       tab.click(css("dialog button", text: "Approve"))
@@ -68,6 +69,7 @@ test "a grant may give part of a request, which then stays" with test_tabs {
     tab = sam.open_tab("/projects/{crab}")
     tab.click("Grant")
     expect tab.value("Hours in all") == "8"
+    expect tab.texts(css(".fit"))[0].starts_with("6 hours fit.")
     for total in ["4", "9"] {
       tab.type("Hours in all", total)
       tab.click(css("dialog button", text: "Grant"))
@@ -147,6 +149,39 @@ test "no other verdict, and no refusal, sets a total" {
       == "Only an approval can set the total."
     expect refusal(sam, Server.requests.answer(seen, false, total: 6))
       == "Only a grant can set the total."
+  })
+}
+
+// ## How many fit
+
+test "the hours that fit count those that a project holds, and only approved rivals" {
+  play(() => {
+    Observatory { sam, ann, bo, crab, vela } = set_up()
+    fitting = Server.allotments.hours_that_fit(crab)
+    ann.send(reserving(crab, 20, 23))
+    _ = proposed(bo, "LMC", 8, span(2, 20, 4))
+    set_total(bo, vela, 3)
+    expect sam.send(fitting) == 6
+    expect ann.send(fitting) fails e and e.kind is :forbidden
+
+    decide(sam, vela, :on_hold)
+    expect sam.send(fitting) == 8
+    expect sam.send(Server.allotments.hours_that_fit(vela)) == 2
+
+    wait(38h)  // 01:00 has begun, so only two hours are left.
+    expect sam.send(fitting) == 5
+  })
+}
+
+test "the dialog follows the hours that fit, down to none" with test_tabs {
+  play(() => {
+    Observatory { sam, ann, bo, vela, .. } = set_up()
+    tab = sam.open_tab("/projects/{proposed(ann, "LMC", 2, span(2, 22, 1))}")
+    tab.click("Approve")
+    expect tab.texts(css(".fit"))[0].starts_with("1 hour fits.")
+    raise_total(bo, sam, vela, 5)
+    wait(5s)
+    expect tab.texts(css(".fit"))[0].starts_with("0 hours fit.")
   })
 }
 

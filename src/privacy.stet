@@ -11,7 +11,7 @@ import ./requests
 import ./state { State }
 import ./suggestions
 
-// Each query that needs a project's id. Add a case for any new one.
+// Each query that needs a project's id, and isn't only for schedulers. Add a case for any new one.
 pub type Query = report | details | terms | viewing_window | history(before: Text?) | suggestions
 
 pub fn seems_missing(db: State, user: User, now: Now, id: Text, asked: Query) -> Bool

@@ -49,6 +49,16 @@ pub fn Sharing.give_up(edit self, hour: Hour) -> Bool {
   true
 }
 
+// The most of these hours that another project could have, and add nothing to what these lack.
+pub fn room_among(contenders: [Contender], usable: Set<Hour>) -> Int {
+  var sharing = Sharing(contenders), room = 0
+  for hour in usable {
+    if sharing.give_up(hour) { room += 1 }
+  }
+
+  room
+}
+
 // An hour that a project would hand to another, if it could get one in return.
 data Swap { place: Int, receiver: Int }
 

@@ -1,6 +1,7 @@
 import random
 import ./outlook
-import ./suggestions { contender }
+import ./outlook { worst_lack }
+import ./suggestions { contender, tight_crowd }
 
 test "an hour is given up by way of a long chain of swaps, but only once" {
   var sharing = Sharing(List.filled_by(50, i => contender("link", 1, [Hour(i), Hour(i + 1)])))
@@ -27,4 +28,13 @@ test "an hour is given up just when the shortfall would be the same without it" 
     expect sharing.give_up(hour) == is_spare
     if is_spare { contenders = without }
   }
+}
+
+test "the room for another project is the most that it could need and add no shortfall" {
+  crowd = tight_crowd(each(0..500))
+  (newcomer, others) = (crowd[0], crowd[1..])
+  room = room_among(others, newcomer.usable)
+  expect worst_lack([Contender { ..newcomer, still_needed: room }] + others) == worst_lack(others)
+  expect worst_lack([Contender { ..newcomer, still_needed: room + 1 }] + others)
+    > worst_lack(others)
 }

@@ -83,7 +83,7 @@ fn plainly_picked(contenders: [Contender]) -> List<Hour> {
 
 // Drawn windows are seldom tight enough for one hour to matter. So each of five rivals gets enough
 // hours of its own, and then a few at random, on a calendar that has only one to three more.
-fn tight_crowd(seed: Int) -> List<Contender> {
+pub fn tight_crowd(seed: Int) -> List<Contender> {
   var rng = random.new(u64(seed)), rivals = List<Contender>(), open = 0
   for _ in 0..5 {
     need = 1 + rng.below(2)

@@ -51,7 +51,7 @@ pub view RequestBanner(report: Report, requested: Int, version: Version, is_sche
           <p>"It asks to go {@change}."</p>
         </hgroup>
         if is_granted {
-          <TotalField whole={requested} typed={edit @typed_total}/>
+          <TotalField project_id={@project.id} whole={requested} typed={edit @typed_total}/>
           <Consequences report={report} extra={@given - @project.total}/>
         } else {
           <p>"Its total stays as it is, and its astronomer can ask again."</p>

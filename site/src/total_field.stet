@@ -1,9 +1,13 @@
 // The field in which a scheduler chooses how many hours an approval or a grant gives.
+import ../../share/labels
+import ../../src/allotments
 import ./layout { Field }
 
 // It holds `whole`, and follows it, until something is typed. `typed` is none until then, and while
 // the text isn't a number.
-pub view TotalField(whole: Int, edit typed: Int?) {
+pub view TotalField(project_id: Text, whole: Int, edit typed: Int?) {
+  live fitting = Server.allotments.hours_that_fit(project_id)
+
   <Field
     label="Hours in all"
     name="total"
@@ -13,4 +17,9 @@ pub view TotalField(whole: Int, edit typed: Int?) {
     data-never-store=""
     required
   />
+  <p class="muted fit" role="status">
+    if @fitting is some(fitting) {
+      "{labels.count(fitting)} {if fitting == 1 { "fits" } else { "fit" }}. A higher total adds to what the approved projects lack between them."
+    }
+  </p>
 }
