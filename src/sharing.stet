@@ -20,18 +20,8 @@ data Borrower {
 }
 
 pub fn Sharing.new(contenders: [Contender]) -> Sharing {
-  var places = Map<Hour, Int>(), borrowers = List<Borrower>()
-  for contender in contenders {
-    var usable = List<u32>()
-    for hour in contender.usable {
-      next_place = places.size
-      usable.push(u32(places.get_or_insert(hour, next_place)))
-    }
-
-    borrowers.push(Borrower { usable })
-  }
-
-  var sharing = Sharing { uses: List.filled(places.size, Use.open), places, borrowers }
+  var sharing = Sharing { places: Map(), uses: [], borrowers: [] }
+  for contender in contenders { sharing.admit(contender.usable) }
   for borrower, contender in contenders {
     for _ in 0..contender.still_needed {
       if not sharing.lend_another(borrower) { break }
@@ -39,6 +29,18 @@ pub fn Sharing.new(contenders: [Contender]) -> Sharing {
   }
 
   sharing
+}
+
+// Adds a project that has been lent nothing yet. Projects are numbered in order, from 0.
+pub fn Sharing.admit(edit self, hours: Set<Hour>) {
+  var usable = List<u32>()
+  for hour in hours {
+    place = @places.get_or_insert(hour, @uses.size)
+    if place == @uses.size { @uses.push(:open) }
+    usable.push(u32(place))
+  }
+
+  @borrowers.push(Borrower { usable })
 }
 
 // Returns false, and keeps the hour, if the projects would lack more without it.
@@ -62,8 +64,9 @@ pub fn room_among(contenders: [Contender], usable: Set<Hour>) -> Int {
 // An hour that a project would hand to another, if it could get one in return.
 data Swap { place: Int, receiver: Int }
 
-// Looks for the shortest chain of swaps that ends at an open hour.
-fn Sharing.lend_another(edit self, first: Int) -> Bool {
+// Looks for the shortest chain of swaps that ends at an open hour. Returns false if there's none,
+// so that the project could only have another hour at someone's cost.
+pub fn Sharing.lend_another(edit self, first: Int) -> Bool {
   if @borrowers[first].is_stuck { return false }
   if @lend_open_hour(first) { return true }
 
