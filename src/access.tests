@@ -206,7 +206,7 @@ fn set_up_users(name: Str) -> Customer {
     staff: [copy admin, copy scheduler],  // They may see every user's data.
     staff_only: [
       "/_calls/people/*", "/_calls/darkness/*", "/_calls/requests/answer",
-      "/_calls/reservations/release", "/_calls/allotments/*",
+      "/_calls/reservations/release", "/_calls/allotments/*", "/_calls/plans/*",
     ],
     refused: [(signed_out, "/_calls/account/my_name"), (scheduler, only_for_admins)],
     leavers: [(leaver, admin.new_call(Server.people.set_disabled(leaver_id, true)))],

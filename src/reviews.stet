@@ -84,6 +84,12 @@ export mutation set_status(
   history.record(edit db, edit tx, id, saved, deed, note: note)
 }
 
+pub fn save_hold(edit db: State, edit tx: Tx, id: Str, saved: Project, note: Str) {
+  if saved.status is not :approved { fail calls.invalid("Only an approved project can be held.") }
+  db.projects.put(id, Project { ..saved, status: :on_hold, revision: saved.revision + 1 })
+  history.record(edit db, edit tx, id, saved, deed_for(:on_hold), note: note)
+}
+
 table deed_for(status: Status) -> Str {
   :proposed  => "proposed the project again"
   :approved  => "approved the project"

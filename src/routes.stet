@@ -8,6 +8,7 @@ import ./calendar
 import ./darkness
 import ./history
 import ./people
+import ./plans
 import ./progress
 import ./proposals
 import ./requests
@@ -32,6 +33,7 @@ pub fn add(edit router: backend.Router) {
   darkness.add_routes(edit router)
   history.add_routes(edit router)
   people.add_routes(edit router)
+  plans.add_routes(edit router)
   progress.add_routes(edit router)
   proposals.add_routes(edit router)
   requests.add_routes(edit router)
