@@ -15,7 +15,7 @@
 .shell > header, .shell > header nav { background: var(--night) }
 .shell > header nav a:is([aria-current], :hover) { background: #ffffff1c }
 .alert, .legend { max-width: none }
-.news, .request { align-items: center }
+.news, .request, .shortfall { align-items: center }
 
 /* The calendar needs more width than the look gives a page, and a form needs less. */
 @media (width >= 48rem) {
@@ -28,8 +28,8 @@
 .field-pair { display: grid; grid-template-columns: 1fr 1fr; gap: 1rem }
 .news > div { flex: 1 }
 .news p { margin-block: .15rem }
-.request { flex-wrap: wrap }
-.request > span { flex: 1 1 16rem }
+.request, .shortfall { flex-wrap: wrap }
+.request > span, .shortfall > span { flex: 1 1 14rem }
 .request > button:not(.primary) { background: var(--background) }
 .refusal { padding: 4rem 1rem; text-align: center }
 .account { display: flex; align-items: center; gap: .5rem; color: inherit; text-decoration: none }

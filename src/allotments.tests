@@ -51,7 +51,9 @@ test "an approval may give a lower total, and the rest stays asked for" with tes
     expect tab.is_visible("It needs 6 hours more, from 8 usable.")
     expect not tab.has_text(css("dialog"), "none to spare")
     tab.click(css("dialog button", text: "Approve"))
-    expect tab.is_visible("2 to spare") and sam.open_tab("/projects").count(css(".alert")) == 0
+    expect tab.is_visible("2 to spare")
+    overview = sam.open_tab("/projects")
+    expect overview.count(css(".alert")) == 0 and not overview.is_visible("See a plan")
     expect notices(ann)[0].0
       == "approved the project for 6 of its 10 hours, leaving a request for 10"
     for insider in [ann, sam] {

@@ -7,6 +7,7 @@ import ./account_screen
 import ./calendar_screen
 import ./darkness_screen
 import ./people_screen
+import ./plan_screen
 import ./project_screen
 import ./projects_screen
 import ./proposal_screens

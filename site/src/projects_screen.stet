@@ -27,7 +27,7 @@ view ProjectsScreen() at "/projects" in Shell {
     <div><dt>"Still needed"</dt><dd>{@overview.still_needed}</dd></div>
     <div><dt>"Dark and free"</dt><dd>{@overview.free}</dd></div>
   </dl>
-  <Warnings overview={@overview}/>
+  <Warnings overview={@overview} is_scheduler={@is_scheduler}/>
   if @is_scheduler and not @waiting.is_empty() { <ReviewQueue waiting={@waiting}/> }
   <ProjectTable projects={@overview.projects.sorted_by(urgency)}/>
 }
@@ -37,11 +37,14 @@ fn urgency(project: Standing) -> (Bool, Bool, Int) {
   (project.status is not :approved, project.still_needed == 0, project.spare)
 }
 
-view Warnings(overview: Overview) {
+view Warnings(overview: Overview, is_scheduler: Bool) {
   if overview.shortfall is some(shortfall) {
-    <p class="alert warning">
+    <p class="alert warning shortfall">
       <Icon name={icons.triangle_alert}/>
-      "However the free hours are shared out, {labels.list(shortfall.targets)} will be {labels.count(shortfall.missing)} short."
+      <span>
+        "However the free hours are shared out, {labels.list(shortfall.targets)} will be {labels.count(shortfall.missing)} short."
+      </span>
+      if is_scheduler { <a class="button small primary" href="/projects/plan">"See a plan"</a> }
     </p>
   }
   for standoff in overview.standoffs key standoff.hours[0] {
