@@ -18,6 +18,7 @@ import ./state { State }
 pub data Line {
   key id: Text,
   target: Text,
+  title: Text,
   astronomer: Text,
   number: Int,
   held: Int,
@@ -69,9 +70,9 @@ fn work_out(db: State, now: Moment, first_ids: Set<Text>) -> List<Line> {
   (approved, free) = (db.approved_projects(), db.free_hours(now))
   var lines = List<Line>(), claimants = List<Claimant>()
   for id in approved.keys().sorted_by(it => approved[it].number) {
-    Project { target, owner_id, number, total, window, .. } = approved[id]
+    Project { target, title, owner_id, number, total, window, .. } = approved[id]
     (astronomer, held) = (account.name_of(db, owner_id), db.held(id))
-    lines.push(Line { id, target, astronomer, number, held, total, planned: total })
+    lines.push(Line { id, target, title, astronomer, number, held, total, planned: total })
     usable = window.filter(hour => free.has(hour))
     claimants.push(Claimant { total, held, usable, is_served_first: first_ids.has(id) })
   }

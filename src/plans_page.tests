@@ -14,7 +14,7 @@ with scenarios, test_tabs
 
 // Each row's project, with its total now and under the plan.
 fn rows(tab: BrowserTab) -> List<Text> {
-  tab.texts(css("tbody tr > *")).chunks(6).map(row => "{row[0]}: {row[4]} to {row[5]}")
+  tab.texts(css("tbody tr > *")).chunks(6).map(row => "{row[0].cut(' ').0}: {row[4]} to {row[5]}")
 }
 
 test "the warning leads a scheduler to the plan, and one press applies it" {
@@ -24,6 +24,7 @@ test "the warning leads a scheduler to the plan, and one press applies it" {
     tab = sam.open_tab("/projects")
     tab.click("See a plan")
     expect rows(tab) == ["Crab: 8 to 4", "Vela: 4 to 2", "M87: 1 to 1"]
+    expect tab.texts(css("tbody tr > *"))[..2] == ["Crab A study of Crab", "ann"]
     expect tab.is_visible("It cuts 6 hours in all") and not tab.has_text(css("main"), "on hold")
     expect tab.has_text(
       css(".alert"),

@@ -56,7 +56,7 @@ view Horizon(plan: Plan) {
 
 view PlanTable(lines: List<Line>, edit first_ids: Set<Text>) {
   live columns = [
-    data_table.column("target", "Project"),
+    data_table.column("target", "Project", cell_class: "wrap", also_shows: ["title"]),
     data_table.column("astronomer", "Astronomer"),
     data_table.column("first", "Serve first", has_data: false),
     data_table.column("held", "Reserved or observed"),
@@ -71,7 +71,10 @@ view PlanTable(lines: List<Line>, edit first_ids: Set<Text>) {
   <data_table.DataTable table={@table} label="The plan">
     view cell(line, field) {
       match field {
-        "target" => <b><Dot number={line.number}/>" {line.target}"</b>
+        "target" => <span class="project-name">
+          <b><Dot number={line.number}/>" {line.target} "</b>
+          <small class="muted">{line.title}</small>
+        </span>
         "first" => <input
           type="checkbox"
           aria-label="Serve {line.target} first"
@@ -99,20 +102,24 @@ view ApplyForm(plan: Plan, is_stale: Bool, edit note: Text) {
   live held = plan.lines.filter(line => line.planned == 0).map(line => line.target)
 
   <form
-    class="card apply-plan"
+    class="card"
     on.submit={
       await Server.plans.apply(@decision.seen, plan.first_ids, form)
       toasts.show("Plan applied", kind: :success)
       router.push("/projects")
     }
   >
-    <h2>"It cuts {labels.count(plan.cuts.sum(cut => cut.total - cut.planned))} in all"</h2>
-    if not @held.is_empty() {
+    <hgroup>
+      <h2>"It cuts {labels.count(plan.cuts.sum(cut => cut.total - cut.planned))} in all"</h2>
+      if not @held.is_empty() {
+        <p>
+          "It puts {labels.list(@held)} on hold. A project on hold keeps its total and any request, and all its hours count as cut."
+        </p>
+      }
       <p>
-        "It puts {labels.list(@held)} on hold. A project on hold keeps its total and any request, and all its hours count as cut."
+        "No reservation is freed. Where a total is lowered, the rest stays asked for, as a request."
       </p>
-    }
-    <p>"No reservation is freed. Where a total is lowered, the rest stays asked for, as a request."</p>
+    </hgroup>
     <Field label="Note (optional)" name="note" value={edit @note}/>
     <footer><button class="primary" disabled={is_stale}>"Apply the plan"</button></footer>
   </form>
