@@ -5,13 +5,16 @@ import tasks
 import server/scenarios { Call, Reply, TestClient, set_disk_fault, wait }
 import ../share/hours { Hour, span }
 import ./account { joined, signed_in }
+import ./allotments { cutting }
 import ./darkness
 import ./history
 import ./main { play }
 import ./observatory { Observatory, releasing, reserving, set_up }
+import ./plans { Season, applying, oversubscribe }
 import ./progress
+import ./project { Status }
 import ./proposals { Details, proposed, removing, set_total }
-import ./requests { answering, canceling }
+import ./requests { answering, canceling, notices, totals }
 import ./reviews { choices_for, decide }
 
 with scenarios
@@ -126,7 +129,7 @@ test "three astronomers race for different hours of a project with one to spare,
   })
 }
 
-type Clash = same_hour | no_longer_dark | out_of_window | lower_total
+type Clash = same_hour | no_longer_dark | out_of_window | lower_total | cut_total
 
 test "a reservation races a call that would rule it out, and one wins" (_order: sim.Seed) {
   clash = each(Clash.all)
@@ -140,6 +143,7 @@ test "a reservation races a call that would rule it out, and one wins" (_order: 
       :no_longer_dark => sam.new_call(Server.darkness.mark(cut))
       :out_of_window => ann.new_call(Server.proposals.mark_window(crab, cut))
       :lower_total => setting_total(ann, crab, 1)
+      :cut_total => sam.new_call(cutting(sam, crab, 1))
     }
 
     (taken, other) = race(ann.new_call(reserving(crab, 22, 23)), rival)
@@ -176,6 +180,34 @@ test "a grant that races a far higher request never grants that one" (_order: si
     shown = sam.send(Server.progress.report(crab)).project
     expect (shown.total, shown.requested_total)
       == if granted.status() == 200 { (6, none) } else { (4, some(300)) }
+  })
+}
+
+test "two schedulers apply plans at once, and only one of them cuts anything" (_order: sim.Seed) {
+  play(() => {
+    Season { sam, ann, bo, crab, vela, .. } = oversubscribe()
+    admin = signed_in("admin")
+    (even, other) = race(sam.new_call(applying(sam)), admin.new_call(applying(admin, [crab])))
+    expect (even.status() == 200) != (other.status() == 200)
+    expect (totals(sam, crab).0, totals(sam, vela).0)
+      == if even.status() == 200 { (4, 2) } else { (6, 4) }
+    expect notices(ann).size == 1 and notices(bo).size == 1
+    expect sam.send(Server.progress.overview()).shortfall is none
+  })
+}
+
+test "a plan races a reservation that would change it, and one wins" (_order: sim.Seed) {
+  play(() => {
+    // Serving Crab first holds Vela, unless Vela has reserved an hour by then.
+    Observatory { sam, ann, bo, crab, vela } = set_up()
+    lmc = proposed(ann, "LMC", 4, span(2, 20, 4))
+    decide(sam, lmc, :approved)
+    (applied, taken) =
+      race(sam.new_call(applying(sam, [crab, lmc])), bo.new_call(reserving(vela, 22, 23)))
+    expect (applied.status() == 200) != (taken.status() == 200)
+    shown = sam.send(Server.progress.report(vela)).project
+    expect (shown.status, shown.reserved)
+      == if applied.status() == 200 { (Status.on_hold, 0) } else { (Status.approved, 1) }
   })
 }
 

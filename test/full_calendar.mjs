@@ -3,6 +3,7 @@
 // projects that could use all of them. One of those is granted the largest total there is, and
 // reserves it as suggested.
 // Strangers then join and leave 700 proposals of that size, which mustn't stop anyone's work.
+// Last, the calendar is oversubscribed, and a plan shares it out.
 import assert from "node:assert/strict";
 import { spawn } from "node:child_process";
 import { createInterface } from "node:readline";
@@ -108,6 +109,25 @@ async function workAmongManyProposals() {
   assert.ok(projects.every((project) => project.usable === hours.length - 1));
 }
 
+async function shareOut() {
+  const { projects } = await call("progress/overview", {});
+  const ids = projects.filter((project) => project.status === "approved").map(({ id }) => id);
+  await call("allotments/hours_that_fit", { id: ids[0] });
+
+  // Windows that end at different times take the longest, since hours have to be swapped.
+  for (const [i, id] of ids.slice(0, 39).entries()) {
+    await raiseTotal(id, 230);
+    await call("proposals/mark_window", { id, marks: { removed: hours.slice(8700 - 218 * i) } });
+  }
+
+  const { shortfall } = await call("progress/overview", {});
+  const first_ids = ids.slice(20, 30);
+  const { cuts } = await call("plans/show", { first_ids });
+  assert.equal(cuts.reduce((sum, cut) => sum + cut.total - cut.planned, 0), shortfall.missing);
+  await call("plans/apply", { seen: cuts, first_ids });
+  assert.equal((await call("progress/overview", {})).shortfall, undefined);
+}
+
 const server = spawn(PROGRAM, { env, stdio: ["ignore", "ignore", "pipe"] });
 createInterface({ input: server.stderr }).on("line", (line) => {
   const code = line.match(/^mail: +(\w{4}-\w{4}-\w{4})$/)?.[1];
@@ -117,8 +137,11 @@ try {
   await waitForServer();
   await fillCalendar();
   await workAmongManyProposals();
+  await shareOut();
   console.log("The slowest call of each kind, in milliseconds:", slowest);
   assert.ok(slowest["suggestions/for_project"] < 1000, "Suggestions took a second or more.");
+  assert.ok(slowest["plans/show"] < 1000, "Showing a plan took a second or more.");
+  assert.ok(slowest["plans/apply"] < 1000, "Applying a plan took a second or more.");
 } finally {
   server.kill();
 }
