@@ -47,6 +47,17 @@ export mutation cut(
   total: Total,
   note: Note = "",
 ) {
+  // It cuts the version that was seen, and what's held back stays asked for.
+  claim if succeeds {
+    (old db).projects.row(seen.value.id) is some(was)
+      and db.projects.row(seen.value.id) is some(after)
+      and was.revision == seen.value.revision
+      and was.status is :approved | :on_hold
+      and after.status == was.status
+      and after.total == total < was.total
+      and after.requested_total == (was.requested_total else was.total)
+  }
+
   id = seen.value.id
   saved = access.visible_project(db, User.of_staff(staff), id)
   seen.check_unchanged(Version(id, saved))

@@ -20,6 +20,9 @@ pub fn record(edit db: State, edit tx: Tx, id: Str, subject: Project, deed: Str,
   claim identical(db, State { ..old db, events: db.events, news: db.news })
   claim tx.now == old tx.now and tx.user_id == old tx.user_id and tx.role == old tx.role
   claim if succeeds { db.events.count_under(id) > (old db).events.count_under(id) }
+  claim every other: Text {
+    db.events.count_under(other) >= (old db).events.count_under(other)
+  }
 
   event_id = tx.new_id()
   event = Event { at: tx.now, author_id: tx.user_id, deed, note }

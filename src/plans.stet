@@ -49,19 +49,77 @@ export mutation apply(
   first_ids: Set<Text>,
   note: Note = "",
 ) {
+  // It frees no reservation, raises no total, and only touches the projects that were shown.
+  claim identical(db.reservations, (old db).reservations)
+  claim every id: Text {
+    if succeeds and (old db).projects.row(id) is some(was) {
+      db.projects.row(id) is some(after)
+        and after.total <= was.total
+        and (after.requested_total else after.total) == (was.requested_total else was.total)
+        and (identical(after, was) or seen.value.any(cut => cut.id == id))
+    }
+  }
+
   cuts = cuts_in(work_out(db, tx.now, first_ids))
   seen.check_unchanged(cuts, message: "The plan has changed since it was shown. Check the new one.")
   if cuts.is_empty() {
     fail calls.invalid("There's no shortfall, so there's nothing to cut.")
   }
 
+  carry_out(User.of_staff(staff), edit db, edit tx, cuts, note)
+}
+
+// The claims are what the proofs of the rules need to know, however many projects it changes.
+fn carry_out(scheduler: User, edit db: State, edit tx: Tx, cuts: [Cut], note: Str) {
+  claim if succeeds { is_only_rationed(old db, db) and is_recorded(old db, db) }
+  claim every id: Text {
+    identical(db.projects.row(id), (old db).projects.row(id)) or cuts.any(cut => cut.id == id)
+  }
+
   for cut in cuts {
-    saved = access.visible_project(db, User.of_staff(staff), cut.id)
+    invariant is_only_rationed(old db, db)
+    invariant is_recorded(old db, db)
+
+    saved = access.visible_project(db, scheduler, cut.id)
     if cut.planned == 0 {
       reviews.save_hold(edit db, edit tx, cut.id, saved, note)
     } else {
       allotments.save_cut(edit db, edit tx, cut.id, saved, cut.planned, note)
     }
+  }
+}
+
+spec fn is_only_rationed(before: State, after: State) -> Bool {
+  every id: Text {
+    match (before.projects.row(id), after.projects.row(id)) {
+      (some(was), some(project)) =>
+        identical(project, was) or is_cut_or_held(was, project, before.held(id))
+      (none, none) => true
+      else => false
+    }
+  }
+}
+
+spec fn is_cut_or_held(was: Project, project: Project, held: Int) -> Bool {
+  was.status is :approved | :on_hold
+    and (project.status == was.status or project.status is :on_hold)
+    and (project.total == was.total or held <= project.total < was.total)
+    and (project.requested_total else project.total) == (was.requested_total else was.total)
+    and project.revision > was.revision
+    and project.owner_id == was.owner_id
+    and project.title == was.title
+    and project.target == was.target
+    and identical(project.right_ascension, was.right_ascension)
+    and identical(project.declination, was.declination)
+    and identical(project.window, was.window)
+    and project.was_ever_approved == was.was_ever_approved
+    and project.number == was.number
+}
+
+spec fn is_recorded(before: State, after: State) -> Bool {
+  every id: Text {
+    added = after.events.count_in(:under(id)) - before.events.count_in(:under(id))
+    added > 0 or (added == 0 and identical(after.projects.row(id), before.projects.row(id)))
   }
 }
 

@@ -172,7 +172,13 @@ export mutation mark_window(user: User, edit db: State, edit tx: Tx, id: Text, m
 
   db.projects.put(id, Project { ..saved, window, revision: saved.revision + 1 })
   (added, removed) = (window.difference(saved.window).size, saved.window.difference(window).size)
-  history.record(edit db, edit tx, id, saved, "changed the window, {describe_marks(added, removed)}")
+  history.record(
+    edit db,
+    edit tx,
+    id,
+    saved,
+    "changed the window, {describe_marks(added, removed)}",
+  )
 }
 
 fn describe_marks(added: Int, removed: Int) -> Text {

@@ -4,6 +4,7 @@ import calls
 import calls { Seen }
 import server/backend { Tx, User }
 import ../share/hours
+import ../share/hours { Hour }
 import ../share/labels
 import ./access
 import ./allotments
@@ -41,6 +42,17 @@ export mutation set_status(
   note: Note = "",
   total: Total? = none,
 ) {
+  // The rules would let an approval grant a request. Any hours that it holds back stay asked for.
+  claim if succeeds {
+    (old db).projects.row(seen.value.id) is some(was)
+      and db.projects.row(seen.value.id) is some(after)
+      and after.total == (total else was.total)
+      and after.total <= was.total
+      and if after.total < was.total {
+        status is :approved and after.requested_total == (was.requested_total else was.total)
+      }
+  }
+
   id = seen.value.id
   saved = access.confided_project(db, user, id)
   seen.check_unchanged(Version(id, saved))
@@ -81,6 +93,13 @@ export mutation set_status(
   }
 
   db.projects.put(id, decided)
+
+  // Without this step, the proof that each freed hour is in a history isn't found.
+  prove every hour: Hour {
+    db.reservations.row(hour) == (old db).reservations.row(hour)
+      or (db.reservations.row(hour) is none and (old db).reservations.row(hour)?.project_id == id)
+  }
+
   history.record(edit db, edit tx, id, saved, deed, note: note)
 }
 

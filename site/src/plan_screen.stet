@@ -80,7 +80,9 @@ view PlanTable(lines: List<Line>, edit first_ids: Set<Text>) {
           aria-label="Serve {line.target} first"
           data-never-store=""
           checked={@first_ids.has(line.id)}
-          on.change={if checked { @first_ids.add(line.id) } else { @first_ids.swap_remove(line.id) }}
+          on.change={
+            if checked { @first_ids.add(line.id) } else { @first_ids.swap_remove(line.id) }
+          }
         />
         "planned" => <Planned line={line}/>
         else => "{@table.cell_text(line, field)}"

@@ -44,7 +44,9 @@ view Warnings(overview: Overview, is_scheduler: Bool) {
       <span>
         "However the free hours are shared out, {labels.list(shortfall.targets)} will be {labels.count(shortfall.missing)} short."
       </span>
-      if is_scheduler { <a class="button small primary" href="/projects/plan">"See a plan"</a> }
+      if is_scheduler {
+        <a class="button small primary" href="/projects/plan">"See a plan"</a>
+      }
     </p>
   }
   for standoff in overview.standoffs key standoff.hours[0] {

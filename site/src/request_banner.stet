@@ -17,8 +17,11 @@ pub view RequestBanner(report: Report, requested: Int, version: Version, is_sche
   var typed_total: Int? = none
 
   // A typed total that would be refused has no consequences to show.
-  live given =
-    if @typed_total is some(total) and @project.total < total <= requested { total } else { requested }
+  live given = if @typed_total is some(total) and @project.total < total <= requested {
+    total
+  } else {
+    requested
+  }
 
   fn ask_to_grant() {
     @typed_total = none
@@ -51,7 +54,7 @@ pub view RequestBanner(report: Report, requested: Int, version: Version, is_sche
           <p>"It asks to go {@change}."</p>
         </hgroup>
         if is_granted {
-          <TotalField project_id={@project.id} whole={requested} typed={edit @typed_total}/>
+          <TotalField project_id={@project.id} whole="{requested}" typed={edit @typed_total}/>
           <Consequences report={report} extra={@given - @project.total}/>
         } else {
           <p>"Its total stays as it is, and its astronomer can ask again."</p>

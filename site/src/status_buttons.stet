@@ -36,11 +36,11 @@ pub view StatusButtons(report: Report, choices: Choices) {
       >
         <hgroup>
           <h2>"{verb(status)}: {@project.target}"</h2>
-          <p>
-            "It needs {labels.count(@needed)} more, from {@project.usable} usable."
-          </p>
+          <p>"It needs {labels.count(@needed)} more, from {@project.usable} usable."</p>
         </hgroup>
-        if status is :approved { <TotalField project_id={@project.id} whole={@project.total} typed={edit @typed_total}/> }
+        if status is :approved {
+          <TotalField project_id={@project.id} whole="{@project.total}" typed={edit @typed_total}/>
+        }
         <p>{consequence(status, has_spare: not @is_tight)}</p>
         if status is :approved and @is_tight and not @dependents.is_empty() {
           <p class="alert danger">"This starts a standoff with {labels.list(@dependents)}."</p>

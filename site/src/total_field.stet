@@ -5,14 +5,14 @@ import ./layout { Field }
 
 // It holds `whole`, and follows it, until something is typed. `typed` is none until then, and while
 // the text isn't a number.
-pub view TotalField(project_id: Text, whole: Int, edit typed: Int?) {
+pub view TotalField(project_id: Text, whole: Text, edit typed: Int?) {
   live fitting = Server.allotments.hours_that_fit(project_id)
 
   <Field
     label="Hours in all"
     name="total"
     type="number"
-    value="{whole}"
+    value={whole}
     on.input={@typed = value.to_int()}
     data-never-store=""
     required
