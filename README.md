@@ -3,7 +3,7 @@
 The observing calendar of a gamma-ray telescope in Namibia. It steers flexible projects away from the few moonless hours that another project depends on.
 
 - **Astronomers** propose a project, and mark when its target is high enough, by hand or from its coordinates. Each free hour on the calendar shows who else could use it, and what they have to spare. The app suggests the hours that others will miss least, and never one that adds to what the projects lack between them. It refuses any that would leave another approved project short. Once a project is approved, a higher total is only a request.
-- **Schedulers** enter the dark hours, by hand or from the built-in almanac. They approve projects, grant or refuse their requests, follow their progress and release reservations, and are warned when the projects can't all finish.
+- **Schedulers** enter the dark hours, by hand or from the built-in almanac. They approve projects and grant their requests, in whole or in part, and are told how many hours fit. They follow progress, cut totals and release reservations. When the projects can't all finish, they're warned, and offered a plan that shares out the hours.
 
 NOTES.md has the rules.
 
@@ -24,8 +24,8 @@ Anyone can join as an astronomer, with a code that's mailed to them, unless shar
 - An hour is only reserved before it begins, for an approved project, by that project's astronomer.
 - An hour is only freed by a scheduler, or by its astronomer before it begins.
 - Dark hours and windows never change for an hour that has begun, or one that's 731 days or more away.
-- Only a scheduler changes the dark hours, or approves, declines or holds a project. Only its astronomer changes its title, target, window or science case, asks for a higher total, withdraws it or brings it back. Only they change its total, apart from a grant.
-- While a project is approved or on hold, its total only rises when a scheduler gives it the very figure that its astronomer asked for.
+- Only a scheduler changes the dark hours, or approves, declines or holds a project. Only its astronomer changes its title, target, window or science case, asks for a higher total, withdraws it or brings it back. Nobody else but a scheduler changes its total. A scheduler can refuse its request, but any total that they give it leaves the same figure asked for.
+- While a project is approved or on hold, only a scheduler raises its total, and never above its request.
 - A project becomes public when a scheduler first approves it, and in no other way.
 - No astronomer comes to have over 20 proposals waiting, whether they're new or proposed again. Nor can they add a new one while 40 of theirs that were never approved are waiting or withdrawn.
 - Once a project that was never approved has 1,000 entries in its history, an astronomer can only withdraw it.
@@ -38,7 +38,12 @@ Anyone can join as an astronomer, with a code that's mailed to them, unless shar
 
 A server that refused everything would keep those rules. So it's also proved that the function that books hours accepts every request that the rules for reserving allow, and books just the hours that it's given.
 
-It's proved too that editing an approved or held project never raises its total, even for a scheduler, and that a request is only granted or refused at the revision that the scheduler names.
+These are proved of the mutations that set a total, even for a scheduler's own project.
+
+- Editing an approved or held project never raises its total, and nor does any change of status.
+- An approval, a grant or a cut gives just the total that the scheduler chose, and the hours that it holds back stay asked for.
+- A request is only granted or refused, and a total only cut by hand, at the revision that the scheduler names.
+- Applying a plan frees no reservation, raises no total, leaves the same figures asked for, and only changes the projects whose cuts or holds were shown. Its figures are only tested.
 
 These are proved of what people are shown. The first covers any code, and the others cover only today's queries.
 
@@ -58,14 +63,16 @@ No proof covers time or memory.
 - That a request has the figure that was typed, and what replaces it, ends it or leaves it waiting.
 - Who could use each hour, and that the suggestions can be reserved, against that plain model. The warning that projects can't all finish is compared with a search of every group.
 - That suggestions never raise the warning's figure, and which hours are suggested. They're compared with a model that tries every hour at every turn, on 2,000 tight calendars.
+- That a plan's totals are those of the three steps in NOTES.md, against a plain model on 1,000 small seasons. That they leave no joint shortfall and cut exactly what it was, on 200 larger ones. That applying a plan saves just those totals, and is refused if its cuts have changed.
+- How many hours fit, against a search of every group.
 - That no other part of any reply tells other astronomers what's in a proposal that was never approved, a science case, a history or a request, or anyone's email address. They can tell roughly how many proposals there have been. A project that was once approved stays public, even if it's withdrawn, edited and proposed again.
 - That a visitor learns nothing of the calendar, and who may invite, disable or promote whom.
 - That an invitation ends when its latest sender is disabled or demoted, against a plain model.
-- Races between reservations, and between one and an approval, a grant, a lower total, a narrower window or lost darkness. Also those between a grant and a change to its request, and between an invitation and its sender's removal. Each is run with 128 seeds, which vary the order.
+- Races between reservations, and between one and an approval, a grant, a lower total, a cut, a plan, a narrower window or lost darkness. Also those between two plans, between a grant and a change to its request, and between an invitation and its sender's removal. Each is run with 128 seeds, which vary the order.
 - That generated requests get no 500.
 - The almanac, against published positions and eclipses. It's good to a few minutes.
 - The whole page, and old screens, lost replies, crashes and restarts.
-- A full calendar, with two years of darkness, and 40 approved projects and 700 proposals that want all of it, on the built server. The slowest call took about half a second, and suggestions have to take under one.
+- A full calendar, with two years of darkness, and 40 approved projects and 700 proposals that want all of it, on the built server. The slowest call took about half a second, and suggestions have to take under one. So do showing and applying a plan, once that calendar is oversubscribed.
 
 Run `stet prove --thorough`, and then `stet test --thorough --scripts`. After changing a saved type, run `stet accept`.
 
@@ -73,11 +80,13 @@ Run `stet prove --thorough`, and then `stet test --thorough --scripts`. After ch
 
 The screens about projects read every approved project's window, and a request's memory is limited. If each project wants every hour of two wholly dark years, 230 approved projects work. With 240 the Projects screen fails with 507, and with 290 so do the Calendar and each project's screen. Real windows are far smaller, and worked with 1,250 projects.
 
+A plan for 40 projects took under 0.1 s with whole windows, and 0.6 s with the worst that were tried, which lie one inside another. It took 0.5 s to apply for those 230 projects, and 0.7 s for the 1,250.
+
 Strangers can open any number of accounts, and thousands of proposals would slow the schedulers' screens.
 
 ## Reading the code
 
-Start with src/state.stet, which has the data and the rules, and src/booking.stet, which decides on a reservation. src/access.stet says who may see and do what, and src/privacy.stet proves that a hidden project seems not to exist. src/suggestions.stet picks hours, and asks src/sharing.stet which ones the other projects can do without. site/src/ is the page, and share/ has the calendar and the almanac. Most scenes begin in the observatory that src/observatory.tests draws.
+Start with src/state.stet, which has the data and the rules, and src/booking.stet, which decides on a reservation. src/access.stet says who may see and do what, and src/privacy.stet proves that a hidden project seems not to exist. src/suggestions.stet picks hours, and asks src/sharing.stet which ones the other projects can do without. src/allotments.stet gives a project fewer hours, and src/plans.stet applies the totals that src/rationing.stet works out. site/src/ is the page, and share/ has the calendar and the almanac. Most scenes begin in the observatory that src/observatory.tests draws.
 
 The page uses Stet's look, icons, avatar, data_table, dialog, toasts, tooltips and relative_time. The calendar and the editor for hours don't use data_table or its grid. Those show records with fields to sort and type in, and these are pictures of time, whose cells are picked or painted.
 
