@@ -1,4 +1,4 @@
-import calls { Edit }
+import calls { Edit, Seen }
 import server/access_test { Customer }
 import server/request_search
 import server/scenarios { TestClient, anonymous }
@@ -9,9 +9,10 @@ import ./allotments { approving, cutting }
 import ./main { play }
 import ./observatory { Observatory, giving_back, releasing, reserving, set_up }
 import ./people { invited }
+import ./plans { Cut, applying }
 import ./project { Status }
 import ./proposals { Details, adding, proposed, removing, set_total }
-import ./requests { answering, canceling }
+import ./requests { answering, canceling, raise_total }
 import ./reviews { decide }
 import ./darkness
 import ./reservations
@@ -173,6 +174,7 @@ fn try_every_change(outsider: TestClient, id: Str) {
   _ = outsider.post_call(answering(outsider, id, true))
   _ = outsider.post_call(canceling(outsider, id))
   _ = outsider.post_call(cutting(outsider, id, 1))
+  _ = outsider.post_call(Server.plans.apply(Seen.of([Cut { id, total: 2, planned: 1 }]), Set()))
 }
 
 test "no request gets a 500" (seed: request_search.Seed) with scenarios {
@@ -230,10 +232,14 @@ fn use_every_feature(name: Str, user: TestClient, admin: TestClient) {
   // more.
   decide(admin, id, :on_hold, note: "Wait, {name}")
   decide(admin, id, :approved, note: "Go on, {name}")
+  decide(admin, id, :on_hold)
+  admin.send(approving(admin, id, 5))
 
   set_total(user, id, 7)
   admin.send(answering(admin, id, true, note: "One more, {name}"))
-  admin.send(cutting(admin, id, 6, note: "One less, {name}"))
+  raise_total(user, admin, id, 10)
+  admin.send(applying(admin, [id], note: "There are only eight, {name}"))
+  admin.send(cutting(admin, id, 6, note: "Two less, {name}"))
   set_total(user, id, 8)
   user.send(canceling(user, id))
   set_total(user, id, 9)
