@@ -224,6 +224,7 @@ fn use_every_feature(name: Str, user: TestClient, admin: TestClient) {
   user.send(Server.proposals.mark_window(id, removing(span(day, 19, 20))))
   decide(user, id, :withdrawn)
   decide(user, id, :proposed)
+  decide(admin, id, :declined)
   _ = admin.send(Server.allotments.hours_that_fit(id))
   decide(admin, id, :approved, note: "Good luck, {name}")
   user.send(Server.history.dismiss(user.send(Server.history.news()).map(item => item.entry.id)))
