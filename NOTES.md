@@ -15,11 +15,13 @@ There are none.
 - Reserving just what's suggested, with nothing changed in between, is accepted and never raises the joint shortfall.
   - The *joint shortfall* is how many hours the approved projects will lack between them, however the free hours are shared out. It's the figure in the Projects screen's warning, or 0 without one.
 - An hour belongs to one project at most.
-- Only an approved project gets new hours, and only its own astronomer reserves them.
+- Only an approved project gets new hours, and only its own astronomer reserves or moves them.
+- A move changes neither how many hours the project holds nor any other reservation.
+- A move that's refused changes nothing.
 - No project holds more hours than its total.
 - While a project is approved or on hold, only a scheduler's grant raises its total, and never above a figure that its astronomer asked for.
 - Applying a plan leaves no joint shortfall, cuts exactly as many hours as that was, and frees no reservation.
-- An hour that has begun can't be reserved or given back. Only a scheduler can release it.
+- An hour that has begun can't be reserved, moved or given back. Only a scheduler can release it.
 - Only a project's astronomer or a scheduler can free its hours.
 
 ### Who may see and do what
@@ -37,7 +39,7 @@ There are none.
 ## Other rules
 
 - A night has twelve whole hours, from 19:00 to 07:00, and is named for the date of its evening. Times are Namibia's (CAT, UTC+2), wherever the reader is.
-- Nobody may take an hour that two projects both depend on, and there's no override. The Projects screen shows the standoff. A scheduler can end it by adding dark hours, releasing a reservation, cutting a total or putting one project on hold.
+- Nobody may take an hour that two projects both depend on, except by a move that leaves the others enough, and there's no override. The Projects screen shows the standoff. A scheduler can end it by adding dark hours, releasing a reservation, cutting a total or putting one project on hold.
 - A project that's already short only blocks the hours that it could use. Nights that haven't been entered count as not dark, so a project that needs a whole season looks short, and blocks its window, until enough of that season is entered.
 - A reservation is judged against one other project at a time. So an hour that's picked by hand may raise the joint shortfall.
 - Anyone can join, under any name, even a scheduler's. What one account can store is limited, but the number of accounts isn't, and no project is ever removed.
@@ -47,16 +49,25 @@ There are none.
 - A project that was never approved can't be edited or proposed again once its history has 1,000 entries. It can still be withdrawn or given a verdict.
 - A change of status is refused if the project has changed since it was shown, even if it has been changed back.
 - An edit's history entry names each detail that changed, and a withdrawal's names the hours that it freed. A new window's counts the hours added and removed, and leaves out a part that's 0.
-- A project on hold keeps its reservations, but can't make more, and no hours are protected for it.
+- A project on hold keeps its reservations, but can't make more or move them, and no hours are protected for it.
 - Withdrawing a project frees its hours that haven't begun. Its astronomer can propose a withdrawn or declined project again. A scheduler can still approve a declined one, but not a withdrawn one.
 - A scheduler may approve their own project, since a small observatory may have only one. Its history shows who did.
 - An astronomer is told of whatever someone else does to their project, until they dismiss the notice.
 - A reserved hour counts as observed once it begins. If it was lost, as to cloud, a scheduler releases it, and the project needs it again. A release can also take an hour off the dark hours, but only one that hasn't begun.
+- A project that's refused an hour because it needs no more is told that it already holds its total, with the figure.
 - A project "could use" a free hour if it's approved, still needs hours and has that one in its window.
 - An hour that would raise the joint shortfall is never suggested. Of the rest, the suggestions are those that other projects depend on least, and among equals the earliest. Each is chosen as if those before it had been reserved.
 - The almanac calls an hour dark if the Sun is 18° below the horizon and the Moon is down for all of it, at 23.27° S, 16.50° E. It only fills in a form, and what people save is what counts.
 - Disabling someone, or lowering their role, withdraws each of their invitations that hasn't been accepted, and undoing that doesn't bring those back. One that was sent again belongs to its latest sender. Accepted invitations stay, and so do those that have no recorded sender.
 - Disabling an astronomer leaves their projects as they are. A scheduler can put those on hold and release their hours.
+
+### Moving an hour
+
+- An astronomer can move one of a project's hours to a free dark hour in its window, on any night, whether or not it has all its hours. The old hour is free at once.
+- A move is judged by how it leaves things, with the old hour free. So it may take an hour that another project depends on, if that project can use the old one instead, and then has all that it needs. If it would still be short, the move is refused.
+- Each free hour in the window offers "Move an hour here", even one that others depend on, if the project is approved and holds an hour that hasn't begun. It lists those hours, earliest first, with none chosen.
+- That list stays as it was when it was opened, and the question stays open whatever happens to either hour. A move that's refused says why, as when the project no longer holds the old hour.
+- A move is one entry in the history, which names both hours.
 
 ### Asking for a higher total
 
@@ -82,6 +93,7 @@ There are none.
 ### The plan
 
 - While there's a joint shortfall, its warning on the Projects screen leads schedulers to a plan. That lists each approved project, oldest first, with its total now and under the plan, and the hours cut in all. It names the last night with a dark hour, and warns that later nights count as not dark.
+- Every column of the plan shows without scrolling sideways.
 - The new totals are exactly those that this gives:
   1. Each approved project starts with the hours that it has reserved or observed. Requests and other projects are ignored.
   2. A project can have one more hour if it's below its present total, and the new totals would still have no joint shortfall.
