@@ -17,10 +17,10 @@
 .alert, .legend { max-width: none }
 .news, .request, .shortfall { align-items: center }
 
-/* The calendar needs more width than the look gives a page, and a form needs less. */
+/* The calendar and the tables need more width than the look gives a page, and a form needs less. */
 @media (width >= 48rem) {
   .shell > main.flow { max-width: 88rem; padding-inline: 2rem }
-  .shell > main.flow:has(> form:not(.fill)) { max-width: 46rem }
+  .shell > main.flow:has(> form:not(.fill, .apply-plan)) { max-width: 46rem }
   .shell > main.flow > form { max-width: none }
   .shell > header { padding-inline: max(2rem, 50% - 42rem) }
 }
@@ -67,6 +67,12 @@ h3 > a, .brief-list a { color: inherit; text-decoration: none }
 .project-columns { --column-width: 24rem }
 .project-columns h2:not(:first-child) { margin-top: 1rem }
 .review-queue, .project-columns .stack { --gap: .5rem }
+
+/* The new totals are in the last column, so names and headings wrap to keep it in view. */
+.plan-table .wrap, .apply-plan { overflow-wrap: anywhere }
+@media (48rem <= width < 60rem) {
+  .plan-table th button { height: auto; white-space: normal; text-align: inherit }
+}
 
 .progress { position: relative; display: block; width: 100%; height: .5rem; border-radius: 1rem; overflow: hidden; background: var(--moonlit) }
 .progress > span { position: absolute; inset-block: 0 }

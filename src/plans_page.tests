@@ -1,14 +1,16 @@
 // The plan's screen, on the oversubscribed night of plans.tests.
+import calls { Edit }
 import test_tabs { BrowserTab, css }
 import server/scenarios { wait }
 import ../share/hours { span }
-import ./account { signed_in }
+import ./account { joined, signed_in }
 import ./darkness
 import ./main { play }
-import ./observatory { reserving }
+import ./observatory { Observatory, reserving, set_up }
 import ./plans { Season, oversubscribe }
-import ./proposals { adding, removing }
-import ./requests { notices, totals }
+import ./proposals { Details, adding, proposed, removing }
+import ./requests { notices, raise_total, totals }
+import ./reviews { decide }
 
 with scenarios, test_tabs
 
@@ -122,5 +124,58 @@ test "with no dark hours at all, the plan says so, and holds every project" {
     expect tab.has_text(css(".alert"), "No night has a dark hour yet.")
     expect tab.has_text(css("form"), "It puts Crab, Vela and M87 on hold.")
     expect tab.is_visible("It cuts 13 hours in all")
+  })
+}
+
+// ## Layout
+// These measure the page, so they run in Chromium.
+
+// Crab wants 10 of the observatory's eight hours, and has this title.
+fn crowd(site: Observatory, title: Str) {
+  Observatory { sam, ann, crab, .. } = site
+  raise_total(ann, sam, crab, 10)
+  seen = ann.send(Server.proposals.details(crab))
+  _ = ann.send(Server.proposals.revise(crab, Edit.of(seen, Details { ..seen, title })))
+}
+
+fn expect_whole_table(tab: BrowserTab, width: Int) {
+  expect not tab.overflows_horizontally(css("html, .plan-table, .plan-table :has(> table)"))
+  cells = tab.bounding_boxes(css("tbody tr > *"))
+  expect cells.size >= 12 and cells.all(box => box.x >= 0.0 and box.x + box.width <= F64(width))
+}
+
+test "every column of the plan shows without scrolling sideways" {
+  set_time_limit(2m)
+  play(() => {
+    site = set_up()
+    crowd(site, "A deep study of the Crab Nebula's spectrum at the highest energies")
+    tab = site.sam.open_tab("/projects/plan")
+    for width in [390, 769, 1_024, 1_280, 1_920] {
+      tab.resize(width, 900)
+      expect rows(tab) == ["Crab: 10 to 6", "Vela: 2 to 2"]
+      if width > 390 { expect tab.texts(css("thead th")).last() == "Under the plan" }
+      expect_whole_table(tab, width)
+
+      tab.click("Serve Crab first")
+      expect rows(tab) == ["Crab: 10 to 8", "Vela: 2 to Put on hold"]
+      expect_whole_table(tab, width)
+      tab.click("Serve Crab first")
+    }
+  })
+}
+
+test "long names don't push the plan's totals out of view" {
+  set_time_limit(2m)
+  play(() => {
+    site = set_up()
+    crowd(site, "W".repeat(100))
+    cy = joined("m".repeat(60))
+    decide(site.sam, proposed(cy, "W".repeat(30), 4_380, span(2, 20, 4)), :approved)
+    tab = site.sam.open_tab("/projects/plan")
+    tab.click("Serve Crab first")
+    for width in [390, 769, 960, 1_920] {
+      tab.resize(width, 900)
+      expect_whole_table(tab, width)
+    }
   })
 }

@@ -57,7 +57,7 @@ view Horizon(plan: Plan) {
 view PlanTable(lines: List<Line>, edit first_ids: Set<Text>) {
   live columns = [
     data_table.column("target", "Project", cell_class: "wrap", also_shows: ["title"]),
-    data_table.column("astronomer", "Astronomer"),
+    data_table.column("astronomer", "Astronomer", cell_class: "wrap"),
     data_table.column("first", "Serve first", has_data: false),
     data_table.column("held", "Reserved or observed"),
     data_table.column("total", "Total now"),
@@ -68,7 +68,7 @@ view PlanTable(lines: List<Line>, edit first_ids: Set<Text>) {
   <p class="muted">
     "Each hour goes to the project with the smallest share of its total so far. Those that you tick are served first."
   </p>
-  <data_table.DataTable table={@table} label="The plan">
+  <data_table.DataTable table={@table} label="The plan" class="plan-table">
     view cell(line, field) {
       match field {
         "target" => <span class="project-name">
@@ -104,7 +104,7 @@ view ApplyForm(plan: Plan, is_stale: Bool, edit note: Text) {
   live held = plan.lines.filter(line => line.planned == 0).map(line => line.target)
 
   <form
-    class="card"
+    class="card apply-plan"
     on.submit={
       await Server.plans.apply(@decision.seen, plan.first_ids, form)
       toasts.show("Plan applied", kind: :success)
