@@ -8,7 +8,7 @@ import ./access
 import ./booking
 import ./booking { Obstacle }
 import ./history
-import ./project { Note }
+import ./project { Note, Project }
 import ./state { State }
 
 pub type Hours = Set<Hour> where it.size > 0, "Choose at least one hour."
@@ -19,20 +19,20 @@ export mutation reserve(user: User, edit db: State, edit tx: Tx, id: Text, wante
 
   // A refusal undoes that entry. Booking comes last so that its claims describe what's saved.
   booking.book(edit db, id, taker, wanted, tx.now) catch obstacle {
-    fail calls.invalid(explain(obstacle))
+    fail calls.invalid(explain(obstacle, taker))
   }
 
   proof state.booking_is_fair(old db, db, id, wanted, tx.now)
 }
 
-fn explain(obstacle: Obstacle) -> Text {
+fn explain(obstacle: Obstacle, taker: Project) -> Text {
   match obstacle {
     :not_approved => "Only an approved project can reserve hours."
     :begun(hour) => "{labels.hour(hour)} has already begun."
     :not_dark(hour) => "{labels.hour(hour)} isn't a dark hour."
     :outside_window(hour) => "{labels.hour(hour)} is outside this project's viewing window."
     :taken(hour) => "{labels.hour(hour)} has already been reserved."
-    :too_many(0) => "This project already has all the hours that it asked for."
+    :too_many(0) => "This project already holds its total of {labels.count(taker.total)}."
     :too_many(still_needed) => "This project only needs {labels.count(still_needed)} more."
     :needed_by(other) => "That would leave {other.target} with {other.usable.with_noun("usable hour", "usable hours")}, and it still needs {other.still_needed}."
   }

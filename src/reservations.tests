@@ -1,5 +1,6 @@
 import server/scenarios { anonymous, kill, start, wait }
 import ../share/hours { span }
+import ./allotments { cutting }
 import ./main { play }
 import ./observatory { Observatory, giving_back, refusal, releasing, reserving, set_up }
 import ./proposals { adding, proposed, removing, set_total }
@@ -21,8 +22,19 @@ test "an hour has to be dark, inside the window, free and needed" {
     expect refusal(ann, reserving(crab, 22, 0))
       == "Tue 2 Mar 2027, 23:00 has already been reserved."
     expect refusal(bo, reserving(vela, 22, 23))
-      == "This project already has all the hours that it asked for."
+      == "This project already holds its total of 2 hours."
     ann.send(reserving(crab, 20, 23))
+  })
+}
+
+test "a project that's been cut is told its new total, and not that it has what it asked for" {
+  play(() => {
+    Observatory { sam, ann, crab, .. } = set_up()
+    (total, figure) = each((1, "1 hour"), (2, "2 hours"))
+    ann.send(reserving(crab, 20, 20 + total))
+    sam.send(cutting(sam, crab, total))
+    expect refusal(ann, reserving(crab, 1, 2))
+      == "This project already holds its total of {figure}."
   })
 }
 
