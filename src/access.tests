@@ -3,11 +3,11 @@ import server/access_test { Customer }
 import server/request_search
 import server/scenarios { TestClient, anonymous }
 import server/two_worlds
-import ../share/hours { Hour, span }
+import ../share/hours { Hour, march, span }
 import ./account { joined, signed_in }
 import ./allotments { approving, cutting }
 import ./main { play }
-import ./observatory { Observatory, giving_back, releasing, reserving, set_up }
+import ./observatory { Observatory, giving_back, moving, releasing, reserving, set_up }
 import ./people { invited }
 import ./plans { Cut, applying }
 import ./project { Status }
@@ -171,6 +171,8 @@ fn try_every_change(outsider: TestClient, id: Str) {
     _ = outsider.post_call(call)
   }
 
+  _ = outsider.post_call(reserving(id, 23, 0))
+  _ = outsider.post_call(moving(id, 23, 22))
   _ = outsider.post_call(answering(outsider, id, true))
   _ = outsider.post_call(canceling(outsider, id))
   _ = outsider.post_call(cutting(outsider, id, 1))
@@ -249,4 +251,5 @@ fn use_every_feature(name: Str, user: TestClient, admin: TestClient) {
   user.send(Server.reservations.give_back(id, Set.of(span(day, 20, 21))))
   admin.send(Server.reservations.release(id, Set.of(span(day, 21, 22)), "Sorry, {name}", false))
   user.send(Server.reservations.reserve(id, Set.of(span(day, 20, 22))))
+  user.send(Server.reservations.move(id, march(day, 22), march(day, 23)))
 }

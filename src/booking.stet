@@ -7,6 +7,7 @@ import ./state { Reservation, State }
 
 pub type Obstacle =
   | not_approved
+  | not_held(Hour)
   | begun(Hour)
   | not_dark(Hour)
   | outside_window(Hour)
@@ -61,6 +62,16 @@ pub fn book(edit db: State, id: Str, taker: Project, wanted: Set<Hour>, now: Mom
   prove every other: Project {
     db.usable(other, now) == usable_without(old db, other, wanted, now)
   }
+}
+
+// Trades one of a project's hours for another, or else fails with an Obstacle. The new hour is judged
+// with the old one free, so after a failure the caller has to discard `db`, as a mutation does.
+pub fn move(edit db: State, id: Str, mover: Project, from: Hour, to: Hour, now: Moment) {
+  if db.reservations.get(from)?.project_id != id { fail Obstacle.not_held(from) }
+  if hours.has_begun(from, now) { fail Obstacle.begun(from) }
+  if to == from { fail Obstacle.taken(to) }
+  free(edit db, Set.of([from]))
+  book(edit db, id, mover, Set.of([to]), now)
 }
 
 fn assign(edit db: State, id: Str, wanted: Set<Hour>) {

@@ -13,6 +13,7 @@ data Plan { from: Tick, to: Tick, total: Need, is_on_hold: Bool }
 type Step =
   | reserve(Which, Tick)
   | reserve_two(Which, Tick, Tick)
+  | move(Which, Tick, Tick)
   | free(Tick)
   | raise_total(Which)
   | toggle_hold(Which)
@@ -64,6 +65,17 @@ fn Model.after_taking(self, who: Int, ticks: [Int]) -> Model? {
   next
 }
 
+// Makes the trade, and then looks at whether anyone who wanted the new hour is short.
+fn Model.after_moving(self, who: Int, from: Int, to: Int) -> Model? {
+  if @plans[who].is_on_hold or @holders[from] != who or from < @hours_begun { return none }
+  if not @can_use(who, to) { return none }
+
+  var next = copy self
+  next.holders.swap(from, to)
+  if @rivals(who, to).any(loser => next.spare(loser) < 0) { return none }
+  next
+}
+
 fn Model.now(self) -> Moment { hours.start_of(0) - 30m + 1h * @hours_begun }
 
 fn state_like(model: Model) -> State {
@@ -88,11 +100,41 @@ fn reserve_in_both(edit model: Model, edit db: State, who: Int, wanted: Set<Hour
   if expected is some(next) { model = next }
 }
 
+// Returns the State after the move, or none if it's refused.
+fn moved(db: State, who: Int, from: Hour, to: Hour, now: Moment) -> State? {
+  mover = db.projects.get("{who}") else panic("all three are saved")
+  var next = copy db
+  booking.move(edit next, "{who}", mover, from, to, now) catch _ { return none }
+  next
+}
+
+fn move_in_both(edit model: Model, edit db: State, who: Int, from: Hour, to: Hour) {
+  (expected, outcome) = (model.after_moving(who, from, to), moved(db, who, from, to, model.now()))
+  expect (outcome is none) == (expected is none)
+  if expected is some(next) { model = next }
+  if outcome is some(next) { db = copy next }
+  for tick, holder in model.holders {
+    expect db.reservations.get(tick)?.project_id == holder.map(it => "{it}")
+  }
+}
+
+// Few moves are possible, so generated steps would seldom find those.
+fn try_every_move(model: Model, db: State) {
+  for from, holder in model.holders {
+    who = holder else continue
+    for to in 0..10 {
+      var trial_model = copy model, trial_db = copy db
+      move_in_both(edit trial_model, edit trial_db, who, from, to)
+    }
+  }
+}
+
 fn take_step(edit model: Model, edit db: State, step: Step) {
   match step {
     :reserve(who, tick) => reserve_in_both(edit model, edit db, who, Set.of([Hour(tick)]))
     :reserve_two(who, one, other) =>
       reserve_in_both(edit model, edit db, who, Set.of([Hour(one), Hour(other)]))
+    :move(who, from, to) => move_in_both(edit model, edit db, who, from, to)
     :free(tick) => {
       model.holders[tick] = none
       booking.free(edit db, Set.of([Hour(tick)]))
@@ -141,4 +183,6 @@ test "the calendar, the suggestions and the booking agree with a plain model" (
     take_step(edit model, edit db, step)
     for who in 0..3 { expect_same_view(model, db, who) }
   }
+
+  try_every_move(model, db)
 }

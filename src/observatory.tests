@@ -6,7 +6,7 @@
 //     Bo's Vela               x  x  x                    2      3       1
 import calls { ExportCall }
 import server/scenarios { TestClient }
-import ../share/hours { Hour, span }
+import ../share/hours { Hour, march, span }
 import ./account { joined }
 import ./darkness
 import ./people { invited }
@@ -27,10 +27,14 @@ pub fn set_up() -> Observatory {
   Observatory { sam, ann, bo, crab, vela }
 }
 
-// These three are calls about Tuesday night.
+// These four are calls about Tuesday night.
 
 pub fn reserving(id: Str, from: Int, until: Int) -> ExportCall<()> {
   Server.reservations.reserve(id, Set.of(span(2, from, until)))
+}
+
+pub fn moving(id: Str, from: Int, to: Int) -> ExportCall<()> {
+  Server.reservations.move(id, march(2, from), march(2, to))
 }
 
 pub fn giving_back(id: Str, from: Int, until: Int) -> ExportCall<()> {

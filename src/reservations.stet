@@ -1,4 +1,4 @@
-// Reserving hours, and freeing them again.
+// Reserving hours, moving them, and freeing them again.
 import calls
 import server/backend { Staff, Tx, User }
 import ../share/hours
@@ -25,9 +25,19 @@ export mutation reserve(user: User, edit db: State, edit tx: Tx, id: Text, wante
   proof state.booking_is_fair(old db, db, id, wanted, tx.now)
 }
 
+export mutation move(user: User, edit db: State, edit tx: Tx, id: Text, from: Hour, to: Hour) {
+  mover = access.own_project(db, user, id)
+  deed = "moved an hour from {labels.hour(from)} to {labels.hour(to)}"
+  history.record(edit db, edit tx, id, mover, deed)
+  booking.move(edit db, id, mover, from, to, tx.now) catch obstacle {
+    fail calls.invalid(explain(obstacle, mover))
+  }
+}
+
 fn explain(obstacle: Obstacle, taker: Project) -> Text {
   match obstacle {
     :not_approved => "Only an approved project can reserve hours."
+    :not_held(hour) => "{taker.target} no longer holds {labels.hour(hour)}."
     :begun(hour) => "{labels.hour(hour)} has already begun."
     :not_dark(hour) => "{labels.hour(hour)} isn't a dark hour."
     :outside_window(hour) => "{labels.hour(hour)} is outside this project's viewing window."

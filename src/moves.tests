@@ -1,0 +1,177 @@
+// Moving an hour, in the observatory of observatory.tests.
+import server/scenarios { anonymous, kill, start, wait }
+import ../share/hours { Hour, march, span }
+import ./allotments { cutting }
+import ./darkness
+import ./history
+import ./main { play }
+import ./observatory { Observatory, moving, refusal, releasing, reserving, set_up }
+import ./progress
+import ./proposals { adding, proposed, removing }
+import ./requests { notices, raise_total, totals }
+import ./reviews { decide }
+
+with scenarios
+
+// Crab holds 20:00, 21:00, 02:00 and 03:00, which is its total. They're reserved out of order.
+pub fn with_crab_booked() -> Observatory {
+  site = set_up()
+  site.ann.send(reserving(site.crab, 2, 4))
+  site.ann.send(reserving(site.crab, 20, 22))
+  site
+}
+
+pub fn held(site: Observatory, id: Str) -> List<Hour> {
+  site.sam.send(Server.progress.report(id)).held
+}
+
+// Crab's history, oldest first.
+pub fn deeds(site: Observatory) -> List<Text> {
+  entries = site.ann.send(Server.history.of_project(site.crab, none)).items
+  entries.reversed().map(entry => "{entry.author} {entry.deed}")
+}
+
+// Returns why Ann's move of one of Crab's hours is refused, which must change nothing.
+fn refused_move(site: Observatory, from: Int, to: Int) -> Text {
+  before = (held(site, site.crab), held(site, site.vela), deeds(site))
+  why = refusal(site.ann, moving(site.crab, from, to))
+  expect (held(site, site.crab), held(site, site.vela), deeds(site)) == before
+  why
+}
+
+test "a move frees the old hour at once, and is one entry in the history" {
+  play(() => {
+    site = with_crab_booked()
+    Observatory { ann, bo, crab, vela, .. } = site
+    (earlier, anns, bos) = (deeds(site), notices(ann), notices(bo))
+    ann.send(moving(crab, 20, 22))
+    expect held(site, crab) == span(2, 21, 23) + span(2, 2, 4)
+    expect deeds(site)
+      == earlier + ["ann moved an hour from Tue 2 Mar 2027, 20:00 to Tue 2 Mar 2027, 22:00"]
+    expect notices(ann) == anns and notices(bo) == bos
+
+    ann.send(moving(crab, 22, 1))
+    bo.send(reserving(vela, 22, 23))
+  })
+}
+
+test "only its astronomer moves a project's hours" {
+  play(() => {
+    site = with_crab_booked()
+    Observatory { sam, bo, crab, vela, .. } = site
+    before = (held(site, crab), deeds(site))
+    expect bo.send(moving(crab, 20, 1)) fails e and e.kind is :forbidden
+    expect sam.send(moving(crab, 20, 1)) fails e and e.kind is :forbidden
+    expect anonymous().send(moving(crab, 20, 1)) fails e and e.kind is :signed_out
+    expect refusal(bo, moving(vela, 20, 22)) == "Vela no longer holds Tue 2 Mar 2027, 20:00."
+    expect (held(site, crab), deeds(site)) == before
+  })
+}
+
+test "the new hour has to be free, dark and inside the window" {
+  play(() => {
+    site = with_crab_booked()
+    site.bo.send(reserving(site.vela, 22, 23))
+    site.ann.send(Server.proposals.mark_window(site.crab, removing(span(2, 1, 2))))
+    expect refused_move(site, 20, 20) == "Tue 2 Mar 2027, 20:00 has already been reserved."
+    expect refused_move(site, 20, 21) == "Tue 2 Mar 2027, 21:00 has already been reserved."
+    expect refused_move(site, 20, 22) == "Tue 2 Mar 2027, 22:00 has already been reserved."
+    expect refused_move(site, 20, 4) == "Tue 2 Mar 2027, 04:00 isn't a dark hour."
+    expect refused_move(site, 20, 1)
+      == "Tue 2 Mar 2027, 01:00 is outside this project's viewing window."
+  })
+}
+
+test "the old hour has to be the project's own" {
+  play(() => {
+    site = with_crab_booked()
+    site.sam.send(releasing(site.crab, 20, 21))
+    site.bo.send(reserving(site.vela, 22, 23))
+    expect refused_move(site, 20, 1) == "Crab no longer holds Tue 2 Mar 2027, 20:00."
+    expect refused_move(site, 22, 1) == "Crab no longer holds Tue 2 Mar 2027, 22:00."
+  })
+}
+
+test "neither hour may have begun" {
+  play(() => {
+    site = with_crab_booked()
+    wait(35h)  // until just after 22:00 on Tuesday
+    expect refused_move(site, 21, 1) == "Tue 2 Mar 2027, 21:00 has already begun."
+    expect refused_move(site, 3, 22) == "Tue 2 Mar 2027, 22:00 has already begun."
+    site.ann.send(moving(site.crab, 3, 1))
+  })
+}
+
+test "a project on hold can't move its hours" {
+  play(() => {
+    site = with_crab_booked()
+    decide(site.sam, site.crab, :on_hold)
+    expect refused_move(site, 20, 1) == "Only an approved project can reserve hours."
+  })
+}
+
+test "a move may take an hour that another project depends on, if that can use the old one" {
+  play(() => {
+    site = with_crab_booked()
+    site.ann.send(moving(site.crab, 20, 22))
+    expect refused_move(site, 21, 23)
+      == "That would leave Vela with 1 usable hour, and it still needs 2."
+
+    site.ann.send(moving(site.crab, 22, 23))
+    site.bo.send(reserving(site.vela, 22, 23))
+    site.bo.send(reserving(site.vela, 0, 1))
+  })
+}
+
+test "a move that takes an hour from a short project is refused, even if it gives one back" {
+  play(() => {
+    site = with_crab_booked()
+    site.ann.send(moving(site.crab, 20, 22))
+    raise_total(site.bo, site.sam, site.vela, 3)
+    expect refused_move(site, 22, 23)
+      == "That would leave Vela with 2 usable hours, and it still needs 3."
+
+    site.ann.send(moving(site.crab, 21, 1))
+  })
+}
+
+test "a move into a standoff has to leave every project in it enough" {
+  play(() => {
+    site = with_crab_booked()
+    Observatory { sam, ann, bo, crab, .. } = site
+    ann.send(moving(crab, 20, 22))
+    lmc = proposed(bo, "LMC", 1, span(2, 23, 0))
+    decide(sam, lmc, :approved)
+    expect refused_move(site, 22, 23)
+      == "That would leave LMC with 0 usable hours, and it still needs 1."
+
+    bo.send(Server.proposals.mark_window(lmc, adding(span(2, 22, 23))))
+    ann.send(moving(crab, 22, 23))
+  })
+}
+
+test "a project that's been cut can move an hour, and its request still waits" {
+  play(() => {
+    site = set_up()
+    Observatory { sam, ann, crab, .. } = site
+    ann.send(reserving(crab, 20, 22))
+    sam.send(cutting(sam, crab, 2))
+    ann.send(moving(crab, 20, 1))
+    expect held(site, crab) == [march(2, 21), march(2, 1)] and totals(ann, crab) == (2, 4)
+  })
+}
+
+test "a move is saved whole and once, even if the server crashes or its disk fails" {
+  play(() => {
+    site = with_crab_booked()
+    entry_count = deeds(site).size
+    same_call = site.ann.with_header("idempotency-key", "first-move")
+    _ = simulate(() => same_call.post_call(moving(site.crab, 20, 1)))
+    same_call.send(moving(site.crab, 20, 1))
+
+    kill()
+    start([])
+    expect held(site, site.crab) == span(2, 21, 22) + span(2, 1, 4)
+    expect deeds(site).size == entry_count + 1
+  })
+}
