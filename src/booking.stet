@@ -64,8 +64,9 @@ pub fn book(edit db: State, id: Str, taker: Project, wanted: Set<Hour>, now: Mom
   }
 }
 
-// Trades one of a project's hours for another, or else fails with an Obstacle. The new hour is judged
-// with the old one free, so after a failure the caller has to discard `db`, as a mutation does.
+// Trades one of a project's hours for another, or else fails with an Obstacle. The new hour is
+// judged with the old one free, so after a failure the caller has to discard `db`, as a mutation
+// does.
 pub fn move(edit db: State, id: Str, mover: Project, from: Hour, to: Hour, now: Moment) {
   if db.reservations.get(from)?.project_id != id { fail Obstacle.not_held(from) }
   if hours.has_begun(from, now) { fail Obstacle.begun(from) }

@@ -36,6 +36,7 @@ pub data Calendar {
   now: Moment,
   week: Date,
   chosen: Standing?,
+  movable: List<Hour>,  // the chosen project's hours that the user could move, earliest first
   projects: List<Standing>,
   dark_hours: List<DarkHour>,
 }
@@ -67,7 +68,13 @@ export query show(user: User, db: State, now: Now, night: Date?, project_id: Tex
   shown =
     db.dark_hours.all().from(hours.at(first, 0)).through(hours.at(last, hours.per_night - 1)).keys()
   dark_hours = shown.map(hour => describe(db, now, contenders, viewpoint, hour))
-  Calendar { now, week, chosen, projects, dark_hours }
+  movable = if chosen is some(project) { movable_hours(db, now, project) } else { [] }
+  Calendar { now, week, chosen, movable, projects, dark_hours }
+}
+
+fn movable_hours(db: State, now: Moment, project: Standing) -> List<Hour> {
+  if not project.is_mine or project.status is not :approved { return [] }
+  db.hours_held(project.id).filter(hour => not hours.has_begun(hour, now))
 }
 
 data Viewpoint { id: Text, window: Set<Hour> }

@@ -2,7 +2,6 @@
 import server/scenarios { anonymous, kill, start, wait }
 import ../share/hours { Hour, march, span }
 import ./allotments { cutting }
-import ./darkness
 import ./history
 import ./main { play }
 import ./observatory { Observatory, moving, refusal, releasing, reserving, set_up }

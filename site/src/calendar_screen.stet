@@ -12,6 +12,7 @@ import ../../src/history
 import ./history_views { NewsBanner }
 import ./hour_panel { HourPanel }
 import ./layout { Shell }
+import ./move_dialog { Move, MoveDialog }
 import ./plan_panels { ChosenPanel, InvitationPanel, MarginsPanel }
 import ./week_grid { Legend, WeekGrid }
 import ./week_strip { WeekStrip }
@@ -23,6 +24,7 @@ view CalendarScreen(edit night: Date? = none, edit project: Text? = none) at "/"
   live this_week =
     @shown.dark_hours.filter(dark => hours.night_of(dark.hour).monday() == @shown.week)
   var selected: Hour? = none
+  var move: Move? = none
 
   fn move_by(days: Int) { @night = weeks.shifted(@night else @shown.week, days) }
 
@@ -67,6 +69,7 @@ view CalendarScreen(edit night: Date? = none, edit project: Text? = none) at "/"
           calendar={@shown}
           dark={dark}
           is_scheduler={@is_scheduler}
+          on.move={@move = value}
           on.close={@selected = none}
         />
       }
@@ -75,6 +78,7 @@ view CalendarScreen(edit night: Date? = none, edit project: Text? = none) at "/"
       if not @shown.projects.any(it => it.is_mine) { <InvitationPanel/> }
     </aside>
   </div>
+  if @move is some(move) { <MoveDialog move={move} on.close={@move = none}/> }
 }
 
 view ProjectChooser(shown: Calendar, on.choose: Text) {

@@ -1,15 +1,23 @@
-// All about one dark hour, with the buttons to reserve it or free it.
+// All about one dark hour, with the buttons to reserve it, move an hour to it or free it.
 import icons
 import icons { Icon }
+import ../../share/hours { Hour }
 import ../../share/labels
 import ../../src/calendar { Calendar, DarkHour, Prospect }
 import ../../src/reservations
 import ../../src/standing { Standing }
 import ./freeing { FreeingButtons }
+import ./move_dialog { Move }
 import ./project_parts { Dot, SpareBadge }
 import ./week_grid { holder_of }
 
-pub view HourPanel(calendar: Calendar, dark: DarkHour, is_scheduler: Bool, on.close) {
+pub view HourPanel(
+  calendar: Calendar,
+  dark: DarkHour,
+  is_scheduler: Bool,
+  on.move: Move,
+  on.close,
+) {
   <section class="card stack hour-panel" aria-label="Selected hour" tabindex="-1" autofocus>
     <div class="row">
       <h3>{labels.run([dark.hour])}</h3>
@@ -36,6 +44,14 @@ pub view HourPanel(calendar: Calendar, dark: DarkHour, is_scheduler: Bool, on.cl
       </div>
     } else {
       <FreeHour dark={dark} chosen={calendar.chosen}/>
+      if calendar.chosen is some(project) and not calendar.movable.is_empty() {
+        <MoveButton
+          dark={dark}
+          project={project}
+          movable={calendar.movable}
+          on.move={on.move(value)}
+        />
+      }
     }
   </section>
 }
@@ -57,9 +73,7 @@ view FreeHour(dark: DarkHour, chosen: Standing?) {
     if project.status is not :approved {
       <small class="muted">"{project.target} can't reserve hours until it's approved."</small>
     } else if project.still_needed == 0 {
-      <small class="muted">
-        "{project.target} has all its hours. To move one here, give it back first."
-      </small>
+      <small class="muted">"{project.target} has all its hours."</small>
     } else {
       <button
         class="primary"
@@ -68,6 +82,27 @@ view FreeHour(dark: DarkHour, chosen: Standing?) {
         "Reserve for {project.target}"
       </button>
     }
+  }
+}
+
+// An hour that others depend on is offered too, since the old one may make up for it.
+view MoveButton(dark: DarkHour, project: Standing, movable: List<Hour>, on.move: Move) {
+  if dark.prospect is :protected | :standoff {
+    <small class="muted">
+      "You can still trade for it, if the hour that you give up leaves the others enough."
+    </small>
+  }
+  if dark.prospect is :clear | :shared | :protected | :standoff {
+    <button
+      on.click={on.move(Move {
+        project_id: project.id,
+        target: project.target,
+        movable,
+        to: dark.hour,
+      })}
+    >
+      "Move an hour here"
+    </button>
   }
 }
 
