@@ -3,13 +3,13 @@ import calls { Edit, Seen }
 import sim
 import tasks
 import server/scenarios { Call, Reply, TestClient, set_disk_fault, wait }
-import ../share/hours { Hour, span }
+import ../share/hours { Hour, march, span }
 import ./account { joined, signed_in }
 import ./allotments { cutting }
 import ./darkness
 import ./history
 import ./main { play }
-import ./observatory { Observatory, releasing, reserving, set_up }
+import ./observatory { Observatory, moving, releasing, reserving, set_up }
 import ./plans { Season, applying, oversubscribe }
 import ./progress
 import ./project { Status }
@@ -149,6 +149,35 @@ test "a reservation races a call that would rule it out, and one wins" (_order: 
     (taken, other) = race(ann.new_call(reserving(crab, 22, 23)), rival)
     expect [taken.status(), other.status()].sorted() == [200, 400]
     expect hours_of_crab(site) == span(2, 21, if taken.status() == 200 { 23 } else { 22 })
+  })
+}
+
+type MoveClash =
+  | old_hour_released
+  | old_hour_moved
+  | new_hour_taken
+  | new_hour_lost
+  | last_spare_taken
+
+test "a move races a call that would rule it out, and one wins" (_order: sim.Seed) {
+  clash = each(MoveClash.all)
+  play(() => {
+    site = set_up()
+    Observatory { sam, ann, bo, crab, vela } = site
+    ann.send(reserving(crab, 20, 21))
+    (rival, left_if_beaten): (Call, List<Hour>) = match clash {
+      :old_hour_released => (sam.new_call(releasing(crab, 20, 21)), [])
+      :old_hour_moved => (ann.new_call(moving(crab, 20, 1)), [march(2, 1)])
+      :new_hour_taken => (bo.new_call(reserving(vela, 22, 23)), [march(2, 20)])
+      :new_hour_lost =>
+        (sam.new_call(Server.darkness.mark(removing(span(2, 22, 23)))), [march(2, 20)])
+      :last_spare_taken => (ann.new_call(reserving(crab, 23, 0)), [march(2, 20), march(2, 23)])
+    }
+
+    (moved, other) = race(ann.new_call(moving(crab, 20, 22)), rival)
+    expect [moved.status(), other.status()].sorted() == [200, 400]
+    expect hours_of_crab(site)
+      == if moved.status() == 200 { span(2, 22, 23) } else { left_if_beaten }
   })
 }
 

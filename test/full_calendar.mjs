@@ -1,7 +1,7 @@
 #!/usr/bin/env node
 // Runs the built server at the calendar's full size: two years in which every hour is dark, and 40
 // projects that could use all of them. One of those is granted the largest total there is, and
-// reserves it as suggested.
+// reserves it as suggested. It then moves one of those hours.
 // Strangers then join and leave 700 proposals of that size, which mustn't stop anyone's work.
 // Last, the calendar is oversubscribed, and a plan shares it out.
 import assert from "node:assert/strict";
@@ -89,7 +89,12 @@ async function fillCalendar() {
   assert.equal(overview.shortfall.missing, 39 * 200 - overview.free);
   assert.equal(overview.shortfall.missing, shortfall.missing);
 
-  await call("reservations/give_back", { id, freed: wanted });
+  const [from, to] = [wanted[0], hours.findLast((hour) => !wanted.includes(hour))];
+  await call("reservations/move", { id, from, to });
+  const { movable } = await call("calendar/show", { night: null, project_id: id });
+  assert.deepEqual(movable, [...wanted.slice(1), to].sort((a, b) => a - b));
+
+  await call("reservations/give_back", { id, freed: movable });
   const calendar = await call("calendar/show", { night: null, project_id: id });
   assert.equal(calendar.dark_hours.at(-1).rivals.length, 39);
 }
