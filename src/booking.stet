@@ -68,11 +68,62 @@ pub fn book(edit db: State, id: Str, taker: Project, wanted: Set<Hour>, now: Mom
 // judged with the old one free, so after a failure the caller has to discard `db`, as a mutation
 // does.
 pub fn move(edit db: State, id: Str, mover: Project, from: Hour, to: Hour, now: Moment) {
+  // As with `book`, this says exactly what's accepted.
+  claim succeeds
+    == (mover.status is :approved
+      and (old db).reservations.row(from)?.project_id == id
+      and now < hours.start_of(from)
+      and (old db).is_free(to, now)
+      and mover.window.has(to)
+      and is_fair_trade(old db, id, from, to, now))
+
+  // The project trades just these hours, and nothing else changes.
+  claim identical(db, State { ..old db, reservations: db.reservations })
+  claim if succeeds { is_trade(old db, db, id, from, to) }
+  claim if succeeds {
+    db.held(id) == (old db).held(id) and db.held(id) <= mover.total
+  }
+
+  // The harm that must never happen is that a project could finish before, and now can't.
+  claim every other_id, other in db.projects.contents() {
+    if succeeds
+        and other_id != id
+        and other.status is :approved
+        and (old db).spare(other_id, other, now) >= 0 {
+      db.spare(other_id, other, now) >= 0
+    }
+  }
+
+  // Whoever could have used the new hour can still finish.
+  claim every other_id, other in db.projects.contents() {
+    if succeeds and other_id != id and other.status is :approved and other.window.has(to) {
+      db.spare(other_id, other, now) >= 0
+    }
+  }
+
+  if mover.status is not :approved { fail Obstacle.not_approved }
   if db.reservations.get(from)?.project_id != id { fail Obstacle.not_held(from) }
   if hours.has_begun(from, now) { fail Obstacle.begun(from) }
-  if to == from { fail Obstacle.taken(to) }
-  free(edit db, Set.of([from]))
-  book(edit db, id, mover, Set.of([to]), now)
+  if db.held(id) > mover.total { panic("no project is saved with more hours than its total") }
+  wanted = Set.of([to])
+  check_available(db, mover, wanted, now)
+  db.reservations.remove(from)
+  prove db.reservation_count(id) == (old db).reservation_count(id) - 1
+  prove every other: Project {
+    usable_without(db, other, wanted, now) == usable_after_trade(old db, other, from, to, now)
+  }
+
+  prove every other_id: Text {
+    other_id == id or db.reservation_count(other_id) == (old db).reservation_count(other_id)
+  }
+
+  prove every other: Project { other.window.has_any(wanted) == other.window.has(to) }
+  check_fair(db, id, wanted, now)
+  db.reservations.insert(to, Reservation { project_id: id })
+  prove db.reservation_count(id) == (old db).reservation_count(id)
+  prove every other: Project {
+    db.usable(other, now) == usable_after_trade(old db, other, from, to, now)
+  }
 }
 
 fn assign(edit db: State, id: Str, wanted: Set<Hour>) {
@@ -125,6 +176,35 @@ spec fn is_fair(db: State, id: Str, wanted: Set<Hour>, now: Moment) -> Bool {
       usable_without(db, other, wanted, now) >= other.total - db.held(other_id)
     }
   }
+}
+
+spec fn is_fair_trade(db: State, id: Str, from: Hour, to: Hour, now: Moment) -> Bool {
+  every other_id, other in db.projects.contents() {
+    if other_id != id and other.status is :approved and other.window.has(to) {
+      usable_after_trade(db, other, from, to, now)
+        >= other.total - min(db.reservation_count(other_id), 1 << 50)
+    }
+  }
+}
+
+spec fn usable_after_trade(db: State, other: Project, from: Hour, to: Hour, now: Moment) -> Int {
+  other.window.count(hour => if hour == from {
+    db.dark_hours.has(from)
+  } else {
+    hour != to and db.is_free(hour, now)
+  })
+}
+
+// Whether the project has a free hour in place of one that it held, and every other hour is as it
+// was.
+pub spec fn is_trade(before: State, after: State, id: Str, from: Hour, to: Hour) -> Bool {
+  before.reservations.row(from)?.project_id == id
+    and before.reservations.row(to) is none
+    and after.reservations.row(from) is none
+    and after.reservations.row(to)?.project_id == id
+    and every hour: Hour {
+      hour == from or hour == to or after.reservations.row(hour) == before.reservations.row(hour)
+    }
 }
 
 fn check_available(db: State, taker: Project, wanted: Set<Hour>, now: Moment) {

@@ -26,12 +26,19 @@ export mutation reserve(user: User, edit db: State, edit tx: Tx, id: Text, wante
 }
 
 export mutation move(user: User, edit db: State, edit tx: Tx, id: Text, from: Hour, to: Hour) {
+  // The rules would let a scheduler free any hour, and anyone take or give back several.
+  claim if succeeds { (old db).projects.row(id)?.owner_id == user.id }
+  claim if succeeds { booking.is_trade(old db, db, id, from, to) }
+  claim if succeeds { db.held(id) == (old db).held(id) }
+
   mover = access.own_project(db, user, id)
   deed = "moved an hour from {labels.hour(from)} to {labels.hour(to)}"
   history.record(edit db, edit tx, id, mover, deed)
   booking.move(edit db, id, mover, from, to, tx.now) catch obstacle {
     fail calls.invalid(explain(obstacle, mover))
   }
+
+  proof state.move_is_fair(old db, db, id, to, tx.now)
 }
 
 fn explain(obstacle: Obstacle, taker: Project) -> Text {

@@ -158,6 +158,24 @@ pub proof fn booking_is_fair(before: State, after: State, id: Str, wanted: Set<H
   claim leaves_nobody_short(before, after, now)
 }
 
+// The same, for what `booking.move` claims.
+pub proof fn move_is_fair(before: State, after: State, id: Str, to: Hour, now: Moment) {
+  require after.reservations.row(to)?.project_id == id
+  require every hour: Hour {
+    hour == to
+      or after.reservations.row(hour) is none
+      or after.reservations.row(hour) == before.reservations.row(hour)
+  }
+
+  require every other_id, other in after.projects.contents() {
+    if other_id != id and other.status is :approved and other.window.has(to) {
+      after.spare(other_id, other, now) >= 0
+    }
+  }
+
+  claim leaves_nobody_short(before, after, now)
+}
+
 fn marks_are_in_range(before: State, after: State, now: Moment) -> Bool {
   for_darkness =
     after.dark_hours.all_changes(before.dark_hours, (hour, _, _) => hours.can_be_marked(hour, now))
