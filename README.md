@@ -2,7 +2,7 @@
 
 The observing calendar of a gamma-ray telescope in Namibia. It steers flexible projects away from the few moonless hours that another project depends on.
 
-- **Astronomers** propose a project, and mark when its target is high enough, by hand or from its coordinates. Each free hour on the calendar shows who else could use it, and what they have to spare. The app suggests the hours that others will miss least, and never one that adds to what the projects lack between them. It refuses any that would leave another approved project short. Once a project is approved, a higher total is only a request.
+- **Astronomers** propose a project, and mark when its target is high enough, by hand or from its coordinates. Each free hour on the calendar shows who else could use it, and what they have to spare. The app suggests the hours that others will miss least, and never one that adds to what the projects lack between them. It refuses any that would leave another approved project short. A reserved hour can be moved to a free one in one step, so a refusal loses nothing. Once a project is approved, a higher total is only a request.
 - **Schedulers** enter the dark hours, by hand or from the built-in almanac. They approve projects and grant their requests, in whole or in part, and are told how many hours fit. They follow progress, cut totals and release reservations. When the projects can't all finish, they're warned, and offered a plan that shares out the hours.
 
 NOTES.md has the rules.
@@ -38,6 +38,15 @@ Anyone can join as an astronomer, with a code that's mailed to them, unless shar
 
 A server that refused everything would keep those rules. So it's also proved that the function that books hours accepts every request that the rules for reserving allow, and books just the hours that it's given.
 
+These are proved of a move.
+
+- Only the project's astronomer makes one, even if the caller is a scheduler.
+- It frees the old hour and reserves the new one. It changes neither how many hours the project holds nor any other reservation.
+- The function that makes it accepts just these moves: an approved project holds the old hour, which hasn't begun, and the new one is usable by it. Each other approved project with the new hour in its window must then have enough, counting the old one.
+- No other approved project that had enough usable hours is left with too few.
+
+That a refused move changes nothing rests on the store, which discards a mutation that fails. It's only tested.
+
 These are proved of the mutations that set a total, even for a scheduler's own project.
 
 - Editing an approved or held project never raises its total, and nor does any change of status.
@@ -59,6 +68,7 @@ No proof covers time or memory.
 
 - What those proofs take as given: the instant at which an hour begins, which roles are schedulers, and that the limits on proposals are set to 20, 40 and 1,000, and which proposals they count. The counts of usable and needed hours are compared with a plain model.
 - That the other mutations accept what they should, that the calendar ends exactly with the 730th night, and what a history entry says.
+- Which hours the calendar offers to move, their order, and why a move is said to be refused. Moves are also compared with that plain model.
 - That nobody approves a proposal that has changed since they read it.
 - That a request has the figure that was typed, and what replaces it, ends it or leaves it waiting.
 - Who could use each hour, and that the suggestions can be reserved, against that plain model. The warning that projects can't all finish is compared with a search of every group.
@@ -68,10 +78,10 @@ No proof covers time or memory.
 - That no other part of any reply tells other astronomers what's in a proposal that was never approved, a science case, a history or a request, or anyone's email address. They can tell roughly how many proposals there have been. A project that was once approved stays public, even if it's withdrawn, edited and proposed again.
 - That a visitor learns nothing of the calendar, and who may invite, disable or promote whom.
 - That an invitation ends when its latest sender is disabled or demoted, against a plain model.
-- Races between reservations, and between one and an approval, a grant, a lower total, a cut, a plan, a narrower window or lost darkness. Also those between two plans, between a grant and a change to its request, and between an invitation and its sender's removal. Each is run with 128 seeds, which vary the order.
+- Races between reservations, and between one and an approval, a grant, a lower total, a cut, a plan, a narrower window or lost darkness. Also those between a move and whatever would rule it out, between two plans, between a grant and a change to its request, and between an invitation and its sender's removal. Each is run with 128 seeds, which vary the order.
 - That generated requests get no 500.
 - The almanac, against published positions and eclipses. It's good to a few minutes.
-- The whole page, and old screens, lost replies, crashes and restarts.
+- The whole page, and old screens, lost replies, crashes and restarts. The plan's table is measured in Chromium, from 390 to 1,920 pixels wide.
 - A full calendar, with two years of darkness, and 40 approved projects and 700 proposals that want all of it, on the built server. The slowest call took about half a second, and suggestions have to take under one. So do showing and applying a plan, once that calendar is oversubscribed.
 
 Run `stet prove --thorough`, and then `stet test --thorough --scripts`. After changing a saved type, run `stet accept`.
@@ -86,9 +96,9 @@ Strangers can open any number of accounts, and thousands of proposals would slow
 
 ## Reading the code
 
-Start with src/state.stet, which has the data and the rules, and src/booking.stet, which decides on a reservation. src/access.stet says who may see and do what, and src/privacy.stet proves that a hidden project seems not to exist. src/suggestions.stet picks hours, and asks src/sharing.stet which ones the other projects can do without. src/allotments.stet gives a project fewer hours, and src/plans.stet applies the totals that src/rationing.stet works out. site/src/ is the page, and share/ has the calendar and the almanac. Most scenes begin in the observatory that src/observatory.tests draws.
+Start with src/state.stet, which has the data and the rules, and src/booking.stet, which decides on a reservation or a move. src/access.stet says who may see and do what, and src/privacy.stet proves that a hidden project seems not to exist. src/suggestions.stet picks hours, and asks src/sharing.stet which ones the other projects can do without. src/allotments.stet gives a project fewer hours, and src/plans.stet applies the totals that src/rationing.stet works out. site/src/ is the page, and share/ has the calendar and the almanac. Most scenes begin in the observatory that src/observatory.tests draws.
 
-The page uses Stet's look, icons, avatar, data_table, dialog, toasts, tooltips and relative_time. The calendar and the editor for hours don't use data_table or its grid. Those show records with fields to sort and type in, and these are pictures of time, whose cells are picked or painted.
+The page uses Stet's look, icons, avatar, data_table, dialog, toasts, tooltips and relative_time. The calendar and the editor for hours don't use data_table or its grid. Those show records with fields to sort and type in, and these are pictures of time, whose cells are picked or painted. The hour to move is chosen from a plain select, and not a combobox, since people find it by its place in time and have no name to type. That's tested with 4,380 hours.
 
 ## Putting it online
 
