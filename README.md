@@ -17,59 +17,71 @@ Anyone can join as an astronomer, with a code that's mailed to them, unless shar
 
 ## What's proved
 
-`stet prove` shows that no mutation can break these rules, if Stet's store works as it says. They're also checked at every save.
+`stet prove` shows the following, if Stet's store works as it says. No proof covers the page, time or memory.
 
-- Nobody takes an hour that leaves another approved project with fewer usable hours than it still needs.
+### Whatever is saved
+
+No change can break these rules. They're also checked at every save.
+
+- Nobody takes an hour that leaves another approved project with fewer usable hours than it still needs. Each project is judged alone, so several can still end up short between them.
 - A reserved hour is dark and inside its project's window, and no project holds more hours than its total.
 - An hour is only reserved before it begins, for an approved project, by that project's astronomer.
 - An hour is only freed by a scheduler, or by its astronomer before it begins.
 - Dark hours and windows never change for an hour that has begun, or one that's 731 days or more away.
-- Only a scheduler changes the dark hours, or approves, declines or holds a project. Only its astronomer changes its title, target, window or science case, asks for a higher total, withdraws it or brings it back. Nobody else but a scheduler changes its total. A scheduler can refuse its request, but any total that they give it leaves the same figure asked for.
+- Only a scheduler changes the dark hours, or approves, declines or holds a project.
+- Only a project's astronomer changes its title, target, window or science case, asks for a higher total, withdraws it or proposes it again.
+- Only its astronomer or a scheduler changes its total. A scheduler can refuse someone's request for more hours, but can't change how many they asked for.
 - While a project is approved or on hold, only a scheduler raises its total, and never above its request.
 - A project becomes public when a scheduler first approves it, and in no other way.
 - No astronomer comes to have over 20 proposals waiting, whether they're new or proposed again. Nor can they add a new one while 40 of theirs that were never approved are waiting or withdrawn.
-- Once a project that was never approved has 1,000 entries in its history, an astronomer can only withdraw it.
-- Each change to a project raises its revision, which is what a verdict is checked against.
 - Nobody but a scheduler sets another person's name.
-- Only a scheduler records or removes an invitation's sender, and the sender that they record is themselves. Ending the invitations of someone who's disabled or demoted is only tested.
-- A science case or a history entry is saved under its project's astronomer.
-- Each change to a project or its reservations adds to its history, which is never rewritten.
-- An astronomer gets a notice of each entry that someone else adds to their project's history. Nobody else gets it, or can dismiss it.
+- Only a scheduler records or erases who sent an invitation, and they can't record it as someone else's.
+- A science case or a history entry is saved as belonging to its project's astronomer, and a history is never rewritten.
+- When someone else adds to a project's history, a notice is saved for its astronomer alone, and nobody else can dismiss it.
 
-A server that refused everything would keep those rules. So it's also proved that the function that books hours accepts every request that the rules for reserving allow, and books just the hours that it's given.
+The next three are proved of every change but one, which is an edit to the science case alone.
 
-These are proved of a move.
+- Each change to a project or its reservations adds to its history.
+- Each change to a project gives it a higher version number, which is how a decision from an old screen is noticed.
+- Once a project that was never approved has 1,000 entries in its history, an astronomer can only withdraw it.
 
-- Only the project's astronomer makes one, even if the caller is a scheduler.
-- It frees the old hour and reserves the new one. It changes neither how many hours the project holds nor any other reservation.
-- The function that makes it accepts just these moves: an approved project holds the old hour, which hasn't begun, and the new one is usable by it. Each other approved project with the new hour in its window must then have enough, counting the old one.
-- No other approved project that had enough usable hours is left with too few.
+### Reserving and moving
 
-That a refused move changes nothing rests on the store, which discards a mutation that fails. It's only tested.
+A server that refused everything would keep all those rules. So the code that judges a reservation or a move is also proved to accept exactly what it should. That the server passes each one on to that code is only tested.
 
-These are proved of the mutations that set a total, even for a scheduler's own project.
+- A reservation is accepted whenever the rules for reserving allow it, and books just the hours that were asked for.
+- A move is accepted just when the project is approved, it holds the old hour, that hour hasn't begun, and the new one is usable by it. Each other approved project with the new hour in its window must also be left enough, once the old hour is free.
+- Only the project's astronomer moves its hours. A scheduler can't move anyone else's.
+- A move frees the old hour and reserves the new one. It changes neither how many hours the project holds nor any other reservation.
+- No reservation or move leaves another approved project with too few usable hours if it had enough.
+
+That a refused move changes nothing is only tested. It rests on the store, which discards a change that fails.
+
+### Totals
+
+These hold even for a scheduler's own project.
 
 - Editing an approved or held project never raises its total, and nor does any change of status.
 - An approval, a grant or a cut gives just the total that the scheduler chose, and the hours that it holds back stay asked for.
-- A request is only granted or refused, and a total only cut by hand, at the revision that the scheduler names.
-- Applying a plan frees no reservation, raises no total, leaves the same figures asked for, and only changes the projects whose cuts or holds were shown. Its figures are only tested.
+- Granting a request, refusing one or cutting a total by hand fails unless the project is still at the version that the scheduler's page sent. For an approval, that's only tested.
+- Applying a plan frees no reservation, raises no total, and leaves any hours that it takes off a total still asked for. It only changes projects that the scheduler's plan listed for a cut or a hold. Its figures are only tested.
 
-These are proved of what people are shown. The first covers any code, and the others cover only today's queries.
+### Who sees what
+
+These are about what the server sends. The first covers any code, and the others cover only today's queries.
 
 - A saved science case or history entry can only be opened for its project's astronomer or a scheduler.
-- The lists of projects on the calendar and the Projects screen have only public ones and the reader's own, unless they're a scheduler. Only approved projects are counted as competing for an hour.
-- Those lists, and a project's report, only show its request to its astronomer or a scheduler.
-- Asking for a hidden project's report, details, request, window, history or suggestions gets the same refusal as asking for one that doesn't exist.
-- A project's report only has its choices of status for its astronomer or a scheduler.
-
-No proof covers time or memory.
+- The calendar and the Projects screen list only public projects and the reader's own, unless they're a scheduler. Only approved projects are counted as competing for an hour.
+- Those lists, and a project's own screen, only show its request to its astronomer or a scheduler. Only they are offered a change of its status.
+- Asking for a hidden project's screen, details, request, window, history or suggestions gets the same refusal as asking for one that doesn't exist.
 
 ## What's only tested
 
 - What those proofs take as given: the instant at which an hour begins, which roles are schedulers, and that the limits on proposals are set to 20, 40 and 1,000, and which proposals they count. The counts of usable and needed hours are compared with a plain model.
-- That the other mutations accept what they should, that the calendar ends exactly with the 730th night, and what a history entry says.
+- That the server accepts each change that it should, that the calendar ends exactly with the 730th night, and what a history entry says.
 - Which hours the calendar offers to move, their order, and why a move is said to be refused. Moves are also compared with that plain model.
 - That nobody approves a proposal that has changed since they read it.
+- That an edit to the science case alone goes in the history, and stops an approval from an old screen.
 - That a request has the figure that was typed, and what replaces it, ends it or leaves it waiting.
 - Who could use each hour, and that the suggestions can be reserved, against that plain model. The warning that projects can't all finish is compared with a search of every group.
 - That suggestions never raise the warning's figure, and which hours are suggested. They're compared with a model that tries every hour at every turn, on 2,000 tight calendars.
