@@ -6,7 +6,7 @@ import ./main { play }
 import ./observatory { Observatory, refusal, reserving, set_up }
 import ./proposals { adding, removing }
 
-fn saved_hours(scheduler: TestClient) -> List<Hour> {
+pub fn saved_hours(scheduler: TestClient) -> List<Hour> {
   scheduler.send(Server.darkness.sheet()).marked.keys()
 }
 
