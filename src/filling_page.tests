@@ -4,13 +4,16 @@ import calls { Edit }
 import test_tabs { BrowserTab, css }
 import server/scenarios { TestClient, wait }
 import ../share/hours { Hour, march, span }
+import ../share/labels
 import ../share/sky { Position }
+import ./account { joined, signed_in }
 import ./darkness { saved_hours }
 import ./main { play }
 import ./moves { held }
-import ./observatory { Observatory, moving, reserving, set_up }
-import ./proposals { Details, proposed }
+import ./observatory { moving, releasing, reserving, set_up }
+import ./proposals { Details, adding, proposed }
 import ./reviews { decide }
+import ./reservations
 
 with scenarios, test_tabs
 
@@ -91,5 +94,80 @@ test "the almanac's Fill in names a reserved hour in which the Moon is up" {
     tab.click("Save")
     expect saved_hours(site.sam) == span(2, 21, 2) + span(2, 3, 4)
     expect held(site, site.crab) == [march(2, 3)]
+  })
+}
+
+type Editor = window | almanac
+type Day = Int where 2 <= it <= 4
+type Offset = Int where 0 <= it < 36
+
+// This doesn't work out the sky. It sees what the same press clears while nothing is reserved.
+test "Fill in names just the reserved hours to come that it would otherwise have cleared" (
+  days: (Day, Day),
+  offsets: [Offset; 12],
+) {
+  set_time_limit(2m)
+  play(() => {
+    (sam, ann) = (signed_in("admin"), joined("ann"))
+    nights = [2, 3, 4].flat_map(day => span(day, 19, 7))
+    sam.send(Server.darkness.mark(adding(nights)))
+    m87 = proposed(ann, "M87", 12, nights)
+    decide(sam, m87, :approved)
+    set_position(ann, m87, virgo_a)
+    tab = match each(Editor.all) {
+      :window => open_window(ann, m87)
+      :almanac => sam.open_tab("/dark-hours")
+    }
+
+    (first, last) = ("2027-03-0{min(days.0, days.1)}", "2027-03-0{max(days.0, days.1)}")
+    fill(tab, first, last)
+    cleared = nights.filter(hour => not is_marked(tab, hour))
+    tab.click("Discard")
+
+    reserved = Set.of(offsets.map(offset => nights[offset]))
+    ann.send(Server.reservations.reserve(m87, reserved))
+    wait(5s)
+    fill(tab, first, last)
+    expect named(tab) == cleared.filter(hour => reserved.has(hour)).map(labels.hour)
+    expect reserved.all(hour => is_marked(tab, hour))
+  })
+}
+
+fn is_marked(tab: BrowserTab, hour: Hour) -> Bool {
+  tab.attribute(css("#hour-{hour}"), "aria-pressed") == "true"
+}
+
+test "an hour stays named while other nights are filled in, until it begins or is freed" {
+  play(() => {
+    site = set_up()
+    site.sam.send(Server.darkness.mark(adding(span(2, 19, 20))))
+    site.ann.send(reserving(site.crab, 19, 21))
+    site.ann.send(reserving(site.crab, 3, 4))
+    wait(31h + 58m)  // It's two minutes before 19:00.
+    tab = site.sam.open_tab("/dark-hours")
+    fill_tuesday(tab)
+    fill(tab, "2027-03-03", "2027-03-03")
+    expect named(tab) == [19, 20, 3].map(oclock => labels.hour(march(2, oclock)))
+
+    wait(4m)
+    site.sam.send(releasing(site.crab, 20, 21))
+    wait(5s)
+    expect named(tab) == ["Tue 2 Mar 2027, 03:00"]
+    fill_tuesday(tab)
+    expect named(tab) == ["Tue 2 Mar 2027, 03:00"]
+  })
+}
+
+test "Fill in keeps and names an hour that was reserved since it last cleared it" {
+  play(() => {
+    site = set_up()
+    tab = site.sam.open_tab("/dark-hours")
+    fill_tuesday(tab)
+    site.ann.send(reserving(site.crab, 3, 4))
+    wait(5s)
+    fill_tuesday(tab)
+    expect named(tab) == ["Tue 2 Mar 2027, 03:00"]
+    tab.click("Save")
+    expect saved_hours(site.sam) == span(2, 21, 2) + span(2, 3, 4)
   })
 }
