@@ -24,6 +24,10 @@ There are none.
 - An hour that has begun can't be reserved, moved or given back. Only a scheduler can release it.
 - Only a project's astronomer or a scheduler can free its hours.
 
+### "Fill in"
+
+- It never keeps an unsuitable reservation without saying so.
+
 ### Who may see and do what
 
 - **A visitor** can sign in or create an account, and sees nothing else.
@@ -60,6 +64,11 @@ There are none.
 - The almanac calls an hour dark if the Sun is 18° below the horizon and the Moon is down for all of it, at 23.27° S, 16.50° E. It only fills in a form, and what people save is what counts.
 - Disabling someone, or lowering their role, withdraws each of their invitations that hasn't been accepted, and undoing that doesn't bring those back. One that was sent again belongs to its latest sender. Accepted invitations stay, and so do those that have no recorded sender.
 - Disabling an astronomer leaves their projects as they are. A scheduler can put those on hold and release their hours.
+
+### Filling in
+
+- "Fill in" names each reserved hour on its nights that hasn't begun and that it would otherwise have cleared, even if nothing else changes. It says why, and that the astronomer can move it or give it back, or that the scheduler can release it. The hour stays reserved and marked.
+- That warning stays after Save. An hour leaves it once it begins, is freed or is filled in again and suits. Discard ends it, and a new "Fill in" replaces it, or adds to it while there are unsaved changes.
 
 ### Moving an hour
 

@@ -5,6 +5,8 @@ The observing calendar of a gamma-ray telescope in Namibia. It steers flexible p
 - **Astronomers** propose a project, and mark when its target is high enough, by hand or from its coordinates. Each free hour on the calendar shows who else could use it, and what they have to spare. The app suggests the hours that others will miss least, and never one that adds to what the projects lack between them. It refuses any that would leave another approved project short. A reserved hour can be moved to a free one in one step, so a refusal loses nothing. Once a project is approved, a higher total is only a request.
 - **Schedulers** enter the dark hours, by hand or from the built-in almanac. They approve projects and grant their requests, in whole or in part, and are told how many hours fit. They follow progress, cut totals and release reservations. When the projects can't all finish, they're warned, and offered a plan that shares out the hours.
 
+"Fill in" names any reserved hour at which the target is too low, or that the almanac doesn't call dark. Only "Fill in" makes this check, so press it again after correcting a target's coordinates.
+
 NOTES.md has the rules.
 
 ## Starting it

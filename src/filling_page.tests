@@ -97,6 +97,31 @@ test "the almanac's Fill in names a reserved hour in which the Moon is up" {
   })
 }
 
+test "on a phone, the warning isn't hidden behind Save" {
+  set_time_limit(2m)
+  play(() => {
+    site = set_up()
+    site.ann.send(reserving(site.crab, 3, 4))
+    tab = site.sam.open_tab("/dark-hours")
+    tab.resize(320, each(568, 700))
+    fill_tuesday(tab)
+    warning = tab.bounding_box(css(".unsuitable"))
+    expect warning.y > 0.0 and warning.y + warning.height <= tab.bounding_box(css(".save-bar")).y
+  })
+}
+
+test "a project on hold is only told to give its hours back" {
+  play(() => {
+    site = set_up()
+    site.ann.send(reserving(site.crab, 3, 4))
+    set_position(site.ann, site.crab, crab_nebula)
+    decide(site.sam, site.crab, :on_hold)
+    tab = open_window(site.ann, site.crab)
+    fill_tuesday(tab)
+    expect tab.has_text(css(".unsuitable"), "You can give it back")
+  })
+}
+
 type Editor = window | almanac
 type Day = Int where 2 <= it <= 4
 type Offset = Int where 0 <= it < 36

@@ -24,6 +24,7 @@ view DarknessScreen() at "/dark-hours" in Shell {
   <SketchEditor
     sheet={@sheet}
     suits={hour => sky.is_dark(hour)}
+    warning={not_dark}
     fill_range={(@first_blank, weeks.shifted(@first_blank, weeks.nights_per_page - 1))}
     on.save={await Server.darkness.mark(value)}
   >
@@ -34,4 +35,9 @@ view DarknessScreen() at "/dark-hours" in Shell {
       </p>
     </hgroup>
   </SketchEditor>
+}
+
+fn not_dark(count: Int) -> Text {
+  (subject, them) = if count == 1 { ("It stays", "it") } else { ("They stay", "them") }
+  "The almanac has twilight or the Moon in {count.with_noun("reserved hour", "reserved hours")}. {subject} reserved and marked as dark. You can release {them} on the calendar, and then fill in again."
 }

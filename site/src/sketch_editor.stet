@@ -16,11 +16,13 @@ import ./sketch { Sketch }
 import ./sketch_grid { SketchGrid }
 
 // "Fill in" marks the hours that `suits`, and clears the rest. It first offers `fill_range`, and
-// `children` explains it.
+// `children` explains it. It can't clear a reserved hour, so it lists those under `warning`, which
+// is given their number.
 pub view SketchEditor(
   sheet: Sheet,
   backdrop: Set<Hour>? = none,
   suits: fn(Hour) -> Bool,
+  warning: fn(Int) -> Text,
   can_fill: Bool = true,
   fill_range: (Date, Date),
   children: view(),
@@ -29,6 +31,10 @@ pub view SketchEditor(
   var month = hours.tonight(sheet.now).year_month()
   var draft = Sketch {}
   var is_saving = false
+  var unsuitable = Set<Hour>()  // the hours that "Fill in" cleared, or would have
+  live kept = sheet.reserved.intersection(@unsuitable).keys().sorted().filter(hour => {
+    not hours.has_begun(hour, sheet.now) and @draft.is_marked(sheet, hour)
+  })
   live marks = @draft.marks(sheet)
   live has_changes = @marks.added.size + @marks.removed.size > 0
 
@@ -47,12 +53,22 @@ pub view SketchEditor(
 
   fn fill(first: Date, last: Date) {
     check_range(first, last, hours.tonight(sheet.now))
+
+    // An earlier press that hasn't been saved keeps its warning.
+    if not @has_changes { @unsuitable = Set() }
     for hour in first.through(last).flat_map(hours.of_night) {
-      @draft.set(sheet, hour, suits(hour))
+      is_suitable = suits(hour)
+      if is_suitable { @unsuitable.swap_remove(hour) } else { @unsuitable.add(hour) }
+      @draft.set(sheet, hour, is_suitable or sheet.reserved.has(hour))
     }
 
     @month = first.year_month()
     if not @has_changes { toasts.show("That leaves those nights as they are.") }
+  }
+
+  fn discard() {
+    @draft = Sketch {}
+    @unsuitable = Set()
   }
 
   fn save() {
@@ -74,6 +90,18 @@ pub view SketchEditor(
     <Field label="Last night" name="last" type="date" value={fill_range.1} required/>
     <button disabled={not can_fill}><Icon name={icons.sparkles}/>"Fill in"</button>
   </form>
+  if not @kept.is_empty() {
+    // The focus brings it into view, where a phone would have it behind the bar with Save.
+    <div class="alert warning unsuitable" role="alert" tabindex="-1" autofocus>
+      <Icon name={icons.triangle_alert}/>
+      <div>
+        <p>{warning(@kept.size)}</p>
+        <ul aria-label="Reserved hours that don't suit" tabindex="0">
+          for hour in @kept { <li>{labels.hour(hour)}</li> }
+        </ul>
+      </div>
+    </div>
+  }
   <div class="stack">
     <div class="row">
       <button
@@ -102,7 +130,7 @@ pub view SketchEditor(
       <p role="status">
         "{labels.count(@marks.added.size)} to add, and {@marks.removed.size} to remove"
       </p>
-      <button class="ghost end" on.click={@draft = Sketch {}}>"Discard"</button>
+      <button class="ghost end" on.click={discard()}>"Discard"</button>
       <button class="primary" on.click={await save()}>"Save"</button>
     </div>
   }

@@ -4,6 +4,7 @@ import ../../share/sky
 import ../../share/weeks
 import ../../src/progress
 import ../../src/proposals
+import ../../src/standing { Standing }
 import ./layout { Shell }
 import ./sketch_editor { SketchEditor }
 
@@ -34,6 +35,7 @@ view WindowScreen(id: Text) at "/projects/{id}/window" in Shell {
       hour => @report.position is some(target)
         and sky.stays_above(target, F64(@least_altitude), hour)
     }
+    warning={count => too_low(@project, count)}
     can_fill={@report.position is not none}
     fill_range={(@tonight, weeks.shifted(@tonight, nights_in_season))}
     on.save={await Server.proposals.mark_window(id, value)}
@@ -53,4 +55,12 @@ view WindowScreen(id: Text) at "/projects/{id}/window" in Shell {
       </select>
     </label>
   </SketchEditor>
+}
+
+fn too_low(project: Standing, count: Int) -> Text {
+  (subject, them) = if count == 1 { ("It stays", "it") } else { ("They stay", "them") }
+
+  // A project on hold can't move its hours.
+  moving = if project.status is :approved { "move {them} or " } else { "" }
+  "{project.target} is too low in {count.with_noun("reserved hour", "reserved hours")}. {subject} reserved and in the window. You can {moving}give {them} back on the calendar, and then fill in again."
 }
