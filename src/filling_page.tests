@@ -2,7 +2,7 @@
 // observatory.tests.
 import calls { Edit }
 import test_tabs { BrowserTab, css }
-import server/scenarios { TestClient, wait }
+import server/scenarios { TestClient, kill, start, wait }
 import ../share/hours { Hour, march, span }
 import ../share/labels
 import ../share/sky { Position }
@@ -11,6 +11,7 @@ import ./darkness { saved_hours }
 import ./main { play }
 import ./moves { held }
 import ./observatory { moving, releasing, reserving, set_up }
+import ./people { invited }
 import ./proposals { Details, adding, proposed }
 import ./reviews { decide }
 import ./reservations
@@ -194,5 +195,58 @@ test "Fill in keeps and names an hour that was reserved since it last cleared it
     expect named(tab) == ["Tue 2 Mar 2027, 03:00"]
     tab.click("Save")
     expect saved_hours(site.sam) == span(2, 21, 2) + span(2, 3, 4)
+  })
+}
+
+// ## Hours that were taken off
+
+// What the editor says that it left out, or "".
+fn left_out(tab: BrowserTab) -> Text {
+  Text(tab.texts(css(".left-out")).join("").cut_text(" that ").0)
+}
+
+test "Fill in leaves out the hours that another scheduler cleared, even after a restart" {
+  set_time_limit(2m)
+  play(() => {
+    sam = invited("sam", :scheduler).0
+    sams = sam.open_tab("/dark-hours")
+    fill(sams, "2027-03-01", "2027-04-25")
+    sams.click("Save")
+    sams.click("Next month")
+    for cell in ["Sat 24 Apr 2027, 20:00", "Sun 25 Apr 2027, 20:00", "Sun 25 Apr 2027, 21:00"] {
+      sams.click(cell)
+    }
+
+    expect sams.is_visible("0 hours to add, and 3 to remove")
+    sams.click("Save")
+    kill()
+    start([])
+
+    tab = signed_in("admin").open_tab("/dark-hours")
+    fill(tab, "2027-04-17", "2027-06-11")
+    expect tab.is_visible("245 hours to add, and 0 to remove")
+    expect left_out(tab) == "Left out 3 hours"
+    tab.click("Save")
+    dark = saved_hours(sam).map(labels.hour)
+    expect not dark.any(it => it.contains("24 Apr") or it.contains("25 Apr"))
+    expect dark.any(it => it.contains("11 Jun"))
+  })
+}
+
+test "Fill in leaves out an hour that a release took off, until it's marked by hand" {
+  play(() => {
+    site = set_up()
+    site.ann.send(reserving(site.crab, 21, 22))
+    site.sam.send(releasing(site.crab, 21, 22, is_lost: true))
+    tab = site.sam.open_tab("/dark-hours")
+    fill_tuesday(tab)
+    expect tab.is_visible("0 hours to add, and 3 to remove") and left_out(tab) == "Left out 1 hour"
+
+    tab.click("Tue 2 Mar 2027, 21:00")
+    if each(false, true) { fill_tuesday(tab) }
+    tab.click("Save")
+    expect saved_hours(site.sam) == span(2, 21, 2)
+    fill_tuesday(tab)
+    expect not tab.is_visible("Save") and left_out(tab) == ""
   })
 }
