@@ -12,7 +12,7 @@ import ./main { play }
 import ./moves { held }
 import ./observatory { moving, releasing, reserving, set_up }
 import ./people { invited }
-import ./proposals { Details, adding, proposed }
+import ./proposals { Details, adding, proposed, removing }
 import ./reviews { decide }
 import ./reservations
 
@@ -248,5 +248,99 @@ test "Fill in leaves out an hour that a release took off, until it's marked by h
     expect saved_hours(site.sam) == span(2, 21, 2)
     fill_tuesday(tab)
     expect not tab.is_visible("Save") and left_out(tab) == ""
+  })
+}
+
+type Oclock = Int where 21 <= it <= 23
+type Step = fill | clear(Oclock) | mark(Oclock) | release(Oclock, is_lost: Bool) | restart
+type Steps = List<Step> where it.size <= 10
+
+// The almanac calls Tuesday dark from 21:00 to 02:00.
+test "Fill in marks all that the almanac does, but for what was taken off and not put back" (
+  steps: Steps,
+) {
+  set_time_limit(2m)
+  play(() => {
+    (sam, ann) = (invited("sam", :scheduler).0, joined("ann"))
+    crab = proposed(ann, "Crab", 1, span(2, 21, 2))
+    decide(sam, crab, :approved)
+    tab = signed_in("admin").open_tab("/dark-hours")
+    var dark = Set<Hour>(), taken_off = Set<Hour>()
+    for step in steps + [Step.fill, :clear(22), :fill] {
+      match step {
+        :fill => {
+          wait(30s)
+          fill_tuesday(tab)
+          count = taken_off.size
+          expect left_out(tab) == if count == 0 { "" } else { "Left out {labels.count(count)}" }
+          if tab.is_visible("Save") { tab.click("Save") }
+          dark = Set.of(span(2, 21, 2)).difference(taken_off)
+        }
+        :clear(oclock) => {
+          sam.send(Server.darkness.mark(removing([march(2, oclock)])))
+          if dark.has(march(2, oclock)) { taken_off.add(march(2, oclock)) }
+          dark = dark.difference(taken_off)
+        }
+        :mark(oclock) => {
+          sam.send(Server.darkness.mark(adding([march(2, oclock)])))
+          dark.add(march(2, oclock))
+          taken_off = taken_off.difference(dark)
+        }
+        :release(oclock, is_lost) => if dark.has(march(2, oclock)) {
+          ann.send(reserving(crab, oclock, oclock + 1))
+          sam.send(releasing(crab, oclock, oclock + 1, is_lost: is_lost))
+          if is_lost { taken_off.add(march(2, oclock)) }
+          dark = dark.difference(taken_off)
+        }
+        :restart => {
+          kill()
+          start([])
+        }
+      }
+
+      expect saved_hours(sam) == dark.keys().sorted()
+    }
+  })
+}
+
+test "an hour that's taken off after Fill in stays off, whether or not the editor has heard" {
+  play(() => {
+    (sam, admin) = (invited("sam", :scheduler).0, signed_in("admin"))
+    tab = sam.open_tab("/dark-hours")
+    fill_tuesday(tab)
+    is_on_its_way = each(true, false)
+    tab.set_network(if is_on_its_way { :late_request(5s) } else { :offline })
+    if is_on_its_way { tab.click("Save") }
+    admin.send(Server.darkness.mark(adding(span(2, 22, 23))))
+    admin.send(Server.darkness.mark(removing(span(2, 22, 23))))
+    tab.set_network(:ok)
+    wait(1m)
+    if not is_on_its_way { tab.click("Save") }
+    expect saved_hours(sam) == span(2, 21, 22) + span(2, 23, 2)
+    expect not is_marked(tab, march(2, 22)) and not tab.is_visible("Save")
+  })
+}
+
+test "Fill in doesn't undo a clearing that's still to be saved" {
+  play(() => {
+    sam = set_up().sam
+    tab = sam.open_tab("/dark-hours")
+    tab.click("Tue 2 Mar 2027, 22:00")
+    fill_tuesday(tab)
+    expect tab.is_visible("0 hours to add, and 4 to remove") and left_out(tab) == "Left out 1 hour"
+    tab.click("Save")
+    expect saved_hours(sam) == span(2, 21, 22) + span(2, 23, 2)
+  })
+}
+
+test "a window remembers nothing of what was cleared, saved or not" {
+  play(() => {
+    site = set_up()
+    set_position(site.ann, site.crab, crab_nebula)
+    tab = open_window(site.ann, site.crab)
+    tab.click("Tue 2 Mar 2027, 20:00")
+    if each(true, false) { tab.click("Save") }
+    fill_tuesday(tab)
+    expect is_marked(tab, march(2, 20)) and left_out(tab) == ""
   })
 }

@@ -12,6 +12,21 @@ fn darkness_is_by_scheduler(before: State, after: State, tx: Tx) -> Bool {
   after.dark_hours.all_changes(before.dark_hours, (_, _, _) => roles.is_scheduler(tx.role))
 }
 
+fn taken_off_follows_darkness(before: State, after: State) -> Bool {
+  State { dark_hours, taken_off, .. } = after
+  dark_hours.all_changes(
+    before.dark_hours,
+    (hour, _, _) => taken_off.has(hour) != dark_hours.has(hour),
+  )
+    and taken_off.all_changes(before.taken_off, (hour, _, _) => {
+      if taken_off.has(hour) {
+        before.dark_hours.has(hour) and not dark_hours.has(hour)
+      } else {
+        dark_hours.has(hour)
+      }
+    })
+}
+
 // A project is never removed or handed over. All that a scheduler can do is change its status,
 // refuse its request, or change its total and leave the same figure asked for.
 fn edits_are_by_owner(before: State, after: State, tx: Tx) -> Bool {

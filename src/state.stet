@@ -67,6 +67,11 @@ pub type State {
   pub invitations: store.Table<Text, Invitation, store.InMemory, InvitationIndexes> = store.Table(),
 
   pub dark_hours: store.Table<Hour, ()> = store.Table(),
+
+  // The hours that a scheduler took off the dark hours, and that nobody has put back. Those that
+  // were taken off before this table was added aren't here.
+  pub taken_off: store.Table<Hour, ()> = store.Table(),
+
   // by id
   pub projects: store.Table<Text, Project, store.InMemory, ProjectIndexes> = store.Table(),
   pub science_cases: store.Table<Text, Private<ScienceCase>> = store.Table(),  // by project id
@@ -107,6 +112,7 @@ pub State is saved_state.Stored {
       names,
       invitations: _,
       dark_hours: _,
+      taken_off: _,
       projects: _,
       science_cases,
       reservations: _,
@@ -142,6 +148,12 @@ pub State is saved_state.Stored {
       darkness_is_by_scheduler(before, after, tx),
     )
     proved require kept_darkness
+
+    kept_taken_off = tx.keeps_rule(
+      "an hour that's taken off the dark hours is remembered until it's put back",
+      taken_off_follows_darkness(before, after),
+    )
+    proved require kept_taken_off
 
     kept_owners = tx.keeps_rule(
       "only its astronomer proposes or edits a project",

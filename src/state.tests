@@ -112,6 +112,28 @@ test "only a scheduler enters dark hours" {
   expect broken_by("ann", db => db.dark_hours.remove(march(1, 22))).contains("enters dark hours")
 }
 
+test "an hour that's taken off the dark hours is remembered until it's put back" {
+  rule = "an hour that's taken off the dark hours is remembered until it's put back"
+  hour = march(1, 22)
+  expect broken_by("sam", db => take_off(edit db, hour)) == ""
+  expect broken_by("sam", db => db.dark_hours.remove(hour)) == rule
+  expect broken_by(each("ann", "sam"), db => db.taken_off.put(each(hour, march(2, 22)), ())) == rule
+
+  var before = sample_state()
+  take_off(edit before, hour)
+  expect broken_in(before, "sam", db => db.dark_hours.put(hour, ())) == rule
+  expect broken_in(before, "sam", db => db.taken_off.remove(hour)) == rule
+  expect "" == broken_in(before, "sam", db => {
+    db.dark_hours.put(hour, ())
+    db.taken_off.remove(hour)
+  })
+}
+
+fn take_off(edit db: State, hour: Hour) {
+  db.dark_hours.remove(hour)
+  db.taken_off.put(hour, ())
+}
+
 test "only its astronomer proposes or edits a project" {
   rule = "only its astronomer proposes or edits a project"
   other = each("bo", "sam")
@@ -308,7 +330,7 @@ test "dark hours and windows only change from the next hour until 730 nights ahe
   expect broken_by("ann", db => db.projects.put("lmc", lmc)) == if_added
 
   (removed, if_removed) = each((march(1, 20), rule), (march(1, 21), ""))
-  expect broken_by("sam", db => db.dark_hours.remove(removed)) == if_removed
+  expect broken_by("sam", db => take_off(edit db, removed)) == if_removed
   expect broken_by("ann", db => change(edit db, "crab", it => it.window.swap_remove(removed)))
     == if_removed
 }
@@ -355,7 +377,7 @@ test "a notice stays until its astronomer dismisses it" {
 test "a reserved hour is dark" {
   rule = "a reserved hour is dark"
   expect broken_by("ann", db => force(edit db, "crab", [march(1, 4)])) == rule
-  expect broken_by("sam", db => db.dark_hours.remove(march(1, 3))) == rule
+  expect broken_by("sam", db => take_off(edit db, march(1, 3))) == rule
 }
 
 test "a reserved hour is inside its project's window" {
