@@ -2,7 +2,7 @@
 
 ## Open questions
 
-There are none.
+- Should the almanac also remember an hour that "Fill in" marked, and that a scheduler cleared again before saving? That was never a dark hour, so it isn't remembered, and a later "Fill in" of that night marks it.
 
 ## Rules that must always hold
 
@@ -26,6 +26,7 @@ There are none.
 
 ### "Fill in"
 
+- It never brings back a dark hour that a scheduler took off, however old the screen is, unless that was before such hours were remembered.
 - It never keeps an unsuitable reservation without saying so.
 
 ### Who may see and do what
@@ -69,6 +70,8 @@ There are none.
 
 - "Fill in" names each reserved hour on its nights that hasn't begun and that it would otherwise have cleared, even if nothing else changes. It says why, and that the astronomer can move it or give it back, or that the scheduler can release it. The hour stays reserved and marked.
 - That warning stays after Save. An hour leaves it once it begins, is freed or is filled in again and suits. Discard ends it, and a new "Fill in" replaces it, or adds to it while there are unsaved changes.
+- The almanac's "Fill in" leaves out each hour that any scheduler has taken off the dark hours, in the editor or by a release, whichever nights it's given. So it does with one that's cleared in the open editor and not yet saved. It says how many it left out, counting only those that it would have marked.
+- Marking such an hour by hand and saving puts it back, as an ordinary dark hour. Windows remember nothing of the kind.
 
 ### Moving an hour
 

@@ -5,7 +5,7 @@ The observing calendar of a gamma-ray telescope in Namibia. It steers flexible p
 - **Astronomers** propose a project, and mark when its target is high enough, by hand or from its coordinates. Each free hour on the calendar shows who else could use it, and what they have to spare. The app suggests the hours that others will miss least, and never one that adds to what the projects lack between them. It refuses any that would leave another approved project short. A reserved hour can be moved to a free one in one step, so a refusal loses nothing. Once a project is approved, a higher total is only a request.
 - **Schedulers** enter the dark hours, by hand or from the built-in almanac. They approve projects and grant their requests, in whole or in part, and are told how many hours fit. They follow progress, cut totals and release reservations. When the projects can't all finish, they're warned, and offered a plan that shares out the hours.
 
-"Fill in" names any reserved hour at which the target is too low, or that the almanac doesn't call dark. Only "Fill in" makes this check, so press it again after correcting a target's coordinates.
+"Fill in" names any reserved hour at which the target is too low, or that the almanac doesn't call dark. Only "Fill in" makes this check, so press it again after correcting a target's coordinates. The almanac's "Fill in" also leaves out the hours that schedulers have taken off.
 
 NOTES.md has the rules.
 
@@ -30,6 +30,7 @@ No change can break these rules. They're also checked at every save.
 - An hour is only reserved before it begins, for an approved project, by that project's astronomer.
 - An hour is only freed by a scheduler, or by its astronomer before it begins.
 - Dark hours and windows never change for an hour that has begun, or one that's 731 days or more away.
+- An hour that's taken off the dark hours is remembered until it's put back, and no other is.
 - Only a scheduler changes the dark hours, or approves, declines or holds a project.
 - Only a project's astronomer changes its title, target, window or science case, asks for a higher total, withdraws it or proposes it again.
 - Only its astronomer or a scheduler changes its total. A scheduler can refuse someone's request for more hours, but can't change how many they asked for.
@@ -58,6 +59,13 @@ A server that refused everything would keep all those rules. So the code that ju
 - No reservation or move leaves another approved project with too few usable hours if it had enough.
 
 That a refused move changes nothing is only tested. It rests on the store, which discards a change that fails.
+
+### Hours that were taken off
+
+- Saving never brings back a remembered hour that the page says came from the almanac, however old its screen is.
+- Each other hour that a save adds is then dark.
+
+That the page says rightly which hours came from the almanac is only tested.
 
 ### Totals
 
@@ -92,8 +100,9 @@ These are about what the server sends. The first covers any code, and the others
 - That no other part of any reply tells other astronomers what's in a proposal that was never approved, a science case, a history or a request, or anyone's email address. They can tell roughly how many proposals there have been. A project that was once approved stays public, even if it's withdrawn, edited and proposed again.
 - That a visitor learns nothing of the calendar, and who may invite, disable or promote whom.
 - That an invitation ends when its latest sender is disabled or demoted, against a plain model.
-- Races between reservations, and between one and an approval, a grant, a lower total, a cut, a plan, a narrower window or lost darkness. Also those between a move and whatever would rule it out, between two plans, between a grant and a change to its request, and between an invitation and its sender's removal. Each is run with 128 seeds, which vary the order.
+- Races between reservations, and between one and an approval, a grant, a lower total, a cut, a plan, a narrower window or lost darkness. Also those between a move and whatever would rule it out, between two plans, between the almanac and an hour's removal, between a grant and a change to its request, and between an invitation and its sender's removal. Each is run with 128 seeds, which vary the order.
 - That generated requests get no 500.
+- That "Fill in" names just the reserved hours that it would have cleared, for drawn nights and reservations. What the almanac's leaves out, and its count of those, against a plain model.
 - The almanac, against published positions and eclipses. It's good to a few minutes.
 - The whole page, and old screens, lost replies, crashes and restarts. The plan's table is measured in Chromium, from 390 to 1,920 pixels wide.
 - A full calendar, with two years of darkness, and 40 approved projects and 700 proposals that want all of it, on the built server. The slowest call took about half a second, and suggestions have to take under one. So do showing and applying a plan, once that calendar is oversubscribed.

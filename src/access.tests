@@ -7,6 +7,7 @@ import ../share/hours { Hour, march, span }
 import ./account { joined, signed_in }
 import ./allotments { approving, cutting }
 import ./main { play }
+import ./marking { Marks }
 import ./observatory { Observatory, giving_back, moving, releasing, reserving, set_up }
 import ./people { invited }
 import ./plans { Cut, applying }
@@ -220,7 +221,8 @@ fn set_up_users(name: Str) -> Customer {
 // Each user has a night of their own, so that neither is in the other's way.
 fn use_every_feature(name: Str, user: TestClient, admin: TestClient) {
   day = if name == access_test.names[0] { 10 } else { 11 }
-  admin.send(Server.darkness.mark(adding(span(day, 20, 6))))
+  filled = Marks { ..adding(span(day, 20, 6)), from_almanac: Set.of(span(day, 21, 6)) }
+  admin.send(Server.darkness.mark(filled))
   admin.send(Server.darkness.mark(removing(span(day, 4, 6))))
   id = proposed(user, "{name}'s star", 6, span(day, 19, 4))
   user.send(Server.proposals.mark_window(id, removing(span(day, 19, 20))))

@@ -4,12 +4,21 @@ import ../share/hours
 import ../share/hours { Hour }
 import ../share/labels
 
-// What an editor starts from. The `reserved` hours can't be unmarked.
-pub data Sheet { now: Moment, marked: Set<Hour>, reserved: Set<Hour> }
+// What an editor starts from.
+pub data Sheet {
+  now: Moment,
+  marked: Set<Hour>,
+  reserved: Set<Hour>,           // These can't be unmarked.
+  taken_off: Set<Hour>? = none,  // "Fill in" leaves these out. A window doesn't remember any.
+}
 
 // This names only the hours that the person changed, so it can't undo someone else's change to any
 // other hour, however old their screen is. An hour that's in both sets is added.
-pub data Marks { added: Set<Hour> = Set(), removed: Set<Hour> = Set() }
+pub data Marks {
+  added: Set<Hour> = Set(),
+  removed: Set<Hour> = Set(),
+  from_almanac: Set<Hour> = Set(),  // those of `added` that weren't marked by hand
+}
 
 pub fn Marks.check_dates(self, now: Moment) {
   claim succeeds == every hour: Hour {

@@ -9,6 +9,7 @@ import ./allotments { cutting }
 import ./darkness
 import ./history
 import ./main { play }
+import ./marking { Marks }
 import ./observatory { Observatory, moving, releasing, reserving, set_up }
 import ./plans { Season, applying, oversubscribe }
 import ./progress
@@ -149,6 +150,18 @@ test "a reservation races a call that would rule it out, and one wins" (_order: 
     (taken, other) = race(ann.new_call(reserving(crab, 22, 23)), rival)
     expect [taken.status(), other.status()].sorted() == [200, 400]
     expect hours_of_crab(site) == span(2, 21, if taken.status() == 200 { 23 } else { 22 })
+  })
+}
+
+test "the almanac races a scheduler who takes an hour off, and the hour is off" (_order: sim.Seed) {
+  play(() => {
+    (sam, admin, hour) = (set_up().sam, signed_in("admin"), Set.of([march(2, 22)]))
+    (filled, cleared) = race(
+      sam.new_call(Server.darkness.mark(Marks { added: hour, from_almanac: hour })),
+      admin.new_call(Server.darkness.mark(Marks { removed: hour })),
+    )
+    expect filled.status() == 200 and cleared.status() == 200
+    expect darkness.saved_hours(sam) == span(2, 20, 22) + span(2, 23, 4)
   })
 }
 

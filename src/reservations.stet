@@ -7,6 +7,7 @@ import ../share/labels
 import ./access
 import ./booking
 import ./booking { Obstacle }
+import ./darkness
 import ./history
 import ./project { Note, Project }
 import ./state { State }
@@ -83,7 +84,9 @@ export mutation release(
   booking.free(edit db, freed)
   if is_lost {
     for hour in freed {
-      if hours.can_be_marked(hour, tx.now) { db.dark_hours.remove(hour) }
+      invariant darkness.has_only_taken_off(old db, db)
+
+      if hours.can_be_marked(hour, tx.now) { darkness.take_off(edit db, hour) }
     }
   }
 

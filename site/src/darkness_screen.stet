@@ -10,7 +10,7 @@ view DarknessScreen() at "/dark-hours" in Shell {
   live sheet = await Server.darkness.sheet()
   live upcoming = @sheet.marked.keys().filter(hour => not hours.has_begun(hour, @sheet.now))
 
-  // Filling in starts after what has been entered, so that it doesn't undo any corrections.
+  // Filling in starts after what has been entered, so that it doesn't clear hours marked by hand.
   live first_blank = @upcoming.max().map(last => weeks.shifted(hours.night_of(last), 1))
     else hours.tonight(@sheet.now)
 

@@ -3,11 +3,22 @@ import ../../share/hours
 import ../../share/hours { Hour }
 import ../../src/marking { Marks, Sheet }
 
-// Whether each hour that the person has touched should be marked. The rest follow what's saved.
-pub data Sketch { touched: Map<Hour, Bool> = Map() }
+pub type Stroke = marked | cleared | from_almanac
+
+fn Stroke.leaves_marked(self, sheet: Sheet, hour: Hour) -> Bool {
+  match self {
+    :marked => true
+    :cleared => false
+    :from_almanac => sheet.taken_off?.has(hour) != true
+  }
+}
+
+// What was last done to each hour that the person has touched. The rest follow what's saved.
+pub data Sketch { touched: Map<Hour, Stroke> = Map() }
 
 pub fn Sketch.is_changed(self, sheet: Sheet, hour: Hour) -> Bool {
-  not hours.has_begun(hour, sheet.now) and @touched.get(hour) == some(not sheet.marked.has(hour))
+  stroke = @touched.get(hour) else return false
+  not hours.has_begun(hour, sheet.now) and differs(sheet, hour, stroke)
 }
 
 pub fn Sketch.is_marked(self, sheet: Sheet, hour: Hour) -> Bool {
@@ -17,29 +28,49 @@ pub fn Sketch.is_marked(self, sheet: Sheet, hour: Hour) -> Bool {
 // This ignores a change that the server would refuse.
 pub fn Sketch.set(edit self, sheet: Sheet, hour: Hour, is_marked: Bool) {
   if is_marked == sheet.marked.has(hour) or not is_locked(sheet, hour) {
-    @touched[hour] = is_marked
+    @touched[hour] = if is_marked { :marked } else { :cleared }
+  }
+}
+
+// What "Fill in" does to one hour. The almanac gives way to what a scheduler has done by hand.
+pub fn Sketch.fill(edit self, sheet: Sheet, hour: Hour, is_suitable: Bool) {
+  if sheet.reserved.has(hour) {
+    @set(sheet, hour, true)
+  } else if not is_suitable or sheet.taken_off is none {
+    @set(sheet, hour, is_suitable)
+  } else if not @touched.has(hour) and not is_locked(sheet, hour) {
+    @touched[hour] = :from_almanac
   }
 }
 
 pub fn Sketch.marks(self, sheet: Sheet) -> Marks {
   changed = Set.of(@touched.keys().filter(hour => @is_changed(sheet, hour)))
-  Marks { added: changed.difference(sheet.marked), removed: changed.intersection(sheet.marked) }
+  added = changed.difference(sheet.marked)
+  Marks {
+    added,
+    removed: changed.intersection(sheet.marked),
+    from_almanac: added.filter(hour => @touched.get(hour) == :from_almanac),
+  }
 }
 
 // This keeps whatever was changed while `saved` was on its way.
 pub fn Sketch.forget(edit self, saved: Marks) {
-  @touched.retain((hour, is_marked) => {
-    if is_marked { not saved.added.has(hour) } else { not saved.removed.has(hour) }
+  @touched.retain((hour, stroke) => {
+    if stroke is :cleared { not saved.removed.has(hour) } else { not saved.added.has(hour) }
   })
 }
 
 // Lets each hour that's already as the person wants it follow what's saved again.
 pub fn Sketch.settle(edit self, sheet: Sheet) {
-  @touched.retain((hour, is_marked) => is_marked != sheet.marked.has(hour))
+  @touched.retain((hour, stroke) => differs(sheet, hour, stroke))
 }
 
 pub fn Sketch.can_settle(self, sheet: Sheet) -> Bool {
-  @touched.any((hour, is_marked) => is_marked == sheet.marked.has(hour))
+  @touched.any((hour, stroke) => not differs(sheet, hour, stroke))
+}
+
+fn differs(sheet: Sheet, hour: Hour, stroke: Stroke) -> Bool {
+  stroke.leaves_marked(sheet, hour) != sheet.marked.has(hour)
 }
 
 pub fn is_locked(sheet: Sheet, hour: Hour) -> Bool {

@@ -12,7 +12,7 @@ import ../../share/hours { Hour }
 import ../../share/labels
 import ../../src/marking { Marks, Sheet }
 import ./layout { Field }
-import ./sketch { Sketch }
+import ./sketch { Sketch, is_locked }
 import ./sketch_grid { SketchGrid }
 
 // "Fill in" marks the hours that `suits`, and clears the rest. It first offers `fill_range`, and
@@ -35,6 +35,9 @@ pub view SketchEditor(
   live kept = sheet.reserved.intersection(@unsuitable).keys().sorted().filter(hour => {
     not hours.has_begun(hour, sheet.now) and @draft.is_marked(sheet, hour)
   })
+
+  var left_out = List<Hour>()  // the hours that suited its last press, but had been taken off
+  live still_left_out = @left_out.count(hour => not @draft.is_marked(sheet, hour))
   live marks = @draft.marks(sheet)
   live has_changes = @marks.added.size + @marks.removed.size > 0
 
@@ -56,10 +59,14 @@ pub view SketchEditor(
 
     // An earlier press that hasn't been saved keeps its warning.
     if not @has_changes { @unsuitable = Set() }
+    @left_out = []
     for hour in first.through(last).flat_map(hours.of_night) {
       is_suitable = suits(hour)
       if is_suitable { @unsuitable.swap_remove(hour) } else { @unsuitable.add(hour) }
-      @draft.set(sheet, hour, is_suitable or sheet.reserved.has(hour))
+      @draft.fill(sheet, hour, is_suitable)
+      if is_suitable and not @draft.is_marked(sheet, hour) and not is_locked(sheet, hour) {
+        @left_out.push(hour)
+      }
     }
 
     @month = first.year_month()
@@ -69,6 +76,7 @@ pub view SketchEditor(
   fn discard() {
     @draft = Sketch {}
     @unsuitable = Set()
+    @left_out = []
   }
 
   fn save() {
@@ -101,6 +109,11 @@ pub view SketchEditor(
         </ul>
       </div>
     </div>
+  }
+  if @still_left_out > 0 {
+    <p class="alert left-out" role="status">
+      "Left out {labels.count(@still_left_out)} that a scheduler took off the dark hours. To put one back, mark it by hand and save."
+    </p>
   }
   <div class="stack">
     <div class="row">
