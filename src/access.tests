@@ -101,6 +101,21 @@ test "other astronomers learn nothing about a proposal that hasn't been approved
   })
 }
 
+test "other astronomers can't tell that a proposal shares a project's target" with scenarios {
+  set_time_limit(5m)
+  two_worlds.run(play, worlds => {
+    site = set_up()
+    _ = worlds.secretly_either(
+      owner: site.ann,
+      outsiders: [copy site.bo, anonymous()],
+      () => leave_as(site, proposed(site.ann, "Vela", 1, []), :proposed),
+      () => leave_as(site, proposed(site.ann, "Crab", 1, []), :proposed),
+    )
+
+    try_every_change(site.bo, site.vela)
+  })
+}
+
 fn leave_as(site: Observatory, id: Str, status: Status) -> scenarios.Reply {
   if status is :declined { decide(site.sam, id, status) }
   if status is :withdrawn { decide(site.ann, id, status) }

@@ -3,9 +3,11 @@ import calls { Edit }
 import test_tabs { BrowserTab, css }
 import server/scenarios { TestClient, wait }
 import ../share/hours { span }
+import ./account { joined, signed_in }
+import ./darkness
 import ./main { play }
-import ./observatory { set_up }
-import ./proposals { Details, proposed }
+import ./observatory { Observatory, moving, refusal, reserving, set_up }
+import ./proposals { Details, adding, proposed }
 import ./reviews { decide }
 
 fn rename(owner: TestClient, id: Str, target: Str, title: Str) {
@@ -46,9 +48,76 @@ test "two projects with one target are told apart by their titles" with scenario
     rename(site.ann, pulsar, "Crab", "A study of Crab")
     wait(5s)
     expect offered(anns) == [
-      "Crab: A study of Crab (no. 1, by ann) (yours)",
-      "Crab: A study of Crab (no. 3, by ann) (yours)",
+      "Crab: A study of Crab (by ann, no. 1) (yours)",
+      "Crab: A study of Crab (by ann, no. 3) (yours)",
       "Vela",
     ]
+  })
+}
+
+// Some of these only differ in ways that a reader won't notice, and some mimic a longer name.
+const targets: [Str; 5] = [
+  "Crab X",
+  " crab  X",
+  "Vela",
+  "Crab X: One",
+  "Crab X: One (by ann, no. 1)",
+]
+
+const titles: [Str; 5] = ["One", "one ", "Two", "One (by ann, no. 1)", "One (by ann, no. 2)"]
+
+type Pick = Int where 0 <= it < 5
+
+test "whatever is typed, each project has its own name, and every panel uses it" (
+  picks: [(Pick, Pick); 3],
+) with scenarios, test_tabs {
+  set_time_limit(2m)
+  play(() => {
+    (admin, ann) = (signed_in("admin"), joined("ann"))
+    admin.send(Server.darkness.mark(adding(span(2, 19, 7))))
+    ids = picks.map(((target, title)) => {
+      id = proposed(ann, "Field", 2, span(2, 19, 7))
+      rename(ann, id, targets[target], titles[title])
+      decide(admin, id, :approved)
+      id
+    })
+
+    ann.send(reserving(ids[0], 19, 20))
+    tab = ann.open_tab("/")
+    names = offered(tab).map(line => Text(line.strip_suffix(" (yours)") else line))
+    expect Set.of(names.map(name => name.lower_ascii())).size == 3
+
+    tab.click("Tue 2 Mar 2027, 20:00")
+    for i, id in ids {
+      expect tab.texts(css("aside a[href='/projects/{id}']")) == [names[i], names[i]]
+    }
+
+    expect tab.is_visible("Reserve for {names[0]}")
+    tab.click("Move an hour here")
+    expect tab.has_text(css("dialog label"), "Which of {names[0]}'s hours?")
+
+    admins = admin.open_tab("/")
+    admins.click("Tue 2 Mar 2027, 19:00")
+    expect admins.is_visible("Reserved for {names[0]} by ann.")
+    admins.click("Release Tue 2 Mar 2027, 19:00–20:00")
+    expect admins.is_visible("Release 1 hour from {names[0]}?")
+  })
+}
+
+test "a refusal says which project it means, but gives away no hidden one" with scenarios {
+  play(() => {
+    Observatory { sam, ann, bo, crab, .. } = set_up()
+    pulsar = propose_pulsar(ann)
+    _ = proposed(bo, "Vela", 1, [])
+    decide(sam, pulsar, :approved)
+    ann.send(reserving(crab, 20, 21))
+    ann.send(reserving(crab, 22, 23))
+
+    expect refusal(ann, moving(crab, 22, 21))
+      == "That would leave Crab: The Crab's pulsar with 0 usable hours, and it still needs 1."
+    expect refusal(ann, moving(crab, 1, 2))
+      == "Crab: A study of Crab no longer holds Tue 2 Mar 2027, 01:00."
+    expect refusal(ann, reserving(crab, 23, 0))
+      == "That would leave Vela with 1 usable hour, and it still needs 2."
   })
 }
