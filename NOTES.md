@@ -61,6 +61,7 @@
 - A reserved hour counts as observed once it begins. If it was lost, as to cloud, a scheduler releases it, and the project needs it again. A release can also take an hour off the dark hours, but only one that hasn't begun.
 - A project that's refused an hour because it needs no more is told that it already holds its total, with the figure.
 - A project "could use" a free hour if it's approved, still needs hours and has that one in its window.
+- The calendar calls a project by its target. Where projects that the reader can see share one, the chooser, the notices, the panels beside the grid, their questions and their refusals add each one's title. If those match too, they add its astronomer and its number, which counts the projects in the order that they were proposed. Capitals and extra spaces don't count as a difference.
 - An hour that would raise the joint shortfall is never suggested. Of the rest, the suggestions are those that other projects depend on least, and among equals the earliest. Each is chosen as if those before it had been reserved.
 - The almanac calls an hour dark if the Sun is 18° below the horizon and the Moon is down for all of it, at 23.27° S, 16.50° E. It only fills in a form, and what people save is what counts.
 - Disabling someone, or lowering their role, withdraws each of their invitations that hasn't been accepted, and undoing that doesn't bring those back. One that was sent again belongs to its latest sender. Accepted invitations stay, and so do those that have no recorded sender.

@@ -90,6 +90,7 @@ These are about what the server sends. The first covers any code, and the others
 - What those proofs take as given: the instant at which an hour begins, which roles are schedulers, and that the limits on proposals are set to 20, 40 and 1,000, and which proposals they count. The counts of usable and needed hours are compared with a plain model.
 - That the server accepts each change that it should, that the calendar ends exactly with the 730th night, and what a history entry says.
 - Which hours the calendar offers to move, their order, and why a move is said to be refused. Moves are also compared with that plain model.
+- That projects with one target get different names on the calendar, for drawn targets and titles.
 - That nobody approves a proposal that has changed since they read it.
 - That an edit to the science case alone goes in the history, and stops an approval from an old screen.
 - That a request has the figure that was typed, and what replaces it, ends it or leaves it waiting.

@@ -35,11 +35,13 @@
 .account { display: flex; align-items: center; gap: .5rem; color: inherit; text-decoration: none }
 
 .with-aside { display: grid; grid-template-columns: minmax(0, 1fr) 19rem; gap: 1.5rem; align-items: start }
+.hour-panel > button { height: auto; white-space: normal }
 .with-aside > aside .card { padding: 1rem; --gap: .7rem }
-main > header select { width: auto; max-width: 12rem }
+main > header select { width: auto; max-width: min(26rem, 100%); text-overflow: ellipsis }
 
 .brief-list { display: grid; gap: .45rem; margin: 0; padding: 0; list-style: none }
 .brief-list > li { display: flex; flex-wrap: wrap; align-items: center; gap: .3rem .5rem; margin: 0 }
+.brief-list > li > a { flex: 1 1 8rem }
 .brief-list > li > :is(.badge, button) { margin-inline-start: auto }
 .suggestions { font-size: .8rem; font-variant-numeric: tabular-nums }
 h3 > a, .brief-list a { color: inherit; text-decoration: none }

@@ -16,7 +16,7 @@ pub type Obstacle =
   | needed_by(Squeeze)
 
 // How another project would be left.
-pub data Squeeze { target: Text, usable: Int, still_needed: Int }
+pub data Squeeze { id: Text, usable: Int, still_needed: Int }
 
 // Reserves all of the hours, or else fails with an Obstacle and reserves none.
 pub fn book(edit db: State, id: Str, taker: Project, wanted: Set<Hour>, now: Moment) {
@@ -227,7 +227,7 @@ fn check_fair(db: State, id: Str, wanted: Set<Hour>, now: Moment) {
     usable = usable_without(db, other, wanted, now)
     still_needed = db.still_needed(other_id, other)
     if usable < still_needed {
-      fail Obstacle.needed_by(Squeeze { target: other.target, usable, still_needed })
+      fail Obstacle.needed_by(Squeeze { id: other_id, usable, still_needed })
     }
   }
 }

@@ -7,6 +7,7 @@ import ../share/weeks
 import ./access
 import ./demand
 import ./demand { Contender }
+import ./naming
 import ./standing
 import ./standing { Standing }
 import ./state { State }
@@ -38,6 +39,7 @@ pub data Calendar {
   chosen: Standing?,
   movable: List<Hour>,  // the chosen project's hours that the user could move, earliest first
   projects: List<Standing>,
+  names: Map<Text, Text>,  // what to call each of those, by its id
   dark_hours: List<DarkHour>,
 }
 
@@ -69,7 +71,7 @@ export query show(user: User, db: State, now: Now, night: Date?, project_id: Tex
     db.dark_hours.all().from(hours.at(first, 0)).through(hours.at(last, hours.per_night - 1)).keys()
   dark_hours = shown.map(hour => describe(db, now, contenders, viewpoint, hour))
   movable = if chosen is some(project) { movable_hours(db, now, project) } else { [] }
-  Calendar { now, week, chosen, movable, projects, dark_hours }
+  Calendar { now, week, chosen, movable, projects, names: naming.for_reader(db, user), dark_hours }
 }
 
 fn movable_hours(db: State, now: Moment, project: Standing) -> List<Hour> {

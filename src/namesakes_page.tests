@@ -86,6 +86,7 @@ test "whatever is typed, each project has its own name, and every panel uses it"
     tab = ann.open_tab("/")
     names = offered(tab).map(line => Text(line.strip_suffix(" (yours)") else line))
     expect Set.of(names.map(name => name.lower_ascii())).size == 3
+    expect tab.texts(css(".news a")) == names.reversed()
 
     tab.click("Tue 2 Mar 2027, 20:00")
     for i, id in ids {

@@ -9,6 +9,7 @@ import ./booking
 import ./booking { Obstacle }
 import ./darkness
 import ./history
+import ./naming
 import ./project { Note, Project }
 import ./state { State }
 
@@ -20,7 +21,7 @@ export mutation reserve(user: User, edit db: State, edit tx: Tx, id: Text, wante
 
   // A refusal undoes that entry. Booking comes last so that its claims describe what's saved.
   booking.book(edit db, id, taker, wanted, tx.now) catch obstacle {
-    fail calls.invalid(explain(obstacle, taker))
+    fail calls.invalid(explain(obstacle, id, taker, naming.for_reader(db, user)))
   }
 
   proof state.booking_is_fair(old db, db, id, wanted, tx.now)
@@ -36,23 +37,23 @@ export mutation move(user: User, edit db: State, edit tx: Tx, id: Text, from: Ho
   deed = "moved an hour from {labels.hour(from)} to {labels.hour(to)}"
   history.record(edit db, edit tx, id, mover, deed)
   booking.move(edit db, id, mover, from, to, tx.now) catch obstacle {
-    fail calls.invalid(explain(obstacle, mover))
+    fail calls.invalid(explain(obstacle, id, mover, naming.for_reader(db, user)))
   }
 
   proof state.move_is_fair(old db, db, id, to, tx.now)
 }
 
-fn explain(obstacle: Obstacle, taker: Project) -> Text {
+fn explain(obstacle: Obstacle, id: Str, taker: Project, names: Map<Text, Text>) -> Text {
   match obstacle {
     :not_approved => "Only an approved project can reserve hours."
-    :not_held(hour) => "{taker.target} no longer holds {labels.hour(hour)}."
+    :not_held(hour) => "{names[id]} no longer holds {labels.hour(hour)}."
     :begun(hour) => "{labels.hour(hour)} has already begun."
     :not_dark(hour) => "{labels.hour(hour)} isn't a dark hour."
     :outside_window(hour) => "{labels.hour(hour)} is outside this project's viewing window."
     :taken(hour) => "{labels.hour(hour)} has already been reserved."
     :too_many(0) => "This project already holds its total of {labels.count(taker.total)}."
     :too_many(still_needed) => "This project only needs {labels.count(still_needed)} more."
-    :needed_by(other) => "That would leave {other.target} with {other.usable.with_noun("usable hour", "usable hours")}, and it still needs {other.still_needed}."
+    :needed_by(other) => "That would leave {names[other.id]} with {other.usable.with_noun("usable hour", "usable hours")}, and it still needs {other.still_needed}."
   }
 }
 

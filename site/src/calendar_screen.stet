@@ -44,7 +44,7 @@ view CalendarScreen(edit night: Date? = none, edit project: Text? = none) at "/"
       <ProjectChooser shown={@shown} on.choose={@project = value}/>
     </div>
   </header>
-  <NewsBanner news={@news}/>
+  <NewsBanner news={@news} names={@shown.names}/>
   <div class="with-aside">
     <div class="stack">
       <WeekStrip calendar={@shown} on.choose={@night = value}/>
@@ -73,8 +73,8 @@ view CalendarScreen(edit night: Date? = none, edit project: Text? = none) at "/"
           on.close={@selected = none}
         />
       }
-      if @shown.chosen is some(chosen) { <ChosenPanel key={chosen.id} project={chosen}/> }
-      <MarginsPanel projects={@shown.projects}/>
+      if @shown.chosen is some(chosen) { <ChosenPanel key={chosen.id} project={chosen} name={@shown.names[chosen.id]}/> }
+      <MarginsPanel projects={@shown.projects} names={@shown.names}/>
       if not @shown.projects.any(it => it.is_mine) { <InvitationPanel/> }
     </aside>
   </div>
@@ -92,8 +92,9 @@ view ProjectChooser(shown: Calendar, on.choose: Text) {
   <select aria-label="Show the calendar for" value={@chosen_id} on.change={on.choose(value)}>
     <option value="all">"All projects"</option>
     for project in @offered.sorted_by(it => not it.is_mine) {
+      name = shown.names[project.id]
       <option value={project.id}>
-        if project.is_mine { "{project.target} (yours)" } else { {project.target} }
+        if project.is_mine { "{name} (yours)" } else { {name} }
       </option>
     }
   </select>

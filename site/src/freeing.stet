@@ -10,9 +10,9 @@ import ../../src/standing { Standing }
 import ./layout { Field }
 
 // The dialog keeps its own copy of this, so that what it releases can't change while it's open.
-data Release { project_id: Text, target: Text, freed: List<Hour> }
+data Release { project_id: Text, name: Text, freed: List<Hour> }
 
-pub view FreeingButtons(holder: Standing, held: List<Hour>, now: Moment, is_scheduler: Bool) {
+pub view FreeingButtons(holder: Standing, name: Text, held: List<Hour>, now: Moment, is_scheduler: Bool) {
   live upcoming = held.filter(hour => not hours.has_begun(hour, now))
   var release: Release? = none
 
@@ -41,7 +41,7 @@ pub view FreeingButtons(holder: Standing, held: List<Hour>, now: Moment, is_sche
     <button
       class="small"
       aria-label="Release {labels.several(held)}"
-      on.click={@release = Release { project_id: holder.id, target: holder.target, freed: held }}
+      on.click={@release = Release { project_id: holder.id, name, freed: held }}
     >
       "Release"
     </button>
@@ -61,7 +61,7 @@ view ReleaseDialog(release: Release, now: Moment, on.close) {
       }
     >
       <hgroup>
-        <h2>"Release {labels.count(release.freed.size)} from {release.target}?"</h2>
+        <h2>"Release {labels.count(release.freed.size)} from {release.name}?"</h2>
         <p>{labels.several(release.freed)}</p>
       </hgroup>
       <Field label="Reason, for its astronomer" name="reason" autofocus/>

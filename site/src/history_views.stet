@@ -28,13 +28,15 @@ pub view History(project_id: Text) {
   }
 }
 
-pub view NewsBanner(news: List<News>) {
+// `names` comes from another query, which may not have a new project yet.
+pub view NewsBanner(news: List<News>, names: Map<Text, Text>) {
   if not news.is_empty() {
     <div class="alert primary news" role="status">
       <Icon name={icons.bell}/>
       <div>
         for item in news key item.entry.id {
-          <p><a href="/projects/{item.project_id}">{item.target}</a> ": {sentence(item.entry)}"</p>
+          name = names.get(item.project_id) else item.target
+          <p><a href="/projects/{item.project_id}">{name}</a> ": {sentence(item.entry)}"</p>
         }
       </div>
       <button

@@ -31,23 +31,25 @@ pub view HourPanel(
     if holder_of(calendar, dark) is some(holder) {
       <p>
         "Reserved for "
-        <a href="/projects/{holder.id}">{holder.target}</a>
+        <a href="/projects/{holder.id}">{calendar.names[holder.id]}</a>
         " by {holder.astronomer}."
       </p>
       <div class="row">
         <FreeingButtons
           holder={holder}
+          name={calendar.names[holder.id]}
           held={[dark.hour]}
           now={calendar.now}
           is_scheduler={is_scheduler}
         />
       </div>
     } else {
-      <FreeHour dark={dark} chosen={calendar.chosen}/>
+      <FreeHour dark={dark} chosen={calendar.chosen} names={calendar.names}/>
       if calendar.chosen is some(project) and not calendar.movable.is_empty() {
         <MoveButton
           dark={dark}
-          project={project}
+          project_id={project.id}
+          name={calendar.names[project.id]}
           movable={calendar.movable}
           on.move={on.move(value)}
         />
@@ -56,37 +58,38 @@ pub view HourPanel(
   </section>
 }
 
-view FreeHour(dark: DarkHour, chosen: Standing?) {
+view FreeHour(dark: DarkHour, chosen: Standing?, names: Map<Text, Text>) {
   <p>{explanation(dark.prospect, has_project: chosen is not none)}</p>
   if not dark.rivals.is_empty() {
     <ul class="brief-list" aria-label="Projects that could use it">
       for rival in dark.rivals {
         <li>
           <Dot number={rival.number}/>
-          <a href="/projects/{rival.id}">"{rival.target} "</a>
+          <a href="/projects/{rival.id}">"{names[rival.id]} "</a>
           <SpareBadge spare={rival.spare}/>
         </li>
       }
     </ul>
   }
   if chosen is some(project) and project.is_mine and dark.prospect is :clear | :shared {
+    name = names[project.id]
     if project.status is not :approved {
-      <small class="muted">"{project.target} can't reserve hours until it's approved."</small>
+      <small class="muted">"{name} can't reserve hours until it's approved."</small>
     } else if project.still_needed == 0 {
-      <small class="muted">"{project.target} has all its hours."</small>
+      <small class="muted">"{name} has all its hours."</small>
     } else {
       <button
         class="primary"
         on.click={await Server.reservations.reserve(project.id, Set.of([dark.hour]))}
       >
-        "Reserve for {project.target}"
+        "Reserve for {name}"
       </button>
     }
   }
 }
 
 // An hour that others depend on is offered too, since the old one may make up for it.
-view MoveButton(dark: DarkHour, project: Standing, movable: List<Hour>, on.move: Move) {
+view MoveButton(dark: DarkHour, project_id: Text, name: Text, movable: List<Hour>, on.move: Move) {
   if dark.prospect is :protected | :standoff {
     <small class="muted">
       "You can still trade for it, if the hour that you give up leaves the others enough."
@@ -94,12 +97,7 @@ view MoveButton(dark: DarkHour, project: Standing, movable: List<Hour>, on.move:
   }
   if dark.prospect is :clear | :shared | :protected | :standoff {
     <button
-      on.click={on.move(Move {
-        project_id: project.id,
-        target: project.target,
-        movable,
-        to: dark.hour,
-      })}
+      on.click={on.move(Move { project_id, name, movable, to: dark.hour })}
     >
       "Move an hour here"
     </button>

@@ -7,7 +7,7 @@ import ../../src/reservations
 
 // The screen keeps this while the dialog is open, whatever happens to the hours. So the choices
 // can't shift before a press, and a refusal still has somewhere to be shown.
-pub data Move { project_id: Text, target: Text, movable: List<Hour>, to: Hour }
+pub data Move { project_id: Text, name: Text, movable: List<Hour>, to: Hour }
 
 pub view MoveDialog(move: Move, on.close) {
   fn move_from(from: Hour) {
@@ -23,7 +23,7 @@ pub view MoveDialog(move: Move, on.close) {
         <p>"The hour that you give up is free for other projects at once."</p>
       </hgroup>
       <label>
-        "Which of {move.target}'s hours?"
+        "Which of {move.name}'s hours?"
         <select name="from" required autofocus>
           <option value="">"Choose an hour"</option>
           for hour in move.movable { <option value="{hour}">{labels.run([hour])}</option> }

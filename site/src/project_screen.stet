@@ -102,6 +102,7 @@ view HeldHours(report: Report, is_scheduler: Bool) {
         }
         <FreeingButtons
           holder={report.project}
+          name={report.project.target}
           held={run}
           now={report.now}
           is_scheduler={is_scheduler}

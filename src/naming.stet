@@ -1,0 +1,46 @@
+// What the calendar calls each project. That's its target, with as much more as it takes to tell it
+// from the others that the reader can see.
+import unicode
+import server/backend { User }
+import ./access
+import ./account
+import ./state { State }
+
+// By project id. A hidden project changes no name, since that would give away its target.
+pub fn for_reader(db: State, user: User) -> Map<Text, Text> {
+  var choices = Map<Text, List<Text>>()
+  for id in access.project_ids(db, user) {
+    choices[id] = db.projects.read(id, saved => {
+      titled = "{saved.target}: {saved.title}"
+      astronomer = account.name_of(db, saved.owner_id)
+      [saved.target, titled, "{titled} (by {astronomer}, no. {saved.number + 1})"]
+    }) else panic("each of those ids has a project")
+  }
+
+  first_distinct(choices)
+}
+
+// Gives each project its first choice, and moves those that clash on to their next. Last choices
+// never clash with each other, since each ends with its project's number.
+fn first_distinct(take choices: Map<Text, List<Text>>) -> Map<Text, Text> {
+  loop {
+    var sharing = Map<Text, List<Text>>()
+    for id, names in choices { sharing.get_or_insert(as_read(names[0]), []).push(id) }
+
+    var has_moved = false
+    for _, ids in sharing {
+      if ids.size == 1 { continue }
+      for id in ids {
+        if edit choices.get(id) is some(names) and names.size > 1 {
+          names.remove(0)
+          has_moved = true
+        }
+      }
+    }
+
+    if not has_moved { return Map.of(choices.keys(), id => (id, choices[id][0])) }
+  }
+}
+
+// Capitals and extra spaces aren't enough to tell two names apart.
+fn as_read(name: Str) -> Text { unicode.name_key(name.words().list().join(" ")) }
