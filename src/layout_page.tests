@@ -1,12 +1,17 @@
 // Whether the page fits its screen. These measure it, so they run in Chromium.
 import calls { Edit }
 import test_tabs { BrowserTab, css }
-import server/scenarios
+import server/scenarios { TestClient, anonymous, checkpoint }
 import ../share/hours { span }
+import ./account { signed_in }
+import ./darkness
 import ./main { play }
 import ./observatory { Observatory, reserving, set_up }
-import ./proposals { Details }
+import ./people { accepting }
+import ./proposals { Details, adding, set_total }
 import ./reservations
+import ./reviews { decide }
+import ./roles { Role }
 
 with scenarios, test_tabs
 
@@ -45,5 +50,105 @@ test "a link or a long word in a note or a science case can be read on a phone" 
       expect project.is_visible(note) and project.has_text(css(".history"), note)
       expect is_whole(project, css(".science-case, .history li"), width)
     }
+  })
+}
+
+// ## Every screen, with every text at its limit
+
+// Each side of each width at which the layout changes.
+const widths = [320, 390, 767, 768, 820, 1_023, 1_024, 1_280, 1_920]
+
+// Text has to fit these, as well as the page.
+const frames = "html, .shell > header, .card, .alert, .list > li, dialog, .toast, .floating-panel"
+
+// The widths at which the tab doesn't fit, as it is now.
+fn misfits(tab: BrowserTab) -> List<Int> {
+  widths.filter(width => {
+    tab.resize(width, 800)
+    controls = tab.bounding_boxes(css(".shell > header :is(a, button)"))
+    is_crowded = controls.any(one => controls.count(other => one.overlaps(other)) > 1)
+    is_crowded or not is_whole(tab, css(frames), width)
+  })
+}
+
+// The same, for a screen and what these presses open on it.
+fn misfits_at(person: TestClient, address: Str, presses: [Str]) -> List<Text> {
+  tab = person.open_tab(address)
+  for target in presses { tab.click(target) }
+  found = misfits(tab).map(width => "{width}")
+  tab.close()
+  if found.is_empty() { [] } else { ["{address} {presses.join(", ")}: {found.join(" ")}"] }
+}
+
+// The widest letter, as one word or as several.
+fn longest(length: Int, word: Str) -> Text { word.repeat(length).first_bytes(length) }
+
+fn invited_as(admin: TestClient, login: Str, name: Str, role: Role) -> TestClient {
+  since = checkpoint()
+  admin.send(Server.people.invite(name, "{login}@example.com", role))
+  anonymous().send(accepting(login, since))
+  signed_in(login)
+}
+
+// A scheduler and their four projects, which all have one target and one title. `held` has a
+// reservation and a request, and is in a standoff. `waiting` is still a proposal.
+data Crowd { owner: TestClient, held: Text, waiting: Text }
+
+fn crowd(word: Str) -> Crowd {
+  admin = signed_in("admin")
+  owner = invited_as(admin, "w".repeat(64), longest(100, word), :scheduler)
+  admin.send(Server.darkness.mark(adding(span(2, 20, 4))))
+  ids = [(2, 20, 1), (1, 22, 23), (1, 22, 23), (9, 20, 4)].map(((total, from, until)) => {
+    id = owner.send(Server.proposals.propose(Details {
+      title: longest(100, word),
+      target: longest(30, word),
+      total,
+      right_ascension: 187.71,
+      declination: 12.39,
+      science_case: longest(4_000, word),
+    }))
+
+    owner.send(Server.proposals.mark_window(id, adding(span(2, from, until))))
+    id
+  })
+
+  for id in ids[..3] { decide(admin, id, :approved, note: longest(500, word)) }
+  owner.send(reserving(ids[0], 20, 21))
+  set_total(owner, ids[0], 4_380)
+  Crowd { owner, held: ids[0], waiting: ids[3] }
+}
+
+test "nothing that's typed makes a screen, a panel or a question too wide" {
+  set_time_limit(5m)
+  word = each("W", "WWWWWWWWW ")
+  play(() => {
+    Crowd { owner, held, waiting } = crowd(word)
+    project = "/projects/{held}"
+    reserved = "Tue 2 Mar 2027, 20:00"
+    views: List<(Text, List<Str>)> = [
+      ("/", ["Tue 2 Mar 2027, 21:00"]),
+      ("/?project={waiting}", ["Tue 2 Mar 2027, 22:00"]),
+      ("/", [reserved]),
+      ("/", [reserved, "Release Tue 2 Mar 2027, 20:00–21:00"]),
+      ("/", ["Tue 2 Mar 2027, 22:00", "Move an hour here"]),
+      ("/projects", []),
+      ("/projects/plan", []),
+      (project, []),
+      (project, ["Grant"]),
+      (project, ["Cut total"]),
+      ("/projects/{waiting}", ["Approve"]),
+      ("{project}/edit", []),
+      ("{project}/window", ["Fill in"]),
+      ("/dark-hours", ["Fill in"]),
+      ("/people", []),
+      ("/account", []),
+    ]
+    expect views.flat_map(((address, presses)) => misfits_at(owner, address, presses)) == []
+    expect misfits_at(signed_in("admin"), "/people", []) == []
+
+    tab = owner.open_tab("/projects/new")
+    for field in ["Title", "Target", "Science case"] { tab.type(field, longest(5_000, word)) }
+    tab.click("Next: the viewing window")
+    expect misfits(tab) == []
   })
 }
