@@ -29,6 +29,10 @@
 - It never brings back a dark hour that a scheduler took off, however old the screen is, unless that was before such hours were remembered.
 - It never keeps an unsuitable reservation without saying so.
 
+### The page
+
+- Nothing that anyone types makes the page wider than a screen of 320 to 1,920 pixels.
+
 ### Who may see and do what
 
 - **A visitor** can sign in or create an account, and sees nothing else.
@@ -58,6 +62,7 @@
 - Withdrawing a project frees its hours that haven't begun. Its astronomer can propose a withdrawn or declined project again. A scheduler can still approve a declined one, but not a withdrawn one.
 - A scheduler may approve their own project, since a small observatory may have only one. Its history shows who did.
 - An astronomer is told of whatever someone else does to their project, until they dismiss the notice.
+- A note or a science case shows whole, with a link or a long word broken across lines. A name that doesn't fit the header is cut short there, and so is anything that a browser can't break, such as a letter with hundreds of marks on it.
 - A reserved hour counts as observed once it begins. If it was lost, as to cloud, a scheduler releases it, and the project needs it again. A release can also take an hour off the dark hours, but only one that hasn't begun.
 - A project that's refused an hour because it needs no more is told that it already holds its total, with the figure.
 - A project "could use" a free hour if it's approved, still needs hours and has that one in its window.

@@ -106,6 +106,7 @@ These are about what the server sends. The first covers any code, and the others
 - That "Fill in" names just the reserved hours that it would have cleared, for drawn nights and reservations. What the almanac's leaves out, and its count of those, against a plain model.
 - The almanac, against published positions and eclipses. It's good to a few minutes.
 - The whole page, and old screens, lost replies, crashes and restarts. The plan's table is measured in Chromium, from 390 to 1,920 pixels wide.
+- That nothing typed makes the page too wide. Each screen that needs an account is measured in Chromium with every text at its limit, at ten widths from 320 to 1,920 pixels.
 - A full calendar, with two years of darkness, and 40 approved projects and 700 proposals that want all of it, on the built server. The slowest call took about half a second, and suggestions have to take under one. So do showing and applying a plan, once that calendar is oversubscribed.
 
 Run `stet prove --thorough`, and then `stet test --thorough --scripts`. After changing a saved type, run `stet accept`.

@@ -12,6 +12,13 @@
   --moonlight: #f6e7b4;
 }
 
+/* People type links and long names, so any word breaks where it would otherwise widen the page. */
+body { overflow-wrap: anywhere }
+.week, .sketch { overflow-wrap: normal }  /* These have fixed columns, and cut a target short. */
+
+/* A letter with hundreds of marks on it can't be broken, so that's cut off. */
+.shell > main, .news > div { overflow-x: clip }
+
 .shell > header, .shell > header nav { background: var(--night) }
 .shell > header nav a:is([aria-current], :hover) { background: #ffffff1c }
 .alert, .legend { max-width: none }
@@ -26,18 +33,23 @@
 }
 
 .field-pair { display: grid; grid-template-columns: 1fr 1fr; gap: 1rem }
-.news > div { flex: 1 }
+.news > div { flex: 1; min-width: 0 }
 .news p { margin-block: .15rem }
 .request, .shortfall { flex-wrap: wrap }
 .request > span, .shortfall > span { flex: 1 1 14rem }
 .request > button:not(.primary) { background: var(--background) }
 .refusal { padding: 4rem 1rem; text-align: center }
-.account { display: flex; align-items: center; gap: .5rem; color: inherit; text-decoration: none }
+
+/* A long name is cut short, and the rest of the header keeps its room. */
+.shell > header > :is(.brand, nav) { flex: none }
+.shell > header > .row { flex: 0 1 auto; flex-wrap: nowrap; min-width: 0 }
+.account { display: flex; min-width: 0; align-items: center; gap: .5rem; color: inherit; text-decoration: none }
+.account > .wide-only { overflow: hidden; text-overflow: ellipsis; white-space: nowrap }
 
 .with-aside { display: grid; grid-template-columns: minmax(0, 1fr) 19rem; gap: 1.5rem; align-items: start }
-.hour-panel > button { height: auto; white-space: normal }
+.hour-panel > button { height: auto; padding-block: .35rem; white-space: normal }
 .with-aside > aside .card { padding: 1rem; --gap: .7rem }
-main > header select { width: auto; max-width: min(26rem, 100%); text-overflow: ellipsis }
+main > header select { width: auto; max-width: min(26rem, 100vw - 3rem); text-overflow: ellipsis }
 
 .brief-list { display: grid; gap: .45rem; margin: 0; padding: 0; list-style: none }
 .brief-list > li { display: flex; flex-wrap: wrap; align-items: center; gap: .3rem .5rem; margin: 0 }
@@ -71,7 +83,6 @@ h3 > a, .brief-list a { color: inherit; text-decoration: none }
 .review-queue, .project-columns .stack { --gap: .5rem }
 
 /* The new totals are in the last column, so names and headings wrap to keep it in view. */
-.plan-table .wrap, .apply-plan { overflow-wrap: anywhere }
 @media (48rem <= width < 60rem) {
   .plan-table th button { height: auto; white-space: normal; text-align: inherit }
 }

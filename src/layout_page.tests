@@ -1,6 +1,6 @@
 // Whether the page fits its screen. These measure it, so they run in Chromium.
 import calls { Edit }
-import test_tabs { BrowserTab, css }
+import test_tabs { BrowserTab, css, role }
 import server/scenarios { TestClient, anonymous, checkpoint }
 import ../share/hours { span }
 import ./account { signed_in }
@@ -11,7 +11,6 @@ import ./people { accepting }
 import ./proposals { Details, adding, set_total }
 import ./reservations
 import ./reviews { decide }
-import ./roles { Role }
 
 with scenarios, test_tabs
 
@@ -56,10 +55,10 @@ test "a link or a long word in a note or a science case can be read on a phone" 
 // ## Every screen, with every text at its limit
 
 // Each side of each width at which the layout changes.
-const widths = [320, 390, 767, 768, 820, 1_023, 1_024, 1_280, 1_920]
+const widths = [320, 390, 767, 768, 769, 820, 1_023, 1_024, 1_280, 1_920]
 
 // Text has to fit these, as well as the page.
-const frames = "html, .shell > header, .card, .alert, .list > li, dialog, .toast, .floating-panel"
+const frames = "html, .shell > *, .card, .alert, .list > li, dialog, .toast, .floating-panel"
 
 // The widths at which the tab doesn't fit, as it is now.
 fn misfits(tab: BrowserTab) -> List<Int> {
@@ -71,21 +70,11 @@ fn misfits(tab: BrowserTab) -> List<Int> {
   })
 }
 
-// The same, for a screen and what these presses open on it.
-fn misfits_at(person: TestClient, address: Str, presses: [Str]) -> List<Text> {
-  tab = person.open_tab(address)
-  for target in presses { tab.click(target) }
-  found = misfits(tab).map(width => "{width}")
-  tab.close()
-  if found.is_empty() { [] } else { ["{address} {presses.join(", ")}: {found.join(" ")}"] }
-}
+fn longest(length: Int, word: Str) -> Text { word.repeat(length / word.char_count()) }
 
-// The widest letter, as one word or as several.
-fn longest(length: Int, word: Str) -> Text { word.repeat(length).first_bytes(length) }
-
-fn invited_as(admin: TestClient, login: Str, name: Str, role: Role) -> TestClient {
+fn scheduler_named(admin: TestClient, login: Str, name: Str) -> TestClient {
   since = checkpoint()
-  admin.send(Server.people.invite(name, "{login}@example.com", role))
+  admin.send(Server.people.invite(name, "{login}@example.com", :scheduler))
   anonymous().send(accepting(login, since))
   signed_in(login)
 }
@@ -96,7 +85,7 @@ data Crowd { owner: TestClient, held: Text, waiting: Text }
 
 fn crowd(word: Str) -> Crowd {
   admin = signed_in("admin")
-  owner = invited_as(admin, "w".repeat(64), longest(100, word), :scheduler)
+  owner = scheduler_named(admin, "w".repeat(64), longest(100, word))
   admin.send(Server.darkness.mark(adding(span(2, 20, 4))))
   ids = [(2, 20, 1), (1, 22, 23), (1, 22, 23), (9, 20, 4)].map(((total, from, until)) => {
     id = owner.send(Server.proposals.propose(Details {
@@ -118,36 +107,70 @@ fn crowd(word: Str) -> Crowd {
   Crowd { owner, held: ids[0], waiting: ids[3] }
 }
 
+fn opened(person: TestClient, address: Str, presses: [Str] = []) -> BrowserTab {
+  tab = person.open_tab(address)
+  for target in presses { tab.click(target) }
+  tab
+}
+
+fn searched(person: TestClient, text: Str) -> BrowserTab {
+  tab = person.open_tab("/projects")
+  tab.type(css("input[type=search]"), text)
+  tab
+}
+
 test "nothing that's typed makes a screen, a panel or a question too wide" {
-  set_time_limit(5m)
-  word = each("W", "WWWWWWWWW ")
+  set_time_limit(2m)
+  word = each("W", "WWWWWWWWW ")  // the widest letter
   play(() => {
     Crowd { owner, held, waiting } = crowd(word)
     project = "/projects/{held}"
-    reserved = "Tue 2 Mar 2027, 20:00"
-    views: List<(Text, List<Str>)> = [
-      ("/", ["Tue 2 Mar 2027, 21:00"]),
-      ("/?project={waiting}", ["Tue 2 Mar 2027, 22:00"]),
-      ("/", [reserved]),
-      ("/", [reserved, "Release Tue 2 Mar 2027, 20:00–21:00"]),
-      ("/", ["Tue 2 Mar 2027, 22:00", "Move an hour here"]),
-      ("/projects", []),
-      ("/projects/plan", []),
-      (project, []),
-      (project, ["Grant"]),
-      (project, ["Cut total"]),
-      ("/projects/{waiting}", ["Approve"]),
-      ("{project}/edit", []),
-      ("{project}/window", ["Fill in"]),
-      ("/dark-hours", ["Fill in"]),
-      ("/people", []),
-      ("/account", []),
-    ]
-    expect views.flat_map(((address, presses)) => misfits_at(owner, address, presses)) == []
-    expect misfits_at(signed_in("admin"), "/people", []) == []
+    (reserved, contested) = ("Tue 2 Mar 2027, 20:00", "Tue 2 Mar 2027, 22:00")
+    tab = each(
+      opened(owner, "/", ["Tue 2 Mar 2027, 21:00"]),
+      opened(owner, "/?project={waiting}", [contested]),
+      opened(owner, "/", [reserved]),
+      opened(owner, "/", [reserved, "Release Tue 2 Mar 2027, 20:00–21:00"]),
+      opened(owner, "/", [contested, "Move an hour here"]),
+      opened(owner, "/projects"),
+      opened(owner, "/projects", ["Filter by Astronomer", role(:checkbox)]),
+      searched(owner, longest(200, word)),
+      opened(owner, "/projects/plan"),
+      opened(owner, project),
+      opened(owner, project, ["Grant"]),
+      opened(owner, project, ["Cut total"]),
+      opened(owner, "/projects/{waiting}", ["Approve"]),
+      opened(owner, "{project}/edit"),
+      opened(owner, "{project}/window", ["Fill in"]),
+      opened(owner, "/dark-hours", ["Fill in"]),
+      opened(owner, "/people"),
+      opened(signed_in("admin"), "/people"),
+      opened(owner, "/account"),
+    )
+    expect misfits(tab) == []
+  })
+}
 
-    tab = owner.open_tab("/projects/new")
-    for field in ["Title", "Target", "Science case"] { tab.type(field, longest(5_000, word)) }
+test "nor does a run of marks, which a browser can't break" {
+  set_time_limit(2m)
+  play(() => {
+    Crowd { owner, held, .. } = crowd("\u{93e}")
+    address = each(Text("/"), "/projects", "/projects/plan", "/projects/{held}", "/people")
+    tab = owner.open_tab(address)
+    for width in widths {
+      tab.resize(width, 800)
+      expect not tab.overflows_horizontally(css("html"))
+      if address == "/" { expect is_whole(tab, "Got it", width) }
+    }
+  })
+}
+
+test "nor does a proposal that's refused for its length" {
+  set_time_limit(2m)
+  word = each("W", "WWWWWWWWW ")
+  play(() => {
+    tab = opened(signed_in("admin"), "/projects/new")
+    for field in ["Title", "Target", "Science case"] { tab.type(field, longest(200, word)) }
     tab.click("Next: the viewing window")
     expect misfits(tab) == []
   })
