@@ -1,12 +1,14 @@
 import calls { Edit }
 import server/scenarios { TestClient, wait }
-import ../share/hours { span }
+import ../share/hours { march, span }
 import ./account { joined, signed_in }
 import ./main { play }
 import ./marking { Marks }
 import ./observatory { Observatory, reserving, set_up }
-import ./proposals { Details, proposed, removing, set_total }
+import ./proposals { Details, adding, proposed, removing, set_total }
 import ./reviews { decide }
+import ./darkness
+import ./reservations
 
 with scenarios
 
@@ -103,5 +105,22 @@ test "a withdrawal says which hours it freed" {
     expect latest_deed(sam, crab)
       == "withdrew the project, and gave back Tue 2 Mar 2027, 21:00–23:00"
     expect latest_deed(sam, vela) == "withdrew the project"
+  })
+}
+
+test "hours on four nights are all named, in order, when they're reserved and at a withdrawal" {
+  play(() => {
+    Observatory { sam, ann, crab, .. } = set_up()
+    later = [march(11, 23), march(4, 22), march(7, 21)]
+    sam.send(Server.darkness.mark(adding(later)))
+    ann.send(Server.proposals.mark_window(crab, adding(later)))
+    ann.send(Server.reservations.reserve(crab, Set.of(later + [march(2, 20)])))
+    all_four = [
+      "Tue 2 Mar 2027, 20:00–21:00", "Thu 4 Mar 2027, 22:00–23:00",
+      "Sun 7 Mar 2027, 21:00–22:00", "Thu 11 Mar 2027, 23:00–00:00",
+    ].join("; ")
+    expect latest_deed(ann, crab) == "reserved {all_four}"
+    decide(ann, crab, :withdrawn)
+    expect latest_deed(ann, crab) == "withdrew the project, and gave back {all_four}"
   })
 }

@@ -2,13 +2,14 @@
 import calls { Edit }
 import test_tabs { BrowserTab, css, role }
 import server/scenarios { TestClient, anonymous, checkpoint }
-import ../share/hours { span }
-import ./account { signed_in }
+import ../share/hours { Hour, march, span }
+import ../share/labels
+import ./account { joined, signed_in }
 import ./darkness
 import ./main { play }
 import ./observatory { Observatory, reserving, set_up }
 import ./people { accepting }
-import ./proposals { Details, adding, set_total }
+import ./proposals { Details, adding, proposed, set_total }
 import ./reservations
 import ./reviews { decide }
 
@@ -49,6 +50,24 @@ test "a link or a long word in a note or a science case can be read on a phone" 
       expect project.is_visible(note) and project.has_text(css(".history"), note)
       expect is_whole(project, css(".science-case, .history li"), width)
     }
+  })
+}
+
+test "an entry names 300 separate hours, and its screen fits a phone" {
+  set_time_limit(2m)
+  play(() => {
+    (admin, ann) = (signed_in("admin"), joined("ann"))
+    wanted = List.filled_by(300, i => Hour(march(2, 19) + 2 * i))
+    admin.send(Server.darkness.mark(adding(wanted)))
+    survey = proposed(ann, "Survey", 300, wanted)
+    decide(admin, survey, :approved)
+    ann.send(Server.reservations.reserve(survey, Set.of(wanted)))
+
+    tab = ann.open_tab("/projects/{survey}")
+    tab.resize(390, 800)
+    named = wanted.map(hour => labels.run([hour])).join("; ")
+    expect tab.has_text(css(".history"), "ann reserved {named}.")
+    expect is_whole(tab, css(frames), 390)
   })
 }
 
