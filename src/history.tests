@@ -1,6 +1,6 @@
 import calls { Edit }
 import server/scenarios { TestClient, wait }
-import ../share/hours { march, span }
+import ../share/hours { Hour, march, span }
 import ./account { joined, signed_in }
 import ./main { play }
 import ./marking { Marks }
@@ -122,5 +122,49 @@ test "hours on four nights are all named, in order, when they're reserved and at
     expect latest_deed(ann, crab) == "reserved {all_four}"
     decide(ann, crab, :withdrawn)
     expect latest_deed(ann, crab) == "withdrew the project, and gave back {all_four}"
+  })
+}
+
+// Reads back the hours that an entry names, in the order that it names them.
+fn hours_named(deed: Str) -> List<Hour> {
+  var found = List<Hour>()
+  words = deed.words().list()
+  for i, word in words {
+    if word != "2027," { continue }
+    day = words[i - 2].to_int() else panic("a day comes before its month")
+    (from, until) = words[i + 1].cut_text("–")
+    found.extend(span(day, oclock(from), oclock(until else panic("a run has an end"))))
+  }
+
+  found
+}
+
+fn oclock(time: Str) -> Int { time.first_bytes(2).to_int() else panic("it isn't a time") }
+
+type Offset = Int where 0 <= it < 48
+type Freeing = give_back | release | withdraw
+
+test "an entry names just the hours that it reserved or freed, earliest first" (
+  offsets: [Offset; 16],
+) {
+  play(() => {
+    (admin, ann) = (signed_in("admin"), joined("ann"))
+    nights = [2, 3, 4, 5].flat_map(day => span(day, 19, 7))
+    admin.send(Server.darkness.mark(adding(nights)))
+    crab = proposed(ann, "Crab", nights.size, nights)
+    decide(admin, crab, :approved)
+
+    chosen = Set.of(offsets.map(offset => nights[offset]))
+    in_order = nights.filter(hour => chosen.has(hour))
+    ann.send(Server.reservations.reserve(crab, chosen))
+    expect hours_named(latest_deed(ann, crab)) == in_order
+
+    match each(Freeing.all) {
+      :give_back => ann.send(Server.reservations.give_back(crab, chosen))
+      :release => admin.send(Server.reservations.release(crab, chosen, "", false))
+      :withdraw => decide(ann, crab, :withdrawn)
+    }
+
+    expect hours_named(latest_deed(ann, crab)) == in_order
   })
 }
