@@ -43,6 +43,7 @@
 - Until a project is first approved, only its astronomer and the schedulers see it.
 - Only they ever see its science case, its history and its request for a higher total.
 - Each change to a project or its reservations goes in its history, which is never rewritten.
+- A project's history names every hour that it reserves or frees, apart from entries that were saved before that rule.
 - Only schedulers see email addresses.
 
 ## Other rules
@@ -57,7 +58,8 @@
 - They can't add a new one while 40 of theirs that were never approved are waiting or withdrawn. They can still edit a withdrawn one and propose it again.
 - A project that was never approved can't be edited or proposed again once its history has 1,000 entries. It can still be withdrawn or given a verdict.
 - A change of status is refused if the project has changed since it was shown, even if it has been changed back.
-- An edit's history entry names each detail that changed, and a withdrawal's names the hours that it freed. A new window's counts the hours added and removed, and leaves out a part that's 0.
+- An entry that reserves, gives back or releases hours names them all, earliest first, as runs with a start and an end. So does a withdrawal's, for the hours that it freed.
+- An edit's history entry names each detail that changed. A new window's counts the hours added and removed, and leaves out a part that's 0.
 - A project on hold keeps its reservations, but can't make more or move them, and no hours are protected for it.
 - Withdrawing a project frees its hours that haven't begun. Its astronomer can propose a withdrawn or declined project again. A scheduler can still approve a declined one, but not a withdrawn one.
 - A scheduler may approve their own project, since a small observatory may have only one. Its history shows who did.
@@ -85,7 +87,7 @@
 - A move is judged by how it leaves things, with the old hour free. So it may take an hour that another project depends on, if that project can use the old one instead, and then has all that it needs. If it would still be short, the move is refused.
 - Each free hour in the window offers "Move an hour here", even one that others depend on, if the project is approved and holds an hour that hasn't begun. It lists those hours, earliest first, with none chosen.
 - That list stays as it was when it was opened, and the question stays open whatever happens to either hour. A move that's refused says why, as when the project no longer holds the old hour.
-- A move is one entry in the history, which names both hours.
+- A move is one entry in the history, which names both hours, the old one first.
 
 ### Asking for a higher total
 

@@ -88,7 +88,7 @@ These are about what the server sends. The first covers any code, and the others
 ## What's only tested
 
 - What those proofs take as given: the instant at which an hour begins, which roles are schedulers, and that the limits on proposals are set to 20, 40 and 1,000, and which proposals they count. The counts of usable and needed hours are compared with a plain model.
-- That the server accepts each change that it should, that the calendar ends exactly with the 730th night, and what a history entry says.
+- That the server accepts each change that it should, that the calendar ends exactly with the 730th night, and what a history entry says. Entries for drawn sets of hours are read back, and have to name just those.
 - Which hours the calendar offers to move, their order, and why a move is said to be refused. Moves are also compared with that plain model.
 - That projects with one target get different names on the calendar, for drawn targets and titles.
 - That nobody approves a proposal that has changed since they read it.
@@ -116,6 +116,8 @@ Run `stet prove --thorough`, and then `stet test --thorough --scripts`. After ch
 The screens about projects read every approved project's window, and a request's memory is limited. If each project wants every hour of two wholly dark years, 230 approved projects work. With 240 the Projects screen fails with 507, and with 290 so do the Calendar and each project's screen. Real windows are far smaller, and worked with 1,250 projects.
 
 A plan for 40 projects took under 0.1 s with whole windows, and 0.6 s with the worst that were tried, which lie one inside another. It took 0.5 s to apply for those 230 projects, and 0.7 s for the 1,250.
+
+A history entry takes about 32 bytes for each run that it names, so the longest is 140 KB. The history of a project that has been approved has no limit.
 
 Strangers can open any number of accounts, and thousands of proposals would slow the schedulers' screens.
 

@@ -30,13 +30,8 @@ pub fn run(adjoining: [Hour]) -> Text {
   "{hour(adjoining[0])}–{clock(hours.slot_of(adjoining[0]) + adjoining.size)}"
 }
 
-// Lists a few runs, and sums up any more than that.
-pub fn several(chosen: [Hour]) -> Text {
-  runs = hours.runs(chosen)
-  if runs.size <= 3 { return runs.map(it => run(it)).join("; ") }
-  (first, last) = (hours.night_of(runs[0][0]), hours.night_of(runs[runs.size - 1][0]))
-  "{count(chosen.size)}, from {night(first)} to {night(last)}"
-}
+// Names every run, earliest first, since a history has no other record of them.
+pub fn several(chosen: [Hour]) -> Text { hours.runs(chosen).map(it => run(it)).join("; ") }
 
 // The date that a calendar shows during an hour after midnight.
 pub fn morning_of(start: Hour) -> Text? {

@@ -14,7 +14,7 @@ expect list(["Crab"]) == "Crab"
 expect list(["Crab", "Vela", "LMC"]) == "Crab, Vela and LMC"
 
 expect several([9, 2, 4, 3].map(day_of_month => march(day_of_month, 22)))
-  == "4 hours, from Tue 2 Mar 2027 to Tue 9 Mar 2027"
+  == ["Tue 2", "Wed 3", "Thu 4", "Tue 9"].map(it => "{it} Mar 2027, 22:00–23:00").join("; ")
 
 type Ahead = Int where 0 <= it <= 730 * 12
 

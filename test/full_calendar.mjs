@@ -2,6 +2,7 @@
 // Runs the built server at the calendar's full size: two years in which every hour is dark, and 40
 // projects that could use all of them. One of those is granted the largest total there is, and
 // reserves it as suggested. It then moves one of those hours.
+// Before that, every hour is taken off and put back, and a history gets its longest entries.
 // Strangers then join and leave 700 proposals of that size, which mustn't stop anyone's work.
 // Last, the calendar is oversubscribed, and a plan shares it out.
 import assert from "node:assert/strict";
@@ -74,9 +75,33 @@ async function raiseTotal(id, total) {
   await call("requests/answer", { seen: version, is_granted: true });
 }
 
-async function fillCalendar() {
-  await call("account/sign_in", { email, password });
+async function writeLongestEntries() {
+  const id = await addApprovedProject(4380);
+  const wanted = hours.filter((hour) => hour % 2 === 0);
+  for (let i = 0; i < 5; i++) {
+    await call("reservations/reserve", { id, wanted });
+    await call("reservations/give_back", { id, freed: wanted });
+  }
+
+  // The store ends a page early if its rows are this large.
+  const newest = await call("history/of_project", { id, before: null });
+  const older = await call("history/of_project", { id, before: newest.next });
+  const runs = [...newest.items, ...older.items].map(({ deed }) => deed.split("; ").length);
+  assert.deepEqual(runs, [...Array(10).fill(wanted.length), 1, 1, 1]);
+  const { version } = (await call("progress/report", { id })).choices;
+  await call("reviews/set_status", { seen: version, status: "withdrawn" });
+}
+
+async function enterDarkHours() {
+  await call("darkness/mark", { marks: { added: hours, from_almanac: hours } });
+  await call("darkness/mark", { marks: { removed: hours } });
+  await call("darkness/mark", { marks: { added: hours, from_almanac: hours } });
+  const { marked, taken_off } = await call("darkness/sheet", {});
+  assert.deepEqual([marked, taken_off], [[], hours]);
   await call("darkness/mark", { marks: { added: hours } });
+}
+
+async function fillCalendar() {
   for (let i = 1; i < 40; i++) await addApprovedProject(200);
 
   const id = await addApprovedProject(1);
@@ -109,6 +134,7 @@ async function workAmongManyProposals() {
   await call("reservations/reserve", { id, wanted: await call("suggestions/for_project", { id }) });
   const calendar = await call("calendar/show", { night: null, project_id: id });
   assert.equal(calendar.chosen.reserved, 1);
+  assert.equal(new Set(Object.values(calendar.names)).size, calendar.projects.length);
   const { projects } = await call("progress/overview", {});
   assert.equal(projects.filter((project) => project.status === "proposed").length, 700);
   assert.ok(projects.every((project) => project.usable === hours.length - 1));
@@ -140,6 +166,9 @@ createInterface({ input: server.stderr }).on("line", (line) => {
 });
 try {
   await waitForServer();
+  await call("account/sign_in", { email, password });
+  await enterDarkHours();
+  await writeLongestEntries();
   await fillCalendar();
   await workAmongManyProposals();
   await shareOut();
