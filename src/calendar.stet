@@ -50,6 +50,10 @@ export query show(user: User, db: State, now: Now, night: Date?, project_id: Tex
     every listed in result.projects { access.may_be_shown(db, user, listed) }
   }
 
+  claim if succeeds {
+    every id, _ in result.names { access.is_visible(db, user, id) }
+  }
+
   claim if succeeds and result.chosen is some(chosen) { access.may_be_shown(db, user, chosen) }
 
   projects = standing.all(db, user, now)

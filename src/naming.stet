@@ -8,8 +8,12 @@ import ./state { State }
 
 // By project id. A hidden project changes no name, since that would give away its target.
 pub fn for_reader(db: State, user: User) -> Map<Text, Text> {
+  claim every id, _ in result { access.is_visible(db, user, id) }
+
   var choices = Map<Text, List<Text>>()
   for id in access.project_ids(db, user) {
+    invariant every listed, _ in choices { access.is_visible(db, user, listed) }
+
     choices[id] = db.projects.read(id, saved => {
       titled = "{saved.target}: {saved.title}"
       astronomer = account.name_of(db, saved.owner_id)
@@ -23,6 +27,8 @@ pub fn for_reader(db: State, user: User) -> Map<Text, Text> {
 // Gives each project its first choice, and moves those that clash on to their next. Last choices
 // never clash with each other, since each ends with its project's number.
 fn first_distinct(take choices: Map<Text, List<Text>>) -> Map<Text, Text> {
+  claim every id, _ in result { (old choices).has(id) }
+
   loop {
     var sharing = Map<Text, List<Text>>()
     for id, names in choices { sharing.get_or_insert(as_read(names[0]), []).push(id) }

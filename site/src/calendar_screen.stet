@@ -73,7 +73,9 @@ view CalendarScreen(edit night: Date? = none, edit project: Text? = none) at "/"
           on.close={@selected = none}
         />
       }
-      if @shown.chosen is some(chosen) { <ChosenPanel key={chosen.id} project={chosen} name={@shown.names[chosen.id]}/> }
+      if @shown.chosen is some(chosen) {
+        <ChosenPanel key={chosen.id} project={chosen} name={@shown.names[chosen.id]}/>
+      }
       <MarginsPanel projects={@shown.projects} names={@shown.names}/>
       if not @shown.projects.any(it => it.is_mine) { <InvitationPanel/> }
     </aside>

@@ -12,7 +12,13 @@ import ./layout { Field }
 // The dialog keeps its own copy of this, so that what it releases can't change while it's open.
 data Release { project_id: Text, name: Text, freed: List<Hour> }
 
-pub view FreeingButtons(holder: Standing, name: Text, held: List<Hour>, now: Moment, is_scheduler: Bool) {
+pub view FreeingButtons(
+  holder: Standing,
+  name: Text,
+  held: List<Hour>,
+  now: Moment,
+  is_scheduler: Bool,
+) {
   live upcoming = held.filter(hour => not hours.has_begun(hour, now))
   var release: Release? = none
 

@@ -96,9 +96,7 @@ view MoveButton(dark: DarkHour, project_id: Text, name: Text, movable: List<Hour
     </small>
   }
   if dark.prospect is :clear | :shared | :protected | :standoff {
-    <button
-      on.click={on.move(Move { project_id, name, movable, to: dark.hour })}
-    >
+    <button on.click={on.move(Move { project_id, name, movable, to: dark.hour })}>
       "Move an hour here"
     </button>
   }
