@@ -13,7 +13,7 @@ pub data Sheet {
 }
 
 // This names only the hours that the person changed, so it can't undo someone else's change to any
-// other hour, however old their screen is. An hour that's in both sets is added.
+// other hour, however old their screen is. The hours are removed first, and then added.
 pub data Marks {
   added: Set<Hour> = Set(),
   removed: Set<Hour> = Set(),

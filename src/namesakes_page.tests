@@ -9,6 +9,7 @@ import ./main { play }
 import ./observatory { Observatory, moving, refusal, reserving, set_up }
 import ./proposals { Details, adding, proposed }
 import ./reviews { decide }
+import ./calendar
 
 fn rename(owner: TestClient, id: Str, target: Str, title: Str) {
   seen = owner.send(Server.proposals.details(id))
@@ -102,6 +103,15 @@ test "whatever is typed, each project has its own name, and every panel uses it"
     expect admins.is_visible("Reserved for {names[0]} by ann.")
     admins.click("Release Tue 2 Mar 2027, 19:00–20:00")
     expect admins.is_visible("Release 1 hour from {names[0]}?")
+  })
+}
+
+test "stray spaces are left out of a name" with scenarios {
+  play(() => {
+    Observatory { ann, crab, .. } = set_up()
+    rename(ann, crab, "Crab ", "one ")
+    _ = propose_pulsar(ann)
+    expect ann.send(Server.calendar.show(none, none)).names.get(crab) == "Crab: one"
   })
 }
 

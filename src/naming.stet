@@ -15,9 +15,10 @@ pub fn for_reader(db: State, user: User) -> Map<Text, Text> {
     invariant every listed, _ in choices { access.is_visible(db, user, listed) }
 
     choices[id] = db.projects.read(id, saved => {
-      titled = "{saved.target}: {saved.title}"
-      astronomer = account.name_of(db, saved.owner_id)
-      [saved.target, titled, "{titled} (by {astronomer}, no. {saved.number + 1})"]
+      target = tidied(saved.target)
+      titled = "{target}: {tidied(saved.title)}"
+      astronomer = tidied(account.name_of(db, saved.owner_id))
+      [target, titled, "{titled} (by {astronomer}, no. {saved.number + 1})"]
     }) else panic("each of those ids has a project")
   }
 
@@ -31,7 +32,9 @@ fn first_distinct(take choices: Map<Text, List<Text>>) -> Map<Text, Text> {
 
   loop {
     var sharing = Map<Text, List<Text>>()
-    for id, names in choices { sharing.get_or_insert(as_read(names[0]), []).push(id) }
+    for id, names in choices {
+      sharing.get_or_insert(unicode.name_key(names[0]), []).push(id)
+    }
 
     var has_moved = false
     for _, ids in sharing {
@@ -48,5 +51,5 @@ fn first_distinct(take choices: Map<Text, List<Text>>) -> Map<Text, Text> {
   }
 }
 
-// Capitals and extra spaces aren't enough to tell two names apart.
-fn as_read(name: Str) -> Text { unicode.name_key(name.words().list().join(" ")) }
+// A page shows several spaces as one, so they can't tell two names apart.
+fn tidied(typed: Str) -> Text { typed.words().list().join(" ") }
