@@ -123,7 +123,7 @@ Strangers can open any number of accounts, and thousands of proposals would slow
 
 ## Reading the code
 
-Start with src/state.stet, which has the data and the rules, and src/booking.stet, which decides on a reservation or a move. src/access.stet says who may see and do what, and src/privacy.stet proves that a hidden project seems not to exist. src/naming.stet tells apart projects that share a target. src/suggestions.stet picks hours, and asks src/sharing.stet which ones the other projects can do without. src/allotments.stet gives a project fewer hours, and src/plans.stet applies the totals that src/rationing.stet works out. site/src/ is the page, and share/ has the calendar and the almanac. Most scenes begin in the observatory that src/observatory.tests draws.
+Start with src/state.stet, which has the data and the rules, and src/booking.stet, which decides on a reservation or a move. src/access.stet says who may see and do what, and src/privacy.stet proves that a hidden project seems not to exist. src/naming.stet tells apart projects that share a target. src/suggestions.stet picks hours, and asks src/sharing.stet which ones the other projects can do without. src/allotments.stet gives a project fewer hours, and src/plans.stet applies the totals that src/rationing.stet works out. site/src/ is the page, and share/ has the calendar and the almanac. Most scenes begin in the observatory that src/helpers/observatory.tests draws.
 
 The page uses Stet's look, icons, avatar, data_table, dialog, toasts, tooltips and relative_time. The calendar and the editor for hours don't use data_table or its grid. Those show records with fields to sort and type in, and these are pictures of time, whose cells are picked or painted. The hour to move is chosen from a plain select, and not a combobox, since people find it by its place in time and have no name to type. That's tested with 4,380 hours.
 

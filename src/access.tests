@@ -5,20 +5,22 @@ import server/scenarios { TestClient, anonymous }
 import server/two_worlds
 import ../share/hours { Hour, march, span }
 import ./account { joined, signed_in }
-import ./allotments { approving, cutting }
+import ./darkness
+import ./helpers/actions {
+  adding, answering, applying, approving, canceling, cutting, decide, proposed, raise_total,
+  removing, set_total,
+}
+import ./helpers/observatory { Observatory, giving_back, moving, releasing, reserving, set_up }
+import ./history
 import ./main { play }
 import ./marking { Marks }
-import ./observatory { Observatory, giving_back, moving, releasing, reserving, set_up }
 import ./people { invited }
-import ./plans { Cut, applying }
-import ./project { Status }
-import ./proposals { Details, adding, proposed, removing, set_total }
-import ./requests { answering, canceling, raise_total }
-import ./reviews { decide }
-import ./darkness
-import ./reservations
-import ./history
+import ./plans { Cut }
 import ./progress
+import ./project { Status }
+import ./proposals { Details }
+import ./reservations
+import ./allotments
 
 // This fails if a user can see or change what's another's, or use what's only for staff. It finds
 // each export by itself, so keep it when you replace the example. If the app is meant to share

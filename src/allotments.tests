@@ -1,29 +1,17 @@
-// Giving fewer hours, in the observatory of observatory.tests.
-import calls { ExportCall }
+// Giving fewer hours, in the observatory of helpers/observatory.tests.
 import test_tabs { css }
-import server/scenarios { TestClient, kill, start, wait }
+import server/scenarios { kill, start, wait }
 import ../share/hours { span }
+import ./helpers/actions {
+  answering, approving, canceling, cutting, decide, proposed, raise_total, refusal, set_total,
+}
+import ./helpers/observatory { Observatory, reserving, set_up }
+import ./helpers/readings { choices_for, needed_and_spare, notices, totals }
 import ./main { play }
-import ./observatory { Observatory, refusal, reserving, set_up }
 import ./progress
-import ./proposals { proposed, set_total }
-import ./requests { answering, canceling, needed_and_spare, notices, raise_total, totals }
-import ./reviews { choices_for, decide }
+import ./requests
 
 with scenarios
-
-// A cut of the project as the person can see it now.
-pub fn cutting(person: TestClient, id: Str, total: Int, note: Str = "") -> ExportCall<()> {
-  Server.allotments.cut(Seen.of(choices_for(person, id).version), total, note: note)
-}
-
-pub fn approving(person: TestClient, id: Str, total: Int) -> ExportCall<()> {
-  Server.reviews.set_status(Seen.of(choices_for(person, id).version), :approved, total: total)
-}
-
-pub fn granting(person: TestClient, id: Str, total: Int) -> ExportCall<()> {
-  Server.requests.answer(Seen.of(choices_for(person, id).version), true, total: total)
-}
 
 // The observatory, but Crab is only proposed, for 10.
 fn set_up_proposal() -> Observatory {

@@ -1,13 +1,12 @@
-// The calendar screen, in the observatory of observatory.tests.
+// The calendar screen, in the observatory of helpers/observatory.tests.
 import test_tabs { BrowserTab, css }
 import server/scenarios { becomes_true, wait }
 import ../share/hours { Hour, span }
 import ./darkness
+import ./helpers/actions { adding, decide, proposed, raise_total, removing }
+import ./helpers/observatory { Observatory, reserving, set_up }
 import ./main { play }
-import ./observatory { Observatory, reserving, set_up }
-import ./proposals { adding, proposed, removing }
-import ./requests { raise_total }
-import ./reviews { decide }
+import ./proposals
 
 with scenarios, test_tabs
 

@@ -1,14 +1,11 @@
 import test_tabs { css, open_tab }
-import server/scenarios { TestClient, wait }
-import ../share/hours { Hour, march, span }
+import server/scenarios { wait }
+import ../share/hours { march, span }
 import ./account { join_by_form, joined, signed_in }
+import ./helpers/actions { adding, refusal, removing }
+import ./helpers/observatory { Observatory, reserving, set_up }
+import ./helpers/readings { saved_hours }
 import ./main { play }
-import ./observatory { Observatory, refusal, reserving, set_up }
-import ./proposals { adding, removing }
-
-pub fn saved_hours(scheduler: TestClient) -> List<Hour> {
-  scheduler.send(Server.darkness.sheet()).marked.keys()
-}
 
 test "a newcomer finds an empty calendar, and a sign-out clears every tab"
     with scenarios, test_tabs {

@@ -1,5 +1,5 @@
 // "Fill in", on the screens for a window and for the dark hours, in the observatory of
-// observatory.tests.
+// helpers/observatory.tests.
 import calls { Edit }
 import test_tabs { BrowserTab, css }
 import server/scenarios { TestClient, kill, start, wait }
@@ -7,14 +7,14 @@ import ../share/hours { Hour, march, span }
 import ../share/labels
 import ../share/sky { Position }
 import ./account { joined, signed_in }
-import ./darkness { saved_hours }
+import ./helpers/actions { adding, decide, proposed, removing }
+import ./helpers/observatory { moving, releasing, reserving, set_up }
+import ./helpers/readings { held, saved_hours }
 import ./main { play }
-import ./moves { held }
-import ./observatory { moving, releasing, reserving, set_up }
 import ./people { invited }
-import ./proposals { Details, adding, proposed, removing }
-import ./reviews { decide }
+import ./proposals { Details }
 import ./reservations
+import ./darkness
 
 with scenarios, test_tabs
 

@@ -2,12 +2,12 @@ import calls { Edit }
 import server/scenarios { TestClient, wait }
 import ../share/hours { Hour, march, span }
 import ./account { joined, signed_in }
+import ./darkness
+import ./helpers/actions { adding, decide, proposed, removing, set_total }
+import ./helpers/observatory { Observatory, reserving, set_up }
 import ./main { play }
 import ./marking { Marks }
-import ./observatory { Observatory, reserving, set_up }
-import ./proposals { Details, adding, proposed, removing, set_total }
-import ./reviews { decide }
-import ./darkness
+import ./proposals { Details }
 import ./reservations
 
 with scenarios

@@ -6,12 +6,12 @@ import ../share/hours { Hour, march, span }
 import ../share/labels
 import ./account { joined, signed_in }
 import ./darkness
+import ./helpers/actions { adding, decide, proposed, set_total }
+import ./helpers/observatory { Observatory, reserving, set_up }
 import ./main { play }
-import ./observatory { Observatory, reserving, set_up }
 import ./people { accepting }
-import ./proposals { Details, adding, proposed, set_total }
+import ./proposals { Details }
 import ./reservations
-import ./reviews { decide }
 
 with scenarios, test_tabs
 

@@ -1,34 +1,13 @@
-// Moving an hour, in the observatory of observatory.tests.
+// Moving an hour, in the observatory of helpers/observatory.tests.
 import server/scenarios { anonymous, kill, start, wait }
-import ../share/hours { Hour, march, span }
-import ./allotments { cutting }
-import ./history
+import ../share/hours { march, span }
+import ./helpers/actions { adding, cutting, decide, proposed, raise_total, refusal, removing }
+import ./helpers/observatory { Observatory, moving, releasing, reserving, set_up, with_crab_booked }
+import ./helpers/readings { deeds, held, notices, totals }
 import ./main { play }
-import ./observatory { Observatory, moving, refusal, releasing, reserving, set_up }
-import ./progress
-import ./proposals { adding, proposed, removing }
-import ./requests { notices, raise_total, totals }
-import ./reviews { decide }
+import ./proposals
 
 with scenarios
-
-// Crab holds 20:00, 21:00, 02:00 and 03:00, which is its total. They're reserved out of order.
-pub fn with_crab_booked() -> Observatory {
-  site = set_up()
-  site.ann.send(reserving(site.crab, 2, 4))
-  site.ann.send(reserving(site.crab, 20, 22))
-  site
-}
-
-pub fn held(site: Observatory, id: Str) -> List<Hour> {
-  site.sam.send(Server.progress.report(id)).held
-}
-
-// Crab's history, oldest first.
-pub fn deeds(site: Observatory) -> List<Text> {
-  entries = site.ann.send(Server.history.of_project(site.crab, none)).items
-  entries.reversed().map(entry => "{entry.author} {entry.deed}")
-}
 
 // Returns why Ann's move of one of Crab's hours is refused, which must change nothing.
 fn refused_move(site: Observatory, from: Int, to: Int) -> Text {

@@ -1,15 +1,14 @@
-// Moving an hour on the calendar screen, in the observatory of observatory.tests.
+// Moving an hour on the calendar screen, in the observatory of helpers/observatory.tests.
 import test_tabs { BrowserTab, css }
 import server/scenarios { kill, start, wait }
 import ../share/hours { Hour, march, span }
 import ./darkness
+import ./helpers/actions { adding, decide, proposed, removing }
+import ./helpers/observatory { moving, releasing, reserving, set_up, with_crab_booked }
+import ./helpers/readings { deeds, held, notices }
 import ./main { play }
-import ./moves { deeds, held, with_crab_booked }
-import ./observatory { moving, releasing, reserving, set_up }
-import ./proposals { adding, proposed, removing }
 import ./reservations
-import ./requests { notices }
-import ./reviews { decide }
+import ./proposals
 
 with scenarios, test_tabs
 

@@ -1,15 +1,15 @@
-// Projects that share a target, on the calendar of observatory.tests.
+// Projects that share a target, on the calendar of helpers/observatory.tests.
 import calls { Edit }
 import test_tabs { BrowserTab, css }
 import server/scenarios { TestClient, wait }
 import ../share/hours { span }
 import ./account { joined, signed_in }
-import ./darkness
-import ./main { play }
-import ./observatory { Observatory, moving, refusal, reserving, set_up }
-import ./proposals { Details, adding, proposed }
-import ./reviews { decide }
 import ./calendar
+import ./darkness
+import ./helpers/actions { adding, decide, proposed, refusal }
+import ./helpers/observatory { Observatory, moving, reserving, set_up }
+import ./main { play }
+import ./proposals { Details }
 
 fn rename(owner: TestClient, id: Str, target: Str, title: Str) {
   seen = owner.send(Server.proposals.details(id))

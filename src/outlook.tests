@@ -1,4 +1,4 @@
-import ./suggestions { contender }
+import ./helpers/contenders { contender, worst_lack }
 
 test "three projects can each have an hour to spare, and still not all fit" {
   crowd = ["a", "b", "c"].map(id => contender(id, 1, [1, 2]))
@@ -21,22 +21,4 @@ type Small = Int where 1 <= it <= 6
 test "the shortfall is that of the worst group" (wants: [(Small, List<Small>); 4]) {
   contenders = wants.map(((need, usable)) => contender("any", need, usable.map(hour => Hour(hour))))
   expect (shortfall(contenders)?.missing else 0) == worst_lack(contenders)
-}
-
-// By Hall's theorem, the shortfall is the most by which any group's needs exceed the hours that it
-// can use.
-pub fn worst_lack(contenders: [Contender]) -> Int {
-  var worst = 0
-  for group in 0..(1 << contenders.size) {
-    var needed = 0, usable = Set<Hour>()
-    for position, member in contenders {
-      if (group >> position) % 2 == 0 { continue }
-      needed += member.still_needed
-      usable.add_all(member.usable)
-    }
-
-    worst = max(worst, needed - usable.size)
-  }
-
-  worst
 }

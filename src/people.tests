@@ -2,13 +2,12 @@ import calls { ExportCall }
 import test_tabs { open_tab }
 import server/scenarios { Checkpoint, TestClient, anonymous, checkpoint, wait }
 import ./account { mailed_code, signed_in }
+import ./helpers/actions { decide, proposed, refusal }
+import ./helpers/observatory { Observatory, releasing, reserving, set_up }
 import ./main { play }
-import ./observatory { Observatory, refusal, releasing, reserving, set_up }
 import ./people
 import ./progress
-import ./proposals { proposed }
 import ./reset
-import ./reviews { decide }
 import ./roles { Role }
 
 // Returns someone whom the admin has invited, and their account's id.

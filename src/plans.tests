@@ -1,68 +1,22 @@
-// Most of these begin on a night that's oversubscribed by 6 hours.
-//
-//     Tue 2 March   20 21 22 23 00 01 02 03   total
-//     dark           x  x  x  x  x  x  x  x
-//     Ann's Crab     x  x  x  x  x  x           8
-//     Bo's Vela      x  x  x  x  x  x           4
-//     Cy's M87                         x  x     1
-import calls { Edit, ExportCall }
+// Most of these begin on the oversubscribed night of helpers/season.tests.
+import calls { Edit }
 import server/scenarios { TestClient, kill, start, wait }
 import ../share/hours { march, span }
 import ./account { joined, signed_in }
 import ./allotments
 import ./darkness
+import ./helpers/actions { applying, decide, proposed, refusal, removing, set_total }
+import ./helpers/observatory { reserving }
+import ./helpers/readings { notices, totals }
+import ./helpers/season { Season, approved, open_the_night, oversubscribe }
 import ./history
 import ./main { play }
-import ./observatory { refusal, reserving }
-import ./people { invited }
 import ./progress
-import ./proposals { Details, adding, proposed, removing, set_total }
-import ./requests { notices, totals }
+import ./proposals { Details }
 import ./reservations
-import ./reviews { decide }
 import ./suggestions
 
 with scenarios
-
-// Sam is the scheduler. `crab`, `vela` and `m87` are the projects' ids.
-pub data Season {
-  sam: TestClient,
-  ann: TestClient,
-  bo: TestClient,
-  cy: TestClient,
-  crab: Text,
-  vela: Text,
-  m87: Text,
-}
-
-// Returns the scheduler.
-fn open_the_night() -> TestClient {
-  sam = invited("sam", :scheduler).0
-  sam.send(Server.darkness.mark(adding(span(2, 20, 4))))
-  sam
-}
-
-// Its astronomer has dismissed the news of the approval.
-fn approved(sam: TestClient, owner: TestClient, target: Str, total: Int, window: [Hour]) -> Text {
-  id = proposed(owner, target, total, window)
-  decide(sam, id, :approved)
-  owner.send(Server.history.dismiss(owner.send(Server.history.news()).map(item => item.entry.id)))
-  id
-}
-
-pub fn oversubscribe() -> Season {
-  (sam, ann, bo, cy) = (open_the_night(), joined("ann"), joined("bo"), joined("cy"))
-  crab = approved(sam, ann, "Crab", 8, span(2, 20, 2))
-  vela = approved(sam, bo, "Vela", 4, span(2, 20, 2))
-  m87 = approved(sam, cy, "M87", 1, span(2, 2, 4))
-  Season { sam, ann, bo, cy, crab, vela, m87 }
-}
-
-// Applies the plan that the scheduler can see now.
-pub fn applying(sam: TestClient, first_ids: [Text] = [], note: Str = "") -> ExportCall<()> {
-  plan = sam.send(Server.plans.show(Set.of(first_ids)))
-  Server.plans.apply(Seen.of(plan.cuts), plan.first_ids, note: note)
-}
 
 // Each project's total under the plan, and the hours cut in all.
 fn figures(sam: TestClient, first_ids: [Text] = []) -> (List<Int>, Int) {

@@ -1,16 +1,16 @@
-// The plan's screen, on the oversubscribed night of plans.tests.
+// The plan's screen, on the oversubscribed night of helpers/season.tests.
 import calls { Edit }
 import test_tabs { BrowserTab, css }
 import server/scenarios { wait }
 import ../share/hours { span }
 import ./account { joined, signed_in }
 import ./darkness
+import ./helpers/actions { adding, decide, proposed, raise_total, removing }
+import ./helpers/observatory { Observatory, reserving, set_up }
+import ./helpers/readings { notices, totals }
+import ./helpers/season { Season, oversubscribe }
 import ./main { play }
-import ./observatory { Observatory, reserving, set_up }
-import ./plans { Season, oversubscribe }
-import ./proposals { Details, adding, proposed, removing }
-import ./requests { notices, raise_total, totals }
-import ./reviews { decide }
+import ./proposals { Details }
 
 with scenarios, test_tabs
 

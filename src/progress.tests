@@ -1,13 +1,11 @@
-// The screens about projects, in the observatory of observatory.tests.
+// The screens about projects, in the observatory of helpers/observatory.tests.
 import test_tabs { BrowserTab, css }
 import server/scenarios { becomes_true, wait }
 import ../share/hours { span }
 import ./account { joined }
+import ./helpers/actions { decide, proposed, raise_total, set_total }
+import ./helpers/observatory { Observatory, reserving, set_up }
 import ./main { play }
-import ./observatory { Observatory, reserving, set_up }
-import ./proposals { proposed, set_total }
-import ./requests { raise_total }
-import ./reviews { decide }
 
 with scenarios, test_tabs
 

@@ -1,29 +1,12 @@
 import test_tabs { css }
-import server/scenarios { TestClient, becomes_true, wait }
+import server/scenarios { becomes_true, wait }
 import ../share/hours { march, span }
 import ./account { joined, signed_in }
+import ./helpers/actions { adding, answering, decide, proposed, removing, set_total }
+import ./helpers/observatory { Observatory, reserving, set_up }
 import ./main { play }
-import ./observatory { Observatory, reserving, set_up }
-import ./requests { answering }
-import ./reviews { decide }
 
 with scenarios
-
-// Proposes a project with this window, and returns its id.
-pub fn proposed(owner: TestClient, target: Str, total: Int, window: [Hour]) -> Text {
-  id = owner.send(Server.proposals.propose(Details { title: "A study of {target}", target, total }))
-  owner.send(Server.proposals.mark_window(id, adding(window)))
-  id
-}
-
-pub fn adding(marked: [Hour]) -> Marks { Marks { added: Set.of(marked) } }
-
-pub fn removing(marked: [Hour]) -> Marks { Marks { removed: Set.of(marked) } }
-
-pub fn set_total(owner: TestClient, id: Str, total: Int) {
-  seen = owner.send(Server.proposals.details(id))
-  _ = owner.send(Server.proposals.revise(id, Edit.of(seen, Details { ..seen, total })))
-}
 
 test "only its astronomer edits a proposal, and other astronomers can't tell that it exists" {
   play(() => {

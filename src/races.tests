@@ -1,22 +1,24 @@
-// Calls that overlap, in the observatory of observatory.tests.
+// Calls that overlap, in the observatory of helpers/observatory.tests.
 import calls { Edit, Seen }
 import sim
 import tasks
 import server/scenarios { Call, Reply, TestClient, set_disk_fault, wait }
 import ../share/hours { Hour, march, span }
 import ./account { joined, signed_in }
-import ./allotments { cutting }
 import ./darkness
+import ./helpers/actions {
+  answering, applying, canceling, cutting, decide, proposed, removing, set_total,
+}
+import ./helpers/observatory { Observatory, moving, releasing, reserving, set_up }
+import ./helpers/readings { choices_for, notices, saved_hours, totals }
+import ./helpers/season { Season, oversubscribe }
 import ./history
 import ./main { play }
 import ./marking { Marks }
-import ./observatory { Observatory, moving, releasing, reserving, set_up }
-import ./plans { Season, applying, oversubscribe }
 import ./progress
 import ./project { Status }
-import ./proposals { Details, proposed, removing, set_total }
-import ./requests { answering, canceling, notices, totals }
-import ./reviews { choices_for, decide }
+import ./proposals { Details }
+import ./reviews
 
 with scenarios
 
@@ -161,7 +163,7 @@ test "the almanac races a scheduler who takes an hour off, and the hour is off" 
       admin.new_call(Server.darkness.mark(Marks { removed: hour })),
     )
     expect filled.status() == 200 and cleared.status() == 200
-    expect darkness.saved_hours(sam) == span(2, 20, 22) + span(2, 23, 4)
+    expect saved_hours(sam) == span(2, 20, 22) + span(2, 23, 4)
   })
 }
 

@@ -1,8 +1,7 @@
 import random
-import ./outlook
-import ./outlook { worst_lack }
 import ./demand { Contender }
-import ./suggestions { contender }
+import ./helpers/contenders { contender, worst_lack }
+import ./outlook
 
 fn claimant(total: Int, held: Int, usable: [Hour]) -> Claimant {
   Claimant { total, held, usable: Set.of(usable) }

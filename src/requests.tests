@@ -1,50 +1,24 @@
-// Asking for a higher total, in the observatory of observatory.tests.
-import calls { Edit, ExportCall }
+// Asking for a higher total, in the observatory of helpers/observatory.tests.
+import calls { Edit }
 import test_tabs { css }
 import server/scenarios { TestClient, kill, start, wait }
 import ../share/hours { span }
+import ./helpers/actions {
+  answering, canceling, decide, proposed, raise_total, refusal, removing, set_total,
+}
+import ./helpers/observatory { Observatory, reserving, set_up }
+import ./helpers/readings { needed_and_spare, notices, totals }
 import ./main { play }
-import ./observatory { Observatory, refusal, reserving, set_up }
-import ./proposals { Details, proposed, removing, set_total }
-import ./reviews { choices_for, decide }
 import ./progress
+import ./proposals { Details }
 import ./reservations
 
 with scenarios
-
-// An answer to the request that the person can see now.
-pub fn answering(person: TestClient, id: Str, is_granted: Bool, note: Str = "") -> ExportCall<()> {
-  Server.requests.answer(Seen.of(choices_for(person, id).version), is_granted, note: note)
-}
-
-pub fn canceling(person: TestClient, id: Str) -> ExportCall<()> {
-  Server.requests.cancel(Seen.of(choices_for(person, id).version))
-}
-
-pub fn raise_total(owner: TestClient, scheduler: TestClient, id: Str, total: Int) {
-  set_total(owner, id, total)
-  scheduler.send(answering(scheduler, id, true))
-}
-
-// The total that counts, and the one that's been asked for.
-pub fn totals(person: TestClient, id: Str) -> (Int, Int?) {
-  shown = person.send(Server.progress.report(id)).project
-  (shown.total, shown.requested_total)
-}
-
-pub fn needed_and_spare(person: TestClient, id: Str) -> (Int, Int) {
-  shown = person.send(Server.progress.report(id)).project
-  (shown.still_needed, shown.spare)
-}
 
 // What has happened since the project was approved, oldest first.
 fn deeds(person: TestClient, id: Str) -> List<Text> {
   entries = person.send(Server.history.of_project(id, none)).items.reversed()
   entries[3..].map(entry => "{entry.author} {entry.deed}")
-}
-
-pub fn notices(person: TestClient) -> List<(Text, Text)> {
-  person.send(Server.history.news()).map(item => (item.entry.deed, item.entry.note))
 }
 
 test "an astronomer can't stop other reservations by saving a higher total" {

@@ -1,12 +1,10 @@
 import server/scenarios { anonymous, kill, start, wait }
 import ../share/hours { span }
-import ./allotments { cutting }
-import ./main { play }
-import ./observatory { Observatory, giving_back, refusal, releasing, reserving, set_up }
-import ./proposals { adding, proposed, removing, set_total }
-import ./requests { raise_total }
-import ./reviews { decide }
 import ./darkness
+import ./helpers/actions { cutting, decide, proposed, raise_total, refusal, removing, set_total }
+import ./helpers/observatory { Observatory, giving_back, releasing, reserving, set_up }
+import ./main { play }
+import ./proposals
 
 with scenarios
 

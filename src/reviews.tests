@@ -2,20 +2,12 @@ import calls { Edit }
 import server/scenarios { TestClient }
 import ../share/hours { span }
 import ./account { joined, signed_in }
+import ./helpers/actions { adding, decide, proposed, set_total }
+import ./helpers/readings { choices_for }
 import ./main { play }
-import ./progress
-import ./proposals { Details, adding, proposed, set_total }
+import ./proposals { Details }
 
 with scenarios
-
-pub fn choices_for(person: TestClient, id: Str) -> Choices {
-  person.send(Server.progress.report(id)).choices else panic("they aren't an insider")
-}
-
-pub fn decide(person: TestClient, id: Str, status: Status, note: Str = "") {
-  version = choices_for(person, id).version
-  person.send(Server.reviews.set_status(Seen.of(version), status, note: note))
-}
 
 test "a scheduler gives verdicts, and an astronomer withdraws or proposes again" {
   play(() => {

@@ -1,7 +1,6 @@
 import random
+import ./helpers/contenders { contender, tight_crowd, worst_lack }
 import ./outlook
-import ./outlook { worst_lack }
-import ./suggestions { contender, tight_crowd }
 
 test "an hour is given up by way of a long chain of swaps, but only once" {
   var sharing = Sharing(List.filled_by(50, i => contender("link", 1, [Hour(i), Hour(i + 1)])))

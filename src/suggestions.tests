@@ -4,17 +4,13 @@ import server/scenarios { TestClient }
 import ../share/hours { span }
 import ./account { joined, signed_in }
 import ./darkness
+import ./helpers/actions { adding, decide, proposed }
+import ./helpers/contenders { contender, tight_crowd, worst_lack }
+import ./helpers/observatory { reserving }
 import ./main { play }
-import ./observatory { reserving }
-import ./outlook { Shortfall, worst_lack }
+import ./outlook { Shortfall }
 import ./progress
-import ./proposals { adding, proposed }
-import ./reviews { decide }
 import ./suggestions
-
-pub fn contender(id: Str, still_needed: Int, usable: [Hour]) -> Contender {
-  Contender { id, target: id, number: 0, still_needed, usable: Set.of(usable) }
-}
 
 test "hours that nobody else wants come first, and then those of the most flexible rival" {
   rivals = [contender("tight", 2, [1, 2, 3]), contender("loose", 1, [4, 5, 20, 21])]
@@ -79,26 +75,6 @@ fn plainly_picked(contenders: [Contender]) -> List<Hour> {
 
   (_, best) = choices.min() else return []
   [best] + plainly_picked(after_reserving(contenders, best))
-}
-
-// Drawn windows are seldom tight enough for one hour to matter. So each of five rivals gets enough
-// hours of its own, and then a few at random, on a calendar that has only one to three more.
-pub fn tight_crowd(seed: Int) -> List<Contender> {
-  var rng = random.new(u64(seed)), rivals = List<Contender>(), open = 0
-  for _ in 0..5 {
-    need = 1 + rng.below(2)
-    rivals.push(contender("rival", need, List.filled_by(need, i => Hour(open + i))))
-    open += need
-  }
-
-  open += 1 + rng.below(3)
-  for edit rival in rivals {
-    for _ in 0..rng.below(4) { rival.usable.add(rng.below(open)) }
-    if rng.below(20) == 0 { rival.still_needed += 1 }
-  }
-
-  window = List.filled_by(2 + rng.below(6), _ => Hour(rng.below(open)))
-  [contender("crab", 1 + rng.below(3), window)] + rivals
 }
 
 // In about one of every fifty, the gentlest hour is one that does harm.

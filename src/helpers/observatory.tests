@@ -6,13 +6,12 @@
 //     Bo's Vela               x  x  x                    2      3       1
 import calls { ExportCall }
 import server/scenarios { TestClient }
-import ../share/hours { Hour, march, span }
-import ./account { joined }
-import ./darkness
-import ./people { invited }
-import ./proposals { adding, proposed }
-import ./reservations
-import ./reviews { decide }
+import ../../share/hours { march, span }
+import ../account { joined }
+import ../darkness
+import ../people { invited }
+import ../reservations
+import ./actions { adding, decide, proposed }
 
 // Sam is the scheduler. `crab` and `vela` are the projects' ids.
 pub data Observatory { sam: TestClient, ann: TestClient, bo: TestClient, crab: Text, vela: Text }
@@ -25,6 +24,14 @@ pub fn set_up() -> Observatory {
   decide(sam, crab, :approved)
   decide(sam, vela, :approved)
   Observatory { sam, ann, bo, crab, vela }
+}
+
+// Crab holds 20:00, 21:00, 02:00 and 03:00, which is its total. They're reserved out of order.
+pub fn with_crab_booked() -> Observatory {
+  site = set_up()
+  site.ann.send(reserving(site.crab, 2, 4))
+  site.ann.send(reserving(site.crab, 20, 22))
+  site
 }
 
 // These four are calls about Tuesday night.
@@ -43,10 +50,4 @@ pub fn giving_back(id: Str, from: Int, until: Int) -> ExportCall<()> {
 
 pub fn releasing(id: Str, from: Int, until: Int, is_lost: Bool = false) -> ExportCall<()> {
   Server.reservations.release(id, Set.of(span(2, from, until)), "Camera repairs", is_lost)
-}
-
-// Returns why the call was refused, or "" if it wasn't.
-pub fn refusal(person: TestClient, call: ExportCall<()>) -> Text {
-  person.send(call) catch e { return "{e.message}" }
-  ""
 }
