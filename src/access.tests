@@ -1,14 +1,15 @@
-import calls { Edit, Seen }
+import calls { Seen }
 import server/access_test { Customer }
 import server/request_search
 import server/scenarios { TestClient, anonymous }
 import server/two_worlds
 import ../share/hours { Hour, march, span }
 import ./account { joined, signed_in }
+import ./allotments
 import ./darkness
 import ./helpers/actions {
   adding, answering, applying, approving, canceling, cutting, decide, proposed, raise_total,
-  removing, set_total,
+  removing, revising, set_total,
 }
 import ./helpers/observatory { Observatory, giving_back, moving, releasing, reserving, set_up }
 import ./history
@@ -18,9 +19,8 @@ import ./people { invited }
 import ./plans { Cut }
 import ./progress
 import ./project { Status }
-import ./proposals { Details }
 import ./reservations
-import ./allotments
+import ./proposals
 
 // This fails if a user can see or change what's another's, or use what's only for staff. It finds
 // each export by itself, so keep it when you replace the example. If the app is meant to share
@@ -143,11 +143,7 @@ test "other astronomers can't read an approved project's science case or history
 fn confide(site: Observatory, secret: Str) -> scenarios.Reply {
   decide(site.sam, site.crab, :on_hold, note: secret)
   decide(site.sam, site.crab, :approved)
-  seen = site.ann.send(Server.proposals.details(site.crab))
-  site.ann.post_call(Server.proposals.revise(site.crab, Edit.of(seen, Details {
-    ..seen,
-    science_case: secret,
-  })))
+  site.ann.post_call(revising(site.ann, site.crab, it => it.science_case = secret))
 }
 
 test "other astronomers can't tell that a project has asked for more hours" with scenarios {

@@ -1,20 +1,19 @@
 // "Fill in", on the screens for a window and for the dark hours, in the observatory of
 // helpers/observatory.tests.
-import calls { Edit }
 import test_tabs { BrowserTab, css }
 import server/scenarios { TestClient, kill, start, wait }
 import ../share/hours { Hour, march, span }
 import ../share/labels
 import ../share/sky { Position }
 import ./account { joined, signed_in }
-import ./helpers/actions { adding, decide, proposed, removing }
+import ./darkness
+import ./helpers/actions { adding, decide, proposed, removing, revise }
 import ./helpers/observatory { moving, releasing, reserving, set_up }
 import ./helpers/readings { held, saved_hours }
 import ./main { play }
 import ./people { invited }
 import ./proposals { Details }
 import ./reservations
-import ./darkness
 
 with scenarios, test_tabs
 
@@ -23,9 +22,7 @@ const virgo_a = Position { right_ascension: 187.71, declination: 12.39 }
 
 fn set_position(owner: TestClient, id: Str, position: Position) {
   Position { right_ascension, declination } = position
-  seen = owner.send(Server.proposals.details(id))
-  placed = Details { ..seen, right_ascension, declination }
-  _ = owner.send(Server.proposals.revise(id, Edit.of(seen, placed)))
+  revise(owner, id, it => it = Details { ..it, right_ascension, declination })
 }
 
 fn fill(tab: BrowserTab, first: Str, last: Str) {

@@ -1,9 +1,8 @@
-import calls { Edit }
 import server/scenarios { TestClient, wait }
 import ../share/hours { Hour, march, span }
 import ./account { joined, signed_in }
 import ./darkness
-import ./helpers/actions { adding, decide, proposed, removing, set_total }
+import ./helpers/actions { adding, decide, proposed, removing, revise, set_total }
 import ./helpers/observatory { Observatory, reserving, set_up }
 import ./main { play }
 import ./marking { Marks }
@@ -59,13 +58,11 @@ fn latest_deed(reader: TestClient, id: Str) -> Text {
 test "a new total doesn't hide a new target from the scheduler" {
   play(() => {
     Observatory { sam, ann, crab, .. } = set_up()
-    seen = ann.send(Server.proposals.details(crab))
     (total, ending) = each(
       (3, " and the total from 4 to 3 hours"),
       (5, ", and asked to raise the total from 4 to 5 hours"),
     )
-    revised = Details { ..seen, target: "M87", total }
-    _ = ann.send(Server.proposals.revise(crab, Edit.of(seen, revised)))
+    revise(ann, crab, it => it = Details { ..it, target: "M87", total })
     expect latest_deed(sam, crab) == "changed the target from “Crab” to “M87”{ending}"
   })
 }
@@ -79,16 +76,15 @@ test "an edit's entry names just the details that it changed, in any combination
     ]
     for choice in 1..(1 << names.size) {
       changed = List.filled_by(names.size, bit => (choice >> bit) % 2 == 1)
-      seen = ann.send(Server.proposals.details(crab))
-      var revised = copy seen
-      if changed[0] { revised.title = "Study {choice}" }
-      if changed[1] { revised.target = "Field {choice}" }
-      if changed[2] { revised.total += 1 }
-      if changed[3] { revised.right_ascension = F64(choice) }
-      if changed[4] { revised.declination = F64(choice) }
-      if changed[5] { revised.science_case = "Reason {choice}" }
+      revise(ann, crab, it => {
+        if changed[0] { it.title = "Study {choice}" }
+        if changed[1] { it.target = "Field {choice}" }
+        if changed[2] { it.total += 1 }
+        if changed[3] { it.right_ascension = F64(choice) }
+        if changed[4] { it.declination = F64(choice) }
+        if changed[5] { it.science_case = "Reason {choice}" }
+      })
 
-      _ = ann.send(Server.proposals.revise(crab, Edit.of(seen, revised)))
       deed = latest_deed(ann, crab)
       expect names.map(name => deed.contains("the {name}")) == changed
     }

@@ -1,12 +1,11 @@
 // Whether the page fits its screen. These measure it, so they run in Chromium.
-import calls { Edit }
 import test_tabs { BrowserTab, css, role }
 import server/scenarios { TestClient, anonymous, checkpoint }
 import ../share/hours { Hour, march, span }
 import ../share/labels
 import ./account { joined, signed_in }
 import ./darkness
-import ./helpers/actions { adding, decide, proposed, set_total }
+import ./helpers/actions { adding, decide, proposed, revise, set_total }
 import ./helpers/observatory { Observatory, reserving, set_up }
 import ./main { play }
 import ./people { accepting }
@@ -32,11 +31,7 @@ test "a link or a long word in a note or a science case can be read on a phone" 
     Observatory { sam, ann, crab, .. } = set_up()
     ann.send(reserving(crab, 20, 21))
     sam.send(Server.reservations.release(crab, Set.of(span(2, 20, 21)), note, false))
-    seen = ann.send(Server.proposals.details(crab))
-    _ = ann.send(Server.proposals.revise(crab, Edit.of(seen, Details {
-      ..seen,
-      science_case: note,
-    })))
+    revise(ann, crab, it => it.science_case = note)
 
     (calendar, project) = (ann.open_tab("/"), ann.open_tab("/projects/{crab}"))
     for width in [320, 390, 820] {

@@ -7,8 +7,8 @@ import ./helpers/actions { adding, decide, proposed, removing }
 import ./helpers/observatory { moving, releasing, reserving, set_up, with_crab_booked }
 import ./helpers/readings { deeds, held, notices }
 import ./main { play }
-import ./reservations
 import ./proposals
+import ./reservations
 
 with scenarios, test_tabs
 

@@ -1,19 +1,17 @@
 // Projects that share a target, on the calendar of helpers/observatory.tests.
-import calls { Edit }
 import test_tabs { BrowserTab, css }
 import server/scenarios { TestClient, wait }
 import ../share/hours { span }
 import ./account { joined, signed_in }
 import ./calendar
 import ./darkness
-import ./helpers/actions { adding, decide, proposed, refusal }
+import ./helpers/actions { adding, decide, proposed, refusal, revise }
 import ./helpers/observatory { Observatory, moving, reserving, set_up }
 import ./main { play }
 import ./proposals { Details }
 
 fn rename(owner: TestClient, id: Str, target: Str, title: Str) {
-  seen = owner.send(Server.proposals.details(id))
-  _ = owner.send(Server.proposals.revise(id, Edit.of(seen, Details { ..seen, target, title })))
+  revise(owner, id, it => it = Details { ..it, target, title })
 }
 
 // Proposes a second project about the Crab, which needs one of 20:00 and 21:00.

@@ -1,18 +1,16 @@
 // Most of these begin on the oversubscribed night of helpers/season.tests.
-import calls { Edit }
 import server/scenarios { TestClient, kill, start, wait }
 import ../share/hours { march, span }
 import ./account { joined, signed_in }
 import ./allotments
 import ./darkness
-import ./helpers/actions { applying, decide, proposed, refusal, removing, set_total }
+import ./helpers/actions { applying, decide, proposed, refusal, removing, revise, set_total }
 import ./helpers/observatory { reserving }
 import ./helpers/readings { notices, totals }
 import ./helpers/season { Season, approved, open_the_night, oversubscribe }
 import ./history
 import ./main { play }
 import ./progress
-import ./proposals { Details }
 import ./reservations
 import ./suggestions
 
@@ -80,8 +78,7 @@ test "a plan still applies after changes that leave its cuts the same" {
     call = applying(sam)
     cy.send(reserving(m87, 2, 3))
     set_total(bo, vela, 9)
-    seen = ann.send(Server.proposals.details(crab))
-    _ = ann.send(Server.proposals.revise(crab, Edit.of(seen, Details { ..seen, target: "M1" })))
+    revise(ann, crab, it => it.target = "M1")
     sam.send(call)
     expect totals(sam, crab) == (4, 8) and totals(sam, vela) == (2, 9)
   })

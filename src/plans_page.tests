@@ -1,16 +1,14 @@
 // The plan's screen, on the oversubscribed night of helpers/season.tests.
-import calls { Edit }
 import test_tabs { BrowserTab, css }
 import server/scenarios { wait }
 import ../share/hours { span }
 import ./account { joined, signed_in }
 import ./darkness
-import ./helpers/actions { adding, decide, proposed, raise_total, removing }
+import ./helpers/actions { adding, decide, proposed, raise_total, removing, revise }
 import ./helpers/observatory { Observatory, reserving, set_up }
 import ./helpers/readings { notices, totals }
 import ./helpers/season { Season, oversubscribe }
 import ./main { play }
-import ./proposals { Details }
 
 with scenarios, test_tabs
 
@@ -134,8 +132,7 @@ test "with no dark hours at all, the plan says so, and holds every project" {
 fn crowd(site: Observatory, title: Str) {
   Observatory { sam, ann, crab, .. } = site
   raise_total(ann, sam, crab, 10)
-  seen = ann.send(Server.proposals.details(crab))
-  _ = ann.send(Server.proposals.revise(crab, Edit.of(seen, Details { ..seen, title })))
+  revise(ann, crab, it => it.title = title)
 }
 
 fn expect_whole_table(tab: BrowserTab, width: Int) {

@@ -2,7 +2,7 @@ import test_tabs { css }
 import server/scenarios { becomes_true, wait }
 import ../share/hours { march, span }
 import ./account { joined, signed_in }
-import ./helpers/actions { adding, answering, decide, proposed, removing, set_total }
+import ./helpers/actions { adding, answering, decide, proposed, removing, revising, set_total }
 import ./helpers/observatory { Observatory, reserving, set_up }
 import ./main { play }
 
@@ -12,16 +12,15 @@ test "only its astronomer edits a proposal, and other astronomers can't tell tha
   play(() => {
     (ann, bo, scheduler) = (joined("ann"), joined("bo"), signed_in("admin"))
     crab = proposed(ann, "Crab", 4, [])
-    seen = ann.send(Server.proposals.details(crab))
-    revising = Server.proposals.revise(crab, Edit.of(seen, Details { ..seen, total: 9 }))
+    raising = revising(ann, crab, it => it.total = 9)
     marking = Server.proposals.mark_window(crab, adding(span(2, 20, 23)))
 
-    expect bo.send(revising) fails e and e.kind is :not_found
+    expect bo.send(raising) fails e and e.kind is :not_found
     expect bo.send(Server.proposals.viewing_window(crab)) fails e and e.kind is :not_found
     expect bo.send(marking) fails e and e.kind is :not_found
-    expect scheduler.send(revising) fails e and e.kind is :forbidden
+    expect scheduler.send(raising) fails e and e.kind is :forbidden
     expect scheduler.send(marking) fails e and e.kind is :forbidden
-    expect ann.send(revising).total == 9
+    expect ann.send(raising).total == 9
   })
 }
 
@@ -29,13 +28,9 @@ test "an edit from a screen that's out of date doesn't undo a newer one" {
   play(() => {
     ann = joined("ann")
     crab = proposed(ann, "Crab", 4, [])
-    seen = ann.send(Server.proposals.details(crab))
+    late = revising(ann, crab, it => it.total = 5)
     set_total(ann, crab, 6)
-    expect ann.send(Server.proposals.revise(crab, Edit.of(seen, Details {
-      ..seen,
-      total: 5,
-    }))) fails _
-
+    expect ann.send(late) fails _
     expect ann.send(Server.proposals.details(crab)).total == 6
   })
 }

@@ -1,13 +1,13 @@
 // Calls that overlap, in the observatory of helpers/observatory.tests.
-import calls { Edit, Seen }
+import calls { Seen }
 import sim
 import tasks
-import server/scenarios { Call, Reply, TestClient, set_disk_fault, wait }
+import server/scenarios { Call, Reply, set_disk_fault, wait }
 import ../share/hours { Hour, march, span }
 import ./account { joined, signed_in }
 import ./darkness
 import ./helpers/actions {
-  answering, applying, canceling, cutting, decide, proposed, removing, set_total,
+  answering, applying, canceling, cutting, decide, proposed, removing, revising, set_total,
 }
 import ./helpers/observatory { Observatory, moving, releasing, reserving, set_up }
 import ./helpers/readings { choices_for, notices, saved_hours, totals }
@@ -44,11 +44,6 @@ fn prepare(site: Observatory, squeeze: Squeeze) -> Call {
       sam.new_call(releasing(vela, 22, 23, is_lost: true))
     }
   }
-}
-
-fn setting_total(owner: TestClient, id: Str, total: Int) -> Call {
-  seen = owner.send(Server.proposals.details(id))
-  owner.new_call(Server.proposals.revise(id, Edit.of(seen, Details { ..seen, total })))
 }
 
 // Sends each call on a connection of its own, and returns the replies in the same order.
@@ -145,7 +140,7 @@ test "a reservation races a call that would rule it out, and one wins" (_order: 
       :same_hour => bo.new_call(reserving(vela, 22, 23))
       :no_longer_dark => sam.new_call(Server.darkness.mark(cut))
       :out_of_window => ann.new_call(Server.proposals.mark_window(crab, cut))
-      :lower_total => setting_total(ann, crab, 1)
+      :lower_total => ann.new_call(revising(ann, crab, it => it.total = 1))
       :cut_total => sam.new_call(cutting(sam, crab, 1))
     }
 
@@ -219,7 +214,10 @@ test "a grant that races a far higher request never grants that one" (_order: si
   play(() => {
     Observatory { sam, ann, crab, .. } = set_up()
     set_total(ann, crab, 6)
-    (granted, asked) = race(sam.new_call(answering(sam, crab, true)), setting_total(ann, crab, 300))
+    (granted, asked) = race(
+      sam.new_call(answering(sam, crab, true)),
+      ann.new_call(revising(ann, crab, it => it.total = 300)),
+    )
     expect (granted.status() == 200) != (asked.status() == 200)
     shown = sam.send(Server.progress.report(crab)).project
     expect (shown.total, shown.requested_total)

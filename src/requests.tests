@@ -4,7 +4,8 @@ import test_tabs { css }
 import server/scenarios { TestClient, kill, start, wait }
 import ../share/hours { span }
 import ./helpers/actions {
-  answering, canceling, decide, proposed, raise_total, refusal, removing, set_total,
+  answering, canceling, decide, proposed, raise_total, refusal, removing, revise, revising,
+  set_total,
 }
 import ./helpers/observatory { Observatory, reserving, set_up }
 import ./helpers/readings { needed_and_spare, notices, totals }
@@ -32,9 +33,8 @@ test "an astronomer can't stop other reservations by saving a higher total" {
 test "a higher total is only a request, and the rest of the edit counts at once" {
   play(() => {
     Observatory { sam, ann, bo, crab, vela } = set_up()
-    seen = ann.send(Server.proposals.details(crab))
-    typed = Details { ..seen, title: "Flares", total: 4_380 }
-    expect ann.send(Server.proposals.revise(crab, Edit.of(seen, typed))).total == 4
+    asking = revising(ann, crab, it => it = Details { ..it, title: "Flares", total: 4_380 })
+    expect ann.send(asking).total == 4
     expect bo.send(Server.progress.report(crab)).project.title == "Flares"
     expect needed_and_spare(ann, crab) == (4, 4)
     expect totals(ann, crab) == (4, 4_380) and totals(sam, crab) == (4, 4_380)
@@ -128,8 +128,7 @@ test "another edit leaves a request waiting, but an answer or a cancel from befo
     (granting, refusing, late) =
       (answering(sam, crab, true), answering(sam, crab, false), canceling(ann, crab))
     if each(true, false) {
-      seen = ann.send(Server.proposals.details(crab))
-      _ = ann.send(Server.proposals.revise(crab, Edit.of(seen, Details { ..seen, target: "M87" })))
+      revise(ann, crab, it => it.target = "M87")
     } else {
       ann.send(Server.proposals.mark_window(crab, removing(span(2, 20, 22))))
     }

@@ -1,8 +1,7 @@
-import calls { Edit }
 import server/scenarios { TestClient }
 import ../share/hours { span }
 import ./account { joined, signed_in }
-import ./helpers/actions { adding, decide, proposed, set_total }
+import ./helpers/actions { adding, decide, proposed, revise, set_total }
 import ./helpers/readings { choices_for }
 import ./main { play }
 import ./proposals { Details }
@@ -75,15 +74,17 @@ test "a proposal isn't approved if its title, target, position or science case h
     (ann, scheduler) = (joined("ann"), signed_in("admin"))
     crab = proposed(ann, "Crab", 4, [])
     seen = Seen.of(choices_for(scheduler, crab).version)
-    details = ann.send(Server.proposals.details(crab))
-    revised = each(
-      Details { ..details, title: "Something else" },
-      Details { ..details, target: "Vela" },
-      Details { ..details, declination: 22.0 },
-      Details { ..details, science_case: "It flares." },
+    revise(
+      ann,
+      crab,
+      it => it = each(
+        Details { ..it, title: "Something else" },
+        Details { ..it, target: "Vela" },
+        Details { ..it, declination: 22.0 },
+        Details { ..it, science_case: "It flares." },
+      ),
     )
 
-    _ = ann.send(Server.proposals.revise(crab, Edit.of(details, revised)))
     expect scheduler.send(Server.reviews.set_status(seen, :approved)) fails e
       and e.code == "changed_elsewhere"
   })

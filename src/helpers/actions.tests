@@ -31,9 +31,20 @@ pub fn proposed(owner: TestClient, target: Str, total: Int, window: [Hour]) -> T
   id
 }
 
-pub fn set_total(owner: TestClient, id: Str, total: Int) {
+// An edit of the project's details, as its astronomer can see them now.
+pub fn revising(owner: TestClient, id: Str, make_edit: fn(edit Details)) -> ExportCall<Details> {
   seen = owner.send(Server.proposals.details(id))
-  _ = owner.send(Server.proposals.revise(id, Edit.of(seen, Details { ..seen, total })))
+  var typed = copy seen
+  make_edit(edit typed)
+  Server.proposals.revise(id, Edit.of(seen, typed))
+}
+
+pub fn revise(owner: TestClient, id: Str, make_edit: fn(edit Details)) {
+  _ = owner.send(revising(owner, id, make_edit))
+}
+
+pub fn set_total(owner: TestClient, id: Str, total: Int) {
+  revise(owner, id, it => it.total = total)
 }
 
 pub fn raise_total(owner: TestClient, scheduler: TestClient, id: Str, total: Int) {
