@@ -7,10 +7,7 @@ import ../share/hours { Hour, march, span }
 import ./account { joined, signed_in }
 import ./allotments
 import ./darkness
-import ./helpers/actions {
-  adding, answering, applying, approving, canceling, cutting, decide, proposed, raise_total,
-  removing, revising, set_total,
-}
+import ./helpers/actions { adding, answering, applying, approving, canceling, cutting, decide, proposed, raise_total, removing, revising, set_total }
 import ./helpers/observatory { Observatory, giving_back, moving, releasing, reserving, set_up }
 import ./history
 import ./main { play }
@@ -19,8 +16,8 @@ import ./people { invited }
 import ./plans { Cut }
 import ./progress
 import ./project { Status }
-import ./reservations
 import ./proposals
+import ./reservations
 
 // This fails if a user can see or change what's another's, or use what's only for staff. It finds
 // each export by itself, so keep it when you replace the example. If the app is meant to share

@@ -6,7 +6,7 @@ import ./helpers/actions {
   answering, approving, canceling, cutting, decide, proposed, raise_total, refusal, set_total,
 }
 import ./helpers/observatory { Observatory, reserving, set_up }
-import ./helpers/readings { choices_for, needed_and_spare, notices, totals }
+import ./helpers/readings { choices_for, held, needed_and_spare, notices, totals }
 import ./main { play }
 import ./progress
 import ./requests
@@ -192,7 +192,7 @@ test "a cut keeps a project's hours, and its old total waits as a request" {
     }
 
     sam.send(cutting(sam, crab, 2, note: "It's a busy month."))
-    expect ann.send(Server.progress.report(crab)).held == span(2, 20, 22)
+    expect held(ann, crab) == span(2, 20, 22)
     expect needed_and_spare(ann, crab).0 == 0
     expect notices(ann)[0]
       == ("cut the total from 4 to 2 hours, leaving a request for 4", "It's a busy month.")

@@ -63,7 +63,7 @@ test "after a position is corrected, Fill in names the reserved hours at which i
     expect tab.has_text(css(".unsuitable"), "M87 is too low in 2 reserved hours")
     expect tab.has_text(css(".unsuitable"), "move them or give them back")
     tab.click("Save")
-    expect held(site, m87) == span(2, 20, 22) and named(tab) == both
+    expect held(site.sam, m87) == span(2, 20, 22) and named(tab) == both
 
     tab.reload()
     tab.type("Altitude", "Above 30°")
@@ -91,7 +91,7 @@ test "the almanac's Fill in names a reserved hour in which the Moon is up" {
 
     tab.click("Save")
     expect saved_hours(site.sam) == span(2, 21, 2) + span(2, 3, 4)
-    expect held(site, site.crab) == [march(2, 3)]
+    expect held(site.sam, site.crab) == [march(2, 3)]
   })
 }
 

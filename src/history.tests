@@ -1,9 +1,10 @@
-import server/scenarios { TestClient, wait }
+import server/scenarios { wait }
 import ../share/hours { Hour, march, span }
 import ./account { joined, signed_in }
 import ./darkness
 import ./helpers/actions { adding, decide, proposed, removing, revise, set_total }
 import ./helpers/observatory { Observatory, reserving, set_up }
+import ./helpers/readings { deeds }
 import ./main { play }
 import ./marking { Marks }
 import ./proposals { Details }
@@ -21,8 +22,7 @@ test "a project's history is for its astronomer and the schedulers" {
     moved = Marks { added: Set.of(span(2, 1, 3)), removed: Set.of(span(2, 20, 21)) }
     ann.send(Server.proposals.mark_window(crab, moved))
 
-    reading = Server.history.of_project(crab, none)
-    expect ann.send(reading).items.map(entry => "{entry.author} {entry.deed}") == [
+    expect deeds(ann, crab) == [
       "ann changed the window, adding 2 hours and removing 1",
       "ann changed the window, removing 1 hour",
       "ann changed the total from 4 to 3 hours",
@@ -30,6 +30,8 @@ test "a project's history is for its astronomer and the schedulers" {
       "ann changed the window, adding 3 hours",
       "ann proposed the project",
     ]
+
+    reading = Server.history.of_project(crab, none)
     expect scheduler.send(reading) == ann.send(reading)
     expect joined("bo").send(reading) fails e and e.kind is :forbidden
   })
@@ -51,10 +53,6 @@ test "a verdict is news to the astronomer, until they dismiss it" {
   })
 }
 
-fn latest_deed(reader: TestClient, id: Str) -> Text {
-  reader.send(Server.history.of_project(id, none)).items[0].deed
-}
-
 test "a new total doesn't hide a new target from the scheduler" {
   play(() => {
     Observatory { sam, ann, crab, .. } = set_up()
@@ -63,7 +61,7 @@ test "a new total doesn't hide a new target from the scheduler" {
       (5, ", and asked to raise the total from 4 to 5 hours"),
     )
     revise(ann, crab, it => it = Details { ..it, target: "M87", total })
-    expect latest_deed(sam, crab) == "changed the target from “Crab” to “M87”{ending}"
+    expect deeds(sam, crab)[0] == "ann changed the target from “Crab” to “M87”{ending}"
   })
 }
 
@@ -85,7 +83,7 @@ test "an edit's entry names just the details that it changed, in any combination
         if changed[5] { it.science_case = "Reason {choice}" }
       })
 
-      deed = latest_deed(ann, crab)
+      deed = deeds(ann, crab)[0]
       expect names.map(name => deed.contains("the {name}")) == changed
     }
   })
@@ -98,9 +96,9 @@ test "a withdrawal says which hours it freed" {
     wait(33h)  // Crab's first hour has begun.
     decide(ann, crab, :withdrawn)
     decide(bo, vela, :withdrawn)
-    expect latest_deed(sam, crab)
-      == "withdrew the project, and gave back Tue 2 Mar 2027, 21:00–23:00"
-    expect latest_deed(sam, vela) == "withdrew the project"
+    expect deeds(sam, crab)[0]
+      == "ann withdrew the project, and gave back Tue 2 Mar 2027, 21:00–23:00"
+    expect deeds(sam, vela)[0] == "bo withdrew the project"
   })
 }
 
@@ -115,9 +113,9 @@ test "hours on four nights are all named, in order, when they're reserved and at
       "Tue 2 Mar 2027, 20:00–21:00", "Thu 4 Mar 2027, 22:00–23:00",
       "Sun 7 Mar 2027, 21:00–22:00", "Thu 11 Mar 2027, 23:00–00:00",
     ].join("; ")
-    expect latest_deed(ann, crab) == "reserved {all_four}"
+    expect deeds(ann, crab)[0] == "ann reserved {all_four}"
     decide(ann, crab, :withdrawn)
-    expect latest_deed(ann, crab) == "withdrew the project, and gave back {all_four}"
+    expect deeds(ann, crab)[0] == "ann withdrew the project, and gave back {all_four}"
   })
 }
 
@@ -153,7 +151,7 @@ test "an entry names just the hours that it reserved or freed, earliest first" (
     chosen = Set.of(offsets.map(offset => nights[offset]))
     in_order = nights.filter(hour => chosen.has(hour))
     ann.send(Server.reservations.reserve(crab, chosen))
-    expect hours_named(latest_deed(ann, crab)) == in_order
+    expect hours_named(deeds(ann, crab)[0]) == in_order
 
     match each(Freeing.all) {
       :give_back => ann.send(Server.reservations.give_back(crab, chosen))
@@ -161,6 +159,6 @@ test "an entry names just the hours that it reserved or freed, earliest first" (
       :withdraw => decide(ann, crab, :withdrawn)
     }
 
-    expect hours_named(latest_deed(ann, crab)) == in_order
+    expect hours_named(deeds(ann, crab)[0]) == in_order
   })
 }

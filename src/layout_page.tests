@@ -6,6 +6,7 @@ import ../share/labels
 import ./account { joined, signed_in }
 import ./darkness
 import ./helpers/actions { adding, decide, proposed, revise, set_total }
+import ./helpers/measuring { is_whole }
 import ./helpers/observatory { Observatory, reserving, set_up }
 import ./main { play }
 import ./people { accepting }
@@ -13,14 +14,6 @@ import ./proposals { Details }
 import ./reservations
 
 with scenarios, test_tabs
-
-// Nothing that matches is cut off, or is off either side of the screen.
-fn is_whole(tab: BrowserTab, target: Str, width: Int) -> Bool {
-  boxes = tab.bounding_boxes(target)
-  not boxes.is_empty()
-    and boxes.all(box => box.x >= 0.0 and box.x + box.width <= F64(width))
-    and not tab.overflows_horizontally(target)
-}
 
 const link = "https://logbook.example.org/operations/2027/01/12/camera_fault_report"
 
@@ -93,11 +86,11 @@ fn scheduler_named(admin: TestClient, login: Str, name: Str) -> TestClient {
   signed_in(login)
 }
 
-// A scheduler and their four projects, which all have one target and one title. `held` has a
+// A scheduler and their four projects, which all have one target and one title. `booked` has a
 // reservation and a request, and is in a standoff. `waiting` is still a proposal.
-data Crowd { owner: TestClient, held: Text, waiting: Text }
+data Longest { owner: TestClient, booked: Text, waiting: Text }
 
-fn crowd(word: Str) -> Crowd {
+fn set_up_longest(word: Str) -> Longest {
   admin = signed_in("admin")
   owner = scheduler_named(admin, "w".repeat(64), longest(100, word))
   admin.send(Server.darkness.mark(adding(span(2, 20, 4))))
@@ -118,7 +111,7 @@ fn crowd(word: Str) -> Crowd {
   for id in ids[..3] { decide(admin, id, :approved, note: longest(500, word)) }
   owner.send(reserving(ids[0], 20, 21))
   set_total(owner, ids[0], 4_380)
-  Crowd { owner, held: ids[0], waiting: ids[3] }
+  Longest { owner, booked: ids[0], waiting: ids[3] }
 }
 
 fn opened(person: TestClient, address: Str, presses: [Str] = []) -> BrowserTab {
@@ -137,8 +130,8 @@ test "nothing that's typed makes a screen, a panel or a question too wide" {
   set_time_limit(2m)
   word = each("W", "WWWWWWWWW ")  // the widest letter
   play(() => {
-    Crowd { owner, held, waiting } = crowd(word)
-    project = "/projects/{held}"
+    Longest { owner, booked, waiting } = set_up_longest(word)
+    project = "/projects/{booked}"
     (reserved, contested) = ("Tue 2 Mar 2027, 20:00", "Tue 2 Mar 2027, 22:00")
     tab = each(
       opened(owner, "/", ["Tue 2 Mar 2027, 21:00"]),
@@ -168,8 +161,8 @@ test "nothing that's typed makes a screen, a panel or a question too wide" {
 test "nor does a run of marks, which a browser can't break" {
   set_time_limit(2m)
   play(() => {
-    Crowd { owner, held, .. } = crowd("\u{93e}")
-    address = each(Text("/"), "/projects", "/projects/plan", "/projects/{held}", "/people")
+    Longest { owner, booked, .. } = set_up_longest("\u{93e}")
+    address = each(Text("/"), "/projects", "/projects/plan", "/projects/{booked}", "/people")
     tab = owner.open_tab(address)
     for width in widths {
       tab.resize(width, 800)

@@ -11,21 +11,21 @@ with scenarios
 
 // Returns why Ann's move of one of Crab's hours is refused, which must change nothing.
 fn refused_move(site: Observatory, from: Int, to: Int) -> Text {
-  before = (held(site, site.crab), held(site, site.vela), deeds(site))
+  before = (held(site.sam, site.crab), held(site.sam, site.vela), deeds(site.ann, site.crab))
   why = refusal(site.ann, moving(site.crab, from, to))
-  expect (held(site, site.crab), held(site, site.vela), deeds(site)) == before
+  expect (held(site.sam, site.crab), held(site.sam, site.vela), deeds(site.ann, site.crab))
+    == before
   why
 }
 
 test "a move frees the old hour at once, and is one entry in the history" {
   play(() => {
-    site = with_crab_booked()
-    Observatory { ann, bo, crab, vela, .. } = site
-    (earlier, anns, bos) = (deeds(site), notices(ann), notices(bo))
+    Observatory { sam, ann, bo, crab, vela } = with_crab_booked()
+    (earlier, anns, bos) = (deeds(ann, crab), notices(ann), notices(bo))
     ann.send(moving(crab, 20, 22))
-    expect held(site, crab) == span(2, 21, 23) + span(2, 2, 4)
-    expect deeds(site)
-      == earlier + ["ann moved an hour from Tue 2 Mar 2027, 20:00 to Tue 2 Mar 2027, 22:00"]
+    expect held(sam, crab) == span(2, 21, 23) + span(2, 2, 4)
+    expect deeds(ann, crab)
+      == ["ann moved an hour from Tue 2 Mar 2027, 20:00 to Tue 2 Mar 2027, 22:00"] + earlier
     expect notices(ann) == anns and notices(bo) == bos
 
     ann.send(moving(crab, 22, 1))
@@ -35,14 +35,13 @@ test "a move frees the old hour at once, and is one entry in the history" {
 
 test "only its astronomer moves a project's hours" {
   play(() => {
-    site = with_crab_booked()
-    Observatory { sam, bo, crab, vela, .. } = site
-    before = (held(site, crab), deeds(site))
+    Observatory { sam, bo, crab, vela, .. } = with_crab_booked()
+    before = (held(sam, crab), deeds(sam, crab))
     expect bo.send(moving(crab, 20, 1)) fails e and e.kind is :forbidden
     expect sam.send(moving(crab, 20, 1)) fails e and e.kind is :forbidden
     expect anonymous().send(moving(crab, 20, 1)) fails e and e.kind is :signed_out
     expect refusal(bo, moving(vela, 20, 22)) == "Vela no longer holds Tue 2 Mar 2027, 20:00."
-    expect (held(site, crab), deeds(site)) == before
+    expect (held(sam, crab), deeds(sam, crab)) == before
   })
 }
 
@@ -130,26 +129,25 @@ test "a move into a standoff has to leave every project in it enough" {
 
 test "a project that's been cut can move an hour, and its request still waits" {
   play(() => {
-    site = set_up()
-    Observatory { sam, ann, crab, .. } = site
+    Observatory { sam, ann, crab, .. } = set_up()
     ann.send(reserving(crab, 20, 22))
     sam.send(cutting(sam, crab, 2))
     ann.send(moving(crab, 20, 1))
-    expect held(site, crab) == [march(2, 21), march(2, 1)] and totals(ann, crab) == (2, 4)
+    expect held(sam, crab) == [march(2, 21), march(2, 1)] and totals(ann, crab) == (2, 4)
   })
 }
 
 test "a move is saved whole and once, even if the server crashes or its disk fails" {
   play(() => {
     site = with_crab_booked()
-    entry_count = deeds(site).size
+    entry_count = deeds(site.ann, site.crab).size
     same_call = site.ann.with_header("idempotency-key", "first-move")
     _ = simulate(() => same_call.post_call(moving(site.crab, 20, 1)))
     same_call.send(moving(site.crab, 20, 1))
 
     kill()
     start([])
-    expect held(site, site.crab) == span(2, 21, 22) + span(2, 1, 4)
-    expect deeds(site).size == entry_count + 1
+    expect held(site.sam, site.crab) == span(2, 21, 22) + span(2, 1, 4)
+    expect deeds(site.ann, site.crab).size == entry_count + 1
   })
 }

@@ -32,7 +32,7 @@ fn offers(tab: BrowserTab, oclock: Str) -> List<Text> {
 test "a free hour asks which hour to move there, earliest first" {
   play(() => {
     site = with_crab_booked()
-    (earlier, anns, bos) = (deeds(site), notices(site.ann), notices(site.bo))
+    (earlier, anns, bos) = (deeds(site.ann, site.crab), notices(site.ann), notices(site.bo))
     tab = site.ann.open_tab("/")
     ask_to_move(tab, "Tue 2 Mar 2027, 01:00")
     expect choices(tab) == [
@@ -52,8 +52,8 @@ test "a free hour asks which hour to move there, earliest first" {
     expect tab.texts(css(".cell"))
       == ["Free", "Crab", "Vela +1", "Vela +1", "Vela +1", "Crab", "Crab", "Crab"]
     expect tab.is_visible("It has 4 of its 4 hours.")
-    expect deeds(site)
-      == earlier + ["ann moved an hour from Tue 2 Mar 2027, 20:00 to Tue 2 Mar 2027, 01:00"]
+    expect deeds(site.ann, site.crab)
+      == ["ann moved an hour from Tue 2 Mar 2027, 20:00 to Tue 2 Mar 2027, 01:00"] + earlier
     expect notices(site.ann) == anns and notices(site.bo) == bos
   })
 }
@@ -70,7 +70,7 @@ test "an hour can be moved to another week, even one on another page of the cale
     ask_to_move(tab, label)
     choose(tab, "Tue 2 Mar 2027, 03:00–04:00")
     tab.click("Move")
-    expect held(site, site.crab) == [march(2, 20), march(2, 21), march(2, 2), later]
+    expect held(site.sam, site.crab) == [march(2, 20), march(2, 21), march(2, 2), later]
     tab.click("Tonight")
     expect tab.texts(css(".cell")).last() == "Free"
   })
@@ -79,7 +79,7 @@ test "an hour can be moved to another week, even one on another page of the cale
 test "nothing is moved until an hour is chosen, or after Cancel" {
   play(() => {
     site = with_crab_booked()
-    (earlier, tab) = (deeds(site), site.ann.open_tab("/"))
+    (earlier, tab) = (deeds(site.ann, site.crab), site.ann.open_tab("/"))
     ask_to_move(tab, "Tue 2 Mar 2027, 01:00")
     tab.click("Move")
     expect tab.count(css("dialog .field-error")) == 1
@@ -87,22 +87,22 @@ test "nothing is moved until an hour is chosen, or after Cancel" {
     tab.click("Cancel")
     tab.click("Move an hour here")
     expect choices(tab).size == 4 and tab.value(css("dialog select")) == ""
-    expect deeds(site) == earlier
+    expect deeds(site.ann, site.crab) == earlier
   })
 }
 
 test "a move of an hour that has just been released fails, and says so" {
   play(() => {
     site = with_crab_booked()
-    (earlier, tab) = (deeds(site), site.ann.open_tab("/"))
+    (earlier, tab) = (deeds(site.ann, site.crab), site.ann.open_tab("/"))
     ask_to_move(tab, "Tue 2 Mar 2027, 01:00")
     choose(tab, "Tue 2 Mar 2027, 20:00–21:00")
     site.sam.send(releasing(site.crab, 20, 21))
     if each(true, false) { wait(5s) }
     tab.click("Move")
     expect tab.has_text(css("dialog form"), "Crab no longer holds Tue 2 Mar 2027, 20:00.")
-    expect held(site, site.crab) == span(2, 21, 22) + span(2, 2, 4)
-    expect deeds(site) == earlier + ["sam released Tue 2 Mar 2027, 20:00–21:00"]
+    expect held(site.sam, site.crab) == span(2, 21, 22) + span(2, 2, 4)
+    expect deeds(site.ann, site.crab) == ["sam released Tue 2 Mar 2027, 20:00–21:00"] + earlier
   })
 }
 
@@ -111,7 +111,7 @@ test "a move to an hour that has just gone fails, and says why, though its panel
     site = with_crab_booked()
     lmc = proposed(site.bo, "LMC", 1, span(2, 22, 2))
     decide(site.sam, lmc, :approved)
-    (earlier, tab) = (deeds(site), site.ann.open_tab("/"))
+    (earlier, tab) = (deeds(site.ann, site.crab), site.ann.open_tab("/"))
     ask_to_move(tab, "Tue 2 Mar 2027, 01:00")
     choose(tab, "Tue 2 Mar 2027, 20:00–21:00")
     why = each("isn't a dark hour", "has already been reserved")
@@ -125,7 +125,8 @@ test "a move to an hour that has just gone fails, and says why, though its panel
     tab.click("Move")
     wait(5s)
     expect tab.has_text(css("dialog form"), "Tue 2 Mar 2027, 01:00 {why}.")
-    expect held(site, site.crab) == span(2, 20, 22) + span(2, 2, 4) and deeds(site) == earlier
+    expect held(site.sam, site.crab) == span(2, 20, 22) + span(2, 2, 4)
+      and deeds(site.ann, site.crab) == earlier
   })
 }
 
@@ -156,7 +157,7 @@ test "a move is offered beside Reserve, once the project holds an hour" {
     ask_to_move(tab, "Tue 2 Mar 2027, 01:00")
     choose(tab, "Tue 2 Mar 2027, 20:00–21:00")
     tab.click("Move")
-    expect held(site, site.crab) == span(2, 1, 2)
+    expect held(site.sam, site.crab) == span(2, 1, 2)
     expect tab.is_visible("It has 1 of its 4 hours. It needs 3 more, from 7 usable.")
   })
 }
@@ -196,14 +197,14 @@ test "an hour that others depend on can be traded for, with one that they can us
 
     choose(tab, "Tue 2 Mar 2027, 22:00–23:00")
     tab.click("Move")
-    expect held(site, site.crab) == [march(2, 21), march(2, 23), march(2, 2), march(2, 3)]
+    expect held(site.sam, site.crab) == [march(2, 21), march(2, 23), march(2, 2), march(2, 3)]
   })
 }
 
 test "an hour is moved once, with no false refusal, whatever the network does" {
   play(() => {
     site = with_crab_booked()
-    (earlier, tab) = (deeds(site), site.ann.open_tab("/"))
+    (earlier, tab) = (deeds(site.ann, site.crab), site.ann.open_tab("/"))
     ask_to_move(tab, "Tue 2 Mar 2027, 01:00")
     choose(tab, "Tue 2 Mar 2027, 20:00–21:00")
     tab.set_network(each(:lost_request(1), :lost_reply(1), :repeat(5s)))
@@ -211,7 +212,7 @@ test "an hour is moved once, with no false refusal, whatever the network does" {
     wait(45s)
     expect tab.is_visible("Reserved for Crab by ann.")
       and not tab.has_text(css("body"), "no longer")
-    expect deeds(site).size == earlier.size + 1
+    expect deeds(site.ann, site.crab).size == earlier.size + 1
   })
 }
 
@@ -226,7 +227,7 @@ test "a slow move doesn't close the question about the next one" {
     tab.press("escape")
     ask_to_move(tab, "Tue 2 Mar 2027, 22:00")
     wait(10s)
-    expect held(site, site.crab).has(march(2, 1))
+    expect held(site.sam, site.crab).has(march(2, 1))
     expect tab.is_visible("Move an hour to Tue 2 Mar 2027, 22:00–23:00")
   })
 }
@@ -244,6 +245,6 @@ test "a project with the largest total can choose among all its hours" {
     ask_to_move(tab, "Wed 3 Mar 2027, 19:00")
     choose(tab, "Thu 2 Mar 2028, 19:00–20:00")
     tab.click("Move")
-    expect held(site, lmc) == window[..4_380]
+    expect held(site.sam, lmc) == window[..4_380]
   })
 }

@@ -6,7 +6,7 @@ import ./allotments
 import ./darkness
 import ./helpers/actions { applying, decide, proposed, refusal, removing, revise, set_total }
 import ./helpers/observatory { reserving }
-import ./helpers/readings { notices, totals }
+import ./helpers/readings { held, notices, totals }
 import ./helpers/season { Season, approved, open_the_night, oversubscribe }
 import ./history
 import ./main { play }
@@ -114,7 +114,7 @@ test "a plan never takes back the hours that a project holds, even for a ticked 
     expect figures(sam) == ([4, 2], 4) and figures(sam, [vela]) == ([4, 2], 4)
 
     sam.send(applying(sam, [vela]))
-    expect ann.send(Server.progress.report(crab)).held == span(2, 20, 0)
+    expect held(ann, crab) == span(2, 20, 0)
     bo.send(reserving(vela, 0, 2))
   })
 }

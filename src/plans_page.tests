@@ -5,6 +5,7 @@ import ../share/hours { span }
 import ./account { joined, signed_in }
 import ./darkness
 import ./helpers/actions { adding, decide, proposed, raise_total, removing, revise }
+import ./helpers/measuring { is_whole }
 import ./helpers/observatory { Observatory, reserving, set_up }
 import ./helpers/readings { notices, totals }
 import ./helpers/season { Season, oversubscribe }
@@ -129,7 +130,7 @@ test "with no dark hours at all, the plan says so, and holds every project" {
 // These measure the page, so they run in Chromium.
 
 // Crab wants 10 of the observatory's eight hours, and has this title.
-fn crowd(site: Observatory, title: Str) {
+fn overbook_crab(site: Observatory, title: Str) {
   Observatory { sam, ann, crab, .. } = site
   raise_total(ann, sam, crab, 10)
   revise(ann, crab, it => it.title = title)
@@ -137,15 +138,15 @@ fn crowd(site: Observatory, title: Str) {
 
 fn expect_whole_table(tab: BrowserTab, width: Int) {
   expect not tab.overflows_horizontally(css("html, .plan-table, .plan-table :has(> table)"))
-  cells = tab.bounding_boxes(css("tbody tr > *"))
-  expect cells.size >= 12 and cells.all(box => box.x >= 0.0 and box.x + box.width <= F64(width))
+  cells = css("tbody tr > *")
+  expect tab.bounding_boxes(cells).size >= 12 and is_whole(tab, cells, width)
 }
 
 test "every column of the plan shows without scrolling sideways" {
   set_time_limit(2m)
   play(() => {
     site = set_up()
-    crowd(site, "A deep study of the Crab Nebula's spectrum at the highest energies")
+    overbook_crab(site, "A deep study of the Crab Nebula's spectrum at the highest energies")
     tab = site.sam.open_tab("/projects/plan")
     for width in [390, 769, 1_024, 1_280, 1_920] {
       tab.resize(width, 900)
@@ -165,7 +166,7 @@ test "long names don't push the plan's totals out of view" {
   set_time_limit(2m)
   play(() => {
     site = set_up()
-    crowd(site, "W".repeat(100))
+    overbook_crab(site, "W".repeat(100))
     cy = joined("m".repeat(60))
     decide(site.sam, proposed(cy, "W".repeat(30), 4_380, span(2, 20, 4)), :approved)
     tab = site.sam.open_tab("/projects/plan")

@@ -10,7 +10,7 @@ import ./helpers/actions {
   answering, applying, canceling, cutting, decide, proposed, removing, revising, set_total,
 }
 import ./helpers/observatory { Observatory, moving, releasing, reserving, set_up }
-import ./helpers/readings { choices_for, notices, saved_hours, totals }
+import ./helpers/readings { choices_for, held, notices, saved_hours, totals }
 import ./helpers/season { Season, oversubscribe }
 import ./history
 import ./main { play }
@@ -57,10 +57,6 @@ fn race(first: Call, second: Call, head_start: Duration = 0s) -> (Reply, Reply) 
   )
 }
 
-fn hours_of_crab(site: Observatory) -> List<Hour> {
-  site.sam.send(Server.progress.report(site.crab)).held
-}
-
 test "a reservation is judged by a change that's still on its way to the disk" {
   play(() => {
     site = set_up()
@@ -71,11 +67,11 @@ test "a reservation is judged by a change that's still on its way to the disk" {
     if each(true, false) {
       (squeezed, taken) = race(squeezing, taking, head_start: 200ms)
       expect squeezed.status() == 200 and taken.contains("That would leave")
-      expect hours_of_crab(site).is_empty()
+      expect held(site.sam, site.crab).is_empty()
     } else {
       (taken, squeezed) = race(taking, squeezing, head_start: 200ms)
       expect squeezed.status() == 200 and taken.status() == 200
-      expect hours_of_crab(site) == span(2, 0, 1)
+      expect held(site.sam, site.crab) == span(2, 0, 1)
     }
   })
 }
@@ -89,11 +85,11 @@ test "a reservation that races a squeeze is only accepted if it's saved first" (
       () => site.ann.post_call(reserving(site.crab, 0, 1)),
       () => {
         expect squeezing.send().status() == 200
-        hours_of_crab(site)
+        held(site.sam, site.crab)
       },
     )
 
-    expect hours_of_crab(site) == held_once_squeezed
+    expect held(site.sam, site.crab) == held_once_squeezed
     if taken.status() == 200 {
       expect held_once_squeezed == span(2, 0, 1)
 
@@ -146,7 +142,7 @@ test "a reservation races a call that would rule it out, and one wins" (_order: 
 
     (taken, other) = race(ann.new_call(reserving(crab, 22, 23)), rival)
     expect [taken.status(), other.status()].sorted() == [200, 400]
-    expect hours_of_crab(site) == span(2, 21, if taken.status() == 200 { 23 } else { 22 })
+    expect held(site.sam, site.crab) == span(2, 21, if taken.status() == 200 { 23 } else { 22 })
   })
 }
 
@@ -186,7 +182,7 @@ test "a move races a call that would rule it out, and one wins" (_order: sim.See
 
     (moved, other) = race(ann.new_call(moving(crab, 20, 22)), rival)
     expect [moved.status(), other.status()].sorted() == [200, 400]
-    expect hours_of_crab(site)
+    expect held(site.sam, site.crab)
       == if moved.status() == 200 { span(2, 22, 23) } else { left_if_beaten }
   })
 }

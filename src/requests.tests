@@ -1,26 +1,20 @@
 // Asking for a higher total, in the observatory of helpers/observatory.tests.
 import calls { Edit }
 import test_tabs { css }
-import server/scenarios { TestClient, kill, start, wait }
+import server/scenarios { kill, start, wait }
 import ../share/hours { span }
 import ./helpers/actions {
   answering, canceling, decide, proposed, raise_total, refusal, removing, revise, revising,
   set_total,
 }
 import ./helpers/observatory { Observatory, reserving, set_up }
-import ./helpers/readings { needed_and_spare, notices, totals }
+import ./helpers/readings { deeds, needed_and_spare, notices, totals }
 import ./main { play }
 import ./progress
 import ./proposals { Details }
 import ./reservations
 
 with scenarios
-
-// What has happened since the project was approved, oldest first.
-fn deeds(person: TestClient, id: Str) -> List<Text> {
-  entries = person.send(Server.history.of_project(id, none)).items.reversed()
-  entries[3..].map(entry => "{entry.author} {entry.deed}")
-}
 
 test "an astronomer can't stop other reservations by saving a higher total" {
   play(() => {
@@ -33,6 +27,7 @@ test "an astronomer can't stop other reservations by saving a higher total" {
 test "a higher total is only a request, and the rest of the edit counts at once" {
   play(() => {
     Observatory { sam, ann, bo, crab, vela } = set_up()
+    earlier = deeds(sam, crab)
     asking = revising(ann, crab, it => it = Details { ..it, title: "Flares", total: 4_380 })
     expect ann.send(asking).total == 4
     expect bo.send(Server.progress.report(crab)).project.title == "Flares"
@@ -40,7 +35,7 @@ test "a higher total is only a request, and the rest of the edit counts at once"
     expect totals(ann, crab) == (4, 4_380) and totals(sam, crab) == (4, 4_380)
     expect totals(bo, crab) == (4, none)
     expect deeds(sam, crab)
-      == ["ann changed the title, and asked to raise the total from 4 to 4,380 hours"]
+      == ["ann changed the title, and asked to raise the total from 4 to 4,380 hours"] + earlier
 
     bo.send(reserving(vela, 22, 23))
     five = Server.reservations.reserve(crab, Set.of(span(2, 20, 22) + span(2, 1, 4)))
@@ -80,6 +75,7 @@ test "a refusal leaves the total, and its note reaches the astronomer" {
 test "a request is replaced by a new one, and ended by a lower total or by canceling" {
   play(() => {
     Observatory { sam, ann, crab, .. } = set_up()
+    earlier = deeds(sam, crab)
     set_total(ann, crab, 6)
     granting = answering(sam, crab, true)
     set_total(ann, crab, 300)
@@ -92,13 +88,14 @@ test "a request is replaced by a new one, and ended by a lower total or by cance
     expect totals(sam, crab) == (3, 4)
     ann.send(canceling(ann, crab))
     expect totals(sam, crab) == (3, none)
-    expect deeds(sam, crab) == [
-      "ann asked to raise the total from 4 to 6 hours",
-      "ann asked to raise the total from 4 to 300 hours, in place of 6 hours",
-      "ann changed the total from 4 to 3 hours, and ended the request to raise the total from 4 to 300 hours",
-      "ann asked to raise the total from 3 to 4 hours",
-      "ann canceled the request to raise the total from 3 to 4 hours",
-    ]
+    expect deeds(sam, crab)
+      == [
+        "ann canceled the request to raise the total from 3 to 4 hours",
+        "ann asked to raise the total from 3 to 4 hours",
+        "ann changed the total from 4 to 3 hours, and ended the request to raise the total from 4 to 300 hours",
+        "ann asked to raise the total from 4 to 300 hours, in place of 6 hours",
+        "ann asked to raise the total from 4 to 6 hours",
+      ] + earlier
   })
 }
 
@@ -112,7 +109,7 @@ test "a request outlasts a hold and a new approval, but not a withdrawal" {
 
     decide(ann, crab, :withdrawn)
     expect totals(sam, crab) == (4, none)
-    expect deeds(sam, crab).last()
+    expect deeds(sam, crab)[0]
       == "ann withdrew the project, and ended the request to raise the total from 4 to 8 hours"
     set_total(ann, crab, 8)
     decide(ann, crab, :proposed)

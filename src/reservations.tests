@@ -3,6 +3,7 @@ import ../share/hours { span }
 import ./darkness
 import ./helpers/actions { cutting, decide, proposed, raise_total, refusal, removing, set_total }
 import ./helpers/observatory { Observatory, giving_back, releasing, reserving, set_up }
+import ./helpers/readings { deeds }
 import ./main { play }
 import ./proposals
 
@@ -54,8 +55,7 @@ test "a scheduler may approve their own project, but can't take another's last h
     Observatory { sam, .. } = set_up()
     lmc = proposed(sam, "LMC", 2, span(2, 20, 4))
     decide(sam, lmc, :approved)
-    approval = sam.send(Server.history.of_project(lmc, none)).items[0]
-    expect "{approval.author} {approval.deed}" == "sam approved the project"
+    expect deeds(sam, lmc)[0] == "sam approved the project"
     expect refusal(sam, reserving(lmc, 22, 0)).starts_with("That would leave Vela")
     sam.send(reserving(lmc, 21, 23))
   })
@@ -196,8 +196,8 @@ test "a reservation is saved once, even if the server crashes or its disk fails"
 
     kill()
     start([])
-    deeds = ann.send(Server.history.of_project(crab, none)).items.map(entry => entry.deed)
-    expect deeds[..2] == ["reserved Tue 2 Mar 2027, 21:00–23:00", "approved the project"]
+    expect deeds(ann, crab)[..2]
+      == ["ann reserved Tue 2 Mar 2027, 21:00–23:00", "sam approved the project"]
     expect refusal(ann, reserving(crab, 23, 0)).starts_with("That would leave Vela")
   })
 }

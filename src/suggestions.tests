@@ -7,6 +7,7 @@ import ./darkness
 import ./helpers/actions { adding, decide, proposed }
 import ./helpers/contenders { contender, tight_crowd, worst_lack }
 import ./helpers/observatory { reserving }
+import ./helpers/readings { held }
 import ./main { play }
 import ./outlook { Shortfall }
 import ./progress
@@ -100,7 +101,7 @@ test "reserving any of the suggestions never raises the warning's figure" {
 // ## On a night that's dark from 20:00 to 04:00
 
 // Approves a project of Ann's for each window, which needs one hour. They're called A, B, C and D.
-fn crowd(windows: [List<Hour>]) -> (TestClient, List<Text>) {
+fn approve_one_for_each(windows: [List<Hour>]) -> (TestClient, List<Text>) {
   (ann, scheduler) = (joined("ann"), signed_in("admin"))
   scheduler.send(Server.darkness.mark(adding(span(2, 20, 4))))
   ids = List.filled_by(windows.size, at => proposed(ann, ["A", "B", "C", "D"][at], 1, windows[at]))
@@ -111,13 +112,17 @@ fn crowd(windows: [List<Hour>]) -> (TestClient, List<Text>) {
 test "an hour that would cause a standoff isn't suggested, though it can be picked by hand"
     with scenarios, test_tabs {
   play(() => {
-    (ann, ids) =
-      crowd([span(2, 21, 22), span(2, 20, 22), span(2, 20, 21) + span(2, 22, 23), span(2, 22, 0)])
+    (ann, ids) = approve_one_for_each([
+      span(2, 21, 22),
+      span(2, 20, 22),
+      span(2, 20, 21) + span(2, 22, 23),
+      span(2, 22, 0),
+    ])
     expect ann.send(Server.suggestions.for_project(ids[2])) == span(2, 22, 23)
 
     if each(true, false) {
       ann.open_tab("/?project={ids[2]}").click("Reserve all (1 hour)")
-      expect ann.send(Server.progress.report(ids[2])).held == span(2, 22, 23)
+      expect held(ann, ids[2]) == span(2, 22, 23)
       expect ann.open_tab("/projects").count(css(".alert")) == 0
     } else {
       ann.send(reserving(ids[2], 20, 21))
@@ -129,7 +134,7 @@ test "an hour that would cause a standoff isn't suggested, though it can be pick
 
 test "an hour is still suggested if the projects lack no more after it than before" with scenarios {
   play(() => {
-    (ann, ids) = crowd([span(2, 21, 22), span(2, 20, 22), span(2, 20, 21)])
+    (ann, ids) = approve_one_for_each([span(2, 21, 22), span(2, 20, 22), span(2, 20, 21)])
     expect ann.send(Server.progress.overview()).shortfall?.missing == 1
     expect ann.send(Server.suggestions.for_project(ids[2])) == span(2, 20, 21)
     ann.send(reserving(ids[2], 20, 21))

@@ -5,14 +5,14 @@ import ../darkness
 import ../history
 import ../progress
 import ../reviews { Choices }
-import ./observatory { Observatory }
 
 pub fn saved_hours(scheduler: TestClient) -> List<Hour> {
   scheduler.send(Server.darkness.sheet()).marked.keys()
 }
 
-pub fn held(site: Observatory, id: Str) -> List<Hour> {
-  site.sam.send(Server.progress.report(id)).held
+// The hours that the project has reserved or observed.
+pub fn held(person: TestClient, id: Str) -> List<Hour> {
+  person.send(Server.progress.report(id)).held
 }
 
 // The total that counts, and the one that's been asked for.
@@ -30,10 +30,10 @@ pub fn choices_for(person: TestClient, id: Str) -> Choices {
   person.send(Server.progress.report(id)).choices else panic("they aren't an insider")
 }
 
-// Crab's history, oldest first.
-pub fn deeds(site: Observatory) -> List<Text> {
-  entries = site.ann.send(Server.history.of_project(site.crab, none)).items
-  entries.reversed().map(entry => "{entry.author} {entry.deed}")
+// The first page of the project's history, which has its ten latest entries, newest first.
+pub fn deeds(person: TestClient, id: Str) -> List<Text> {
+  entries = person.send(Server.history.of_project(id, none)).items
+  entries.map(entry => "{entry.author} {entry.deed}")
 }
 
 pub fn notices(person: TestClient) -> List<(Text, Text)> {
