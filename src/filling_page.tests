@@ -39,6 +39,26 @@ fn open_window(owner: TestClient, id: Str) -> BrowserTab {
   tab
 }
 
+test "each form starts with its own nights, and refuses those that are past or too far ahead" {
+  play(() => {
+    site = set_up()
+    window = site.ann.open_tab("/projects/{site.crab}/window")
+    expect window.value("First night") == "2027-03-01"
+      and window.value("Last night") == "2027-08-30"
+    expect window.texts(css("option:checked")) == ["Above 45°"]
+
+    tab = site.sam.open_tab("/dark-hours")
+    expect tab.value("First night") == "2027-03-03" and tab.value("Last night") == "2027-04-27"
+    fill(tab, "2027-02-28", "2027-03-02")
+    expect tab.texts(css(".field-error")) == ["That night has passed."]
+    fill(tab, "2029-02-28", "2029-03-01")
+    expect tab.texts(css(".field-error")) == ["The calendar only goes two years ahead."]
+    expect tab.is_visible("March 2027")
+    fill(tab, "2029-02-28", "2029-02-28")
+    expect tab.count(css(".field-error")) == 0 and tab.is_visible("February 2029")
+  })
+}
+
 // ## Reserved hours that don't suit
 
 fn named(tab: BrowserTab) -> List<Text> { tab.texts(css(".unsuitable li")) }
@@ -117,6 +137,25 @@ test "a project on hold is only told to give its hours back" {
     tab = open_window(site.ann, site.crab)
     fill_tuesday(tab)
     expect tab.has_text(css(".unsuitable"), "You can give it back")
+  })
+}
+
+test "each warning reads as whole sentences, for one hour or for several" {
+  (until, hours_stay, them) =
+    each((4, "2 reserved hours. They stay", "them"), (3, "1 reserved hour. It stays", "it"))
+  play(() => {
+    site = set_up()
+    site.ann.send(reserving(site.crab, 2, until))
+    set_position(site.ann, site.crab, crab_nebula)
+    (window, almanac) = (open_window(site.ann, site.crab), site.sam.open_tab("/dark-hours"))
+    fill_tuesday(window)
+    expect window.is_visible(
+      "Crab is too low in {hours_stay} reserved and in the window. You can move {them} or give {them} back on the calendar, and then fill in again."
+    )
+    fill_tuesday(almanac)
+    expect almanac.is_visible(
+      "The almanac has twilight or the Moon in {hours_stay} reserved and marked as dark. You can release {them} on the calendar, and then fill in again."
+    )
   })
 }
 
@@ -245,6 +284,40 @@ test "Fill in leaves out an hour that a release took off, until it's marked by h
     expect saved_hours(site.sam) == span(2, 21, 2)
     fill_tuesday(tab)
     expect not tab.is_visible("Save") and left_out(tab) == ""
+  })
+}
+
+test "an hour that's cleared again before Save was never dark, so Fill in marks it again" {
+  play(() => {
+    sam = invited("sam", :scheduler).0
+    tab = sam.open_tab("/dark-hours")
+    fill_tuesday(tab)
+    expect tab.is_visible("5 hours to add, and 0 to remove")
+    tab.click("Tue 2 Mar 2027, 22:00")
+    tab.click("Save")
+    expect saved_hours(sam) == span(2, 21, 22) + span(2, 23, 2)
+    fill_tuesday(tab)
+    expect tab.is_visible("1 hour to add, and 0 to remove") and left_out(tab) == ""
+  })
+}
+
+test "Discard ends both notices, and marking the hour that was left out ends only that one" {
+  play(() => {
+    site = set_up()
+    site.ann.send(reserving(site.crab, 21, 22))
+    site.ann.send(reserving(site.crab, 3, 4))
+    site.sam.send(releasing(site.crab, 21, 22, is_lost: true))
+    tab = site.sam.open_tab("/dark-hours")
+    fill_tuesday(tab)
+    expect named(tab) == ["Tue 2 Mar 2027, 03:00"] and left_out(tab) == "Left out 1 hour"
+    expect tab.is_visible("0 hours to add, and 2 to remove")
+    tab.click("Discard")
+    expect tab.count(css(".alert")) == 0 and tab.count(css(".hour[aria-pressed=true]")) == 7
+
+    fill_tuesday(tab)
+    tab.click("Tue 2 Mar 2027, 21:00")
+    expect named(tab) == ["Tue 2 Mar 2027, 03:00"] and left_out(tab) == ""
+    expect tab.is_visible("1 hour to add, and 2 to remove") and saved_hours(site.sam).size == 7
   })
 }
 

@@ -54,6 +54,33 @@ test "two projects with one target are told apart by their titles" with scenario
   })
 }
 
+test "only the calendar adds a title, and only while the target is shared"
+    with scenarios, test_tabs {
+  play(() => {
+    Observatory { sam, ann, bo, crab, .. } = set_up()
+    pulsar = propose_pulsar(ann)
+    rename(ann, pulsar, "Crab", "The pulsar")
+    decide(sam, pulsar, :approved)
+    ann.send(reserving(crab, 2, 3))
+    (calendar, project) = (sam.open_tab("/?project={crab}"), sam.open_tab("/projects/{crab}"))
+
+    // The grid only has room for targets.
+    expect calendar.texts(css(".cell"))[..1] == ["Crab +1"]
+    expect calendar.texts(css(".cell.sky-reserved")) == ["Crab"]
+    expect calendar.is_visible("Outside Crab's window")
+
+    calendar.click("Tue 2 Mar 2027, 02:00")
+    calendar.click("Release Tue 2 Mar 2027, 02:00–03:00")
+    expect calendar.is_visible("Release 1 hour from Crab: A study of Crab?")
+    project.click("Release Tue 2 Mar 2027, 02:00–03:00")
+    expect project.is_visible("Release 1 hour from Crab?")
+
+    rename(ann, pulsar, "PSR B0531", "The pulsar")
+    expect bo.open_tab("/").texts(css("header option"))
+      == ["All projects", "Vela (yours)", "Crab", "PSR B0531"]
+  })
+}
+
 // Some of these only differ in ways that a reader won't notice, and some mimic a longer name.
 const targets: [Str; 5] = [
   "Crab X",
