@@ -7,7 +7,10 @@ import ../share/hours { Hour, march, span }
 import ./account { joined, signed_in }
 import ./allotments
 import ./darkness
-import ./helpers/actions { adding, answering, applying, approving, canceling, cutting, decide, proposed, raise_total, removing, revising, set_total }
+import ./helpers/actions {
+  adding, answering, applying, approving, canceling, cutting, decide, proposed, raise_total,
+  removing, revising, set_total,
+}
 import ./helpers/observatory { Observatory, giving_back, moving, releasing, reserving, set_up }
 import ./history
 import ./main { play }

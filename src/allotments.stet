@@ -4,10 +4,9 @@ import calls { Seen }
 import server/backend { Now, Staff, Tx, User }
 import ../share/labels
 import ./access
+import ./changes { Version }
 import ./demand
-import ./history
 import ./project { Note, Project, Total }
-import ./reviews { Version }
 import ./sharing
 import ./state { State }
 
@@ -74,7 +73,6 @@ pub fn save_cut(edit db: State, edit tx: Tx, id: Str, saved: Project, total: Tot
   }
 
   given = with_total(db, id, saved, total)
-  db.projects.put(id, Project { ..given, revision: saved.revision + 1 })
   deed = "cut the total from {saved.total.with_commas()} to {labels.count(total)}{remainder(given)}"
-  history.record(edit db, edit tx, id, saved, deed, note: note)
+  changes.save(edit db, edit tx, id, given, deed, note: note)
 }

@@ -2,12 +2,14 @@
 import test_tabs { css }
 import server/scenarios { kill, start, wait }
 import ../share/hours { span }
-import ./helpers/actions { answering, approving, canceling, cutting, decide, proposed, raise_total, refusal, set_total }
+import ./helpers/actions {
+  answering, approving, canceling, cutting, decide, proposed, raise_total, refusal, set_total,
+}
 import ./helpers/observatory { Observatory, reserving, set_up }
 import ./helpers/readings { choices_for, held, needed_and_spare, notices, totals }
 import ./main { play }
-import ./progress
 import ./requests
+import ./reviews
 
 with scenarios
 

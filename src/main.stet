@@ -16,6 +16,7 @@ import server/private_rows
 import server/saved_state
 import ./access
 import ./allotments
+import ./changes
 import ./people
 import ./privacy
 import ./progress
@@ -28,7 +29,7 @@ import ./state { database }
 claim never uses private_rows.read_as except [access.confidential]
 
 // A version is only handed out with the report that it describes, so it's what the person has read.
-claim never uses reviews.Version.new except [
+claim never uses changes.Version.new except [
   allotments.cut,
   progress.report,
   requests.answer,

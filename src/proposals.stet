@@ -6,6 +6,7 @@ import server/private_rows { Private }
 import ../share/hours { Hour }
 import ../share/labels
 import ./access
+import ./changes
 import ./history
 import ./marking { Marks, Sheet }
 import ./project { Declination, Project, RightAscension, ScienceCase, Target, Title, Total }
@@ -99,21 +100,10 @@ export mutation revise(
     )
   }
 
-  revision = saved.revision + 1
-  db.projects.put(id, Project {
-    ..saved,
-    title,
-    target,
-    total,
-    right_ascension,
-    declination,
-    revision,
-    requested_total,
-  })
-
   db.science_cases.put(id, Private(user.id, science_case))
   deed = describe_edit(saved, differences(previous, revised), requested_total)
-  history.record(edit db, edit tx, id, saved, deed)
+  changed = Project { ..saved, title, target, total, right_ascension, declination, requested_total }
+  changes.save(edit db, edit tx, id, changed, deed)
   revised
 }
 
@@ -170,15 +160,9 @@ export mutation mark_window(user: User, edit db: State, edit tx: Tx, id: Text, m
     )
   }
 
-  db.projects.put(id, Project { ..saved, window, revision: saved.revision + 1 })
   (added, removed) = (window.difference(saved.window).size, saved.window.difference(window).size)
-  history.record(
-    edit db,
-    edit tx,
-    id,
-    saved,
-    "changed the window, {describe_marks(added, removed)}",
-  )
+  deed = "changed the window, {describe_marks(added, removed)}"
+  changes.save(edit db, edit tx, id, Project { ..saved, window }, deed)
 }
 
 fn describe_marks(added: Int, removed: Int) -> Text {

@@ -6,7 +6,9 @@ import server/scenarios { Call, Reply, set_disk_fault, wait }
 import ../share/hours { Hour, march, span }
 import ./account { joined, signed_in }
 import ./darkness
-import ./helpers/actions { answering, applying, canceling, cutting, decide, proposed, removing, revising, set_total }
+import ./helpers/actions {
+  answering, applying, canceling, cutting, decide, proposed, removing, revising, set_total,
+}
 import ./helpers/observatory { Observatory, moving, releasing, reserving, set_up }
 import ./helpers/readings { choices_for, held, notices, saved_hours, totals }
 import ./helpers/season { Season, oversubscribe }

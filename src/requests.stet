@@ -6,9 +6,8 @@ import server/backend { Staff, Tx, User }
 import ../share/labels
 import ./access
 import ./allotments
-import ./history
+import ./changes { Version }
 import ./project { Note, Project, Total }
-import ./reviews { Version }
 import ./state { State }
 
 // What a request is for, as the history puts it.
@@ -60,7 +59,6 @@ export mutation answer(
     Project { ..saved, requested_total: none }
   }
 
-  db.projects.put(id, Project { ..answered, revision: saved.revision + 1 })
   verb = if is_granted { "granted" } else { "refused" }
   deed = if answered.requested_total is none {
     "{verb} the request {aim(saved, requested)}"
@@ -68,7 +66,7 @@ export mutation answer(
     "raised the total from {saved.total.with_commas()} to {labels.count(answered.total)}{allotments.remainder(answered)}"
   }
 
-  history.record(edit db, edit tx, id, saved, deed, note: note)
+  changes.save(edit db, edit tx, id, answered, deed, note: note)
 }
 
 fn granted(db: State, id: Str, saved: Project, requested: Total, total: Total) -> Project {
@@ -86,8 +84,8 @@ export mutation cancel(user: User, edit db: State, edit tx: Tx, seen: Seen<Versi
   id = seen.value.id
   saved = access.own_project(db, user, id)
   requested = waiting_request(seen, saved)
-  db.projects.put(id, Project { ..saved, requested_total: none, revision: saved.revision + 1 })
-  history.record(edit db, edit tx, id, saved, "canceled the request {aim(saved, requested)}")
+  deed = "canceled the request {aim(saved, requested)}"
+  changes.save(edit db, edit tx, id, Project { ..saved, requested_total: none }, deed)
 }
 
 // Each new request raises the revision, so this is the one that the person saw.

@@ -3,7 +3,10 @@ import calls { Edit }
 import test_tabs { css }
 import server/scenarios { kill, start, wait }
 import ../share/hours { span }
-import ./helpers/actions { answering, canceling, decide, proposed, raise_total, refusal, removing, revise, revising, set_total }
+import ./helpers/actions {
+  answering, canceling, decide, proposed, raise_total, refusal, removing, revise, revising,
+  set_total,
+}
 import ./helpers/observatory { Observatory, reserving, set_up }
 import ./helpers/readings { deeds, needed_and_spare, notices, totals }
 import ./main { play }

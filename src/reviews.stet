@@ -9,18 +9,11 @@ import ../share/labels
 import ./access
 import ./allotments
 import ./booking
-import ./history
+import ./changes { Version }
 import ./project { Note, Project, Status, Total }
 import ./proposals
 import ./requests
 import ./state { State }
-
-// A project as someone saw it when they decided.
-pub data Version { id: Text, status: Status, revision: Int }
-
-pub fn Version.new(id: Str, saved: Project) -> Version {
-  Version { id, status: saved.status, revision: saved.revision }
-}
 
 // The statuses that the user may give a project now.
 pub data Choices { version: Version, statuses: List<Status> }
@@ -84,15 +77,12 @@ export mutation set_status(
 
   was_ever_approved = saved.was_ever_approved or status is :approved
   requested_total = if status is :withdrawn { none } else { saved.requested_total }
-  revision = saved.revision + 1
-  var decided = Project { ..saved, status, was_ever_approved, revision, requested_total }
+  var decided = Project { ..saved, status, was_ever_approved, requested_total }
   if total is some(chosen) and chosen < saved.total {
     decided = allotments.with_total(db, id, decided, chosen)
     deed.add(" for {chosen.with_commas()} of its {labels.count(saved.total)}")
     deed.add(allotments.remainder(decided))
   }
-
-  db.projects.put(id, decided)
 
   // Without this step, the proof that each freed hour is in a history isn't found.
   prove every hour: Hour {
@@ -100,13 +90,13 @@ export mutation set_status(
       or (db.reservations.row(hour) is none and (old db).reservations.row(hour)?.project_id == id)
   }
 
-  history.record(edit db, edit tx, id, saved, deed, note: note)
+  changes.save(edit db, edit tx, id, decided, deed, note: note)
 }
 
 pub fn save_hold(edit db: State, edit tx: Tx, id: Str, saved: Project, note: Str) {
   if saved.status is not :approved { fail calls.invalid("Only an approved project can be held.") }
-  db.projects.put(id, Project { ..saved, status: :on_hold, revision: saved.revision + 1 })
-  history.record(edit db, edit tx, id, saved, deed_for(:on_hold), note: note)
+  on_hold = Project { ..saved, status: :on_hold }
+  changes.save(edit db, edit tx, id, on_hold, deed_for(:on_hold), note: note)
 }
 
 table deed_for(status: Status) -> Str {

@@ -3,7 +3,7 @@ import calls
 import widgets/dialog
 import ../../share/labels
 import ../../src/allotments
-import ../../src/reviews { Version }
+import ../../src/changes { Version }
 import ../../src/standing { Standing }
 import ./layout { Field }
 

@@ -2,9 +2,9 @@
 import calls
 import widgets/dialog
 import ../../share/labels
+import ../../src/changes { Version }
 import ../../src/progress { Report }
 import ../../src/requests
-import ../../src/reviews { Version }
 import ./layout { Field }
 import ./project_parts { spare_text }
 import ./total_field { TotalField }
