@@ -9,6 +9,7 @@ import ./demand
 import ./project { Note, Project, Total }
 import ./sharing
 import ./state { State }
+import ./wording
 
 // The largest total at which the project, if approved, would add nothing to the other approved
 // projects' joint shortfall. It's only advice.
@@ -30,12 +31,6 @@ pub fn with_total(db: State, id: Str, take saved: Project, total: Total) -> Proj
 
   asked = saved.requested_total else saved.total
   Project { ..saved, total, requested_total: if total < asked { asked } else { none } }
-}
-
-// How a history entry ends when some hours were held back.
-pub fn remainder(given: Project) -> Text {
-  requested = given.requested_total else return ""
-  ", leaving a request for {requested.with_commas()}"
 }
 
 export mutation cut(
@@ -73,6 +68,6 @@ pub fn save_cut(edit db: State, edit tx: Tx, id: Str, saved: Project, total: Tot
   }
 
   given = with_total(db, id, saved, total)
-  deed = "cut the total from {saved.total.with_commas()} to {labels.count(total)}{remainder(given)}"
+  deed = wording.cut(saved, given)
   changes.save(edit db, edit tx, id, given, deed, note: note)
 }

@@ -82,7 +82,7 @@ fn carry_out(scheduler: User, edit db: State, edit tx: Tx, cuts: [Cut], note: St
 
     saved = access.visible_project(db, scheduler, cut.id)
     if cut.planned == 0 {
-      reviews.save_hold(edit db, edit tx, cut.id, saved, note)
+      reviews.put_on_hold(edit db, edit tx, cut.id, saved, note)
     } else {
       allotments.save_cut(edit db, edit tx, cut.id, saved, cut.planned, note)
     }

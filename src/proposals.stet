@@ -12,6 +12,7 @@ import ./marking { Marks, Sheet }
 import ./project { Declination, Project, RightAscension, ScienceCase, Target, Title, Total }
 import ./requests
 import ./state { max_early_events, max_undecided, max_waiting, State }
+import ./wording
 
 pub data Details {
   title: Title,
@@ -83,16 +84,11 @@ export mutation revise(
   saved = access.own_project(db, user, id)
   previous = details_of(db, user, id, saved)
   typed = change.over(previous)
-  is_request = saved.status.has_allotment() and typed.total > saved.total
-  revised = Details { ..typed, total: if is_request { saved.total } else { typed.total } }
-  var requested_total = saved.requested_total
-  if is_request { requested_total = typed.total }
-  if typed.total < saved.total { requested_total = none }
-
+  (total, requested_total) = requests.after_edit(saved, typed.total)
+  revised = Details { ..typed, total }
   if revised == previous and requested_total == saved.requested_total { return revised }
-  check_history_has_room(db, id, saved)
 
-  Details { title, target, total, right_ascension, declination, science_case } = revised
+  check_history_has_room(db, id, saved)
   if total < db.held(id) {
     fail calls.invalid(
       "This project already holds {labels.count(db.held(id))}. Give some back first.",
@@ -100,25 +96,12 @@ export mutation revise(
     )
   }
 
+  Details { title, target, total: _, right_ascension, declination, science_case } = revised
   db.science_cases.put(id, Private(user.id, science_case))
-  deed = describe_edit(saved, differences(previous, revised), requested_total)
+  deed = wording.new_details(saved, differences(previous, revised), requested_total)
   changed = Project { ..saved, title, target, total, right_ascension, declination, requested_total }
   changes.save(edit db, edit tx, id, changed, deed)
   revised
-}
-
-fn describe_edit(saved: Project, changed: [Text], requested_total: Total?) -> Text {
-  var deeds = List<Text>()
-  if not changed.is_empty() { deeds.push("changed {labels.list(changed)}") }
-  match (saved.requested_total, requested_total) {
-    (none, some(asked)) => deeds.push("asked {requests.aim(saved, asked)}")
-    (some(replaced), some(asked)) if asked != replaced =>
-      deeds.push("asked {requests.aim(saved, asked)}, in place of {labels.count(replaced)}")
-    (some(ended), none) => deeds.push("ended the request {requests.aim(saved, ended)}")
-    else => {}
-  }
-
-  deeds.join(", and ")
 }
 
 fn differences(previous: Details, revised: Details) -> List<Text> {
@@ -161,12 +144,6 @@ export mutation mark_window(user: User, edit db: State, edit tx: Tx, id: Text, m
   }
 
   (added, removed) = (window.difference(saved.window).size, saved.window.difference(window).size)
-  deed = "changed the window, {describe_marks(added, removed)}"
+  deed = wording.new_window(added, removed)
   changes.save(edit db, edit tx, id, Project { ..saved, window }, deed)
-}
-
-fn describe_marks(added: Int, removed: Int) -> Text {
-  if removed == 0 { return "adding {labels.count(added)}" }
-  if added == 0 { return "removing {labels.count(removed)}" }
-  "adding {labels.count(added)} and removing {removed}"
 }

@@ -1,5 +1,5 @@
-// What becomes of a request for a higher total. An astronomer makes one by saving that total, in
-// `proposals.revise`, and one is left when a scheduler holds hours back.
+// Requests for a higher total. An astronomer makes one by saving that total in an edit, and one is
+// left when a scheduler holds hours back.
 import calls
 import calls { Seen }
 import server/backend { Staff, Tx, User }
@@ -9,11 +9,7 @@ import ./allotments
 import ./changes { Version }
 import ./project { Note, Project, Total }
 import ./state { State }
-
-// What a request is for, as the history puts it.
-pub fn aim(saved: Project, requested: Total) -> Text {
-  "to raise the total from {saved.total} to {labels.count(requested)}"
-}
+import ./wording
 
 // What the form for a project's details says about its total.
 pub data Terms { needs_grant: Bool, requested_total: Int? }
@@ -21,6 +17,14 @@ pub data Terms { needs_grant: Bool, requested_total: Int? }
 export query terms(user: User, db: State, id: Text) -> Terms {
   saved = access.own_project(db, user, id)
   Terms { needs_grant: saved.status.has_allotment(), requested_total: saved.requested_total }
+}
+
+// Returns the total that counts and the request that waits, once the project's astronomer has saved
+// `typed` as its total.
+pub fn after_edit(saved: Project, typed: Total) -> (Total, Total?) {
+  if typed < saved.total { return (typed, none) }
+  if typed > saved.total and saved.status.has_allotment() { return (saved.total, typed) }
+  (typed, saved.requested_total)
 }
 
 // Only a grant takes a `total`. Without one, it gives all that was asked for.
@@ -53,20 +57,14 @@ export mutation answer(
   saved = access.visible_project(db, User.of_staff(staff), id)
   requested = waiting_request(seen, saved)
   if not is_granted and total is not none { fail calls.invalid("Only a grant can set the total.") }
-  answered = if is_granted {
-    granted(db, id, saved, requested, total else requested)
+  if is_granted {
+    given = granted(db, id, saved, requested, total else requested)
+    deed = wording.grant(saved, given)
+    changes.save(edit db, edit tx, id, given, deed, note: note)
   } else {
-    Project { ..saved, requested_total: none }
+    deed = wording.end_of_request("refused", saved, requested)
+    changes.save(edit db, edit tx, id, Project { ..saved, requested_total: none }, deed, note: note)
   }
-
-  verb = if is_granted { "granted" } else { "refused" }
-  deed = if answered.requested_total is none {
-    "{verb} the request {aim(saved, requested)}"
-  } else {
-    "raised the total from {saved.total.with_commas()} to {labels.count(answered.total)}{allotments.remainder(answered)}"
-  }
-
-  changes.save(edit db, edit tx, id, answered, deed, note: note)
 }
 
 fn granted(db: State, id: Str, saved: Project, requested: Total, total: Total) -> Project {
@@ -84,7 +82,7 @@ export mutation cancel(user: User, edit db: State, edit tx: Tx, seen: Seen<Versi
   id = seen.value.id
   saved = access.own_project(db, user, id)
   requested = waiting_request(seen, saved)
-  deed = "canceled the request {aim(saved, requested)}"
+  deed = wording.end_of_request("canceled", saved, requested)
   changes.save(edit db, edit tx, id, Project { ..saved, requested_total: none }, deed)
 }
 

@@ -12,8 +12,8 @@ import ./booking
 import ./changes { Version }
 import ./project { Note, Project, Status, Total }
 import ./proposals
-import ./requests
 import ./state { State }
+import ./wording
 
 // The statuses that the user may give a project now.
 pub data Choices { version: Version, statuses: List<Status> }
@@ -58,31 +58,39 @@ export mutation set_status(
     proposals.check_history_has_room(db, id, saved)
   }
 
-  if total is some(chosen) {
-    if status is not :approved { fail calls.invalid("Only an approval can set the total.") }
-    if chosen > saved.total {
-      fail calls.invalid("An approval can give up to {labels.count(saved.total)}.", field: "total")
-    }
+  if total is not none and status is not :approved {
+    fail calls.invalid("Only an approval can set the total.")
   }
 
-  var deed = Text(deed_for(status))
-  if status is :withdrawn {
-    upcoming = db.hours_held(id).filter(hour => not hours.has_begun(hour, tx.now))
-    booking.free(edit db, Set.of(upcoming))
-    if not upcoming.is_empty() { deed.add(", and gave back {labels.several(upcoming)}") }
-    if saved.requested_total is some(ended) {
-      deed.add(", and ended the request {requests.aim(saved, ended)}")
-    }
+  match status {
+    :approved => approve(edit db, edit tx, id, saved, total else saved.total, note)
+    :on_hold => put_on_hold(edit db, edit tx, id, saved, note)
+    :withdrawn => withdraw(edit db, edit tx, id, saved, note)
+    :proposed | :declined => save_status(edit db, edit tx, id, saved, status, note)
+  }
+}
+
+fn approve(edit db: State, edit tx: Tx, id: Str, saved: Project, total: Total, note: Str) {
+  if total > saved.total {
+    fail calls.invalid("An approval can give up to {labels.count(saved.total)}.", field: "total")
   }
 
-  was_ever_approved = saved.was_ever_approved or status is :approved
-  requested_total = if status is :withdrawn { none } else { saved.requested_total }
-  var decided = Project { ..saved, status, was_ever_approved, requested_total }
-  if total is some(chosen) and chosen < saved.total {
-    decided = allotments.with_total(db, id, decided, chosen)
-    deed.add(" for {chosen.with_commas()} of its {labels.count(saved.total)}")
-    deed.add(allotments.remainder(decided))
-  }
+  approved = Project { ..saved, status: :approved, was_ever_approved: true }
+  given = allotments.with_total(db, id, approved, total)
+  deed = wording.approval(saved, given)
+  changes.save(edit db, edit tx, id, given, deed, note: note)
+}
+
+// A plan puts projects on hold this way too.
+pub fn put_on_hold(edit db: State, edit tx: Tx, id: Str, saved: Project, note: Str) {
+  if saved.status is not :approved { fail calls.invalid("Only an approved project can be held.") }
+  save_status(edit db, edit tx, id, saved, :on_hold, note)
+}
+
+// Frees the hours that haven't begun, and ends any request.
+fn withdraw(edit db: State, edit tx: Tx, id: Str, saved: Project, note: Str) {
+  upcoming = db.hours_held(id).filter(hour => not hours.has_begun(hour, tx.now))
+  booking.free(edit db, Set.of(upcoming))
 
   // Without this step, the proof that each freed hour is in a history isn't found.
   prove every hour: Hour {
@@ -90,19 +98,12 @@ export mutation set_status(
       or (db.reservations.row(hour) is none and (old db).reservations.row(hour)?.project_id == id)
   }
 
-  changes.save(edit db, edit tx, id, decided, deed, note: note)
+  withdrawn = Project { ..saved, status: :withdrawn, requested_total: none }
+  changes.save(edit db, edit tx, id, withdrawn, wording.withdrawal(saved, upcoming), note: note)
 }
 
-pub fn save_hold(edit db: State, edit tx: Tx, id: Str, saved: Project, note: Str) {
-  if saved.status is not :approved { fail calls.invalid("Only an approved project can be held.") }
-  on_hold = Project { ..saved, status: :on_hold }
-  changes.save(edit db, edit tx, id, on_hold, deed_for(:on_hold), note: note)
-}
-
-table deed_for(status: Status) -> Str {
-  :proposed  => "proposed the project again"
-  :approved  => "approved the project"
-  :on_hold   => "put the project on hold"
-  :declined  => "declined the project"
-  :withdrawn => "withdrew the project"
+// For a change of status that changes nothing else.
+fn save_status(edit db: State, edit tx: Tx, id: Str, saved: Project, status: Status, note: Str) {
+  deed = wording.new_status(status)
+  changes.save(edit db, edit tx, id, Project { ..saved, status }, deed, note: note)
 }
