@@ -22,14 +22,11 @@ pub type Prospect =
   | protected  // Another project depends on it.
   | standoff   // Several projects depend on it, so none of them may take it.
 
-// Another project that could use a free hour.
-pub data Rival { key id: Text, target: Text, number: Int, spare: Int }
-
 pub data DarkHour {
   key hour: Hour,
   prospect: Prospect,
   holder_id: Text? = none,
-  rivals: List<Rival> = [],
+  rival_ids: List<Text> = [],  // the other projects that could use it, tightest first
 }
 
 // `dark_hours` covers the eight weeks of `weeks.page_with(week)`.
@@ -38,8 +35,7 @@ pub data Calendar {
   week: Date,
   chosen: Standing?,
   movable: List<Hour>,  // the chosen project's hours that the user could move, earliest first
-  projects: List<Standing>,
-  names: Map<Text, Text>,  // what to call each of those, by its id
+  projects: Map<Text, Standing>,  // by id, oldest first
   dark_hours: List<DarkHour>,
 }
 
@@ -47,17 +43,18 @@ pub data Calendar {
 // approved project, and with one that names no project, such as "all", it chooses none.
 export query show(user: User, db: State, now: Now, night: Date?, project_id: Text?) -> Calendar {
   claim if succeeds {
-    every listed in result.projects { access.may_be_shown(db, user, listed) }
+    every _, listed in result.projects { access.may_be_shown(db, user, listed) }
   }
 
   claim if succeeds {
-    every id, _ in result.names { access.is_visible(db, user, id) }
+    every id, _ in result.projects { access.is_visible(db, user, id) }
   }
 
   claim if succeeds and result.chosen is some(chosen) { access.may_be_shown(db, user, chosen) }
 
-  projects = standing.all(db, user, now)
-  chosen = projects.first_where(it => match project_id {
+  names = naming.for_reader(db, user)
+  visible = standing.all(db, user, now).map(it => Standing { ..it, name: names[it.id] })
+  chosen = visible.first_where(it => match project_id {
     some(id) => it.id == id
     none => it.is_mine and it.status is :approved
   })
@@ -75,7 +72,8 @@ export query show(user: User, db: State, now: Now, night: Date?, project_id: Tex
     db.dark_hours.all().from(hours.at(first, 0)).through(hours.at(last, hours.per_night - 1)).keys()
   dark_hours = shown.map(hour => describe(db, now, contenders, viewpoint, hour))
   movable = if chosen is some(project) { movable_hours(db, now, project) } else { [] }
-  Calendar { now, week, chosen, movable, projects, names: naming.for_reader(db, user), dark_hours }
+  projects = Map.of(visible, it => (it.id, it))
+  Calendar { now, week, chosen, movable, projects, dark_hours }
 }
 
 fn movable_hours(db: State, now: Moment, project: Standing) -> List<Hour> {
@@ -98,16 +96,9 @@ fn describe(
 
   if hours.has_begun(hour, now) { return DarkHour { hour, prospect: :missed } }
 
-  var rivals = List<Rival>()
+  var rivals = List<read Contender>()
   for other in contenders {
-    if other.id != viewpoint?.id and other.usable.has(hour) {
-      rivals.push(Rival {
-        id: other.id,
-        target: other.target,
-        number: other.number,
-        spare: other.spare(),
-      })
-    }
+    if other.id != viewpoint?.id and other.usable.has(hour) { rivals.push(other) }
   }
 
   is_outside = viewpoint is some(own) and not own.window.has(hour)
@@ -115,13 +106,13 @@ fn describe(
   DarkHour {
     hour,
     prospect: if is_outside { :outside } else { prospect_among(rivals, dependents) },
-    rivals,
+    rival_ids: rivals.map(rival => rival.id),
   }
 }
 
 // `dependents` counts the chosen project too, if it depends on the hour.
-fn prospect_among(rivals: [Rival], dependents: Int) -> Prospect {
+fn prospect_among(rivals: [read Contender], dependents: Int) -> Prospect {
   if dependents > 1 { return :standoff }
-  if rivals.any(rival => rival.spare <= 0) { return :protected }
+  if rivals.any(rival => rival.is_protected()) { return :protected }
   if rivals.is_empty() { :clear } else { :shared }
 }

@@ -156,11 +156,11 @@ fn expect_same_view(model: Model, db: State, who: Int) {
   (now, saved) = (model.now(), db.projects.get("{who}") else panic("all three are saved"))
   contenders = demand.contenders(db, now)
   expect db.spare("{who}", saved, now) == model.spare(who)
+  expect contenders.all(it => it.id != "{who}" or it.spare() == model.spare(who))
 
   for hour in db.dark_hours.all().keys() {
     shown = describe(db, now, contenders, Viewpoint { id: "{who}", window: saved.window }, hour)
-    expect shown.rivals.map(rival => "{rival.id}: {rival.spare}").sorted()
-      == model.rivals(who, hour).map(other => "{other}: {model.spare(other)}")
+    expect shown.rival_ids.sorted() == model.rivals(who, hour).map(other => "{other}")
     if model.need(who) > 0 and not model.plans[who].is_on_hold {
       expect (shown.prospect is :clear | :shared) == (model.after_taking(who, [hour]) is not none)
     }

@@ -9,6 +9,7 @@ import ./state { State }
 
 pub data Entry { key id: Text, at: Moment, author: Text, deed: Text, note: Text }
 
+// The page shows the calendar's name for the project, and `target` only until that has come.
 pub data News { project_id: Text, target: Text, entry: Entry }
 
 // `next` is what to pass as `before` for the following page, if there is one.

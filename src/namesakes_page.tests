@@ -136,7 +136,7 @@ test "stray spaces are left out of a name" with scenarios {
     Observatory { ann, crab, .. } = set_up()
     rename(ann, crab, "Crab ", "one ")
     _ = propose_pulsar(ann)
-    expect ann.send(Server.calendar.show(none, none)).names.get(crab) == "Crab: one"
+    expect ann.send(Server.calendar.show(none, none)).projects.get(crab)?.name == "Crab: one"
   })
 }
 

@@ -10,6 +10,12 @@ import ./state { State }
 
 pub data Standing {
   key id: Text,
+
+  // What a view calls it. On the calendar that's as much as tells it from other projects with its
+  // target, and on every other screen it's just the target.
+  name: Text,
+
+  // Only show this beside the title, or in the calendar's grid and legend, which have no more room.
   target: Text,
   title: Text,
   astronomer: Text,
@@ -56,6 +62,7 @@ fn among(db: State, user: User, now: Moment, free: Set<Hour>, id: Str, saved: Pr
   observed = db.hours_held(id).count(hour => hours.has_begun(hour, now))
   Standing {
     id,
+    name: saved.target,
     target: saved.target,
     title: saved.title,
     astronomer: account.name_of(db, saved.owner_id),

@@ -121,7 +121,7 @@ async function fillCalendar() {
 
   await call("reservations/give_back", { id, freed: movable });
   const calendar = await call("calendar/show", { night: null, project_id: id });
-  assert.equal(calendar.dark_hours.at(-1).rivals.length, 39);
+  assert.equal(calendar.dark_hours.at(-1).rival_ids.length, 39);
 }
 
 async function workAmongManyProposals() {
@@ -134,7 +134,8 @@ async function workAmongManyProposals() {
   await call("reservations/reserve", { id, wanted: await call("suggestions/for_project", { id }) });
   const calendar = await call("calendar/show", { night: null, project_id: id });
   assert.equal(calendar.chosen.reserved, 1);
-  assert.equal(new Set(Object.values(calendar.names)).size, calendar.projects.length);
+  const names = Object.values(calendar.projects).map(({ name }) => name);
+  assert.equal(new Set(names).size, names.length);
   const { projects } = await call("progress/overview", {});
   assert.equal(projects.filter((project) => project.status === "proposed").length, 700);
   assert.ok(projects.every((project) => project.usable === hours.length - 1));

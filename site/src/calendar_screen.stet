@@ -44,7 +44,7 @@ view CalendarScreen(edit night: Date? = none, edit project: Text? = none) at "/"
       <ProjectChooser shown={@shown} on.choose={@project = value}/>
     </div>
   </header>
-  <NewsBanner news={@news} names={@shown.names}/>
+  <NewsBanner news={@news} projects={@shown.projects}/>
   <div class="with-aside">
     <div class="stack">
       <WeekStrip calendar={@shown} on.choose={@night = value}/>
@@ -74,10 +74,10 @@ view CalendarScreen(edit night: Date? = none, edit project: Text? = none) at "/"
         />
       }
       if @shown.chosen is some(chosen) {
-        <ChosenPanel key={chosen.id} project={chosen} name={@shown.names[chosen.id]}/>
+        <ChosenPanel key={chosen.id} project={chosen}/>
       }
-      <MarginsPanel projects={@shown.projects} names={@shown.names}/>
-      if not @shown.projects.any(it => it.is_mine) { <InvitationPanel/> }
+      <MarginsPanel projects={@shown.projects.values()}/>
+      if not @shown.projects.any((_, it) => it.is_mine) { <InvitationPanel/> }
     </aside>
   </div>
   if @move is some(move) { <MoveDialog move={move} on.close={@move = none}/> }
@@ -85,7 +85,7 @@ view CalendarScreen(edit night: Date? = none, edit project: Text? = none) at "/"
 
 view ProjectChooser(shown: Calendar, on.choose: Text) {
   live chosen_id: Text = shown.chosen?.id else "all"
-  live offered = shown.projects.filter(it => {
+  live offered = shown.projects.values().filter(it => {
     it.id == @chosen_id
       or it.status is :approved
       or (it.is_mine and it.status is :proposed | :on_hold)
@@ -94,9 +94,8 @@ view ProjectChooser(shown: Calendar, on.choose: Text) {
   <select aria-label="Show the calendar for" value={@chosen_id} on.change={on.choose(value)}>
     <option value="all">"All projects"</option>
     for project in @offered.sorted_by(it => not it.is_mine) {
-      name = shown.names[project.id]
       <option value={project.id}>
-        if project.is_mine { "{name} (yours)" } else { {name} }
+        if project.is_mine { "{project.name} (yours)" } else { {project.name} }
       </option>
     }
   </select>

@@ -21,7 +21,7 @@ pub view CutButton(project: Standing, version: Version) {
         }
       >
         <hgroup>
-          <h2>"Cut total: {project.target}"</h2>
+          <h2>"Cut total: {project.name}"</h2>
           <p>
             "Its total is {labels.count(project.total)}, and it has reserved or observed {project.reserved + project.observed}."
           </p>

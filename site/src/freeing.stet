@@ -10,15 +10,9 @@ import ../../src/standing { Standing }
 import ./layout { Field }
 
 // The dialog keeps its own copy of this, so that what it releases can't change while it's open.
-data Release { project_id: Text, name: Text, freed: List<Hour> }
+data Release { holder: Standing, freed: List<Hour> }
 
-pub view FreeingButtons(
-  holder: Standing,
-  name: Text,
-  held: List<Hour>,
-  now: Moment,
-  is_scheduler: Bool,
-) {
+pub view FreeingButtons(holder: Standing, held: List<Hour>, now: Moment, is_scheduler: Bool) {
   live upcoming = held.filter(hour => not hours.has_begun(hour, now))
   var release: Release? = none
 
@@ -47,7 +41,7 @@ pub view FreeingButtons(
     <button
       class="small"
       aria-label="Release {labels.several(held)}"
-      on.click={@release = Release { project_id: holder.id, name, freed: held }}
+      on.click={@release = Release { holder, freed: held }}
     >
       "Release"
     </button>
@@ -61,13 +55,13 @@ view ReleaseDialog(release: Release, now: Moment, on.close) {
   <dialog.Dialog aria-label="Release a reservation" on.close={on.close()}>
     <form
       on.submit={
-        await Server.reservations.release(release.project_id, Set.of(release.freed), form)
+        await Server.reservations.release(release.holder.id, Set.of(release.freed), form)
         toasts.show("Released", kind: :success)
         on.close()
       }
     >
       <hgroup>
-        <h2>"Release {labels.count(release.freed.size)} from {release.name}?"</h2>
+        <h2>"Release {labels.count(release.freed.size)} from {release.holder.name}?"</h2>
         <p>{labels.several(release.freed)}</p>
       </hgroup>
       <Field label="Reason, for its astronomer" name="reason" autofocus/>

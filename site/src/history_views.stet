@@ -3,6 +3,7 @@ import icons
 import icons { Icon }
 import widgets/relative_time { RelativeTime }
 import ../../src/history { Entry, News }
+import ../../src/standing { Standing }
 
 pub view History(project_id: Text) {
   var before: Text? = none
@@ -28,14 +29,14 @@ pub view History(project_id: Text) {
   }
 }
 
-// `names` comes from another query, which may not have a new project yet.
-pub view NewsBanner(news: List<News>, names: Map<Text, Text>) {
+// `projects` comes from another query, which may not have a new project yet.
+pub view NewsBanner(news: List<News>, projects: Map<Text, Standing>) {
   if not news.is_empty() {
     <div class="alert primary news" role="status">
       <Icon name={icons.bell}/>
       <div>
         for item in news key item.entry.id {
-          name = names.get(item.project_id) else item.target
+          name = projects.get(item.project_id)?.name else item.target
           <p><a href="/projects/{item.project_id}">{name}</a> ": {sentence(item.entry)}"</p>
         }
       </div>

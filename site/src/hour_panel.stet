@@ -9,7 +9,7 @@ import ../../src/standing { Standing }
 import ./freeing { FreeingButtons }
 import ./move_dialog { Move }
 import ./project_parts { Dot, SpareBadge }
-import ./week_grid { holder_of }
+import ./week_grid { holder_of, rivals_for }
 
 pub view HourPanel(
   calendar: Calendar,
@@ -31,25 +31,23 @@ pub view HourPanel(
     if holder_of(calendar, dark) is some(holder) {
       <p>
         "Reserved for "
-        <a href="/projects/{holder.id}">{calendar.names[holder.id]}</a>
+        <a href="/projects/{holder.id}">{holder.name}</a>
         " by {holder.astronomer}."
       </p>
       <div class="row">
         <FreeingButtons
           holder={holder}
-          name={calendar.names[holder.id]}
           held={[dark.hour]}
           now={calendar.now}
           is_scheduler={is_scheduler}
         />
       </div>
     } else {
-      <FreeHour dark={dark} chosen={calendar.chosen} names={calendar.names}/>
+      <FreeHour dark={dark} rivals={rivals_for(calendar, dark)} chosen={calendar.chosen}/>
       if calendar.chosen is some(project) and not calendar.movable.is_empty() {
         <MoveButton
           dark={dark}
-          project_id={project.id}
-          name={calendar.names[project.id]}
+          project={project}
           movable={calendar.movable}
           on.move={on.move(value)}
         />
@@ -58,45 +56,44 @@ pub view HourPanel(
   </section>
 }
 
-view FreeHour(dark: DarkHour, chosen: Standing?, names: Map<Text, Text>) {
+view FreeHour(dark: DarkHour, rivals: List<Standing>, chosen: Standing?) {
   <p>{explanation(dark.prospect, has_project: chosen is not none)}</p>
-  if not dark.rivals.is_empty() {
+  if not rivals.is_empty() {
     <ul class="brief-list" aria-label="Projects that could use it">
-      for rival in dark.rivals {
+      for rival in rivals {
         <li>
           <Dot number={rival.number}/>
-          <a href="/projects/{rival.id}">"{names[rival.id]} "</a>
+          <a href="/projects/{rival.id}">"{rival.name} "</a>
           <SpareBadge spare={rival.spare}/>
         </li>
       }
     </ul>
   }
   if chosen is some(project) and project.is_mine and dark.prospect is :clear | :shared {
-    name = names[project.id]
     if project.status is not :approved {
-      <small class="muted">"{name} can't reserve hours until it's approved."</small>
+      <small class="muted">"{project.name} can't reserve hours until it's approved."</small>
     } else if project.still_needed == 0 {
-      <small class="muted">"{name} has all its hours."</small>
+      <small class="muted">"{project.name} has all its hours."</small>
     } else {
       <button
         class="primary"
         on.click={await Server.reservations.reserve(project.id, Set.of([dark.hour]))}
       >
-        "Reserve for {name}"
+        "Reserve for {project.name}"
       </button>
     }
   }
 }
 
 // An hour that others depend on is offered too, since the old one may make up for it.
-view MoveButton(dark: DarkHour, project_id: Text, name: Text, movable: List<Hour>, on.move: Move) {
+view MoveButton(dark: DarkHour, project: Standing, movable: List<Hour>, on.move: Move) {
   if dark.prospect is :protected | :standoff {
     <small class="muted">
       "You can still trade for it, if the hour that you give up leaves the others enough."
     </small>
   }
   if dark.prospect is :clear | :shared | :protected | :standoff {
-    <button on.click={on.move(Move { project_id, name, movable, to: dark.hour })}>
+    <button on.click={on.move(Move { project, movable, to: dark.hour })}>
       "Move an hour here"
     </button>
   }

@@ -4,14 +4,15 @@ import widgets/toasts
 import ../../share/hours { Hour }
 import ../../share/labels
 import ../../src/reservations
+import ../../src/standing { Standing }
 
 // The screen keeps this while the dialog is open, whatever happens to the hours. So the choices
 // can't shift before a press, and a refusal still has somewhere to be shown.
-pub data Move { project_id: Text, name: Text, movable: List<Hour>, to: Hour }
+pub data Move { project: Standing, movable: List<Hour>, to: Hour }
 
 pub view MoveDialog(move: Move, on.close) {
   fn move_from(from: Hour) {
-    await Server.reservations.move(move.project_id, from, move.to)
+    await Server.reservations.move(move.project.id, from, move.to)
     toasts.show("Moved", kind: :success)
     on.close()
   }
@@ -23,7 +24,7 @@ pub view MoveDialog(move: Move, on.close) {
         <p>"The hour that you give up is free for other projects at once."</p>
       </hgroup>
       <label>
-        "Which of {move.name}'s hours?"
+        "Which of {move.project.name}'s hours?"
         <select name="from" required autofocus>
           <option value="">"Choose an hour"</option>
           for hour in move.movable { <option value="{hour}">{labels.run([hour])}</option> }

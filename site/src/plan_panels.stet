@@ -7,11 +7,11 @@ import ../../src/standing { Standing }
 import ../../src/suggestions
 import ./project_parts { Dot, Margin, ProgressBar, SpareBadge }
 
-pub view ChosenPanel(project: Standing, name: Str) {
+pub view ChosenPanel(project: Standing) {
   <section class="card stack chosen-panel" aria-label="Chosen project">
     <div class="row">
       <h3>
-        <Dot number={project.number}/> " " <a href="/projects/{project.id}">{name}</a>
+        <Dot number={project.number}/> " " <a href="/projects/{project.id}">{project.name}</a>
       </h3>
       <span class="end"><Margin project={project}/></span>
     </div>
@@ -76,7 +76,7 @@ view Suggestions(project: Standing) {
   }
 }
 
-pub view MarginsPanel(projects: List<Standing>, names: Map<Text, Text>) {
+pub view MarginsPanel(projects: List<Standing>) {
   live competing = projects.filter(it => it.status is :approved and it.still_needed > 0)
 
   if not @competing.is_empty() {
@@ -86,7 +86,7 @@ pub view MarginsPanel(projects: List<Standing>, names: Map<Text, Text>) {
         for project in @competing.sorted_by(it => it.spare) {
           <li>
             <Dot number={project.number}/>
-            <a href="/projects/{project.id}">"{names[project.id]} "</a>
+            <a href="/projects/{project.id}">"{project.name} "</a>
             <SpareBadge spare={project.spare}/>
           </li>
         }

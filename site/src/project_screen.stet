@@ -16,7 +16,7 @@ view ProjectScreen(id: Text) at "/projects/{id}" in Shell {
   live is_scheduler = await Server.account.is_scheduler()
   live project = @report.project
 
-  <title>{@project.target}</title>
+  <title>{@project.name}</title>
   <Heading report={@report} is_scheduler={@is_scheduler}/>
   if not @report.has_window {
     <p class="alert warning">
@@ -102,7 +102,6 @@ view HeldHours(report: Report, is_scheduler: Bool) {
         }
         <FreeingButtons
           holder={report.project}
-          name={report.project.target}
           held={run}
           now={report.now}
           is_scheduler={is_scheduler}

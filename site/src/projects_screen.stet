@@ -79,11 +79,7 @@ view ReviewQueue(waiting: List<Standing>) {
               }
             </small>
           </div>
-          <a
-            class="button small"
-            href="/projects/{project.id}"
-            aria-label="Review {project.target}"
-          >
+          <a class="button small" href="/projects/{project.id}" aria-label="Review {project.name}">
             "Review"
           </a>
         </li>
@@ -115,7 +111,7 @@ view ProjectTable(projects: List<Standing>) {
         "target" => <a
           class="row-link project-name"
           href="/projects/{project.id}"
-          aria-label={project.target}
+          aria-label={project.name}
         >
           <b><Dot number={project.number}/>" {project.target} "</b>
           <small class="muted">{project.title}</small>

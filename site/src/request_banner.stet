@@ -50,7 +50,7 @@ pub view RequestBanner(report: Report, requested: Int, version: Version, is_sche
         }
       >
         <hgroup>
-          <h2>"{verb} more hours: {@project.target}"</h2>
+          <h2>"{verb} more hours: {@project.name}"</h2>
           <p>"It asks to go {@change}."</p>
         </hgroup>
         if is_granted {

@@ -35,7 +35,7 @@ pub view StatusButtons(report: Report, choices: Choices) {
         }
       >
         <hgroup>
-          <h2>"{verb(status)}: {@project.target}"</h2>
+          <h2>"{verb(status)}: {@project.name}"</h2>
           <p>"It needs {labels.count(@needed)} more, from {@project.usable} usable."</p>
         </hgroup>
         if status is :approved {

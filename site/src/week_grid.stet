@@ -30,6 +30,7 @@ pub view WeekGrid(calendar: Calendar, edit selected: Hour?) {
           <HourCell
             dark={dark}
             holder={holder_of(calendar, dark)}
+            rivals={rivals_for(calendar, dark)}
             aria-pressed={@selected == dark.hour}
             on.click={@selected = if @selected == dark.hour { none } else { dark.hour }}
           />
@@ -42,7 +43,11 @@ pub view WeekGrid(calendar: Calendar, edit selected: Hour?) {
 }
 
 pub fn holder_of(calendar: Calendar, dark: DarkHour) -> Standing? {
-  calendar.projects.first_where(project => project.id == dark.holder_id)
+  calendar.projects.get(try dark.holder_id)
+}
+
+pub fn rivals_for(calendar: Calendar, dark: DarkHour) -> List<Standing> {
+  dark.rival_ids.map(id => calendar.projects[id])
 }
 
 view NightHeading(night: Date, is_tonight: Bool) {
@@ -55,14 +60,14 @@ view NightHeading(night: Date, is_tonight: Bool) {
   </span>
 }
 
-view HourCell(dark: DarkHour, holder: Standing?, ...button) {
-  live summary = dark.rivals.map(rival => "{rival.target}: {spare_text(rival.spare)}").join(" · ")
+view HourCell(dark: DarkHour, holder: Standing?, rivals: List<Standing>, ...button) {
+  live summary = rivals.map(rival => "{rival.target}: {spare_text(rival.spare)}").join(" · ")
 
   <button
     class="plain cell sky-{dark.prospect.name} {color_class(holder?.number else 0)}"
     aria-label={labels.hour(dark.hour)}
     aria-describedby="about-{dark.hour}"
-    data-tip={if not dark.rivals.is_empty() { @summary }}
+    data-tip={if not rivals.is_empty() { @summary }}
     ...
   >
     <span id="about-{dark.hour}" class="lines">
@@ -73,19 +78,15 @@ view HourCell(dark: DarkHour, holder: Standing?, ...button) {
       } else if dark.prospect is :clear {
         <span class="name">"Free"</span>
       }
-      <RivalLines dark={dark}/>
+      <RivalLines rivals={rivals}/>
     </span>
   </button>
 }
 
-view RivalLines(dark: DarkHour) {
-  live shown = if dark.rivals.size > max_rivals_in_cell {
-    max_rivals_in_cell - 1
-  } else {
-    dark.rivals.size
-  }
+view RivalLines(rivals: List<Standing>) {
+  live shown = if rivals.size > max_rivals_in_cell { max_rivals_in_cell - 1 } else { rivals.size }
 
-  for rival in dark.rivals[..@shown] {
+  for rival in rivals[..@shown] {
     <span class="rival" class.dependent={rival.spare <= 0}>
       <Dot number={rival.number}/>
       <span class="name wide-only">"{rival.target} "</span>
@@ -95,8 +96,8 @@ view RivalLines(dark: DarkHour) {
       </b>
     </span>
   }
-  if @shown < dark.rivals.size {
-    <span class="name more">"{dark.rivals.size - @shown} more"</span>
+  if @shown < rivals.size {
+    <span class="name more">"{rivals.size - @shown} more"</span>
   }
 }
 

@@ -18,10 +18,10 @@ view WindowScreen(id: Text) at "/projects/{id}/window" in Shell {
   live tonight = hours.tonight(@report.now)
   var least_altitude = 45
 
-  <title>"{@project.target}'s viewing window"</title>
+  <title>"{@project.name}'s viewing window"</title>
   <header>
     <hgroup>
-      <h1>"When is {@project.target} high enough?"</h1>
+      <h1>"When is {@project.name} high enough?"</h1>
       <p>
         "Usable hours in the saved window: {@project.usable}. Still needed: {@project.still_needed}."
       </p>
@@ -62,5 +62,5 @@ fn too_low(project: Standing, count: Int) -> Text {
 
   // A project on hold can't move its hours.
   moving = if project.status is :approved { "move {them} or " } else { "" }
-  "{project.target} is too low in {count.with_noun("reserved hour", "reserved hours")}. {subject} reserved and in the window. You can {moving}give {them} back on the calendar, and then fill in again."
+  "{project.name} is too low in {count.with_noun("reserved hour", "reserved hours")}. {subject} reserved and in the window. You can {moving}give {them} back on the calendar, and then fill in again."
 }
