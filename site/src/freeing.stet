@@ -7,6 +7,7 @@ import ../../share/hours { Hour }
 import ../../share/labels
 import ../../src/reservations
 import ../../src/standing { Standing }
+import ./form_dialog { FormDialog }
 import ./layout { Field }
 
 // The dialog keeps its own copy of this, so that what it releases can't change while it's open.
@@ -52,26 +53,22 @@ pub view FreeingButtons(holder: Standing, held: List<Hour>, now: Moment, is_sche
 }
 
 view ReleaseDialog(release: Release, now: Moment, on.close) {
-  <dialog.Dialog aria-label="Release a reservation" on.close={on.close()}>
-    <form
-      on.submit={
-        await Server.reservations.release(release.holder.id, Set.of(release.freed), form)
-        toasts.show("Released", kind: :success)
-        on.close()
-      }
-    >
-      <hgroup>
-        <h2>"Release {labels.count(release.freed.size)} from {release.holder.name}?"</h2>
-        <p>{labels.several(release.freed)}</p>
-      </hgroup>
-      <Field label="Reason, for its astronomer" name="reason" autofocus/>
-      <label hidden={release.freed.all(hour => hours.has_begun(hour, now))}>
-        <input type="checkbox" name="is_lost"/> "Take this time off the dark hours too"
-      </label>
-      <footer>
-        <button type="button" on.click={on.close()}>"Cancel"</button>
-        <button class="danger">"Release"</button>
-      </footer>
-    </form>
-  </dialog.Dialog>
+  <FormDialog
+    label="Release a reservation"
+    heading="Release {labels.count(release.freed.size)} from {release.holder.name}?"
+    summary={labels.several(release.freed)}
+    verb="Release"
+    is_destructive={true}
+    on.close={on.close()}
+    on.submit={
+      await Server.reservations.release(release.holder.id, Set.of(release.freed), form)
+      toasts.show("Released", kind: :success)
+      on.close()
+    }
+  >
+    <Field label="Reason, for its astronomer" name="reason" autofocus/>
+    <label hidden={release.freed.all(hour => hours.has_begun(hour, now))}>
+      <input type="checkbox" name="is_lost"/> "Take this time off the dark hours too"
+    </label>
+  </FormDialog>
 }

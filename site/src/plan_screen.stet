@@ -8,7 +8,8 @@ import widgets/toasts
 import ../../share/hours
 import ../../share/labels
 import ../../src/plans { Line, Plan }
-import ./layout { Field, Shell }
+import ./form_dialog { NoteField }
+import ./layout { Shell }
 import ./project_parts { Dot }
 
 view PlanScreen() at "/projects/plan" in Shell {
@@ -122,7 +123,7 @@ view ApplyForm(plan: Plan, is_stale: Bool, edit note: Text) {
         "No reservation is freed. Where a total is lowered, the rest stays asked for, as a request."
       </p>
     </hgroup>
-    <Field label="Note (optional)" name="note" value={edit @note}/>
+    <NoteField value={edit @note}/>
     <footer><button class="primary" disabled={is_stale}>"Apply the plan"</button></footer>
   </form>
 }

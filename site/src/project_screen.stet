@@ -29,7 +29,7 @@ view ProjectScreen(id: Text) at "/projects/{id}" in Shell {
   }
   if @project.requested_total is some(requested) and @report.choices is some(choices) {
     <RequestBanner
-      report={@report}
+      project={@project}
       requested={requested}
       version={choices.version}
       is_scheduler={@is_scheduler}

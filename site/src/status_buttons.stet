@@ -1,66 +1,60 @@
 // The buttons that approve, decline, hold or withdraw a project.
 import calls
-import widgets/dialog
 import ../../share/labels
 import ../../src/progress { Report }
 import ../../src/project { Status }
 import ../../src/reviews { Choices }
-import ../../src/standing { Standing }
-import ./layout { Field }
-import ./total_field { TotalField }
+import ./form_dialog { FormDialog, NoteField, questions }
+import ./total_field { TotalField, total_to_preview }
 
 pub view StatusButtons(report: Report, choices: Choices) {
-  live project = report.project
-  var typed_total: Int? = none
-  live needed = @project.still_needed + given_total(@project, @typed_total) - @project.total
-  live is_tight = @needed > 0 and @needed >= @project.usable
-  live dependents = report.neighbors.filter(other => other.spare <= 0).map(other => other.target)
   live decision = calls.deciding_on(choices.version)
-  var chosen: Status? = none
-
-  fn ask(status: Status) {
-    @typed_total = none
-    @chosen = status
-  }
+  live question = questions<Status>()
 
   for status in choices.statuses key status {
-    <button class.primary={status is :approved} on.click={ask(status)}>{verb(status)}</button>
+    <button class.primary={status is :approved} on.click={@question.ask(status)}>
+      {verb(status)}
+    </button>
   }
-  if @chosen is some(status) {
-    <dialog.Dialog aria-label={verb(status)} on.close={@chosen = none}>
-      <form
-        on.submit={
-          await Server.reviews.set_status(@decision.seen, status, form)
-          if @chosen == status { @chosen = none }
-        }
-      >
-        <hgroup>
-          <h2>"{verb(status)}: {@project.name}"</h2>
-          <p>"It needs {labels.count(@needed)} more, from {@project.usable} usable."</p>
-        </hgroup>
-        if status is :approved {
-          <TotalField project_id={@project.id} whole="{@project.total}" typed={edit @typed_total}/>
-        }
-        <p>{consequence(status, has_spare: not @is_tight)}</p>
-        if status is :approved and @is_tight and not @dependents.is_empty() {
-          <p class="alert danger">"This starts a standoff with {labels.list(@dependents)}."</p>
-        }
-        <Field label="Note (optional)" name="note" autofocus/>
-        <footer>
-          <button type="button" on.click={@chosen = none}>"Cancel"</button>
-          <button class={if status is :withdrawn | :declined { "danger" } else { "primary" }}>
-            {verb(status)}
-          </button>
-        </footer>
-      </form>
-    </dialog.Dialog>
+  if @question.open is some(status) {
+    <StatusDialog
+      report={report}
+      status={status}
+      on.close={@question.dismiss()}
+      on.submit={
+        await Server.reviews.set_status(@decision.seen, status, form)
+        @question.finish(status)
+      }
+    />
   }
 }
 
-// A typed total that would be refused has no consequences to show.
-fn given_total(project: Standing, typed: Int?) -> Int {
-  least = max(1, project.reserved + project.observed)
-  if typed is some(total) and least <= total <= project.total { total } else { project.total }
+view StatusDialog(report: Report, status: Status, on.close, ...form) {
+  live project = report.project
+  var typed_total: Int? = none
+  live held = @project.reserved + @project.observed
+  live needed = total_to_preview(@typed_total, max(1, @held), @project.total) - @held
+  live is_tight = @needed > 0 and @needed >= @project.usable
+  live dependents = report.neighbors.filter(other => other.spare <= 0).map(other => other.target)
+
+  <FormDialog
+    label={verb(status)}
+    heading="{verb(status)}: {@project.name}"
+    summary="It needs {labels.count(@needed)} more, from {@project.usable} usable."
+    verb={verb(status)}
+    is_destructive={status is :withdrawn | :declined}
+    on.close={on.close()}
+    ...
+  >
+    if status is :approved {
+      <TotalField project_id={@project.id} whole="{@project.total}" typed={edit @typed_total}/>
+    }
+    <p>{consequence(status, has_spare: not @is_tight)}</p>
+    if status is :approved and @is_tight and not @dependents.is_empty() {
+      <p class="alert danger">"This starts a standoff with {labels.list(@dependents)}."</p>
+    }
+    <NoteField autofocus/>
+  </FormDialog>
 }
 
 table verb(status: Status) -> Str {

@@ -23,3 +23,9 @@ pub view TotalField(project_id: Text, whole: Text, edit typed: Int?) {
     }
   </p>
 }
+
+// The total whose consequences a dialog shows. One that would be refused has none, so that's
+// `whole` unless what's typed lies between `least` and it.
+pub fn total_to_preview(typed: Int?, least: Int, whole: Int) -> Int {
+  if typed is some(total) and least <= total <= whole { total } else { whole }
+}
