@@ -9,10 +9,10 @@ import ./state { State }
 
 export query sheet(_: Staff, db: State, now: Now) -> Sheet {
   Sheet {
+    subject: :darkness(Set.of(db.taken_off.all().keys())),
     now,
     marked: Set.of(db.dark_hours.all().keys()),
     reserved: Set.of(db.reservations.all().keys()),
-    taken_off: Set.of(db.taken_off.all().keys()),
   }
 }
 

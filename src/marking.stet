@@ -4,12 +4,17 @@ import ../share/hours
 import ../share/hours { Hour }
 import ../share/labels
 
+// Which of the two is being marked, with the other hours that its editor has to know of.
+pub type Subject =
+  | darkness(taken_off: Set<Hour>)  // "Fill in" leaves those out.
+  | window(dark_hours: Set<Hour>)   // Those are drawn behind it.
+
 // What an editor starts from.
 pub data Sheet {
+  subject: Subject,
   now: Moment,
   marked: Set<Hour>,
-  reserved: Set<Hour>,           // These can't be unmarked.
-  taken_off: Set<Hour>? = none,  // "Fill in" leaves these out. A window doesn't remember any.
+  reserved: Set<Hour>,  // These can't be unmarked.
 }
 
 // This names only the hours that the person changed, so it can't undo someone else's change to any

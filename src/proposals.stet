@@ -123,12 +123,14 @@ fn differences(previous: Details, revised: Details) -> List<Text> {
   found
 }
 
-pub data ViewingWindow { sheet: Sheet, dark_hours: Set<Hour> }
-
-export query viewing_window(user: User, db: State, now: Now, id: Text) -> ViewingWindow {
+export query viewing_window(user: User, db: State, now: Now, id: Text) -> Sheet {
   saved = access.own_project(db, user, id)
-  sheet = Sheet { now, marked: saved.window, reserved: Set.of(db.hours_held(id)) }
-  ViewingWindow { sheet, dark_hours: Set.of(db.dark_hours.all().keys()) }
+  Sheet {
+    subject: :window(Set.of(db.dark_hours.all().keys())),
+    now,
+    marked: saved.window,
+    reserved: Set.of(db.hours_held(id)),
+  }
 }
 
 export mutation mark_window(user: User, edit db: State, edit tx: Tx, id: Text, marks: Marks) {

@@ -96,8 +96,8 @@ async function enterDarkHours() {
   await call("darkness/mark", { marks: { added: hours, from_almanac: hours } });
   await call("darkness/mark", { marks: { removed: hours } });
   await call("darkness/mark", { marks: { added: hours, from_almanac: hours } });
-  const { marked, taken_off } = await call("darkness/sheet", {});
-  assert.deepEqual([marked, taken_off], [[], hours]);
+  const { marked, subject } = await call("darkness/sheet", {});
+  assert.deepEqual([marked, subject], [[], { darkness: hours }]);
   await call("darkness/mark", { marks: { added: hours } });
 }
 

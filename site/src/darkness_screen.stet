@@ -3,8 +3,15 @@ import ../../share/hours
 import ../../share/sky
 import ../../share/weeks
 import ../../src/darkness
+import ./fill_notices { Warning }
 import ./layout { Shell }
 import ./sketch_editor { SketchEditor }
+
+const not_dark = Warning {
+  problem: "The almanac has twilight or the Moon",
+  stays: "marked as dark",
+  remedies: [:release],
+}
 
 view DarknessScreen() at "/dark-hours" in Shell {
   live sheet = await Server.darkness.sheet()
@@ -35,9 +42,4 @@ view DarknessScreen() at "/dark-hours" in Shell {
       </p>
     </hgroup>
   </SketchEditor>
-}
-
-fn not_dark(count: Int) -> Text {
-  (subject, them) = if count == 1 { ("It stays", "it") } else { ("They stay", "them") }
-  "The almanac has twilight or the Moon in {count.with_noun("reserved hour", "reserved hours")}. {subject} reserved and marked as dark. You can release {them} on the calendar, and then fill in again."
 }

@@ -9,7 +9,7 @@ fn Stroke.leaves_marked(self, sheet: Sheet, hour: Hour) -> Bool {
   match self {
     :marked => true
     :cleared => false
-    :from_almanac => sheet.taken_off?.has(hour) != true
+    :from_almanac => not (sheet.subject is :darkness(taken_off) and taken_off.has(hour))
   }
 }
 
@@ -36,7 +36,7 @@ pub fn Sketch.set(edit self, sheet: Sheet, hour: Hour, is_marked: Bool) {
 pub fn Sketch.fill(edit self, sheet: Sheet, hour: Hour, is_suitable: Bool) {
   if sheet.reserved.has(hour) {
     @set(sheet, hour, true)
-  } else if not is_suitable or sheet.taken_off is none {
+  } else if not is_suitable or sheet.subject is :window(_) {
     @set(sheet, hour, is_suitable)
   } else if not @touched.has(hour) and not is_locked(sheet, hour) {
     @touched[hour] = :from_almanac

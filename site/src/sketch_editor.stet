@@ -1,28 +1,24 @@
 // The editor for the dark hours and for a project's window. Changes wait for Save, since every
 // saved one at once decides what other people may reserve.
-import calls
-import icons
-import icons { Icon }
 import router
-import time
 import time { Date }
 import widgets/toasts
 import ../../share/hours
 import ../../share/hours { Hour }
 import ../../share/labels
 import ../../src/marking { Marks, Sheet }
-import ./layout { Field }
-import ./sketch { Sketch, is_locked }
+import ./fill_form { FillForm, chosen_nights }
+import ./fill_notices { LeftOutNotice, UnsuitableNotice, Warning }
+import ./filling { Findings, fill_in }
+import ./month_picker { MonthPicker }
+import ./sketch { Sketch }
 import ./sketch_grid { SketchGrid }
 
-// "Fill in" marks the hours that `suits`, and clears the rest. It first offers `fill_range`, and
-// `children` explains it. It can't clear a reserved hour, so it lists those under `warning`, which
-// is given their number.
+// All but `sheet` and `on.save` are for "Fill in", which marks each hour that `suits`.
 pub view SketchEditor(
   sheet: Sheet,
-  backdrop: Set<Hour>? = none,
   suits: fn(Hour) -> Bool,
-  warning: fn(Int) -> Text,
+  warning: Warning,
   can_fill: Bool = true,
   fill_range: (Date, Date),
   children: view(),
@@ -30,16 +26,12 @@ pub view SketchEditor(
 ) {
   var month = hours.tonight(sheet.now).year_month()
   var draft = Sketch {}
+  var findings = Findings()
   var is_saving = false
-  var unsuitable = Set<Hour>()  // the hours that "Fill in" cleared, or would have
-  live kept = sheet.reserved.intersection(@unsuitable).keys().sorted().filter(hour => {
-    not hours.has_begun(hour, sheet.now) and @draft.is_marked(sheet, hour)
-  })
-
-  var left_out = List<Hour>()  // the hours that suited its last press, but had been taken off
-  live still_left_out = @left_out.count(hour => not @draft.is_marked(sheet, hour))
   live marks = @draft.marks(sheet)
   live has_changes = @marks.added.size + @marks.removed.size > 0
+  live unsuitable_reservations = @findings.unsuitable_reservations(sheet, @draft)
+  live left_out_count = @findings.left_out_count(sheet, @draft)
 
   task guard_changes {
     run while @has_changes
@@ -55,28 +47,19 @@ pub view SketchEditor(
   }
 
   fn fill(first: Date, last: Date) {
-    check_range(first, last, hours.tonight(sheet.now))
+    nights = chosen_nights(first, last, hours.tonight(sheet.now))
+    judged = nights.flat_map(hours.of_night).map(hour => (hour, suits(hour)))
 
     // An earlier press that hasn't been saved keeps its warning.
-    if not @has_changes { @unsuitable = Set() }
-    @left_out = []
-    for hour in first.through(last).flat_map(hours.of_night) {
-      is_suitable = suits(hour)
-      if is_suitable { @unsuitable.swap_remove(hour) } else { @unsuitable.add(hour) }
-      @draft.fill(sheet, hour, is_suitable)
-      if is_suitable and not @draft.is_marked(sheet, hour) and not is_locked(sheet, hour) {
-        @left_out.push(hour)
-      }
-    }
-
+    if not @has_changes { @findings = Findings() }
+    fill_in(edit @draft, edit @findings, sheet, judged)
     @month = first.year_month()
     if not @has_changes { toasts.show("That leaves those nights as they are.") }
   }
 
   fn discard() {
     @draft = Sketch {}
-    @unsuitable = Set()
-    @left_out = []
+    @findings = Findings()
   }
 
   fn save() {
@@ -92,51 +75,12 @@ pub view SketchEditor(
     toasts.show("Saved", kind: :success)
   }
 
-  <form class="card fill" on.submit={fill(form)}>
-    children()
-    <Field label="First night" name="first" type="date" value={fill_range.0} required/>
-    <Field label="Last night" name="last" type="date" value={fill_range.1} required/>
-    <button disabled={not can_fill}><Icon name={icons.sparkles}/>"Fill in"</button>
-  </form>
-  if not @kept.is_empty() {
-    // The focus brings it into view, where a phone would have it behind the bar with Save.
-    <div class="alert warning unsuitable" role="alert" tabindex="-1" autofocus>
-      <Icon name={icons.triangle_alert}/>
-      <div>
-        <p>{warning(@kept.size)}</p>
-        <ul aria-label="Reserved hours that don't suit" tabindex="0">
-          for hour in @kept { <li>{labels.hour(hour)}</li> }
-        </ul>
-      </div>
-    </div>
-  }
-  if @still_left_out > 0 {
-    <p class="alert left-out" role="status">
-      "Left out {labels.count(@still_left_out)} that a scheduler took off the dark hours. To put one back, mark it by hand and save."
-    </p>
-  }
+  <FillForm range={fill_range} can_fill={can_fill} on.submit={fill(form)}>children()</FillForm>
+  <UnsuitableNotice reservations={@unsuitable_reservations} warning={warning}/>
+  <LeftOutNotice count={@left_out_count}/>
   <div class="stack">
-    <div class="row">
-      <button
-        class="icon"
-        aria-label="Previous month"
-        on.click={@month = @month.plus_months(-1) else @month}
-      >
-        <Icon name={icons.chevron_left}/>
-      </button>
-      <button
-        class="icon"
-        aria-label="Next month"
-        on.click={@month = @month.plus_months(1) else @month}
-      >
-        <Icon name={icons.chevron_right}/>
-      </button>
-      <h2>"{time.month_names[@month.month - 1]} {@month.year}"</h2>
-      <small class="muted end wide-only">
-        "Click an hour, or drag over a block. Times are CAT (UTC+2)."
-      </small>
-    </div>
-    <SketchGrid key={@month} sheet={sheet} month={@month} backdrop={backdrop} draft={edit @draft}/>
+    <MonthPicker month={edit @month}/>
+    <SketchGrid key={@month} sheet={sheet} month={@month} draft={edit @draft}/>
   </div>
   if @has_changes {
     <div class="card row save-bar">
@@ -146,16 +90,5 @@ pub view SketchEditor(
       <button class="ghost end" on.click={discard()}>"Discard"</button>
       <button class="primary" on.click={await save()}>"Save"</button>
     </div>
-  }
-}
-
-fn check_range(first: Date, last: Date, tonight: Date) {
-  if first < tonight { fail calls.invalid("That night has passed.", field: "first") }
-  if last < first {
-    fail calls.invalid("This is before the first night.", field: "last")
-  }
-
-  if time.days_between(tonight, last) > hours.max_nights_ahead {
-    fail calls.invalid("The calendar only goes two years ahead.", field: "last")
   }
 }

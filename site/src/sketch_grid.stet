@@ -9,8 +9,7 @@ import ./sketch { Sketch, block, is_locked }
 
 data Drag { start: Hour, end: Hour }
 
-// `backdrop` has the dark hours, to show behind a window. It's none if they're what's being marked.
-pub view SketchGrid(sheet: Sheet, month: YearMonth, backdrop: Set<Hour>?, edit draft: Sketch) {
+pub view SketchGrid(sheet: Sheet, month: YearMonth, edit draft: Sketch) {
   var drag: Drag? = none
   var focused = hours.at(month.first_day(), 0)
   live dragged = @drag.map(it => block(it.start, it.end)) else Set<Hour>()
@@ -32,7 +31,7 @@ pub view SketchGrid(sheet: Sheet, month: YearMonth, backdrop: Set<Hour>?, edit d
 
   <div
     class="sketch"
-    class.of-darkness={backdrop is none}
+    class.of-darkness={sheet.subject is :darkness(_)}
     on.pointerup={end_drag()}
     on.pointerleave={end_drag()}
     on.keydown.up.prevent={move_focus(-1)}
@@ -57,7 +56,7 @@ pub view SketchGrid(sheet: Sheet, month: YearMonth, backdrop: Set<Hour>?, edit d
           <button
             id="hour-{hour}"
             class="plain hour"
-            class.is-dark={backdrop?.has(hour) == true}
+            class.is-dark={sheet.subject is :window(dark_hours) and dark_hours.has(hour)}
             class.reserved={sheet.reserved.has(hour)}
             class.changed={@draft.is_changed(sheet, hour)}
             class.dragged={@dragged.has(hour)}
@@ -76,8 +75,8 @@ pub view SketchGrid(sheet: Sheet, month: YearMonth, backdrop: Set<Hour>?, edit d
       </div>
     }
   </div>
-  <p class="legend" class.of-darkness={backdrop is none}>
-    if backdrop is not none {
+  <p class="legend" class.of-darkness={sheet.subject is :darkness(_)}>
+    if sheet.subject is :window(_) {
       <span><i class="hour is-dark marked"></i>"Dark and in the window"</span>
       <span><i class="hour marked"></i>"In the window"</span>
     }

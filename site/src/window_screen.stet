@@ -5,6 +5,7 @@ import ../../share/weeks
 import ../../src/progress
 import ../../src/proposals
 import ../../src/standing { Standing }
+import ./fill_notices { Warning }
 import ./layout { Shell }
 import ./sketch_editor { SketchEditor }
 
@@ -12,7 +13,7 @@ import ./sketch_editor { SketchEditor }
 const nights_in_season = 182
 
 view WindowScreen(id: Text) at "/projects/{id}/window" in Shell {
-  live viewing = await Server.proposals.viewing_window(id)
+  live sheet = await Server.proposals.viewing_window(id)
   live report = await Server.progress.report(id)
   live project = @report.project
   live tonight = hours.tonight(@report.now)
@@ -29,13 +30,12 @@ view WindowScreen(id: Text) at "/projects/{id}/window" in Shell {
     <a class="button" href="/projects/{id}">"Go to the project"</a>
   </header>
   <SketchEditor
-    sheet={@viewing.sheet}
-    backdrop={@viewing.dark_hours}
+    sheet={@sheet}
     suits={
       hour => @report.position is some(target)
         and sky.stays_above(target, F64(@least_altitude), hour)
     }
-    warning={count => too_low(@project, count)}
+    warning={too_low(@project)}
     can_fill={@report.position is not none}
     fill_range={(@tonight, weeks.shifted(@tonight, nights_in_season))}
     on.save={await Server.proposals.mark_window(id, value)}
@@ -57,10 +57,11 @@ view WindowScreen(id: Text) at "/projects/{id}/window" in Shell {
   </SketchEditor>
 }
 
-fn too_low(project: Standing, count: Int) -> Text {
-  (subject, them) = if count == 1 { ("It stays", "it") } else { ("They stay", "them") }
-
-  // A project on hold can't move its hours.
-  moving = if project.status is :approved { "move {them} or " } else { "" }
-  "{project.name} is too low in {count.with_noun("reserved hour", "reserved hours")}. {subject} reserved and in the window. You can {moving}give {them} back on the calendar, and then fill in again."
+fn too_low(project: Standing) -> Warning {
+  Warning {
+    problem: "{project.name} is too low",
+    stays: "in the window",
+    // A project on hold can't move its hours.
+    remedies: if project.status is :approved { [:move, :give_back] } else { [:give_back] },
+  }
 }
