@@ -8,7 +8,7 @@ type Tick = Int where 0 <= it < 10
 type Which = Int where 0 <= it < 3
 type Need = Int where 1 <= it <= 5
 
-data Plan { from: Tick, to: Tick, total: Need, is_on_hold: Bool }
+data ModelProject { from: Tick, to: Tick, total: Need, is_on_hold: Bool }
 
 type Step =
   | reserve(Which, Tick)
@@ -20,21 +20,23 @@ type Step =
   | pass_hour
 
 data Model {
-  plans: List<Plan>,
+  projects: List<ModelProject>,
   moonlit: Tick,
   holders: List<Int?> = List.filled(10, none),
   hours_begun: Int = 0,
 }
 
 fn Model.can_use(self, who: Int, tick: Int) -> Bool {
-  Plan { from, to, .. } = @plans[who]
+  ModelProject { from, to, .. } = @projects[who]
   min(from, to) <= tick <= max(from, to)
     and tick != @moonlit
     and tick >= @hours_begun
     and @holders[tick] is none
 }
 
-fn Model.need(self, who: Int) -> Int { @plans[who].total - @holders.count(holder => holder == who) }
+fn Model.need(self, who: Int) -> Int {
+  @projects[who].total - @holders.count(holder => holder == who)
+}
 
 fn Model.spare(self, who: Int) -> Int {
   List.filled_by(10, tick => tick).count(tick => @can_use(who, tick)) - @need(who)
@@ -43,7 +45,7 @@ fn Model.spare(self, who: Int) -> Int {
 fn Model.rivals(self, who: Int, tick: Int) -> List<Int> {
   [0, 1, 2].filter(
     other => other != who
-      and not @plans[other].is_on_hold
+      and not @projects[other].is_on_hold
       and @need(other) > 0
       and @can_use(other, tick)
   )
@@ -53,7 +55,7 @@ fn Model.rivals(self, who: Int, tick: Int) -> List<Int> {
 fn Model.after_taking(self, who: Int, ticks: [Int]) -> Model? {
   var next = copy self
   for tick in ticks {
-    if next.plans[who].is_on_hold or next.need(who) == 0 or not next.can_use(who, tick) {
+    if next.projects[who].is_on_hold or next.need(who) == 0 or not next.can_use(who, tick) {
       return none
     }
 
@@ -67,7 +69,7 @@ fn Model.after_taking(self, who: Int, ticks: [Int]) -> Model? {
 
 // Makes the trade, and then looks at whether anyone who wanted the new hour is short.
 fn Model.after_moving(self, who: Int, from: Int, to: Int) -> Model? {
-  if @plans[who].is_on_hold or @holders[from] != who or from < @hours_begun { return none }
+  if @projects[who].is_on_hold or @holders[from] != who or from < @hours_begun { return none }
   if not @can_use(who, to) { return none }
 
   var next = copy self
@@ -84,10 +86,11 @@ fn state_like(model: Model) -> State {
     if tick != model.moonlit { db.dark_hours.put(tick, ()) }
   }
 
-  for who, plan in model.plans {
-    window = List.filled_by((plan.to - plan.from).abs() + 1, i => Hour(min(plan.from, plan.to) + i))
-    db.projects.put("{who}", approved("ann", "{who}", plan.total, window))
-    if plan.is_on_hold { change(edit db, "{who}", it => it.status = :on_hold) }
+  for who, modeled in model.projects {
+    ModelProject { from, to, total, is_on_hold } = modeled
+    window = List.filled_by((to - from).abs() + 1, i => Hour(min(from, to) + i))
+    db.projects.put("{who}", approved("ann", "{who}", total, window))
+    if is_on_hold { change(edit db, "{who}", it => it.status = :on_hold) }
   }
 
   db
@@ -140,12 +143,12 @@ fn take_step(edit model: Model, edit db: State, step: Step) {
       booking.free(edit db, Set.of([Hour(tick)]))
     }
     :raise_total(who) => {
-      model.plans[who].total = min(model.plans[who].total + 1, 5)
-      change(edit db, "{who}", it => it.total = model.plans[who].total)
+      model.projects[who].total = min(model.projects[who].total + 1, 5)
+      change(edit db, "{who}", it => it.total = model.projects[who].total)
     }
     :toggle_hold(who) => {
-      is_on_hold = not model.plans[who].is_on_hold
-      model.plans[who].is_on_hold = is_on_hold
+      is_on_hold = not model.projects[who].is_on_hold
+      model.projects[who].is_on_hold = is_on_hold
       change(edit db, "{who}", it => it.status = if is_on_hold { :on_hold } else { :approved })
     }
     :pass_hour => model.hours_begun += 1
@@ -161,7 +164,7 @@ fn expect_same_view(model: Model, db: State, who: Int) {
   for hour in db.dark_hours.all().keys() {
     shown = describe(db, now, contenders, Viewpoint { id: "{who}", window: saved.window }, hour)
     expect shown.rival_ids.sorted() == model.rivals(who, hour).map(other => "{other}")
-    if model.need(who) > 0 and not model.plans[who].is_on_hold {
+    if model.need(who) > 0 and not model.projects[who].is_on_hold {
       expect (shown.prospect is :clear | :shared) == (model.after_taking(who, [hour]) is not none)
     }
   }
@@ -173,11 +176,11 @@ fn expect_same_view(model: Model, db: State, who: Int) {
 }
 
 test "the calendar, the suggestions and the booking agree with a plain model" (
-  plans: [Plan; 3],
+  projects: [ModelProject; 3],
   moonlit: Tick,
   steps: List<Step>,
 ) {
-  var model = Model { plans: plans.map(plan => plan), moonlit }
+  var model = Model { projects: projects.map(modeled => modeled), moonlit }
   var db = state_like(model)
   for step in steps {
     take_step(edit model, edit db, step)

@@ -1,22 +1,11 @@
 import test_tabs { css, open_tab }
 import server/scenarios { wait }
 import ../share/hours { march, span }
-import ./account { join_by_form, joined, signed_in }
+import ./account { joined, signed_in }
 import ./helpers/actions { adding, refusal, removing }
 import ./helpers/observatory { Observatory, reserving, set_up }
 import ./helpers/readings { saved_hours }
 import ./main { play }
-
-test "a newcomer finds an empty calendar, and a sign-out clears every tab"
-    with scenarios, test_tabs {
-  play(() => {
-    tab = open_tab("/")
-    join_by_form(tab, "ann")
-    expect tab.is_visible("No dark hours have been entered for this week.")
-    open_tab("/").click("Sign out")
-    expect tab.is_visible("Sign in") and not tab.is_visible("Calendar")
-  })
-}
 
 test "an astronomer can't enter dark hours" with scenarios, test_tabs {
   play(() => {

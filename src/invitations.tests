@@ -32,7 +32,7 @@ test "an invitation works until it's withdrawn, or its latest sender is disabled
   play(() => {
     admin = signed_in("admin")
     var senders = Sender.all.map(sender => invited(sender.name, :admin).0)
-    var held_roles = List.filled(2, Role.admin)
+    var sender_roles = List.filled(2, Role.admin)
     var visits = Map<Guest, Visit>(), links = Map<Guest, ExportCall<()>>()
 
     for step in steps.map(it => it) + Guest.all.map(guest => Step.accept(guest)) {
@@ -62,13 +62,13 @@ test "an invitation works until it's withdrawn, or its latest sender is disabled
           visits[guest].is_disabled = true
         }
         :set_role(sender, role) => {
-          if role == held_roles[Int(sender)] { continue }
+          if role == sender_roles[Int(sender)] { continue }
           admin.send(Server.people.set_role(id_of(admin, sender.name), role))
-          if Int(role) < Int(held_roles[Int(sender)]) {
+          if Int(role) < Int(sender_roles[Int(sender)]) {
             visits.retain((_, visit) => visit.sender != sender)
           }
 
-          held_roles[Int(sender)] = role
+          sender_roles[Int(sender)] = role
         }
         :disable_for_a_while(sender) => {
           for is_disabled in [true, false] {

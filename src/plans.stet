@@ -93,17 +93,17 @@ spec fn is_only_rationed(before: State, after: State) -> Bool {
   every id: Text {
     match (before.projects.row(id), after.projects.row(id)) {
       (some(was), some(project)) =>
-        identical(project, was) or is_cut_or_held(was, project, before.held(id))
+        identical(project, was) or is_cut_or_put_on_hold(was, project, before.held(id))
       (none, none) => true
       else => false
     }
   }
 }
 
-spec fn is_cut_or_held(was: Project, project: Project, held: Int) -> Bool {
+spec fn is_cut_or_put_on_hold(was: Project, project: Project, hours_held: Int) -> Bool {
   was.status is :approved | :on_hold
     and (project.status == was.status or project.status is :on_hold)
-    and (project.total == was.total or held <= project.total < was.total)
+    and (project.total == was.total or hours_held <= project.total < was.total)
     and (project.requested_total else project.total) == (was.requested_total else was.total)
     and project.revision > was.revision
     and project.owner_id == was.owner_id

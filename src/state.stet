@@ -261,7 +261,7 @@ pub State is saved_state.Stored {
     proved require kept_in_window
 
     kept_totals = checks.keeps_rule(
-      "no project holds more hours than it asked for",
+      "no project holds more hours than its total",
       holdings_are_within_totals(before, after),
     )
     proved require kept_totals

@@ -387,8 +387,8 @@ test "a reserved hour is inside its project's window" {
     == rule
 }
 
-test "no project holds more hours than it asked for" {
-  rule = "no project holds more hours than it asked for"
+test "no project holds more hours than its total" {
+  rule = "no project holds more hours than its total"
   expect broken_by("bo", db => force(edit db, "vela", span(1, 22, 1))) == rule
   expect broken_by("ann", db => change(edit db, "crab", crab => crab.total = 2)) == ""
   expect broken_by("ann", db => change(edit db, "crab", crab => crab.total = 1)) == rule

@@ -9,11 +9,11 @@ import ../../share/weeks
 import ../../src/account
 import ../../src/calendar { Calendar }
 import ../../src/history
+import ./calendar_panels { ChosenPanel, MarginsPanel, ProposePanel }
 import ./history_views { NewsBanner }
 import ./hour_panel { HourPanel }
 import ./layout { Shell }
 import ./move_dialog { Move, MoveDialog }
-import ./plan_panels { ChosenPanel, InvitationPanel, MarginsPanel }
 import ./week_grid { Legend, WeekGrid }
 import ./week_strip { WeekStrip }
 
@@ -77,7 +77,7 @@ view CalendarScreen(edit night: Date? = none, edit project: Text? = none) at "/"
         <ChosenPanel key={chosen.id} project={chosen}/>
       }
       <MarginsPanel projects={@shown.projects.values()}/>
-      if not @shown.projects.any((_, it) => it.is_mine) { <InvitationPanel/> }
+      if not @shown.projects.any((_, it) => it.is_mine) { <ProposePanel/> }
     </aside>
   </div>
   if @move is some(move) { <MoveDialog move={move} on.close={@move = none}/> }

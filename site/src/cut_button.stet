@@ -1,4 +1,4 @@
-// The button that lets a scheduler lower an approved or held project's total.
+// The button that lets a scheduler lower the total of a project that's approved or on hold.
 import calls
 import ../../share/labels
 import ../../src/allotments

@@ -102,7 +102,7 @@ view Planned(line: Line) {
 
 view ApplyForm(plan: Plan, is_stale: Bool, edit note: Text) {
   live decision = calls.deciding_on(plan.cuts)
-  live held = plan.lines.filter(line => line.planned == 0).map(line => line.target)
+  live put_on_hold = plan.lines.filter(line => line.planned == 0).map(line => line.target)
 
   <form
     class="card apply-plan"
@@ -114,9 +114,9 @@ view ApplyForm(plan: Plan, is_stale: Bool, edit note: Text) {
   >
     <hgroup>
       <h2>"It cuts {labels.count(plan.cuts.sum(cut => cut.total - cut.planned))} in all"</h2>
-      if not @held.is_empty() {
+      if not @put_on_hold.is_empty() {
         <p>
-          "It puts {labels.list(@held)} on hold. A project on hold keeps its total and any request, and all its hours count as cut."
+          "It puts {labels.list(@put_on_hold)} on hold. A project on hold keeps its total and any request, and all its hours count as cut."
         </p>
       }
       <p>

@@ -95,7 +95,7 @@ pub view MarginsPanel(projects: List<Standing>) {
   }
 }
 
-pub view InvitationPanel() {
+pub view ProposePanel() {
   <section class="card stack">
     <h3>"Need telescope time?"</h3>
     <p class="muted">
