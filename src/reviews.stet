@@ -89,15 +89,14 @@ pub fn put_on_hold(edit db: State, edit tx: Tx, id: Str, saved: Project, note: S
 
 // Frees the hours that haven't begun, and ends any request.
 fn withdraw(edit db: State, edit tx: Tx, id: Str, saved: Project, note: Str) {
-  upcoming = db.hours_held(id).filter(hour => not hours.has_begun(hour, tx.now))
-  booking.free(edit db, Set.of(upcoming))
-
-  // Without this step, the proof that each freed hour is in a history isn't found.
-  prove every hour: Hour {
+  // It frees no other project's hour. The proof that each freed hour is in a history needs this.
+  claim every hour: Hour {
     db.reservations.row(hour) == (old db).reservations.row(hour)
       or (db.reservations.row(hour) is none and (old db).reservations.row(hour)?.project_id == id)
   }
 
+  upcoming = db.hours_held(id).filter(hour => not hours.has_begun(hour, tx.now))
+  booking.free(edit db, Set.of(upcoming))
   withdrawn = Project { ..saved, status: :withdrawn, requested_total: none }
   changes.save(edit db, edit tx, id, withdrawn, wording.withdrawal(saved, upcoming), note: note)
 }
